@@ -1,0 +1,120 @@
+// Reads the supervisor's CSV file, which has a row for each machine.
+import csv
+import ./line {
+  CycleSeconds, FailuresPerHour, Line, Machine, Percent, Reliability, RepairSeconds, Spaces,
+}
+
+pub data Problem { message: Text }
+
+table Column        | is_required: Bool | expected: Str {
+  machine           | true              | "a name"
+  cycle_seconds     | true              | "a whole number from 1 to 60000"
+  failures_per_hour | true              | "a number from 0 to 3600"
+  repair_minutes    | true              | "a number, and at least a second (0.017) for a machine that fails"
+  spaces            | true              | "a whole number from 0 to 60000"
+  floor_space       | true              | "a whole number from 0 to 60000"
+  scrap_percent     | false             | "a number from 0 to 100"
+}
+
+// An unknown column is refused, since it may be an optional one that's misspelled.
+fn check_header(names: [Text]) {
+  for column in Column.all {
+    if column.is_required and not names.has(column.name) {
+      fail Problem { message: "the first row needs a column named {column.name}" }
+    }
+  }
+
+  for name in names {
+    if Column.from_name(name) is none { fail Problem { message: "unknown column \"{name}\"" } }
+  }
+}
+
+// An optional column that's left out reads as blank.
+fn cell(row: csv.Reader, column: Column) -> Str { (row.get(column.name) else "").trim() }
+
+fn problem_in(row: csv.Reader, message: Str) -> Problem {
+  Problem { message: "line {row.line}: {message}" }
+}
+
+fn bad_cell(row: csv.Reader, column: Column) -> Problem {
+  problem_in(row, "{column.name} must be {column.expected}, but it's \"{cell(row, column)}\"")
+}
+
+fn whole_number(row: csv.Reader, column: Column, if_blank: Int? = none) -> Int {
+  text = cell(row, column)
+  (if text.is_empty() { if_blank } else { text.to_int() }) else fail bad_cell(row, column)
+}
+
+fn number(row: csv.Reader, column: Column, if_blank: F64? = none) -> F64 {
+  text = cell(row, column)
+  value = (if text.is_empty() { if_blank } else { text.to_float() }) else fail bad_cell(row, column)
+  if not value.is_finite() or value < 0.0 { fail bad_cell(row, column) }
+  value
+}
+
+fn read_reliability(row: csv.Reader) -> Reliability {
+  failures_per_hour =
+    FailuresPerHour.of(number(row, :failures_per_hour)) else fail bad_cell(row, :failures_per_hour)
+  repair_minutes = number(row, :repair_minutes, if_blank: 0.0)
+  scrap_percent =
+    Percent.of(number(row, :scrap_percent, if_blank: 100.0)) else fail bad_cell(row, :scrap_percent)
+  if failures_per_hour == 0.0 { return Reliability {} }
+
+  mean_repair_seconds =
+    RepairSeconds.of(repair_minutes * 60.0) else fail bad_cell(row, :repair_minutes)
+  Reliability { failures_per_hour, mean_repair_seconds, scrap_percent }
+}
+
+fn read_spaces(row: csv.Reader, column: Column) -> Spaces {
+  Spaces.of(whole_number(row, column, if_blank: 0)) else fail bad_cell(row, column)
+}
+
+fn read_machine(row: csv.Reader) -> Machine {
+  name = cell(row, :machine)
+  if name.is_empty() { fail bad_cell(row, :machine) }
+
+  cycle_seconds =
+    CycleSeconds.of(whole_number(row, :cycle_seconds)) else fail bad_cell(row, :cycle_seconds)
+  reliability = read_reliability(row)
+  spaces = read_spaces(row, :spaces)
+  floor_space = read_spaces(row, :floor_space)
+  if spaces > floor_space {
+    fail problem_in(row, "spaces is {spaces}, but floor_space only has room for {floor_space}")
+  }
+
+  Machine { name, cycle_seconds, reliability, spaces, floor_space }
+}
+
+fn read_machines(text: Str) -> List<Machine> {
+  var row = csv.named_reader(text, csv.guess_separator(text))
+  row.rename_columns(name => name.trim().lower_ascii())
+  check_header(row.names)
+
+  var machines = List<Machine>(), names = Set<Text>()
+  while row.next() {
+    if row.row.all(value => value.is_blank()) { continue }  // Spreadsheets export such rows.
+    machine = read_machine(row)
+    if names.has(machine.name) {
+      fail problem_in(row, "another machine is already named \"{machine.name}\"")
+    }
+
+    names.add(machine.name)
+    machines.push(machine)
+  }
+
+  machines
+}
+
+pub fn parse(text: Str) -> Line {
+  machines = read_machines(text) catch csv.ParseError(e) { fail Problem { message: "{e}" } }
+  last = machines.last() else fail Problem { message: "no machines are listed" }
+
+  // This catches a file that lists the storage before each machine.
+  if last.floor_space > 0 {
+    fail Problem {
+      message: "floor_space is the room after a machine, so leave it blank for the last one",
+    }
+  }
+
+  machines
+}

@@ -1,0 +1,79 @@
+const header = "machine,cycle_seconds,failures_per_hour,repair_minutes,spaces,floor_space"
+
+fn refusal(text: Str) -> Text {
+  _ = parse(text) catch problem { return problem.message }
+  "accepted"
+}
+
+test "reads each column" {
+  expect parse("{header},scrap_percent\nSaw,30,1.5,2.5,1,4,25\nPack,20,0,,,,\n") == [
+    Machine {
+      name: "Saw",
+      cycle_seconds: 30,
+      reliability: Reliability {
+        failures_per_hour: 1.5,
+        mean_repair_seconds: 150.0,
+        scrap_percent: 25.0,
+      },
+      spaces: 1,
+      floor_space: 4,
+    },
+    Machine { name: "Pack", cycle_seconds: 20 },
+  ]
+}
+
+test "every breakdown ruins a part unless the file says otherwise" {
+  expect parse("{header}\nSaw,30,1,2,,")[0].reliability.scrap_percent == 100.0
+}
+
+test "reads what a spreadsheet exports" {
+  text = "\u{feff}Floor_Space; Machine;spaces;cycle_seconds;failures_per_hour;repair_minutes\r\n"
+    + "0; Saw, large ;0; 30;0;0\r\n;;;;;\r\n"
+  expect parse(text) == [Machine { name: "Saw, large", cycle_seconds: 30 }]
+}
+
+test "accepts the ends of each range" {
+  expect parse("{header}\nA,1,3600,0.017,60000,60000\nB,60000,1e-300,1e308,0,0").size == 2
+}
+
+test "names the line and the column of a bad cell" {
+  (row, column) = each(
+    (",30,1,2,0,0,0", "machine"),
+    ("A,0,1,2,0,0,0", "cycle_seconds"),
+    ("A,2.5,1,2,0,0,0", "cycle_seconds"),
+    ("A,60001,1,2,0,0,0", "cycle_seconds"),
+    ("A,30,,2,0,0,0", "failures_per_hour"),
+    ("A,30,-1,2,0,0,0", "failures_per_hour"),
+    ("A,30,nan,2,0,0,0", "failures_per_hour"),
+    ("A,30,3601,2,0,0,0", "failures_per_hour"),
+    ("A,30,1,,0,0,0", "repair_minutes"),
+    ("A,30,1,0.01,0,0,0", "repair_minutes"),
+    ("A,30,1,inf,0,0,0", "repair_minutes"),
+    ("A,30,0,-2,0,0,0", "repair_minutes"),
+    ("A,30,1,2,-1,0,0", "spaces"),
+    ("A,30,1,2,0,60001,0", "floor_space"),
+    ("A,30,1,2,0,0,101", "scrap_percent"),
+  )
+  expect refusal("{header},scrap_percent\n{row}").starts_with("line 2: {column} must be ")
+}
+
+test "refuses a file that doesn't describe a line" {
+  expect refusal("") == "the first row needs a column named machine"
+  expect refusal(header) == "no machines are listed"
+  expect refusal("{header},scrap\nA,1,0,0,0,0,5") == "unknown column \"scrap\""
+  expect refusal("{header}\nA,1,0,0,0")
+    == "a row has a different number of cells than the header, on line 2"
+  expect refusal("{header}\nA,1,0,0,3,2\nB,1,0,0,,")
+    == "line 2: spaces is 3, but floor_space only has room for 2"
+  expect refusal("{header}\nA,1,0,0,,\nA,1,0,0,,")
+    == "line 3: another machine is already named \"A\""
+  expect refusal("{header}\nA,1,0,0,,\nB,1,0,0,0,2")
+    == "floor_space is the room after a machine, so leave it blank for the last one"
+}
+
+test "a damaged file is read or refused, without a panic" (position: u8, new_byte: u8?) {
+  var bytes = concat([header, ",scrap_percent\n\"Saw\",30,1.5,2,1,4,25\nPack,20,0,,,,\n"])
+  index = Int(position) % bytes.size
+  if new_byte is some(byte) { bytes[index] = byte } else { bytes.truncate(index) }
+  _ = refusal(bytes.utf8_lossy())
+}
