@@ -1,0 +1,134 @@
+// One shift, simulated in the slow and obvious way. This defines how a line behaves.
+import ./breakdowns { Breakdown, Breakdowns }
+import ./line { Line, Machine }
+import ./shift { Outcome, Shift, Tally }
+
+// What a machine is holding.
+type Part = absent | needs_seconds(Int) | finished
+
+// A machine and the storage after it, partway through a shift.
+type Station {
+  part: Part = :absent,
+  stored: Size = 0,
+  breakdowns: Breakdowns,
+  next_breakdown: Breakdown,
+  worked_since_repair: Int = 0,
+  repair_left: Int = 0,
+  tally: Tally = Tally {},
+}
+
+fn Station.new(take breakdowns: Breakdowns) -> Station {
+  next_breakdown = breakdowns.next()
+  Station { breakdowns, next_breakdown }
+}
+
+fn Station.parts_held(self) -> Int {
+  @stored + if @part is :absent { 0 } else { 1 }
+}
+
+spec fn Station.parts_accounted_for(self) -> Int {
+  @stored + (if @part is :absent { 0 } else { 1 }) + @tally.scrapped
+}
+
+spec fn Station.seconds_spent(self) -> Int {
+  @tally.working + @tally.starved + @tally.blocked + @tally.broken
+}
+
+// Gives up a finished part, if there is one. Even a broken machine can be unloaded.
+fn Station.hand_over(edit self) -> Bool {
+  if @stored > 0 {
+    @stored -= 1
+  } else if @part is :finished {
+    @part = :absent
+  } else {
+    return false
+  }
+
+  true
+}
+
+fn Station.store_finished_part(edit self, machine: Machine) {
+  if @part is :finished and @stored < machine.spaces {
+    @part = :absent
+    @stored += 1
+  }
+}
+
+fn Station.wants_part(self) -> Bool { @part is :absent and @repair_left == 0 }
+
+fn Station.break_down(edit self) {
+  if @next_breakdown.ruins_part and @part is not :absent {
+    @part = :absent
+    @tally.scrapped += 1
+  }
+
+  @repair_left = @next_breakdown.repair_seconds
+  @worked_since_repair = 0
+  @next_breakdown = @breakdowns.next()
+}
+
+fn Station.spend_second(edit self) {
+  if @repair_left > 0 {
+    @tally.broken += 1
+    @repair_left -= 1
+    return
+  }
+
+  match @part {
+    :absent => @tally.starved += 1
+    :finished => @tally.blocked += 1
+    :needs_seconds(left) => {
+      @tally.working += 1
+      @part = if left == 1 { :finished } else { :needs_seconds(left - 1) }
+      @worked_since_repair += 1
+      if @worked_since_repair == @next_breakdown.work_seconds { @break_down() }
+    }
+  }
+}
+
+pub fn run_shift(line: Line, shift: Shift) -> Outcome {
+  // No part appears or vanishes.
+  claim result.started == result.finished + result.tallies.sum(t => t.scrapped) + result.on_line
+
+  // Each machine's seconds add up to the shift.
+  claim result.tallies.size == line.size
+  claim every t in result.tallies {
+    t.working + t.starved + t.blocked + t.broken == shift.seconds
+  }
+
+  var stations =
+    List.filled_by(line.size, at => Station.new(Breakdowns.new(line[at].reliability, at, shift)))
+  var started = 0, finished = 0
+  for second in 0..shift.seconds {
+    invariant started == finished + stations.sum(station => station.parts_accounted_for())
+    invariant every station in stations { station.seconds_spent() == second }
+
+    // Going backward lets a machine use room that the next one makes in the same second, and keeps
+    // a part from being worked on twice in one second.
+    for at in reverse 0..line.size {
+      invariant started == finished + stations.sum(station => station.parts_accounted_for())
+      invariant every i, station in stations {
+        station.seconds_spent() == if i < at { second } else { second + 1 }
+      }
+
+      stations[at].store_finished_part(line[at])
+
+      // The first machine never runs out of material.
+      if stations[at].wants_part() and (at == 0 or stations[at - 1].hand_over()) {
+        stations[at].part = :needs_seconds(line[at].cycle_seconds)
+        if at == 0 { started += 1 }
+      }
+
+      stations[at].spend_second()
+    }
+
+    if stations[line.size - 1].hand_over() { finished += 1 }
+  }
+
+  Outcome {
+    started,
+    finished,
+    on_line: stations.sum(station => station.parts_held()),
+    tallies: stations.map(station => station.tally),
+  }
+}

@@ -1,0 +1,59 @@
+import sim
+import ./samples { any_line, fragile, shift_of, steady }
+
+test "a balanced line loses time only while it fills" {
+  expect run_shift([steady(10), steady(10)], shift_of(100)) == Outcome {
+    started: 10,
+    finished: 9,
+    on_line: 1,
+    tallies: [Tally { working: 100 }, Tally { working: 90, starved: 10 }],
+  }
+}
+
+// The first machine works in seconds 1 to 8, by which time it has one part in the second machine,
+// two in storage and one in hand. Then it makes one more each time that a part is taken.
+test "a slow machine blocks the one before it, and starves the one after it" {
+  expect run_shift([steady(2, spaces: 2), steady(10), steady(1)], shift_of(30)) == Outcome {
+    started: 6,
+    finished: 2,
+    on_line: 4,
+    tallies: [
+      Tally { working: 12, blocked: 18 },
+      Tally { working: 28, starved: 2 },
+      Tally { working: 2, starved: 28 },
+    ],
+  }
+}
+
+test "a breakdown ruins the part, even in its last second" {
+  expect run_shift([fragile(each(1, 3), scrap_percent: 100.0)], shift_of(12)) == Outcome {
+    started: 6,
+    finished: 0,
+    on_line: 0,
+    tallies: [Tally { working: 6, broken: 6, scrapped: 6 }],
+  }
+}
+
+test "work on a part that survives a breakdown carries on after the repair" {
+  expect run_shift([fragile(3, scrap_percent: 0.0)], shift_of(14))
+    == Outcome { started: 3, finished: 2, on_line: 1, tallies: [Tally { working: 7, broken: 7 }] }
+}
+
+test "the line never holds more than fits, or outruns a machine" (seed: Int, seconds: u8) {
+  line = any_line()
+  outcome = run_shift(line, Shift { seconds: 1 + Int(seconds), seed, number: 0 })
+  expect 0 <= outcome.on_line <= line.sum(machine => 1 + Int(machine.spaces))
+  for at, machine in line {
+    expect outcome.finished * machine.cycle_seconds <= outcome.tallies[at].working
+  }
+}
+
+test "another space never lowers a shift's output" (seed: Int) {
+  line = any_line()
+  shift = Shift { seconds: 200, seed, number: 0 }
+  at = Sim.below(line.size)
+  var roomier = copy line
+  roomier[at].floor_space += 1
+  roomier[at].spaces += 1
+  expect run_shift(roomier, shift).finished >= run_shift(line, shift).finished
+}

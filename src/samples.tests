@@ -1,0 +1,42 @@
+// Lines and shifts for the other tests.
+import sim
+import ./line { Line, Machine, Reliability }
+import ./shift { Shift, ShiftSeconds }
+
+pub fn shift_of(seconds: ShiftSeconds) -> Shift { Shift { seconds, seed: 1, number: 0 } }
+
+// A machine that never fails.
+pub fn steady(cycle_seconds: Int, spaces: Int = 0) -> Machine {
+  Machine { name: "steady", cycle_seconds, spaces, floor_space: spaces }
+}
+
+// A machine that breaks after every second of work, and is repaired in one.
+pub fn fragile(cycle_seconds: Int, scrap_percent: F64) -> Machine {
+  reliability = Reliability { failures_per_hour: 3600.0, mean_repair_seconds: 1.0, scrap_percent }
+  Machine { name: "fragile", cycle_seconds, reliability }
+}
+
+// A short line on which a lot happens in a minute or two.
+pub fn any_line() -> Line {
+  size = 1 + Sim.below(4)
+  var machines = List<Machine>()
+  for at in 0..size {
+    reliability = Reliability {
+      failures_per_hour: sim.one_of([200.0, 0.0, 60.0, 900.0, 3600.0]),
+      mean_repair_seconds: sim.one_of([5.0, 1.0, 2.0, 20.0]),
+      scrap_percent: sim.one_of([50.0, 0.0, 100.0]),
+    }
+
+    floor_space = if at == size - 1 { 0 } else { Sim.below(4) }
+    spaces = Sim.below(floor_space + 1)
+    machines.push(Machine {
+      name: "m{at}",
+      cycle_seconds: 1 + Sim.below(5),
+      reliability,
+      spaces,
+      floor_space,
+    })
+  }
+
+  machines
+}
