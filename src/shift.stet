@@ -24,3 +24,26 @@ pub fn Tally.seconds(self) -> Int { @working + @starved + @blocked + @broken }
 pub data Outcome { started: Int, finished: Int, on_line: Int, tallies: List<Tally> }
 
 pub fn Outcome.scrapped(self) -> Int { @tallies.sum(tally => tally.scrapped) }
+
+// Says whether every part and every second is accounted for.
+pub fn Outcome.adds_up(self, seconds: Int) -> Bool {
+  @started == @finished + @scrapped() + @on_line
+    and @tallies.all(tally => tally.seconds() == seconds)
+}
+
+// Adds in another shift of the same line.
+pub fn Outcome.add(edit self, other: Outcome) {
+  require @tallies.size == other.tallies.size
+
+  @started += other.started
+  @finished += other.finished
+  @on_line += other.on_line
+  for at, more in other.tallies {
+    edit tally = @tallies[at]
+    tally.working += more.working
+    tally.starved += more.starved
+    tally.blocked += more.blocked
+    tally.broken += more.broken
+    tally.scrapped += more.scrapped
+  }
+}

@@ -1,0 +1,45 @@
+import ./line { Machine, Reliability }
+import ./samples { any_line, shift_of, steady }
+
+test "the results are those of each shift, in order" (seed: Int, count: u8) {
+  line = any_line()
+  trial = Trial { shift_seconds: 20, shifts: 1 + Int(count) % 70, seed }
+  outcomes = List.filled_by(trial.shifts, number => plain.run_shift(line, Shift {
+    seconds: 20,
+    seed,
+    number,
+  }))
+
+  tallies = List.filled_by(line.size, at => Tally {
+    working: outcomes.sum(o => o.tallies[at].working),
+    starved: outcomes.sum(o => o.tallies[at].starved),
+    blocked: outcomes.sum(o => o.tallies[at].blocked),
+    broken: outcomes.sum(o => o.tallies[at].broken),
+    scrapped: outcomes.sum(o => o.tallies[at].scrapped),
+  })
+
+  expect trial.run(line) == Results {
+    total: Outcome {
+      started: outcomes.sum(o => o.started),
+      finished: outcomes.sum(o => o.finished),
+      on_line: outcomes.sum(o => o.on_line),
+      tallies,
+    },
+    finished_by_shift: outcomes.map(o => o.finished),
+  }
+}
+
+test "a lost part or second is noticed" {
+  right = plain.run_shift([steady(3), steady(4)], shift_of(20))
+  expect right.adds_up(20)
+  expect not right.adds_up(21)
+  expect not Outcome { ..right, finished: right.finished - 1 }.adds_up(20)
+}
+
+// It works for 30 seconds between repairs of 10, so it's broken a quarter of the time.
+test "a lone machine's downtime is what theory says" {
+  reliability = Reliability { failures_per_hour: 120.0, mean_repair_seconds: 10.0 }
+  trial = Trial { shift_seconds: 4000, shifts: 32, seed: 1 }
+  results = trial.run([Machine { name: "saw", cycle_seconds: 5, reliability }])
+  expect (results.total.tallies[0].broken - 32_000).abs() < 2300  // Four standard errors.
+}
