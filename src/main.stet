@@ -4,10 +4,22 @@ import io
 import system
 import ./line { Line }
 import ./line_file
+import ./report
+import ./shift { longest_shift }
+import ./trial { ShiftCount, Trial }
+
+type ShiftLength = Duration where is_shift_length(it), "must be whole seconds, from 1s to 8760h"
+
+fn is_shift_length(length: Duration) -> Bool {
+  1 <= length.seconds() <= longest_shift and length == Duration.from_seconds(length.seconds())
+}
 
 // Simulates breakdowns on a production line, and finds where extra storage adds the most output.
 data Options {
   file: cli.FileOrDash,  // a CSV file with a row for each machine, or - for standard input
+  shift_length: ShiftLength = 8h,  // how long a shift lasts, such as 8h or 450m
+  shifts: ShiftCount = 1000,  // how many shifts to simulate
+  seed: Int = 1,  // chooses the random breakdowns
 }
 
 Options is cli.Cli { file as "FILE" }
@@ -31,7 +43,14 @@ fn main() -> u8 {
     }
   }
 
-  text = "{line.size.with_noun("machine", "machines")}\n"
+  trial = Trial {
+    shift_seconds: options.shift_length.seconds(),
+    shifts: options.shifts,
+    seed: options.seed,
+  }
+
+  text =
+    report.heading(trial) + "\n" + report.line_section("Today", line, trial.run(line), trial.shifts)
   io.with_stdout(add => add(text)) catch e {
     return report_error(3, "the output is incomplete: {e}")
   }

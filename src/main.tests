@@ -8,10 +8,41 @@ fn with_tool(scene: fn()) {
   scenarios.run(main, autostart: false, files: [("steady.csv", steady_line)], scene)
 }
 
-test "reads a file or standard input" with scenarios {
+const quick = "--shift-length 100s --shifts 2"
+
+test "reports each machine's lost time, from a file or standard input" with scenarios {
+  expected = """
+    Simulated 2 shifts of 100s, with seed 1.
+
+    Today: 4.00 parts a shift
+
+    Machine  Spaces  Working  Starved  Blocked  Broken  Time lost  Scrapped
+    Saw      1 of 3      70s       0s      30s      0s      30.0%      0.00
+    Drill    0 of 3      90s      10s       0s      0s      10.0%      0.00
+    Pack          -      20s      80s       0s      0s      80.0%      0.00
+
+    Parts in all shifts: 14 started = 8 finished + 0 scrapped + 6 on the line
+
+    """
   with_tool(() => {
-    expect run_command("steady.csv") == CommandResult { stdout: "3 machines\n" }
-    expect run_command("-", input: steady_line) == run_command("steady.csv")
+    expect run_command("steady.csv {quick}") == CommandResult { stdout: expected }
+    expect run_command("- {quick}", input: steady_line) == CommandResult { stdout: expected }
+  })
+}
+
+test "an option that's out of range exits with 2" with scenarios {
+  (option, value) = each(
+    ("--shift-length", "0s"),
+    ("--shift-length", "1.5s"),
+    ("--shift-length", "8761h"),
+    ("--shift-length", "8"),
+    ("--shifts", "0"),
+    ("--shifts", "1000001"),
+  )
+  with_tool(() => {
+    refused = run_command("steady.csv {option} {value}")
+    expect refused.exit_code == 2 and refused.stdout == ""
+    expect refused.stderr.contains(option)
   })
 }
 
@@ -29,7 +60,7 @@ test "a mistake in the file exits with 1, and a missing file with 2" with scenar
 
 test "a reader that goes away ends the tool with 141" with scenarios {
   with_tool(() => {
-    process = start_command("steady.csv")
+    process = start_command("steady.csv {quick}")
     process.close_output()
     expect process.wait_for_exit(1m) == 141
   })

@@ -21,7 +21,7 @@ expect_text() {
 example=$(dirname "$0")/../examples/brackets.csv
 
 expect_exit 0 "$PROGRAM" "$example"
-expect_text out '5 machines'
+expect_text out 'Simulated 1,000 shifts of 28,800s'
 
 expect_exit 2 "$PROGRAM" missing
 expect_text err 'no such file or folder'

@@ -1,0 +1,72 @@
+// Words the results for a supervisor.
+import unicode
+import ./line { Line }
+import ./shift { Tally }
+import ./trial { Results, ShiftCount, Trial }
+
+// The margin of error uses the normal distribution, which is too hopeful for fewer shifts.
+const fewest_shifts_for_margin = 30
+
+// Gives the mean of one count for each shift, and its 95% margin of error.
+fn estimate(counts: [Int]) -> Text {
+  shifts = F64(counts.size)
+  mean = F64(counts.sum()) / shifts
+  if counts.size < fewest_shifts_for_margin { return mean.to_fixed(2) }
+
+  variance = counts.sum(count => (F64(count) - mean).powi(2)) / (shifts - 1.0)
+  margin = 1.96 * (variance / shifts).sqrt()
+  "{mean.to_fixed(2)} ± {margin.to_fixed(2)}"
+}
+
+fn rounded_mean(total: Int, shifts: ShiftCount) -> Int {
+  (2 * total + shifts).floor_div(2 * shifts)
+}
+
+// Returns the working, starved, blocked and broken seconds of an average shift. It rounds their
+// running totals, since rounding each by itself could gain or lose a second.
+fn mean_seconds(total: Tally, shifts: ShiftCount) -> [Int; 4] {
+  claim every shift_seconds: Int {
+    if total.working + total.starved + total.blocked + total.broken == shifts * shift_seconds {
+      result[0] + result[1] + result[2] + result[3] == shift_seconds
+    }
+  }
+
+  to_working = rounded_mean(total.working, shifts)
+  to_starved = rounded_mean(total.working + total.starved, shifts)
+  to_blocked = rounded_mean(total.working + total.starved + total.blocked, shifts)
+  to_broken = rounded_mean(total.seconds(), shifts)
+  [to_working, to_starved - to_working, to_blocked - to_starved, to_broken - to_blocked]
+}
+
+fn percent(part: Int, whole: Int) -> Text { "{(100.0 * F64(part) / F64(whole)).to_fixed(1)}%" }
+
+fn machine_table(line: Line, tallies: [Tally], shifts: ShiftCount) -> Text {
+  var rows: List<List<Text>> = [
+    ["Machine", "Spaces", "Working", "Starved", "Blocked", "Broken", "Time lost", "Scrapped"],
+  ]
+  for at, machine in line {
+    tally = tallies[at]
+    spaces = if at == line.size - 1 { "-" } else { "{machine.spaces} of {machine.floor_space}" }
+    var row: List<Text> = [machine.name, spaces]
+    for seconds in mean_seconds(tally, shifts) { row.push("{seconds.with_commas()}s") }
+    row.push(percent(tally.seconds() - tally.working, tally.seconds()))
+    row.push((F64(tally.scrapped) / F64(shifts)).to_fixed(2))
+    rows.push(row)
+  }
+
+  unicode.format_table(rows, [:left, :right, :right, :right, :right, :right, :right, :right])
+}
+
+pub fn heading(trial: Trial) -> Text {
+  shifts = trial.shifts.with_noun("shift", "shifts")
+  "Simulated {shifts} of {trial.shift_seconds.with_commas()}s, with seed {trial.seed}.\n"
+}
+
+pub fn line_section(title: Str, line: Line, results: Results, shifts: ShiftCount) -> Text {
+  total = results.total
+  "{title}: {estimate(results.finished_by_shift)} parts a shift\n\n"
+    + machine_table(line, total.tallies, shifts)
+    + "\nParts in all shifts: {total.started.with_commas()} started"
+    + " = {total.finished.with_commas()} finished + {total.scrapped().with_commas()} scrapped"
+    + " + {total.on_line.with_commas()} on the line\n"
+}

@@ -1,0 +1,15 @@
+// Half of the counts are 9 above the mean and half are 9 below, so the margin is 1.96 * 9 / √81.
+expect estimate(List.filled_by(82, at => 91 + 18 * (at % 2))) == "100.00 ± 1.96"
+expect estimate(List.filled(30, 7)) == "7.00 ± 0.00"
+expect estimate([1, 2]) == "1.50"
+
+// Rounding each by itself would make this shift of 2 seconds last 4.
+expect mean_seconds(Tally { working: 1, starved: 1, blocked: 1, broken: 1 }, 2) == [1, 0, 1, 0]
+
+test "each time is shown to within a second" (totals: [u16; 4], count: u8) {
+  shifts = 1 + Int(count)
+  tally = Tally { working: totals[0], starved: totals[1], blocked: totals[2], broken: totals[3] }
+  for at, shown in mean_seconds(tally, shifts) {
+    expect (shown * shifts - totals[at]).abs() < shifts
+  }
+}
