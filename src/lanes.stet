@@ -8,7 +8,8 @@ import ./breakdowns { Breakdown, Breakdowns }
 import ./line { Line, Machine }
 import ./shift { Outcome, Shift, Tally, most_shifts }
 
-pub const lanes = 32
+const lanes = 32
+pub const batch_size = lanes  // How many shifts `run_shifts` simulates.
 
 type Row = [u16; lanes]
 

@@ -20,6 +20,7 @@ data Options {
   shift_length: ShiftLength = 8h,  // how long a shift lasts, such as 8h or 450m
   shifts: ShiftCount = 1000,  // how many shifts to simulate
   seed: Int = 1,  // chooses the random breakdowns
+  plain: Bool,  // simulate one shift at a time, without SIMD: much slower, with the same report
 }
 
 Options is cli.Cli { file as "FILE" }
@@ -47,6 +48,7 @@ fn main() -> u8 {
     shift_seconds: options.shift_length.seconds(),
     shifts: options.shifts,
     seed: options.seed,
+    engine: if options.plain { :plain_runs } else { :simd_lanes },
   }
 
   text =

@@ -1,12 +1,21 @@
 // Runs a line through many shifts, on all cores.
 import parallel
+import ./lanes
 import ./line { Line }
 import ./plain
 import ./shift { Outcome, Shift, ShiftSeconds, Tally, most_shifts }
 
 pub type ShiftCount = Int where 1 <= it <= most_shifts
 
-pub data Trial { shift_seconds: ShiftSeconds, shifts: ShiftCount, seed: Int }
+// Both give the same results.
+pub type Engine = simd_lanes | plain_runs
+
+pub data Trial {
+  shift_seconds: ShiftSeconds,
+  shifts: ShiftCount,
+  seed: Int,
+  engine: Engine = :simd_lanes,
+}
 
 pub data Results { total: Outcome, finished_by_shift: List<Int> }
 
@@ -26,17 +35,27 @@ fn Results.join(edit self, take later: Results) {
   @finished_by_shift.append(later.finished_by_shift)
 }
 
-// How many pieces the shifts are split into, for the cores to share.
-const pieces = 64
+// A batch is as many shifts as there are lanes, but the last one may be short.
+fn Trial.run_batch(self, line: Line, batch: Size) -> List<Outcome> {
+  first = Shift { seconds: @shift_seconds, seed: @seed, number: batch * lanes.batch_size }
+  count = min(lanes.batch_size, @shifts - first.number)
+  match @engine {
+    :simd_lanes => copy lanes.run_shifts(line, first)[..count]
+    :plain_runs =>
+      List.filled_by(count, k => plain.run_shift(line, Shift { ..first, number: first.number + k }))
+  }
+}
+
+// How many groups the batches are split into, for the cores to share.
+const groups = 64
 
 pub fn Trial.run(self, line: Line) -> Results {
   parallel.fold(
-    @shifts,
-    pieces,
+    @shifts.ceil_div(lanes.batch_size),
+    groups,
     Results.empty(line),
-    (edit results, number) => {
-      shift = Shift { seconds: @shift_seconds, seed: @seed, number }
-      results.add_shift(plain.run_shift(line, shift), @shift_seconds)
+    (edit results, batch) => {
+      for outcome in @run_batch(line, batch) { results.add_shift(outcome, @shift_seconds) }
     },
     (edit results, take later) => results.join(later),
   )

@@ -1,9 +1,9 @@
 import ./line { Machine, Reliability }
 import ./samples { any_line, shift_of, steady }
 
-test "the results are those of each shift, in order" (seed: Int, count: u8) {
+test "the results are those of each shift, in order" (seed: Int, count: u8, engine: Engine) {
   line = any_line()
-  trial = Trial { shift_seconds: 20, shifts: 1 + Int(count) % 70, seed }
+  trial = Trial { shift_seconds: 20, shifts: 1 + Int(count) % 70, seed, engine }
   outcomes = List.filled_by(trial.shifts, number => plain.run_shift(line, Shift {
     seconds: 20,
     seed,
@@ -42,4 +42,10 @@ test "a lone machine's downtime is what theory says" {
   trial = Trial { shift_seconds: 4000, shifts: 32, seed: 1 }
   results = trial.run([Machine { name: "saw", cycle_seconds: 5, reliability }])
   expect (results.total.tallies[0].broken - 32_000).abs() < 2300  // Four standard errors.
+}
+
+test "the most shifts that are allowed" {
+  trial = Trial { shift_seconds: 3, shifts: most_shifts, seed: 1 }
+  expect trial.run_batch([steady(1)], most_shifts.ceil_div(lanes.batch_size) - 1).size
+    == lanes.batch_size
 }

@@ -23,6 +23,25 @@ example=$(dirname "$0")/../examples/brackets.csv
 expect_exit 0 "$PROGRAM" "$example"
 expect_text out 'Simulated 1,000 shifts of 28,800s'
 
+# Only the built program uses real vector instructions, so compare them with plain runs here.
+expect_same_as_plain() {
+  expect_exit 0 "$PROGRAM" --plain "$@"
+  mv out plain
+  expect_exit 0 "$PROGRAM" "$@"
+  diff plain out
+}
+
+expect_same_as_plain "$example" --shifts 70 --seed -5
+
+cat > extreme.csv <<END
+machine,cycle_seconds,failures_per_hour,repair_minutes,spaces,floor_space,scrap_percent
+fills storage,1,0,,59999,60000,
+always breaks,2,3600,0.017,0,2,10
+long repairs,3,0.1,2000,40000,60000,50
+longest cycle,60000,0.05,1,,,50
+END
+expect_same_as_plain extreme.csv --shifts 33 --shift-length 100h
+
 expect_exit 2 "$PROGRAM" missing
 expect_text err 'no such file or folder'
 
