@@ -19,6 +19,16 @@ pub data Trial {
 
 pub data Results { total: Outcome, finished_by_shift: List<Int> }
 
+// How many more parts each shift finished than it did in `before`.
+pub fn Results.gain_over(self, before: Results) -> List<Int> {
+  require @finished_by_shift.size == before.finished_by_shift.size
+
+  List.filled_by(
+    @finished_by_shift.size,
+    at => @finished_by_shift[at] - before.finished_by_shift[at],
+  )
+}
+
 fn Results.empty(line: Line) -> Results {
   tallies = List.filled(line.size, Tally {})
   Results { total: Outcome { started: 0, finished: 0, on_line: 0, tallies }, finished_by_shift: [] }

@@ -1,0 +1,74 @@
+import ./line { Machine, Reliability }
+import ./plain
+import ./samples { any_line, steady }
+import ./shift { Shift }
+
+fn plain_output(line: Line, trial: Trial) -> List<Int> {
+  List.filled_by(trial.shifts, number => {
+    plain.run_shift(line, Shift { seconds: trial.shift_seconds, seed: trial.seed, number }).finished
+  })
+}
+
+// Replays the plan, and tries every other place for each space with plain runs.
+test "each space goes where it helps most, until none helps" (seed: Int, count: u8) {
+  line = any_line()
+  trial = Trial { shift_seconds: 80, shifts: 3, seed }
+  found = plan(line, Int(count) % 5, trial)
+  expect found.today.finished_by_shift == plain_output(line, trial)
+
+  var layout = copy line
+  for step_number in 0..=found.steps.size {
+    before = plain_output(layout, trial)
+    var gains = List<Int>()
+    for at, machine in layout {
+      var other = copy layout
+      if machine.spaces < machine.floor_space { other[at].spaces += 1 }
+      gains.push(plain_output(other, trial).sum() - before.sum())
+    }
+
+    step = found.steps.get(step_number) else {
+      expect found.ending is :all_added or gains.max() == 0
+      break
+    }
+
+    expect gains[step.after] > 0 and gains.max() == gains[step.after]
+    expect gains.find(gains[step.after]) == step.after
+    layout[step.after].spaces += 1
+    after = plain_output(layout, trial)
+    expect step.gain_by_shift == List.filled_by(3, at => after[at] - before[at])
+  }
+
+  expect found.new_line == layout
+  expect found.new_results.finished_by_shift == plain_output(layout, trial)
+  if found.ending is not :all_added {
+    expect (found.ending is :floor_is_full)
+      == layout.all(machine => machine.spaces == machine.floor_space)
+  }
+}
+
+const ten_minutes = Trial { shift_seconds: 600, shifts: 32, seed: 1 }
+
+fn unreliable(floor_space: Int) -> Machine {
+  reliability = Reliability { failures_per_hour: 60.0, mean_repair_seconds: 20.0 }
+  Machine { name: "unreliable", cycle_seconds: 5, reliability, floor_space }
+}
+
+fn roomy(cycle_seconds: Int) -> Machine { Machine { ..steady(cycle_seconds), floor_space: 9 } }
+
+test "spaces go between the two machines that hold each other up" {
+  found = plan([roomy(1), unreliable(floor_space: 9), unreliable(floor_space: 0)], 3, ten_minutes)
+  expect found.steps.map(step => step.after) == [1, 1, 1]
+  expect found.ending == :all_added
+}
+
+test "it stops when the floor is full" {
+  found =
+    plan([unreliable(floor_space: 2), unreliable(floor_space: 0)], Size.largest(), ten_minutes)
+  expect found.steps.size == 2 and found.ending == :floor_is_full
+  expect plan([unreliable(floor_space: 0)], 1, ten_minutes).ending == :floor_is_full
+}
+
+test "storage is no help to a line that never breaks down" {
+  found = plan([roomy(3), roomy(7), steady(5)], 3, ten_minutes)
+  expect found.steps.is_empty() and found.ending == :no_space_helps
+}
