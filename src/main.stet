@@ -4,6 +4,7 @@ import io
 import system
 import ./line { Line }
 import ./line_file
+import ./planner
 import ./report
 import ./shift { longest_shift }
 import ./trial { ShiftCount, Trial }
@@ -17,6 +18,7 @@ fn is_shift_length(length: Duration) -> Bool {
 // Simulates breakdowns on a production line, and finds where extra storage adds the most output.
 data Options {
   file: cli.FileOrDash,  // a CSV file with a row for each machine, or - for standard input
+  add: Size = 5,  // the most storage spaces to add
   shift_length: ShiftLength = 8h,  // how long a shift lasts, such as 8h or 450m
   shifts: ShiftCount = 1000,  // how many shifts to simulate
   seed: Int = 1,  // chooses the random breakdowns
@@ -51,8 +53,7 @@ fn main() -> u8 {
     engine: if options.plain { :plain_runs } else { :simd_lanes },
   }
 
-  text =
-    report.heading(trial) + "\n" + report.line_section("Today", line, trial.run(line), trial.shifts)
+  text = report.describe(line, planner.plan(line, options.add, trial), trial)
   io.with_stdout(add => add(text)) catch e {
     return report_error(3, "the output is incomplete: {e}")
   }

@@ -1,6 +1,7 @@
 // Words the results for a supervisor.
 import unicode
 import ./line { Line }
+import ./planner { Ending, Plan, Step }
 import ./shift { Tally }
 import ./trial { Results, ShiftCount, Trial }
 
@@ -11,6 +12,7 @@ const fewest_shifts_for_margin = 30
 fn estimate(counts: [Int]) -> Text {
   shifts = F64(counts.size)
   mean = F64(counts.sum()) / shifts
+  if 0.0 < mean < 0.01 { return "under 0.01" }
   if counts.size < fewest_shifts_for_margin { return mean.to_fixed(2) }
 
   variance = counts.sum(count => (F64(count) - mean).powi(2)) / (shifts - 1.0)
@@ -57,16 +59,58 @@ fn machine_table(line: Line, tallies: [Tally], shifts: ShiftCount) -> Text {
   unicode.format_table(rows, [:left, :right, :right, :right, :right, :right, :right, :right])
 }
 
-pub fn heading(trial: Trial) -> Text {
+fn heading(trial: Trial) -> Text {
   shifts = trial.shifts.with_noun("shift", "shifts")
   "Simulated {shifts} of {trial.shift_seconds.with_commas()}s, with seed {trial.seed}.\n"
 }
 
-pub fn line_section(title: Str, line: Line, results: Results, shifts: ShiftCount) -> Text {
+fn line_section(title: Str, line: Line, results: Results, shifts: ShiftCount) -> Text {
   total = results.total
   "{title}: {estimate(results.finished_by_shift)} parts a shift\n\n"
     + machine_table(line, total.tallies, shifts)
     + "\nParts in all shifts: {total.started.with_commas()} started"
     + " = {total.finished.with_commas()} finished + {total.scrapped().with_commas()} scrapped"
     + " + {total.on_line.with_commas()} on the line\n"
+}
+
+fn step_table(line: Line, steps: [Step]) -> Text {
+  var rows: List<List<Text>> = [["Space", "Between", "Extra parts a shift"]]
+  for at, step in steps {
+    gap = "{line[step.after].name} and {line[step.after + 1].name}"
+    rows.push(["{at + 1}", gap, estimate(step.gain_by_shift)])
+  }
+
+  unicode.format_table(rows, [:right, :left, :right])
+}
+
+table ending_note(ending: Ending) -> Str {
+  :all_added      => ""
+  :floor_is_full  => "\nThere's no floor space for another storage space.\n"
+  :no_space_helps => "\nOne more storage space would add no output, wherever it fits.\n"
+}
+
+fn total_gain(plan: Plan) -> Text {
+  before = plan.today.total.finished
+  share = if before == 0 {
+    ""
+  } else {
+    " (+{percent(plan.new_results.total.finished - before, before)})"
+  }
+
+  "Gain: {estimate(plan.new_results.gain_over(plan.today))} parts a shift{share}\n"
+}
+
+pub fn describe(line: Line, plan: Plan, trial: Trial) -> Text {
+  today = heading(trial) + "\n" + line_section("Today", line, plan.today, trial.shifts)
+  if plan.steps.is_empty() { return today + ending_note(plan.ending) }
+
+  title = "With {plan.steps.size.with_noun("more space", "more spaces")}"
+  today
+    + "\nAdd storage in this order:\n\n"
+    + step_table(line, plan.steps)
+    + ending_note(plan.ending)
+    + "\n"
+    + line_section(title, plan.new_line, plan.new_results, trial.shifts)
+    + "\n"
+    + total_gain(plan)
 }

@@ -2,6 +2,7 @@
 expect estimate(List.filled_by(82, at => 91 + 18 * (at % 2))) == "100.00 ± 1.96"
 expect estimate(List.filled(30, 7)) == "7.00 ± 0.00"
 expect estimate([1, 2]) == "1.50"
+expect estimate(List.filled(999, 0) + [1]) == "under 0.01"
 
 // Rounding each by itself would make this shift of 2 seconds last 4.
 expect mean_seconds(Tally { working: 1, starved: 1, blocked: 1, broken: 1 }, 2) == [1, 0, 1, 0]
