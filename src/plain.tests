@@ -57,3 +57,74 @@ test "another space never lowers a shift's output" (seed: Int) {
   roomier[at].spaces += 1
   expect run_shift(roomier, shift).finished >= run_shift(line, shift).finished
 }
+
+// A model that follows each part down the line and works out its times, with no ticking clock.
+type Timetable {
+  breakdowns: Breakdowns,
+  next: Breakdown,
+  worked: Int = 0,
+  free_at: Int = 0,
+  start_times: List<Int> = [],
+  good_parts: Int = 0,
+}
+
+// Returns when the part is finished, or none if it's ruined.
+fn Timetable.work_on_part(edit self, start: Int, cycle_seconds: Int) -> Int? {
+  @start_times.push(start)
+  @free_at = start
+  var needed = cycle_seconds, finished_at = start
+  while needed > 0 {
+    stint = min(needed, @next.work_seconds - @worked)
+    needed -= stint
+    @worked += stint
+    @free_at += stint
+    finished_at = @free_at
+    if @worked == @next.work_seconds {
+      breakdown = replace(edit @next, @breakdowns.next())
+      @worked = 0
+      @free_at += breakdown.repair_seconds
+      if breakdown.ruins_part { return none }
+    }
+  }
+
+  @good_parts += 1
+  finished_at
+}
+
+fn started_and_finished(line: Line, shift: Shift) -> (Int, Int) {
+  var tables = List.filled_by(line.size, at => {
+    var breakdowns = Breakdowns.new(line[at].reliability, at, shift)
+    next = breakdowns.next()
+    Timetable { breakdowns, next }
+  })
+
+  var finished = 0
+  while tables[0].free_at < shift.seconds {
+    var arrival: Int? = 0
+    for at, machine in line {
+      arrived = arrival else break
+
+      // A machine can't start until the next one has taken all the parts that storage can't hold.
+      excess = tables[at].good_parts - machine.spaces
+      room_at = if excess > 0 and at + 1 < line.size {
+        tables[at + 1].start_times[excess - 1]
+      } else {
+        0
+      }
+
+      start = max(max(arrived, room_at), tables[at].free_at)
+      arrival = tables[at].work_on_part(start, machine.cycle_seconds)
+    }
+
+    if arrival is some(time) and time <= shift.seconds { finished += 1 }
+  }
+
+  (tables[0].start_times.count(time => time < shift.seconds), finished)
+}
+
+test "agrees with a timetable of each part" (seed: Int, seconds: u8) {
+  line = any_line()
+  shift = Shift { seconds: 1 + Int(seconds), seed, number: 0 }
+  outcome = run_shift(line, shift)
+  expect (outcome.started, outcome.finished) == started_and_finished(line, shift)
+}
