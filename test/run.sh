@@ -23,7 +23,7 @@ example=$(dirname "$0")/../examples/brackets.csv
 expect_exit 0 "$PROGRAM" "$example"
 expect_text out 'Simulated 1,000 shifts of 28,800s'
 
-# Only the built program uses real vector instructions, so compare them with plain runs here.
+# Only an optimized build uses real vector instructions, so compare them with plain runs here.
 expect_same_as_plain() {
   expect_exit 0 "$PROGRAM" --plain "$@"
   mv out plain
@@ -41,6 +41,14 @@ long repairs,3,0.1,2000,40000,60000,50
 longest cycle,60000,0.05,1,,,50
 END
 expect_same_as_plain extreme.csv --shifts 33 --shift-length 100h
+
+# One core gives the same report as all of them.
+if command -v taskset > /dev/null; then
+  "$PROGRAM" "$example" --shifts 200 > all_cores
+  first_core=$(taskset -cp $$ | sed 's/.*: *//; s/[-,].*//')
+  expect_exit 0 taskset -c "$first_core" "$PROGRAM" "$example" --shifts 200
+  diff all_cores out
+fi
 
 expect_exit 2 "$PROGRAM" missing
 expect_text err 'no such file or folder'

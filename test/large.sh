@@ -1,0 +1,32 @@
+#!/bin/sh
+# Runs the built program, $PROGRAM, at each of its limits. The program checks each shift's parts
+# and seconds as it goes, so finishing at all shows that they add up.
+set -eu
+
+header=machine,cycle_seconds,failures_per_hour,repair_minutes,spaces,floor_space
+
+expect_text() {
+  grep -qF -- "$1" out || { echo "expected '$1', but got: $(cat out)"; exit 1; }
+}
+
+long_line() {
+  echo "$header"
+  for n in $(seq 2 "$1"); do echo "m$n,$((25 + n % 6)),1,3,1,4"; done
+  echo "last,30,1,3,,"
+}
+
+# The longest shift. The slower machine makes a part every 2 seconds, after waiting 1 for its first.
+printf '%s\nfast,1,0,,60000,60000\nslow,2,0,,,\n' "$header" > steady.csv
+"$PROGRAM" steady.csv --shift-length 8760h --shifts 1 > out
+expect_text '15,828,001 started = 15,767,999 finished + 0 scrapped + 60,002 on the line'
+
+# The most shifts.
+printf '%s\nsaw,2,200,0.1,0,1\npack,2,200,0.1,,\n' "$header" > jamming.csv
+"$PROGRAM" jamming.csv --shift-length 1m --shifts 1000000 > out
+expect_text 'With 1 more space:'
+
+# A long line, planned in full, and a very long one.
+long_line 30 | "$PROGRAM" - --shifts 64 --shift-length 1h > out
+expect_text 'With 5 more spaces:'
+long_line 5000 | "$PROGRAM" - --shifts 32 --shift-length 1h --add 0 > out
+expect_text m5000
