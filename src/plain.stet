@@ -101,6 +101,8 @@ pub fn run_shift(line: Line, shift: Shift) -> Outcome {
   var started = 0, finished = 0
   for second in 0..shift.seconds {
     invariant started == finished + stations.sum(station => station.parts_accounted_for())
+
+    // Every machine has counted each second so far exactly once.
     invariant every station in stations { station.seconds_spent() == second }
 
     // Going backward lets a machine use room that the next one makes in the same second, and keeps
