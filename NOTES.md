@@ -17,3 +17,16 @@
 4. I'm never told to add a space that doesn't fit on my floor, or more spaces than I asked for.
 5. Each space goes where it adds the most output, and I'm never told to add one that adds nothing.
 6. The same line, options and seed give me the same report, on any number of cores.
+
+## Other rules that a user would notice
+- The first machine never runs out of material, and the last one is never blocked.
+- Moving a part takes no time: the next machine can start on it in the second after it's finished.
+- A machine that has nowhere to put a finished part holds it, and is blocked until there's room.
+- A breakdown in a part's last second can still ruin it. A part that survives keeps the work done on
+  it, and if it's finished, it can move on while the machine is being repaired.
+- If two places for a space tie, the one nearer the start of the line gets it.
+- An average shift's seconds are each within a second of the exact figure.
+- With fewer than 30 shifts, no margin of error is shown.
+- Columns may come in any order and any case. An unknown column or a repeated machine name is
+  refused, and a blank row is skipped.
+- Cells may be separated by commas, semicolons, tabs or bars. Decimals are written with a point.

@@ -2,3 +2,109 @@
 
 Simulates breakdowns along a production line, and decides where a few extra storage spaces between
 machines would add the most output.
+
+## Running it
+
+Build it with `stet release -o out/bufferplan`, and give it a CSV file, or `-` for standard input:
+
+    out/bufferplan examples/brackets.csv
+
+It reports the line as it is today, then where to add spaces, and then the line with them added:
+
+    Add storage in this order:
+
+    Space  Between         Extra parts a shift
+        1  Weld and Paint          7.71 ± 0.24
+        2  Press and Weld          6.88 ± 0.22
+        3  Press and Weld          5.22 ± 0.19
+        4  Weld and Paint          5.04 ± 0.19
+        5  Press and Weld          4.15 ± 0.16
+
+    With 5 more spaces: 788.29 ± 2.42 parts a shift
+
+    Machine   Spaces  Working  Starved  Blocked  Broken  Time lost  Scrapped
+    Saw       2 of 6  21,403s       0s   6,662s    735s      25.7%      3.00
+    Press     4 of 8  22,756s     615s   3,937s  1,492s      21.0%     12.41
+    Weld      2 of 3  23,996s   1,240s   1,782s  1,782s      16.7%      4.97
+    Paint    1 of 10  22,990s   3,386s     462s  1,962s      20.2%      6.48
+    Pack           -  17,349s  10,571s       0s    880s      39.8%      0.00
+
+    Parts in all shifts: 825,006 started = 788,293 finished + 26,858 scrapped + 9,855 on the line
+
+    Gain: 29.01 ± 0.57 parts a shift (+3.8%)
+
+The table is for an average shift. A machine is *starved* when it has no part to work on, and
+*blocked* when it has nowhere to put a finished one. Each ± is a 95% margin for the simulation's
+randomness.
+
+| Option | Default | Meaning |
+|-|-|-|
+| `--add N` | 5 | The most spaces to add. It stops early if the floor is full, or no space helps. |
+| `--shift-length TIME` | 8h | Such as `7.5h` or `450m`, in whole seconds up to 8760h. |
+| `--shifts N` | 1000 | How many shifts to simulate, up to 1000000. |
+| `--seed N` | 1 | Chooses the random breakdowns. |
+| `--plain` | | Simulates one shift at a time, without SIMD. It's slower, with the same report. |
+
+It exits with 1 for a mistake in the file, 2 for a wrong option or a file that can't be read, and 3
+if its output was lost.
+
+## Describing a line
+
+The file has a row for each machine, in the order that parts visit them:
+
+    machine,cycle_seconds,failures_per_hour,repair_minutes,spaces,floor_space,scrap_percent
+    Saw,26,0.5,4,2,6,100
+    Press,28,2,2,1,8,100
+    Weld,30,1.5,3,0,3,50
+    Paint,29,1,5,1,10,100
+    Pack,22,3,1,,,0
+
+| Column | Meaning |
+|-|-|
+| `machine` | Its name. |
+| `cycle_seconds` | The time for one part, in whole seconds from 1 to 60000. |
+| `failures_per_hour` | Its average breakdowns per hour of work, from 0 to 3600. |
+| `repair_minutes` | Its average repair time. It may be blank if the machine never fails. |
+| `spaces` | The storage spaces after it today, each for one part. Blank means 0. |
+| `floor_space` | The most spaces that fit after it, counting today's, up to 60000. Blank means 0. |
+| `scrap_percent` | The share of its breakdowns that ruin the part. If it's blank or left out, it's 100. |
+
+Leave `spaces` and `floor_space` blank for the last machine.
+
+## How it works
+
+Each shift starts with an empty line. In every second, a working machine has the same chance of
+breaking, and a broken one has the same chance of being repaired. NOTES.md has the finer rules.
+
+For each space, the planner tries every gap that has room, on the same shifts with the same
+breakdowns, and keeps the best. It never takes a space back, so some other set of spaces could
+occasionally do better.
+
+src/plain.stet defines a shift, and src/lanes.stet runs 32 at once in 16-bit SIMD lanes. The time
+grows with the square of the number of machines. On four cores, with the default options:
+
+| Line | AVX-512 | AVX2 | `--plain` |
+|-|-|-|-|
+| The example's 5 machines | 0.16 s | 0.26 s | 3.5 s |
+| 20 machines | 2.8 s | 4.3 s | 97 s |
+
+## What's proved, checked and tested
+
+**Proved:**
+- In a plain run, parts started equal parts finished, scrapped or still on the line, and each
+  machine's working, starved, blocked and broken seconds add up to the shift.
+- A plan never exceeds the floor space, or the number of spaces that you asked for. It only finds
+  the floor full if it is.
+- Rounding a machine's four times to an average shift leaves them adding up to the shift.
+
+**Checked as it runs:** every shift, in a lane or not, has its parts and seconds added up. The
+program stops if they're wrong.
+
+**Only tested:**
+- Each SIMD lane gives exactly a plain run's results, and the report is the same on one core.
+- A plain run moves parts as it should. It's compared with cases worked by hand, and with a model
+  that follows each part.
+- Breakdowns come at the listed rates, and another space never lowers output.
+- Each space goes where it adds the most output. Listing the gaps with room and picking the highest
+  output are proved, but running the trials between those two steps isn't.
+- Reading the file, and printing the report and its margins.
