@@ -1,0 +1,160 @@
+// Vectors with one bit for each of 512 lanes, and counters that are built from them.
+//
+// A number is kept as several rows, lowest bit first, so one instruction works on the same bit of
+// every lane's number.
+
+pub const lanes = 512
+pub const words = lanes / 64
+
+pub type Lane = Int where 0 <= it < lanes
+pub type LaneCount = Int where 1 <= it <= lanes
+pub type Word = Int where 0 <= it < words
+pub type Row = [u64; words]
+
+pub const no_lanes: Row = [0; words]
+pub const all_lanes: Row = [u64.max_value(); words]
+
+pub inline fn row(word: fn(Word) -> u64) -> Row {
+  var result = [u64(0); words]
+  for k in 0..words { result[k] = word(k) }
+  result
+}
+
+// Returns 0 or 1.
+pub inline fn bit_of(bits: Row, lane: Lane) -> Int { Int((bits[lane >> 6] >> (lane & 63)) & 1) }
+
+// Flips a lane's bit if the lowest bit of `flag` is set. It has no branch to mispredict.
+pub inline fn flip_if(edit bits: Row, lane: Lane, flag: Int) {
+  bits[lane >> 6] ^= u64(flag & 1) <<% (lane & 63)
+}
+
+pub fn only_lane(lane: Lane) -> Row {
+  var bits = no_lanes
+  flip_if(edit bits, lane, 1)
+  bits
+}
+
+pub fn first_lanes(count: LaneCount) -> Row {
+  var bits = no_lanes
+  for lane in 0..count { flip_if(edit bits, lane, 1) }
+  bits
+}
+
+// Returns a bit for each word that has a lane set.
+pub inline fn words_in_use(bits: Row) -> u64 {
+  var used: u64 = 0
+  for k in 0..words {
+    used |= if bits[k] != 0 { u64(1) << k } else { 0 }
+  }
+
+  used
+}
+
+pub fn number_in(digits: [Row], lane: Lane) -> Int {
+  var number = 0
+  for digit in reverse digits { number = 2 * number + bit_of(digit, lane) }
+  number
+}
+
+// Adds 1 in the lanes of `ones`, and returns the lanes that overflowed.
+inline fn increment(edit digits: [Row], ones: Row) -> Row {
+  var carry = ones
+  for edit digit in digits {
+    before = digit
+    digit = row(k => before[k] ^ carry[k])
+    carry = row(k => before[k] & carry[k])
+  }
+
+  carry
+}
+
+// A counter touches only its lowest bits at each step. It has to be settled after every eighth
+// step, or sooner, which brings the higher bits up to date.
+const low_bits = 3
+pub const steps_between_settling = 1 << low_bits
+
+// Counts up to 2^25 - 1 in each lane, which is more than the seconds in the longest shift.
+pub type Total {
+  low: [Row; low_bits] = [no_lanes; low_bits],
+  carries: Row = no_lanes,
+  high: [Row; 22] = [no_lanes; 22],
+}
+
+pub fn Total.zero() -> Total { Total {} }
+
+pub inline fn Total.add(edit self, ones: Row) {
+  var carry = ones
+  for at in 0..low_bits {
+    before = @low[at]
+    @low[at] = row(k => before[k] ^ carry[k])
+    carry = row(k => before[k] & carry[k])
+  }
+
+  @carries = row(k => @carries[k] | carry[k])
+}
+
+// No lane has counted past `at_most`.
+pub inline fn Total.settle(edit self, at_most: Int) {
+  _ = increment(edit @high[..(at_most >> low_bits).bit_width()], @carries)
+  @carries = no_lanes
+}
+
+pub fn Total.in_lane(self, lane: Lane) -> Int {
+  number_in(@low, lane) + ((bit_of(@carries, lane) + number_in(@high, lane)) << low_bits)
+}
+
+// Counts down from at most 2047 in each lane. The high bits are in a byte for each lane, which is
+// quicker for scalar code to set.
+pub type Countdown {
+  low: [Row; low_bits] = [no_lanes; low_bits],
+  borrows: Row = no_lanes,
+  is_near: Row = no_lanes,  // The high bits are all zero.
+  high: [u8; lanes] = [0; lanes],
+}
+
+pub type CountdownStart = Int where 0 <= it < 256 << low_bits
+
+// Every lane starts out expired.
+pub fn Countdown.new() -> Countdown { Countdown { low: [all_lanes; low_bits] } }
+
+// Restarts a lane that has expired, and so has all its low bits set.
+pub inline fn Countdown.restart(edit self, lane: Lane, count: CountdownStart) {
+  for at in 0..low_bits { flip_if(edit @low[at], lane, ~count >> at) }
+  flip_if(edit @is_near, lane, Int(count >> low_bits == 0))
+  @high[lane] = u8(count >> low_bits)
+}
+
+// Subtracts 1 in the lanes of `ones`, and returns those that expired, because they were at zero.
+pub inline fn Countdown.step(edit self, ones: Row) -> Row {
+  var borrow = ones
+  for at in 0..low_bits {
+    before = @low[at]
+    @low[at] = row(k => before[k] ^ borrow[k])
+    borrow = row(k => ~before[k] & borrow[k])
+  }
+
+  was_near = @is_near
+  @borrows = row(k => @borrows[k] | (borrow[k] & ~was_near[k]))
+  @is_near = row(k => was_near[k] & ~borrow[k])
+  row(k => borrow[k] & was_near[k])
+}
+
+pub inline fn Countdown.settle(edit self) {
+  for word in 0..words {
+    borrows = @borrows[word]
+    var high = [u8(0); 64], are_zero: u64 = 0
+    for k in 0..64 { high[k] = @high[word * 64 + k] }
+    for k in 0..64 {
+      high[k] = if (borrows >> k) & 1 != 0 { high[k] -% 1 } else { high[k] }
+    }
+
+    for k in 0..64 { @high[word * 64 + k] = high[k] }
+    for k in 0..64 {
+      are_zero |= if high[k] == 0 { u64(1) << k } else { 0 }
+    }
+
+    @is_near[word] |= are_zero & borrows
+  }
+
+  @borrows = no_lanes
+}
