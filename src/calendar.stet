@@ -1,0 +1,67 @@
+// Holds 16-bit entries until their turn comes. Turns are numbered from 0, and taken in order.
+import hint
+
+const page_size = 31
+
+// One turn's entries, in a cache line.
+type Page { count: u16 = 0, entries: [u16; page_size] = [0; page_size] }
+
+type Postponed { turn: Int, entry: u16 }
+
+// The pages are reused in a circle. An entry is postponed if its page is full, or is still needed
+// for an earlier turn.
+pub type Calendar {
+  pages: List<Page>,
+  postponed: List<Postponed> = [],
+  first_postponed_turn: Int = Int.max_value(),
+}
+
+pub fn Calendar.new(pages: Size) -> Calendar {
+  require pages.is_power_of_two()
+
+  Calendar { pages: List.filled(pages, Page {}) }
+}
+
+// Books an entry for a turn after `now`, if `is_wanted`. That has no branch to mispredict.
+pub inline fn Calendar.book(edit self, now: Int, turn: Int, entry: u16, is_wanted: Bool = true) {
+  pages = @pages.size
+  edit page = @pages[turn & (pages - 1)]
+  count = page.count
+  if count < page_size and turn -% now < pages {
+    page.entries[count] = entry
+    page.count = count + u16(Int(is_wanted))
+  } else if is_wanted {
+    hint.cold_path()
+    @postpone(turn, entry)
+  }
+}
+
+fn Calendar.postpone(edit self, turn: Int, entry: u16) {
+  hint.no_inline()
+  @postponed.push(Postponed { turn, entry })
+  @first_postponed_turn = min(@first_postponed_turn, turn)
+}
+
+// Returns the postponed entries that are due now, and books the others again.
+fn Calendar.review_postponed(edit self, now: Int) -> List<u16> {
+  hint.no_inline()
+  var due = List<u16>()
+  @first_postponed_turn = Int.max_value()
+  for item in replace(edit @postponed, []) {
+    if item.turn == now { due.push(item.entry) } else { @book(now, item.turn, item.entry) }
+  }
+
+  due
+}
+
+// Removes this turn's entries, and passes them to `handle` in no particular order.
+pub inline fn Calendar.take_due(edit self, now: Int, handle: fn(u16)) {
+  if now == @first_postponed_turn {
+    hint.cold_path()
+    for entry in @review_postponed(now) { handle(entry) }
+  }
+
+  edit page = @pages[now & (@pages.size - 1)]
+  for entry in page.entries[..page.count] { handle(entry) }
+  page.count = 0
+}

@@ -1,0 +1,21 @@
+fn sorted_due(edit calendar: Calendar, now: Int) -> List<u16> {
+  var due = List<u16>()
+  calendar.take_due(now, entry => due.push(entry))
+  due.sorted()
+}
+
+// Each turn books a run of entries, which may overflow a page or be beyond the last one.
+test "each entry comes out once, in its turn" (bookings: List<(u8, u8, Bool)>) {
+  var calendar = Calendar.new(4), next_entry: u16 = 0
+  var expected = List.filled(bookings.size + 12, List<u16>())
+  for now in 0..expected.size {
+    expect sorted_due(edit calendar, now) == expected[now]
+    (delay, count, is_wanted) = bookings.get(now) else continue
+    turn = now + 1 + Int(delay) % 12
+    for _ in 0..count % 50 {
+      calendar.book(now, turn, next_entry, is_wanted)
+      if is_wanted { expected[turn].push(next_entry) }
+      next_entry += 1
+    }
+  }
+}
