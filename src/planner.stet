@@ -1,7 +1,7 @@
 // Adds storage spaces one at a time, each where it adds the most output.
 import parallel
 import ./line { Line }
-import ./trial { Results, Trial }
+import ./trial { Results, Trial, gains }
 
 // One more space.
 pub data Step {
@@ -61,41 +61,41 @@ fn best_improvement(outputs: [Int], current: Int) -> Size? {
 // Adds up to `wanted` spaces. Every layout is tried on the same shifts, with the same breakdowns.
 pub fn plan(line: Line, wanted: Size, trial: Trial) -> Plan {
   // It suggests no more spaces than were asked for, and only between two machines.
-  claim result.steps.size <= wanted
-  claim (result.ending is :all_added) == (result.steps.size == wanted)
-  claim every step in result.steps { step.after < line.size - 1 }
+  tested claim result.steps.size <= wanted
+  tested claim (result.ending is :all_added) == (result.steps.size == wanted)
+  tested claim every step in result.steps { step.after < line.size - 1 }
 
   // The suggestions fit on the floor, and the new line has exactly those spaces.
-  claim result.new_line.size == line.size
-  claim every at, machine in line {
+  tested claim result.new_line.size == line.size
+  tested claim every at, machine in line {
     machine.spaces + result.steps.count(step => step.after == at) <= machine.floor_space
   }
 
-  claim every at, machine in line {
+  tested claim every at, machine in line {
     result.new_line[at].spaces == machine.spaces + result.steps.count(step => step.after == at)
   }
 
   // It only says that the floor is full if it is.
-  claim if result.ending is :floor_is_full {
+  tested claim if result.ending is :floor_is_full {
     every at in 0..line.size - 1 { result.new_line[at].spaces == line[at].floor_space }
   }
 
   today = trial.run(line)
+  workload = trial.prepare(line)
   var new_line: Line = line
-  var new_results = today, steps = List<Step>(), ending = Ending.all_added
+  var current = today.finished_by_shift, steps = List<Step>(), ending = Ending.all_added
   while steps.size < wanted {
     gaps = gaps_with_room(new_line)
-    tried = parallel.map(gaps, after => trial.run(with_another_space(new_line, after)))
-    outputs = tried.map(results => results.total.finished)
-    best = best_improvement(outputs, new_results.total.finished) else {
+    tried = parallel.map(gaps, after => workload.outputs(with_another_space(new_line, after)))
+    best = best_improvement(tried.map(outputs => outputs.sum()), current.sum()) else {
       ending = if gaps.is_empty() { :floor_is_full } else { :no_space_helps }
       break
     }
 
-    steps.push(Step { after: gaps[best], gain_by_shift: tried[best].gain_over(new_results) })
+    steps.push(Step { after: gaps[best], gain_by_shift: gains(current, tried[best]) })
     new_line = with_another_space(new_line, gaps[best])
-    new_results = tried[best]
+    current = tried[best]
   }
 
-  Plan { today, steps, ending, new_line, new_results }
+  Plan { today, steps, ending, new_line, new_results: trial.run(new_line) }
 }

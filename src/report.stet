@@ -3,7 +3,7 @@ import unicode
 import ./line { Line }
 import ./planner { Ending, Plan, Step }
 import ./shift { Tally }
-import ./trial { Results, ShiftCount, Trial }
+import ./trial { Results, ShiftCount, Trial, gains }
 
 // The margin of error uses the normal distribution, which is too hopeful for fewer shifts.
 const fewest_shifts_for_margin = 30
@@ -97,7 +97,8 @@ fn total_gain(plan: Plan) -> Text {
     " (+{percent(plan.new_results.total.finished - before, before)})"
   }
 
-  "Gain: {estimate(plan.new_results.gain_over(plan.today))} parts a shift{share}\n"
+  gain_by_shift = gains(plan.today.finished_by_shift, plan.new_results.finished_by_shift)
+  "Gain: {estimate(gain_by_shift)} parts a shift{share}\n"
 }
 
 pub fn describe(line: Line, plan: Plan, trial: Trial) -> Text {

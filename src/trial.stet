@@ -1,8 +1,11 @@
 // Runs a line through many shifts, on all cores.
 import parallel
+import ./bit_lanes { Batch }
 import ./lanes
 import ./line { Line }
 import ./plain
+import ./rows
+import ./script { Script, expected_codes }
 import ./shift { Outcome, Shift, ShiftSeconds, Tally, most_shifts }
 
 pub type ShiftCount = Int where 1 <= it <= most_shifts
@@ -19,14 +22,11 @@ pub data Trial {
 
 pub data Results { total: Outcome, finished_by_shift: List<Int> }
 
-// How many more parts each shift finished than it did in `before`.
-pub fn Results.gain_over(self, before: Results) -> List<Int> {
-  require @finished_by_shift.size == before.finished_by_shift.size
+// How many more parts each shift finished than it did before.
+pub fn gains(before: [Int], after: [Int]) -> List<Int> {
+  require before.size == after.size
 
-  List.filled_by(
-    @finished_by_shift.size,
-    at => @finished_by_shift[at] - before.finished_by_shift[at],
-  )
+  List.filled_by(before.size, at => after[at] - before[at])
 }
 
 fn Results.empty(line: Line) -> Results {
@@ -69,4 +69,37 @@ pub fn Trial.run(self, line: Line) -> Results {
     },
     (edit results, take later) => results.join(later),
   )
+}
+
+// A trial's shifts, ready to be run on any layout of one line's machines.
+pub type Workload { engine: Engine, batches: List<Batch> }
+
+// Scripts take at most about 64 MB. Batches that don't fit draw their stops again in every run.
+const most_codes = 16_000_000.0
+
+pub fn Trial.prepare(self, line: Line) -> Workload {
+  start = Shift { seconds: @shift_seconds, seed: @seed, number: 0 }
+  codes_per_shift = line.sum(machine => expected_codes(machine, start))
+  batches = parallel.filled_by(@shifts.ceil_div(rows.lanes), batch => {
+    first = Shift { ..start, number: batch * rows.lanes }
+    count = min(rows.lanes, @shifts - first.number)
+    fits = codes_per_shift * F64(first.number + count) <= most_codes
+    scripted = if fits and @engine is :simd_lanes { line.size } else { 0 }
+    scripts = parallel.filled_by(scripted, at => Script.new(line[at], at, first, count))
+    Batch { first, count, scripts }
+  })
+
+  Workload { engine: @engine, batches }
+}
+
+// Returns how many parts each shift finishes.
+pub fn Workload.outputs(self, line: Line) -> List<Int> {
+  parallel
+    .map(@batches, batch => match @engine {
+      :simd_lanes => bit_lanes.outputs(line, batch)
+      :plain_runs => parallel.filled_by(batch.count, lane => {
+        plain.run_shift(line, Shift { ..batch.first, number: batch.first.number + lane }).finished
+      })
+    })
+    .flatten()
 }
