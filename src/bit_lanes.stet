@@ -5,18 +5,19 @@
 // machine is free, has a part waiting and has room for its last one. It times routine jobs by
 // itself. Scalar code steps in when a lane starts a stop, and books the stop's end in a calendar.
 //
-// The counts of parts and jobs are only brought up to date once in a *beat*, which is a few seconds
-// that are no longer than any machine's cycle. In one beat, a machine can't finish two parts.
+// The seconds are grouped into *beats*, which are no longer than any machine's cycle. A part that's
+// started in one beat is finished in a later one, so each machine can run a whole beat in its turn,
+// and its counts of parts and jobs are only updated once for it.
 import hint
 import cpu/simd512
 import ./calendar { Calendar }
-import ./line { Line }
+import ./line { CycleSeconds, Line }
 import ./rows {
-  Countdown, Lane, LaneCount, Row, Total, all_lanes, bit_of, flip_if, lanes, no_lanes, row,
-  steps_between_settling, words_in_use,
+  Countdown, Lane, LaneCount, Row, Stock, Total, all_lanes, bit_of, flip_if, lanes, no_lanes,
+  only_lane, row, steps_between_settling, words_in_use,
 }
 import ./script { Script }
-import ./shift { Shift }
+import ./shift { Shift, longest_shift }
 import ./stops { Stop, Stops, longest_routine_job }
 
 // Shifts that run together: `first`, and those that follow it.
@@ -26,98 +27,73 @@ pub data Batch {
   scripts: List<Script>,  // One for each machine. With none, each run draws its stops as it goes.
 }
 
-// A machine's rows in a run's `pulses`, with one for each second, reused in a circle. A lane's bit
-// is set in the second after it finishes a part.
-type Ring { start: u32 = 0, mask: u32 = 0 }
+const longest_beat = 32
+const longest_beat_bits = 5
 
-inline fn Ring.row_at(self, second: Int) -> Int { Int(@start) + (second & Int(@mask)) }
+// A run's clock starts at whatever time makes the shift end with a whole beat.
+type Second = Int where 0 <= it <= longest_shift + longest_beat
 
-const most_stock_bits = 16
-
-// A machine and the storage before it, in every lane. Its size is a multiple of a row's, which
-// keeps every row in a single cache line.
+// A machine and the storage before it, in every lane. Its size is a whole number of rows, which
+// keeps each row in one cache line.
 type Station {
-  // The parts that the machine before has finished, and that this one hadn't taken before this
-  // beat. One of them may still be in that machine.
-  stock: [Row; most_stock_bits] = [no_lanes; most_stock_bits],
-  took: Row = no_lanes,  // It started a job in the latest beat.
-  idle: Row = no_lanes,  // It was free at the end of that beat.
-  routine_jobs: Countdown,
+  // The parts that the machine before has finished by the end of the latest beat, less those that
+  // this one took in earlier beats. The last one to fit is still in that machine, and blocks it.
+  stock: Stock,
+  took: Row = no_lanes,   // It started a job in the latest beat.
+  idle: Row = all_lanes,  // It was free at the end of that beat.
+  routine_jobs: Countdown = Countdown.new(),
   next_code: [u32; lanes] = [0; lanes],  // Where each lane is in the script.
-
-  // Each word is all ones if that bit is clear in the stock that blocks the machine before.
-  spare_bits: [u64; most_stock_bits],
-  stock_bits: Int,
-  cycle_seconds: Int,
-  ring: Ring,
-  supplier: Ring,
-  padding: [Int; 4] = [0; 4],
 }
 
-// Machines are run in sections, and the scalar code takes its turn after each one.
-const section_size = 8
-
-// Rows that are only needed while a section is being run.
-type Scratch {
-  // A row for each second of the beat, for each machine of two sections. A machine is freed when
-  // its pulse differs from this, as it does if it has no part to show for its job, or finishes one
-  // and isn't free.
-  exceptions: [Row; 64] = [no_lanes; 64],
-  stopping: [Row; section_size] = [no_lanes; section_size],  // It started a stop in this beat.
-  // It started in the beat's 2nd second.
-  started_late: [Row; section_size] = [no_lanes; section_size],
+// What one machine's turn passes on to the next, or to the scalar code.
+type Handover {
+  // For each second of the beat, the lanes that have started a job by then.
+  started: [Row; longest_beat] = [no_lanes; longest_beat],
+  is_blocked: Row = no_lanes,  // The machine before can't start until this one has.
+  stopping: Row = no_lanes,    // The job is a stop.
+  // Its second in the beat.
+  start_digits: [Row; longest_beat_bits] = [no_lanes; longest_beat_bits],
 }
 
-// A calendar entry has a lane, then a machine and a second in the beat, then what to flip.
-const flips_pulse = 1 << 14
-const flips_exception = 1 << 15
+// A machine's pulses are read twice: by the next machine, as parts that arrive, and then by itself,
+// as the times when it's free. A stop flips a pulse before one reading or the other.
+const before_arrival = 1
+const before_freeing = 0
+
+// A calendar entry has a lane, then a second in the beat, and then when to flip its pulse.
+inline fn entry<beat>(lane: Lane, second: Int, when: Int) -> u16 {
+  u16.wrap((((when & 1) << 15) | ((second & (beat - 1)) << 9)) | lane)
+}
 
 type Run<beat> {
   stations: List<Station>,
-  pulses: List<Row>,
-  calendars: List<Calendar>,  // One for each section.
+  cycle_seconds: List<CycleSeconds>,
+  calendars: List<Calendar>,  // What to flip before each machine's turn, and then the output's.
   drawn: List<Stops>,         // For each machine and lane, if the batch has no scripts.
-  scratch: Box<Scratch>,
+
+  // Each machine has a ring of rows, with one for each second. A lane has a pulse there in the
+  // second after it finishes a part. The first ring is an empty one, for the start of the line.
+  pulses: List<Row>,
+  ring_size: Size,
+  handover: Box<Handover>,
   output: Box<Total>,
-  end: Int,  // The clock starts at whatever time makes the shift end with a whole beat.
+  end: Second,
 }
 
 fn Run.new<beat>(line: Line, batch: Batch) -> Run<beat> {
-  var stations = List<Station>(), supplier = Ring {}, rows_used = beat
-  stations.reserve(line.size)
-  for at, machine in line {
-    cycle_seconds = if machine.cycle_seconds > longest_routine_job {
-      beat
-    } else {
-      machine.cycle_seconds
-    }
-
-    ring = Ring { start: u32(rows_used), mask: u32((1 << (cycle_seconds - 1).bit_width()) - 1) }
-    capacity = if at == 0 { 0 } else { line[at - 1].spaces + 1 }
-    var spare_bits = [u64(0); most_stock_bits]
-    for bit in 0..most_stock_bits {
-      if (capacity >> bit) & 1 == 0 { spare_bits[bit] = u64.max_value() }
-    }
-
-    stations.push(Station {
-      routine_jobs: Countdown.new(),
-      spare_bits,
-      stock_bits: capacity.bit_width(),
-      cycle_seconds: machine.cycle_seconds,
-      ring,
-      supplier,
-    })
-
-    supplier = ring
-    rows_used += Int(ring.mask) + 1
-  }
-
+  cycle_seconds = line.map(machine => machine.cycle_seconds)
+  longest = cycle_seconds.filter(cycle => cycle <= longest_routine_job).max() else beat
+  ring_size = 1 << (longest - 1).bit_width()
   var run = Run<beat> {
-    stations,
-    pulses: List.filled(max(rows_used, 64), no_lanes),
-    calendars: List.filled(line.size.ceil_div(section_size), Calendar.new(256)),
+    stations: List.filled_by(line.size, at => Station {
+      stock: Stock.new(if at == 0 { 0 } else { u16(line[at - 1].spaces + 1) }),
+    }),
+    cycle_seconds,
+    calendars: List.filled(line.size + 1, Calendar.new()),
     drawn: [],
-    scratch: Box.of(Scratch {}),
+    pulses: List.filled(max((line.size + 1) * ring_size, 64), no_lanes),
+    ring_size,
+    handover: Box.of(Handover {}),
     output: Box.of(Total.zero()),
     end: batch.first.seconds.round_up(beat),
   }
@@ -125,46 +101,39 @@ fn Run.new<beat>(line: Line, batch: Batch) -> Run<beat> {
   for at, machine in line {
     edit station = run.stations[at]
     for lane in 0..batch.count {
-      if batch.scripts.get(at) is some(script) {
-        start = script.lane_starts[lane]
-        station.routine_jobs.restart(lane, script.stop_at(start).then_routine)
+      if batch.scripts.get(at) is some(listed) {
+        start = listed.lane_starts[lane]
+        station.routine_jobs.restart(lane, listed.stop_at(start).then_routine)
         station.next_code[lane] = start + 1
       } else {
-        (stops, routine) =
-          Stops.start(machine, at, Shift { ..batch.first, number: batch.first.number + lane })
+        shift = Shift { ..batch.first, number: batch.first.number + lane }
+        (stops, routine) = Stops.start(machine, at, shift)
         station.routine_jobs.restart(lane, routine)
         run.drawn.push(stops)
       }
     }
   }
 
-  // The first machine is freed as the shift begins, and the rest wait for its parts.
-  for edit station in run.stations[1..] { station.idle = all_lanes }
+  // The first machine is freed as the shift begins, in the lanes that are in use.
+  run.stations[0].idle = no_lanes
+  begin = run.end - batch.first.seconds
   for lane in 0..batch.count {
-    run.calendars[0].book(
-      -1,
-      0,
-      entry<beat>(0, lane, run.end - batch.first.seconds, flips_exception),
-    )
+    run.calendars[0].book(-1, 0, entry<beat>(lane, begin, before_freeing))
   }
 
   run
 }
 
-inline fn entry<beat>(at: Int, lane: Lane, second: Int, flips: Int) -> u16 {
-  u16.wrap(flips | (((at & (section_size - 1)) * beat + (second & (beat - 1))) << 9) | lane)
+inline fn Run.pulse_index<beat>(self, at: Int, second: Int) -> Int {
+  (at + 1) * @ring_size + (second & (@ring_size - 1))
 }
 
-// Writes the ends of a section's stops into the rows for the beat that starts at `now`.
-inline fn Run.end_stops<beat>(edit self, section: Size, now: Int) {
-  edit exceptions = @scratch.exceptions
-  @calendars[section].take_due(now / beat, due => {
-    entry = Int(due)
-    lane = entry & (lanes - 1)
-    place = (entry >> 9) & 31
-    ring = @stations[section * section_size + place / beat].ring
-    flip_if(edit @pulses[ring.row_at(now + place % beat)], lane, entry >> 14)
-    flip_if(edit exceptions[((section & 1) * section_size * beat + place) & 63], lane, entry >> 15)
+// Writes the ends of stops into the pulses that a machine reads in the beat that starts at `now`.
+inline fn Run.end_stops<beat>(edit self, at: Size, now: Second) {
+  own = @pulse_index(at, now)
+  @calendars[at].take_due(now / beat, due => {
+    second = (Int(due) >> 9) & (beat - 1)
+    flip_if(edit @pulses[own + second - (Int(due) >> 15) * @ring_size], Int(due) & (lanes - 1), 1)
   })
 }
 
@@ -176,137 +145,195 @@ inline fn any_in_beat<beat>(pulses: [Row]) -> Row {
   any
 }
 
-// Adds the parts that arrive in this beat, and removes those that were taken in the last one.
-// Returns the lanes that have a part as the beat begins, and those where the machine before has
-// room.
-inline fn Station.restock(edit self, arrives: Row) -> (Row, Row) {
-  took = @took
-  var carry = row(k => arrives[k] ^ took[k])
-  before = @stock[0]
-  is_odd = row(k => before[k] ^ carry[k])
-  @stock[0] = is_odd
-  carry = row(k => carry[k] & (before[k] ^ took[k]))
+// Runs one machine through the seconds of a beat, after the next machine has run them.
+simd fn run_beat<beat>(
+  edit station: Station,
+  edit ring: [Row],
+  arrivals: [Row],
+  upcoming: [Row],
+  edit handover: Handover,
+  at: Size,
+  now: Second,
+  cycle_seconds: CycleSeconds,
+) {
+  require arrivals.size == beat, ring.size >= beat
 
-  // The stock never passes the capacity, so it's full if it has all of that number's bits.
-  spare = @spare_bits[0]
-  var has_part = row(k => is_odd[k] & ~arrives[k]), is_full = row(k => is_odd[k] | spare)
-  for bit in 1..min(@stock_bits, most_stock_bits) {
-    old = @stock[bit]
-    new = row(k => old[k] ^ carry[k])
-    @stock[bit] = new
-    carry = row(k => carry[k] & (old[k] ^ took[k]))
-    spare_bit = @spare_bits[bit]
-    has_part = row(k => has_part[k] | new[k])
-    is_full = row(k => is_full[k] & (new[k] | spare_bit))
+  hint.no_inline()
+  simd512.enable()
+  is_blocked = handover.is_blocked
+  var has_part = all_lanes
+  if at > 0 {
+    (has_part, handover.is_blocked) =
+      station.stock.update(any_in_beat<beat>(arrivals), station.took)
   }
 
-  (has_part, row(k => ~is_full[k]))
+  mask = ring.size - 1
+  first = now & mask
+  stops_next = station.routine_jobs.at_zero()
+  var is_free = station.idle, started = no_lanes, gray_code = [no_lanes; longest_beat_bits]
+  for second in 0..beat {
+    pulse = ring[first + second]
+    is_free = row(k => is_free[k] | pulse[k])
+    upcoming.prefetch(second)
+    has_part = row(k => has_part[k] | arrivals[second][k])
+    has_room = row(k => ~is_blocked[k] | handover.started[second][k])
+
+    earlier = started
+    started = row(k => is_free[k] & has_part[k] & has_room[k])
+    handover.started[second] = started
+    ring[(now + cycle_seconds + second) & mask] =
+      row(k => started[k] & ~earlier[k] & ~stops_next[k])
+
+    // Counting the seconds in Gray code changes just one digit for each.
+    if second < beat - 1 {
+      digit = (second + 1).trailing_zeros()
+      gray_code[digit] = row(k => gray_code[digit][k] ^ started[k])
+    }
+  }
+
+  station.took = started
+  station.idle = row(k => is_free[k] & ~started[k])
+  handover.stopping = station.routine_jobs.step(started)
+  var digit = started
+  for place in reverse 0..longest_beat_bits {
+    if 1 << place < beat {
+      digit = row(k => digit[k] ^ gray_code[place][k])
+      handover.start_digits[place] = digit
+    }
+  }
 }
 
-// Books the end of a stop that starts at `start`.
-inline fn Run.begin_stop<beat>(
+// Books the ends of the stops that a machine has just started.
+simd fn Run.begin_stops<beat>(edit self, batch: Batch, at: Size, now: Second) {
+  hint.no_inline()
+  simd512.enable()
+  codes = if batch.scripts.get(at) is some(listed) { listed.codes[..] } else { [] }
+  var awkward = List<(Lane, Int)>()
+  edit station = @stations[at]
+  edit calendars = @calendars[at..at + 2]
+  handover = @handover.value
+  var words = words_in_use(handover.stopping)
+  while words != 0 {
+    word = words.trailing_zeros() & 7
+    words &= words - 1
+    var bits = handover.stopping[word]
+    loop {
+      bit = bits.trailing_zeros() & 63
+      lane = word * 64 + bit
+      var second = 0
+      for place in reverse 0..longest_beat_bits {
+        if 1 << place < beat {
+          second = 2 * second + Int((handover.start_digits[place][word] >> bit) & 1)
+        }
+      }
+
+      index = station.next_code[lane]
+      code = codes.get(index) else script.unusual
+      kind = script.kind_of(code)
+      free = second + script.free_after(code)
+      if (kind == script.finishes_when_free or kind == script.never_finishes) and free >= beat {
+        station.next_code[lane] = index + 1
+        station.routine_jobs.restart(lane, script.then_routine(code))
+        calendars[kind & 1].book(now / beat, (now + free) / beat, entry<beat>(lane, free, kind))
+      } else {
+        hint.cold_path()
+        awkward.push((lane, second))
+      }
+
+      bits &= bits - 1
+      if bits == 0 { break }
+    }
+  }
+
+  for (lane, second) in awkward { @begin_any_stop(batch, at, lane, now, now + second) }
+}
+
+fn Run.next_stop<beat>(edit self, batch: Batch, at: Size, lane: Lane) -> Stop {
+  listed = batch.scripts.get(at) else return @drawn[at * batch.count + lane].next()
+  edit index = @stations[at].next_code[lane]
+  index += 1
+  listed.stop_at(index - 1)
+}
+
+fn Run.book<beat>(edit self, at: Size, lane: Lane, now: Second, second: Int, when: Int) {
+  @calendars[at + when].book(now / beat, second / beat, entry<beat>(lane, second, when))
+}
+
+// Handles a stop of any kind. One that ruins its part can be over within the beat, and then the
+// machine may start again. That's in time for its neighbors: the one before it was already
+// unblocked by the first start, and the new job can't finish in this beat.
+fn Run.begin_any_stop<beat>(
   edit self,
   batch: Batch,
   at: Size,
   lane: Lane,
-  now: Int,
+  now: Second,
   start: Int,
 ) {
-  edit station = @stations[at]
-  stop = if batch.scripts.get(at) is some(script) {
-    index = station.next_code[lane]
-    station.next_code[lane] = index + 1
-    script.stop_at(index)
-  } else {
-    hint.cold_path()
-    @drawn[at * batch.count + lane].next()
+  stop = @next_stop(batch, at, lane)
+  @stations[at].routine_jobs.restart(lane, stop.then_routine)
+  free = start + stop.free_after
+  if stop.finished_after == stop.free_after { return @book(at, lane, now, free, before_arrival) }
+  if stop.finished_after is some(delay) {
+    @book(at, lane, now, start + delay, before_arrival)
+    @book(at, lane, now, start + delay, before_freeing)
   }
 
-  station.routine_jobs.restart(lane, stop.then_routine)
-  edit calendar = @calendars[at / section_size]
-  free = start + stop.free_after
-  finish = start + (stop.finished_after else stop.free_after)
-  flips = if stop.finished_after == stop.free_after { flips_pulse } else { flips_exception }
-  calendar.book(now / beat, free / beat, entry<beat>(at, lane, free, flips))
-  calendar.book(
-    now / beat,
-    finish / beat,
-    entry<beat>(at, lane, finish, flips_pulse | flips_exception),
-    finish != free,
-  )
+  if free >= now + beat { return @book(at, lane, now, free, before_freeing) }
+
+  next_start = @wait_for_another_part(at, lane, now, free)
+    else return flip_if(edit @stations[at].idle, lane, 1)
+
+  if at > 0 { _ = @stations[at].stock.update(no_lanes, only_lane(lane)) }
+  if @stations[at].routine_jobs.step(only_lane(lane)) == no_lanes {
+    flip_if(edit @pulses[@pulse_index(at, next_start + @cycle_seconds[at])], lane, 1)
+  } else {
+    @begin_any_stop(batch, at, lane, now, next_start)
+  }
+}
+
+// Returns the first second of this beat, from `free` on, when there's a part for a machine that has
+// already taken one in it.
+fn Run.wait_for_another_part<beat>(self, at: Size, lane: Lane, now: Second, free: Int) -> Int? {
+  if at == 0 { return free }
+  untaken = @stations[at].stock.in_lane(lane) - 1
+  if untaken == 0 { return none }
+  if untaken == 1 {
+    for second in free..now + beat {
+      if bit_of(@pulses[@pulse_index(at - 1, second)], lane) == 1 { return second }
+    }
+  }
+
+  free
 }
 
 simd fn Run.run_shifts<beat>(edit self, batch: Batch) {
   simd512.enable()
   last = @stations.size - 1
-  last_section = last / section_size
   for turn in 0..@end / beat {
     now = turn * beat
-    @end_stops(last_section, now)
-    leaving = @stations[last].ring.row_at(now)
+    @end_stops(last + 1, now)
+    leaving = @pulse_index(last, now)
     @output.add(any_in_beat<beat>(@pulses[leaving..leaving + beat]))
 
-    // Going backward lets a machine use room that the next one makes in the same second. `started`
-    // has the lanes where that machine has started a job, as of each second.
-    var started = [no_lanes; beat], has_room = all_lanes
-    for section in reverse 0..=last_section {
-      if section > 0 { @end_stops(section - 1, now) }
-      first = section * section_size
-      var busy_words: u64 = 0
-      for at in reverse first..min(first + section_size, last + 1) {
-        edit station = @stations[at]
-        from = station.supplier.row_at(now)
-        arrivals = @pulses[from..from + beat]
-        var has_part = all_lanes, supplier_has_room = all_lanes
-        if at > 0 {
-          (has_part, supplier_has_room) = station.restock(any_in_beat<beat>(arrivals))
-        }
+    // Going backward lets a machine use room that the next one makes in the same second.
+    @handover.is_blocked = no_lanes
+    for at in reverse 0..=last {
+      @end_stops(at, now)
+      own = @pulse_index(at, 0)
+      from = @pulse_index(at - 1, now)
+      run_beat<beat>(
+        edit @stations[at],
+        edit @pulses[own..][..@ring_size],
+        @pulses[..own][from..from + beat],
+        @pulses[..own][max(from - @ring_size, 0)..],
+        edit @handover.value,
+        at,
+        now,
+        @cycle_seconds[at],
+      )
 
-        own = station.ring.row_at(now)
-        finishes = @pulses[own..own + beat]
-        var is_free = station.idle
-        for second in 0..beat {
-          edit exceptions =
-            @scratch.exceptions[((at & (2 * section_size - 1)) * beat + second) & 63]
-          is_free = row(k => is_free[k] | (finishes[second][k] ^ exceptions[k]))
-          exceptions = no_lanes
-          has_part = row(k => has_part[k] | arrivals[second][k])
-          started[second] = row(k => is_free[k] & has_part[k] & (has_room[k] | started[second][k]))
-        }
-
-        has_room = supplier_has_room
-        took = started[beat - 1]
-        station.took = took
-        station.idle = row(k => is_free[k] & ~took[k])
-        stopping = station.routine_jobs.step(took)
-        var earlier = no_lanes
-        for second in 0..beat {
-          @pulses[station.ring.row_at(now + second + station.cycle_seconds)] =
-            row(k => started[second][k] & ~earlier[k] & ~stopping[k])
-          earlier = started[second]
-        }
-
-        @scratch.stopping[at & (section_size - 1)] = stopping
-        if beat > 1 {
-          @scratch.started_late[at & (section_size - 1)] = row(k => ~started[0][k])
-        }
-
-        busy_words = (busy_words <<% 8) | words_in_use(stopping)
-      }
-
-      while busy_words != 0 {
-        place = busy_words.trailing_zeros()
-        busy_words &= busy_words - 1
-        member = (place >> 3) & 7
-        word = place & 7
-        var bits = @scratch.stopping[member][word]
-        while bits != 0 {
-          lane = word * 64 + (bits.trailing_zeros() & 63)
-          bits &= bits - 1
-          start = now + bit_of(@scratch.started_late[member], lane)
-          @begin_stop(batch, first + member, lane, now, start)
-        }
-      }
+      @begin_stops(batch, at, now)
     }
 
     if turn % steps_between_settling == steps_between_settling - 1 {
@@ -315,8 +342,8 @@ simd fn Run.run_shifts<beat>(edit self, batch: Batch) {
     }
   }
 
-  @end_stops(last_section, @end)
-  @output.add(@pulses[@stations[last].ring.row_at(@end)])
+  @end_stops(last + 1, @end)
+  @output.add(@pulses[@pulse_index(last, @end)])
 }
 
 fn outputs_in_beats<beat>(line: Line, batch: Batch) -> List<Int> {
@@ -327,9 +354,10 @@ fn outputs_in_beats<beat>(line: Line, batch: Batch) -> List<Int> {
 
 // Returns how many parts each shift finishes.
 pub fn outputs(line: Line, batch: Batch) -> List<Int> {
-  if line.all(machine => machine.cycle_seconds >= 2) {
-    outputs_in_beats<2>(line, batch)
-  } else {
-    outputs_in_beats<1>(line, batch)
+  match line.map(machine => machine.cycle_seconds).min() else 1 {
+    1 => outputs_in_beats<1>(line, batch)
+    2..=7 => outputs_in_beats<2>(line, batch)
+    8..=31 => outputs_in_beats<8>(line, batch)
+    else => outputs_in_beats<32>(line, batch)
   }
 }

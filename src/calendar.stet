@@ -1,6 +1,7 @@
 // Holds 16-bit entries until their turn comes. Turns are numbered from 0, and taken in order.
 import hint
 
+const page_count = 64
 const page_size = 31
 
 // One turn's entries, in a cache line.
@@ -11,26 +12,21 @@ type Postponed { turn: Int, entry: u16 }
 // The pages are reused in a circle. An entry is postponed if its page is full, or is still needed
 // for an earlier turn.
 pub type Calendar {
-  pages: List<Page>,
+  pages: [Page; page_count] = [Page {}; page_count],
   postponed: List<Postponed> = [],
   first_postponed_turn: Int = Int.max_value(),
 }
 
-pub fn Calendar.new(pages: Size) -> Calendar {
-  require pages.is_power_of_two()
+pub fn Calendar.new() -> Calendar { Calendar {} }
 
-  Calendar { pages: List.filled(pages, Page {}) }
-}
-
-// Books an entry for a turn after `now`, if `is_wanted`. That has no branch to mispredict.
-pub inline fn Calendar.book(edit self, now: Int, turn: Int, entry: u16, is_wanted: Bool = true) {
-  pages = @pages.size
-  edit page = @pages[turn & (pages - 1)]
+// Books an entry for a turn after `now`.
+pub inline fn Calendar.book(edit self, now: Int, turn: Int, entry: u16) {
+  edit page = @pages[turn & (page_count - 1)]
   count = page.count
-  if count < page_size and turn -% now < pages {
+  if count < page_size and turn < now + page_count {
     page.entries[count] = entry
-    page.count = count + u16(Int(is_wanted))
-  } else if is_wanted {
+    page.count = count + 1
+  } else {
     hint.cold_path()
     @postpone(turn, entry)
   }
@@ -61,7 +57,7 @@ pub inline fn Calendar.take_due(edit self, now: Int, handle: fn(u16)) {
     for entry in @review_postponed(now) { handle(entry) }
   }
 
-  edit page = @pages[now & (@pages.size - 1)]
+  edit page = @pages[now & (page_count - 1)]
   for entry in page.entries[..page.count] { handle(entry) }
   page.count = 0
 }

@@ -5,16 +5,16 @@ fn sorted_due(edit calendar: Calendar, now: Int) -> List<u16> {
 }
 
 // Each turn books a run of entries, which may overflow a page or be beyond the last one.
-test "each entry comes out once, in its turn" (bookings: List<(u8, u8, Bool)>) {
-  var calendar = Calendar.new(4), next_entry: u16 = 0
-  var expected = List.filled(bookings.size + 12, List<u16>())
+test "each entry comes out once, in its turn" (bookings: List<(u8, u8)>) {
+  var calendar = Calendar.new(), next_entry: u16 = 0
+  var expected = List.filled(bookings.size + 256, List<u16>())
   for now in 0..expected.size {
     expect sorted_due(edit calendar, now) == expected[now]
-    (delay, count, is_wanted) = bookings.get(now) else continue
-    turn = now + 1 + Int(delay) % 12
+    (delay, count) = bookings.get(now) else continue
+    turn = now + 1 + Int(delay)
     for _ in 0..count % 50 {
-      calendar.book(now, turn, next_entry, is_wanted)
-      if is_wanted { expected[turn].push(next_entry) }
+      calendar.book(now, turn, next_entry)
+      expected[turn].push(next_entry)
       next_entry += 1
     }
   }

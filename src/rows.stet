@@ -124,6 +124,13 @@ pub inline fn Countdown.restart(edit self, lane: Lane, count: CountdownStart) {
   @high[lane] = u8(count >> low_bits)
 }
 
+// Returns the lanes that will expire at their next step.
+pub inline fn Countdown.at_zero(self) -> Row {
+  var zero = @is_near
+  for at in 0..low_bits { zero = row(k => zero[k] & ~@low[at][k]) }
+  zero
+}
+
 // Subtracts 1 in the lanes of `ones`, and returns those that expired, because they were at zero.
 pub inline fn Countdown.step(edit self, ones: Row) -> Row {
   var borrow = ones
@@ -139,6 +146,7 @@ pub inline fn Countdown.step(edit self, ones: Row) -> Row {
   row(k => borrow[k] & was_near[k])
 }
 
+// Every lane that has expired has to be restarted first.
 pub inline fn Countdown.settle(edit self) {
   for word in 0..words {
     borrows = @borrows[word]
@@ -153,8 +161,54 @@ pub inline fn Countdown.settle(edit self) {
       are_zero |= if high[k] == 0 { u64(1) << k } else { 0 }
     }
 
-    @is_near[word] |= are_zero & borrows
+    @is_near[word] = are_zero
   }
 
   @borrows = no_lanes
 }
+
+const most_stock_bits = 16
+
+// Counts the parts between two machines, from zero to a capacity of up to 65,535.
+pub type Stock {
+  digits: [Row; most_stock_bits] = [no_lanes; most_stock_bits],
+  spare_bits: [u64; most_stock_bits],  // Each is all ones if that bit of the capacity is clear.
+  digits_used: Int,
+  padding: [Int; words - 1] = [0; words - 1],  // The size is a whole number of rows.
+}
+
+pub fn Stock.new(capacity: u16) -> Stock {
+  var spare_bits = [u64(0); most_stock_bits]
+  for at in 0..most_stock_bits {
+    if (capacity >> at) & 1 == 0 { spare_bits[at] = u64.max_value() }
+  }
+
+  Stock { spare_bits, digits_used: capacity.bit_width() }
+}
+
+// Adds 1 in the lanes of `added`, and subtracts 1 in those of `removed`. Returns the lanes that
+// have a part besides the one that was added, and those that are full.
+pub inline fn Stock.update(edit self, added: Row, removed: Row) -> (Row, Row) {
+  lowest = @digits[0]
+  is_odd = row(k => lowest[k] ^ added[k] ^ removed[k])
+  @digits[0] = is_odd
+  var carry = row(k => (added[k] ^ removed[k]) & (lowest[k] ^ removed[k]))
+
+  // A count never passes the capacity, so it's full if it has all of that number's bits.
+  var has_part = row(k => is_odd[k] & ~added[k]), is_full = row(k => is_odd[k] | @spare_bits[0])
+  digits_used = @digits_used
+  for at in 1..most_stock_bits {
+    if at >= digits_used { break }
+    before = @digits[at]
+    after = row(k => before[k] ^ carry[k])
+    @digits[at] = after
+    carry = row(k => carry[k] & (before[k] ^ removed[k]))
+    spare = @spare_bits[at]
+    has_part = row(k => has_part[k] | after[k])
+    is_full = row(k => is_full[k] & (after[k] | spare))
+  }
+
+  (has_part, is_full)
+}
+
+pub fn Stock.in_lane(self, lane: Lane) -> Int { number_in(@digits[..@digits_used], lane) }

@@ -62,3 +62,33 @@ test "the longest countdown" {
     if step % steps_between_settling == 0 { countdown.settle() }
   }
 }
+
+test "a stock knows when it's empty or full" (choices: List<u8>, size: u8) {
+  capacity = 1 + size % 9
+  var stock = Stock.new(capacity), counts = [0; 4]
+  for choice in choices {
+    var added = no_lanes, removed = no_lanes
+    for at, lane in watched {
+      removes = Int(counts[at] > 0) & (Int(choice) >> at)
+      adds = Int(counts[at] - removes < capacity) & (Int(choice) >> (at + 4))
+      flip_if(edit removed, lane, removes)
+      flip_if(edit added, lane, adds)
+      counts[at] += adds - removes
+    }
+
+    (has_part, is_full) = stock.update(added, removed)
+    for at, lane in watched {
+      expect stock.in_lane(lane) == counts[at]
+      expect bit_of(has_part, lane) == Int(counts[at] > bit_of(added, lane))
+      expect bit_of(is_full, lane) == Int(counts[at] == capacity)
+    }
+  }
+}
+
+test "the largest stock" {
+  var stock = Stock.new(60_001)
+  for count in 1..=60_001 {
+    (_, is_full) = stock.update(all_lanes, no_lanes)
+    expect is_full == if count == 60_001 { all_lanes } else { no_lanes }
+  }
+}

@@ -40,3 +40,28 @@ pub fn any_line() -> Line {
 
   machines
 }
+
+// A line whose cycles are at least `shortest`. Some repairs end within a cycle, and others outlast
+// many, and some cycles and gaps are far larger than the rest.
+pub fn any_line_from(shortest: Int) -> Line {
+  size = sim.one_of([3, 1, 2, 5, 10])
+  var machines = List<Machine>()
+  for at in 0..size {
+    reliability = Reliability {
+      failures_per_hour: sim.one_of([900.0, 300.0, 3600.0, 0.0]) / F64(1 + Sim.below(shortest)),
+      mean_repair_seconds: sim.one_of([2.0, 1.0, 10.0, 30.0, 300.0]),
+      scrap_percent: sim.one_of([50.0, 0.0, 100.0]),
+    }
+
+    spaces = if at == size - 1 { 0 } else { sim.one_of([1, 0, 0, 2, 3, 7, 40]) }
+    machines.push(Machine {
+      name: "m{at}",
+      cycle_seconds: shortest + sim.one_of([0, 0, 0, 1, 1, 2, 3, 5, 13, 32, 255]),
+      reliability,
+      spaces,
+      floor_space: spaces,
+    })
+  }
+
+  machines
+}

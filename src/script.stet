@@ -3,13 +3,13 @@
 import ./line { CycleSeconds, Machine }
 import ./rows { LaneCount }
 import ./shift { Shift }
-import ./stops { Stop, Stops, longest_routine_job, most_routine_jobs }
+import ./stops { RoutineJobs, Stop, Stops, longest_routine_job, most_routine_jobs }
 
 // From the lowest bit, a code has one of these kinds, then `then_routine` and `free_after`.
-const unusual = 0  // It doesn't fit, so the rest of the code is its index in a list.
-const finishes_when_free = 1
-const never_finishes = 2
-const finishes_on_time = 3  // The machine broke in the part's last second.
+pub const unusual = 0  // It doesn't fit, so the rest of the code is its index in a list.
+pub const finishes_when_free = 1
+pub const never_finishes = 2
+pub const finishes_on_time = 3  // The machine broke in the part's last second.
 
 const kind_bits = 2
 const routine_bits = 11
@@ -18,7 +18,7 @@ const longest_packed_stop = (1 << (32 - kind_bits - routine_bits)) - 1
 // A lane's first code holds only the number of jobs before its first stop.
 pub type Script {
   cycle_seconds: CycleSeconds,
-  codes: List<u32> = [],
+  pub readonly codes: List<u32> = [],
   unusual_stops: List<Stop> = [],
   pub readonly lane_starts: List<u32> = [],
 }
@@ -67,19 +67,21 @@ pub fn expected_codes(machine: Machine, first: Shift) -> F64 {
   2.0 + breakdowns + jobs / F64(longest_run + 1)
 }
 
-pub inline fn Script.stop_at(self, index: u32) -> Stop {
-  code = Int(@codes[index])
-  kind = code & ((1 << kind_bits) - 1)
-  if kind == unusual { return @unusual_stops[code >> kind_bits] }
+pub inline fn kind_of(code: u32) -> Int { Int(code) & ((1 << kind_bits) - 1) }
+pub inline fn free_after(code: u32) -> Int { Int(code) >> (kind_bits + routine_bits) }
 
-  free_after = code >> (kind_bits + routine_bits)
-  Stop {
-    finished_after: if kind == never_finishes {
-      none
-    } else {
-      if kind == finishes_on_time { @cycle_seconds } else { free_after }
-    },
-    free_after,
-    then_routine: (code >> kind_bits) & most_routine_jobs,
+pub inline fn then_routine(code: u32) -> RoutineJobs {
+  (Int(code) >> kind_bits) & most_routine_jobs
+}
+
+pub fn Script.stop_at(self, index: u32) -> Stop {
+  code = @codes[index]
+  finished_after: Int? = match kind_of(code) {
+    script.unusual => return @unusual_stops[code >> kind_bits]
+    script.finishes_when_free => free_after(code)
+    script.finishes_on_time => @cycle_seconds
+    else => none
   }
+
+  Stop { finished_after, free_after: free_after(code), then_routine: then_routine(code) }
 }
