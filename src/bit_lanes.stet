@@ -12,38 +12,16 @@ import hint
 import cpu/simd512
 import ./calendar { Calendar }
 import ./line { CycleSeconds, Line }
+import ./quick_lanes
 import ./rows {
   Countdown, Lane, LaneCount, Row, Stock, Total, all_lanes, bit_of, flip_if, lanes, no_lanes,
   only_lane, row, steps_between_settling, words_in_use,
 }
-import ./script { Script }
-import ./shift { Shift, longest_shift }
-import ./stops { Stop, Stops, longest_routine_job }
+import ./script
+import ./station { Batch, Second, Station, longest_beat }
+import ./stops { Stops, longest_routine_job }
 
-// Shifts that run together: `first`, and those that follow it.
-pub data Batch {
-  first: Shift,
-  count: LaneCount,
-  scripts: List<Script>,  // One for each machine. With none, each run draws its stops as it goes.
-}
-
-const longest_beat = 32
 const longest_beat_bits = 5
-
-// A run's clock starts at whatever time makes the shift end with a whole beat.
-type Second = Int where 0 <= it <= longest_shift + longest_beat
-
-// A machine and the storage before it, in every lane. Its size is a whole number of rows, which
-// keeps each row in one cache line.
-type Station {
-  // The parts that the machine before has finished by the end of the latest beat, less those that
-  // this one took in earlier beats. The last one to fit is still in that machine, and blocks it.
-  stock: Stock,
-  took: Row = no_lanes,   // It started a job in the latest beat.
-  idle: Row = all_lanes,  // It was free at the end of that beat.
-  routine_jobs: Countdown = Countdown.new(),
-  next_code: [u32; lanes] = [0; lanes],  // Where each lane is in the script.
-}
 
 // What one machine's turn passes on to the next, or to the scalar code.
 type Handover {
@@ -84,13 +62,13 @@ fn Run.new<beat>(line: Line, batch: Batch) -> Run<beat> {
   cycle_seconds = line.map(machine => machine.cycle_seconds)
   longest = cycle_seconds.filter(cycle => cycle <= longest_routine_job).max() else beat
   ring_size = 1 << (longest - 1).bit_width()
+  var drawn = List<Stops>()
+  stations = List.filled_by(line.size, at => Station.new(line, at, batch, edit drawn))
   var run = Run<beat> {
-    stations: List.filled_by(line.size, at => Station {
-      stock: Stock.new(if at == 0 { 0 } else { u16(line[at - 1].spaces + 1) }),
-    }),
+    stations,
     cycle_seconds,
     calendars: List.filled(line.size + 1, Calendar.new()),
-    drawn: [],
+    drawn,
     pulses: List.filled(max((line.size + 1) * ring_size, 64), no_lanes),
     ring_size,
     handover: Box.of(Handover {}),
@@ -98,24 +76,7 @@ fn Run.new<beat>(line: Line, batch: Batch) -> Run<beat> {
     end: batch.first.seconds.round_up(beat),
   }
 
-  for at, machine in line {
-    edit station = run.stations[at]
-    for lane in 0..batch.count {
-      if batch.scripts.get(at) is some(listed) {
-        start = listed.lane_starts[lane]
-        station.routine_jobs.restart(lane, listed.stop_at(start).then_routine)
-        station.next_code[lane] = start + 1
-      } else {
-        shift = Shift { ..batch.first, number: batch.first.number + lane }
-        (stops, routine) = Stops.start(machine, at, shift)
-        station.routine_jobs.restart(lane, routine)
-        run.drawn.push(stops)
-      }
-    }
-  }
-
   // The first machine is freed as the shift begins, in the lanes that are in use.
-  run.stations[0].idle = no_lanes
   begin = run.end - batch.first.seconds
   for lane in 0..batch.count {
     run.calendars[0].book(-1, 0, entry<beat>(lane, begin, before_freeing))
@@ -207,7 +168,7 @@ simd fn run_beat<beat>(
 simd fn Run.begin_stops<beat>(edit self, batch: Batch, at: Size, now: Second) {
   hint.no_inline()
   simd512.enable()
-  codes = if batch.scripts.get(at) is some(listed) { listed.codes[..] } else { [] }
+  codes = batch.codes(at)
   var awkward = List<(Lane, Int)>()
   edit station = @stations[at]
   edit calendars = @calendars[at..at + 2]
@@ -227,13 +188,11 @@ simd fn Run.begin_stops<beat>(edit self, batch: Batch, at: Size, now: Second) {
         }
       }
 
-      index = station.next_code[lane]
-      code = codes.get(index) else script.unusual
+      code = station.bookmarks[lane].code
       kind = script.kind_of(code)
       free = second + script.free_after(code)
       if (kind == script.finishes_when_free or kind == script.never_finishes) and free >= beat {
-        station.next_code[lane] = index + 1
-        station.routine_jobs.restart(lane, script.then_routine(code))
+        station.pass_stop(word, bit, script.then_routine(code), codes)
         calendars[kind & 1].book(now / beat, (now + free) / beat, entry<beat>(lane, free, kind))
       } else {
         hint.cold_path()
@@ -246,13 +205,6 @@ simd fn Run.begin_stops<beat>(edit self, batch: Batch, at: Size, now: Second) {
   }
 
   for (lane, second) in awkward { @begin_any_stop(batch, at, lane, now, now + second) }
-}
-
-fn Run.next_stop<beat>(edit self, batch: Batch, at: Size, lane: Lane) -> Stop {
-  listed = batch.scripts.get(at) else return @drawn[at * batch.count + lane].next()
-  edit index = @stations[at].next_code[lane]
-  index += 1
-  listed.stop_at(index - 1)
 }
 
 fn Run.book<beat>(edit self, at: Size, lane: Lane, now: Second, second: Int, when: Int) {
@@ -270,8 +222,7 @@ fn Run.begin_any_stop<beat>(
   now: Second,
   start: Int,
 ) {
-  stop = @next_stop(batch, at, lane)
-  @stations[at].routine_jobs.restart(lane, stop.then_routine)
+  stop = @stations[at].take_stop(at, lane, batch, edit @drawn)
   free = start + stop.free_after
   if stop.finished_after == stop.free_after { return @book(at, lane, now, free, before_arrival) }
   if stop.finished_after is some(delay) {
@@ -355,6 +306,7 @@ fn outputs_in_beats<beat>(line: Line, batch: Batch) -> List<Int> {
 // Returns how many parts each shift finishes.
 pub fn outputs(line: Line, batch: Batch) -> List<Int> {
   match line.map(machine => machine.cycle_seconds).min() else 1 {
+    1..=7 if quick_lanes.can_run(line) => quick_lanes.outputs(line, batch)
     1 => outputs_in_beats<1>(line, batch)
     2..=7 => outputs_in_beats<2>(line, batch)
     8..=31 => outputs_in_beats<8>(line, batch)

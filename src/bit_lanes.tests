@@ -1,6 +1,8 @@
 import sim
 import ./line { Machine, Reliability }
 import ./plain
+import ./script { Script }
+import ./shift { Shift }
 import ./samples { any_line, any_line_from, fragile, shift_of, steady }
 
 fn expect_same_as_plain(line: Line, first: Shift, count: LaneCount, is_scripted: Bool = true) {
@@ -33,4 +35,35 @@ test "a machine that ruins many parts in one beat" {
   jamming = Machine { name: "jamming", cycle_seconds, reliability, spaces: 2, floor_space: 2 }
   line: Line = [jamming, steady(cycle_seconds, spaces: 3), jamming, jamming, steady(cycle_seconds)]
   expect_same_as_plain(line, shift_of(40 * cycle_seconds + 3), 20)
+}
+
+// The scalar code takes the machines of a quick line eight at a time, and a longer line isn't
+// quick.
+test "long lines with short cycles" {
+  size = each(8, 9, 17, 32, 33)
+  shortest = each(1, 2)
+  reliability = Reliability {
+    failures_per_hour: 200.0,
+    mean_repair_seconds: 3.0,
+    scrap_percent: 20.0,
+  }
+
+  line: Line =
+    List.filled_by(size, at => Machine { ..steady(shortest + at % 3, spaces: at % 2), reliability })
+
+  expect_same_as_plain(line, shift_of(201), 4)
+}
+
+test "a line of two-second cycles, with repairs that pass the horizon" {
+  reliability = Reliability {
+    failures_per_hour: 20.0,
+    mean_repair_seconds: 400.0,
+    scrap_percent: 50.0,
+  }
+
+  line: Line = [
+    Machine { ..steady(2, spaces: 40), reliability },
+    Machine { ..steady(2), reliability },
+  ]
+  expect_same_as_plain(line, shift_of(each(3000, 3001)), 30)
 }

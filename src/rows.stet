@@ -2,6 +2,7 @@
 //
 // A number is kept as several rows, lowest bit first, so one instruction works on the same bit of
 // every lane's number.
+import arrays
 
 pub const lanes = 512
 pub const words = lanes / 64
@@ -9,6 +10,7 @@ pub const words = lanes / 64
 pub type Lane = Int where 0 <= it < lanes
 pub type LaneCount = Int where 1 <= it <= lanes
 pub type Word = Int where 0 <= it < words
+pub type BitIndex = Int where 0 <= it < 64
 pub type Row = [u64; words]
 
 pub const no_lanes: Row = [0; words]
@@ -115,13 +117,22 @@ pub type Countdown {
 pub type CountdownStart = Int where 0 <= it < 256 << low_bits
 
 // Every lane starts out expired.
-pub fn Countdown.new() -> Countdown { Countdown { low: [all_lanes; low_bits] } }
+pub fn Countdown.new() -> Countdown { Countdown { low: [all_lanes; low_bits], is_near: all_lanes } }
 
-// Restarts a lane that has expired, and so has all its low bits set.
-pub inline fn Countdown.restart(edit self, lane: Lane, count: CountdownStart) {
-  for at in 0..low_bits { flip_if(edit @low[at], lane, ~count >> at) }
-  flip_if(edit @is_near, lane, Int(count >> low_bits == 0))
-  @high[lane] = u8(count >> low_bits)
+// For each count up to 15, a word of ones for each low bit that's clear, and then one if the count
+// isn't near.
+const restart_flips: [[u64; 4]; 16] = arrays.filled_by(count => {
+  arrays.filled_by(at => if ((count ^ 7) >> at) & 1 == 1 { u64.max_value() } else { u64(0) })
+})
+
+// Restarts a lane that has expired, and so is near, with all its low bits set.
+pub inline fn Countdown.restart(edit self, word: Word, bit: BitIndex, count: CountdownStart) {
+  lane_bit = u64(1) << bit
+  high = count >> low_bits
+  flips = restart_flips[(count & 7) + 8 * Int(high != 0)]
+  for at in 0..low_bits { @low[at][word] ^= flips[at] & lane_bit }
+  @is_near[word] ^= flips[low_bits] & lane_bit
+  @high[word * 64 + bit] = u8(high)
 }
 
 // Returns the lanes that will expire at their next step.
@@ -132,6 +143,7 @@ pub inline fn Countdown.at_zero(self) -> Row {
 }
 
 // Subtracts 1 in the lanes of `ones`, and returns those that expired, because they were at zero.
+// They have to be restarted before anything else is done.
 pub inline fn Countdown.step(edit self, ones: Row) -> Row {
   var borrow = ones
   for at in 0..low_bits {
@@ -140,13 +152,11 @@ pub inline fn Countdown.step(edit self, ones: Row) -> Row {
     borrow = row(k => ~before[k] & borrow[k])
   }
 
-  was_near = @is_near
-  @borrows = row(k => @borrows[k] | (borrow[k] & ~was_near[k]))
-  @is_near = row(k => was_near[k] & ~borrow[k])
-  row(k => borrow[k] & was_near[k])
+  is_near = @is_near
+  @borrows = row(k => @borrows[k] | (borrow[k] & ~is_near[k]))
+  row(k => borrow[k] & is_near[k])
 }
 
-// Every lane that has expired has to be restarted first.
 pub inline fn Countdown.settle(edit self) {
   for word in 0..words {
     borrows = @borrows[word]
@@ -169,46 +179,57 @@ pub inline fn Countdown.settle(edit self) {
 
 const most_stock_bits = 16
 
+// One bit of a stock in every lane.
+type StockDigit {
+  count: Row = no_lanes,
+  spare: Row,  // It's all ones if this bit of the capacity is clear.
+}
+
 // Counts the parts between two machines, from zero to a capacity of up to 65,535.
 pub type Stock {
-  digits: [Row; most_stock_bits] = [no_lanes; most_stock_bits],
-  spare_bits: [u64; most_stock_bits],  // Each is all ones if that bit of the capacity is clear.
+  digits: [StockDigit; most_stock_bits],
   digits_used: Int,
   padding: [Int; words - 1] = [0; words - 1],  // The size is a whole number of rows.
 }
 
 pub fn Stock.new(capacity: u16) -> Stock {
-  var spare_bits = [u64(0); most_stock_bits]
+  var digits = [StockDigit { spare: all_lanes }; most_stock_bits]
   for at in 0..most_stock_bits {
-    if (capacity >> at) & 1 == 0 { spare_bits[at] = u64.max_value() }
+    if (capacity >> at) & 1 == 1 { digits[at].spare = no_lanes }
   }
 
-  Stock { spare_bits, digits_used: capacity.bit_width() }
+  Stock { digits, digits_used: capacity.bit_width() }
 }
 
 // Adds 1 in the lanes of `added`, and subtracts 1 in those of `removed`. Returns the lanes that
 // have a part besides the one that was added, and those that are full.
 pub inline fn Stock.update(edit self, added: Row, removed: Row) -> (Row, Row) {
-  lowest = @digits[0]
+  lowest = @digits[0].count
   is_odd = row(k => lowest[k] ^ added[k] ^ removed[k])
-  @digits[0] = is_odd
+  @digits[0].count = is_odd
   var carry = row(k => (added[k] ^ removed[k]) & (lowest[k] ^ removed[k]))
 
   // A count never passes the capacity, so it's full if it has all of that number's bits.
-  var has_part = row(k => is_odd[k] & ~added[k]), is_full = row(k => is_odd[k] | @spare_bits[0])
+  var has_part = row(k => is_odd[k] & ~added[k])
+  var is_full = row(k => is_odd[k] | @digits[0].spare[k])
   digits_used = @digits_used
   for at in 1..most_stock_bits {
-    if at >= digits_used { break }
-    before = @digits[at]
+    // A test costs nearly as much as a digit, so the lowest few are always updated.
+    if at >= 4 and at >= digits_used { break }
+    edit digit = @digits[at]
+    before = digit.count
     after = row(k => before[k] ^ carry[k])
-    @digits[at] = after
+    digit.count = after
     carry = row(k => carry[k] & (before[k] ^ removed[k]))
-    spare = @spare_bits[at]
     has_part = row(k => has_part[k] | after[k])
-    is_full = row(k => is_full[k] & (after[k] | spare))
+    is_full = row(k => is_full[k] & (after[k] | digit.spare[k]))
   }
 
   (has_part, is_full)
 }
 
-pub fn Stock.in_lane(self, lane: Lane) -> Int { number_in(@digits[..@digits_used], lane) }
+pub fn Stock.in_lane(self, lane: Lane) -> Int {
+  var count = 0
+  for digit in reverse @digits[..@digits_used] { count = 2 * count + bit_of(digit.count, lane) }
+  count
+}

@@ -38,7 +38,7 @@ test "a total has room for the longest shift" {
 
 test "a countdown expires when it's stepped at zero" (choices: List<u8>) {
   var countdown = Countdown.new(), counts = [0; 4]
-  for lane in watched { countdown.restart(lane, 0) }
+  for lane in watched { countdown.restart(lane / 64, lane % 64, 0) }
   for step, choice in choices {
     expired = countdown.step(chosen_lanes(choice))
     for at, lane in watched {
@@ -46,7 +46,7 @@ test "a countdown expires when it's stepped at zero" (choices: List<u8>) {
       expect bit_of(expired, lane) == Int(counts[at] < 0)
       if counts[at] < 0 {
         counts[at] = Int(choice) >> 4
-        countdown.restart(lane, counts[at])
+        countdown.restart(lane / 64, lane % 64, counts[at])
       }
     }
 
@@ -56,7 +56,7 @@ test "a countdown expires when it's stepped at zero" (choices: List<u8>) {
 
 test "the longest countdown" {
   var countdown = Countdown.new()
-  countdown.restart(300, 2047)
+  countdown.restart(4, 44, 2047)
   for step in 1..=2048 {
     expect countdown.step(only_lane(300)) == if step == 2048 { only_lane(300) } else { no_lanes }
     if step % steps_between_settling == 0 { countdown.settle() }

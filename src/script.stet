@@ -74,8 +74,7 @@ pub inline fn then_routine(code: u32) -> RoutineJobs {
   (Int(code) >> kind_bits) & most_routine_jobs
 }
 
-pub fn Script.stop_at(self, index: u32) -> Stop {
-  code = @codes[index]
+pub fn Script.unpack(self, code: u32) -> Stop {
   finished_after: Int? = match kind_of(code) {
     script.unusual => return @unusual_stops[code >> kind_bits]
     script.finishes_when_free => free_after(code)

@@ -6,12 +6,12 @@ fn expect_same_as_drawn(machine: Machine, first: Shift) {
   script = Script.new(machine, 2, first, 3)
   for lane, start in script.lane_starts {
     (drawn, routine) = Stops.start(machine, 2, Shift { ..first, number: first.number + lane })
-    expect script.stop_at(start).then_routine == routine
+    expect script.unpack(script.codes[start]).then_routine == routine
 
     var stops = copy drawn, busy = routine * machine.cycle_seconds
     for index in start + 1..(script.lane_starts.get(lane + 1) else u32(script.codes.size)) {
       stop = stops.next()
-      expect script.stop_at(index) == stop
+      expect script.unpack(script.codes[index]) == stop
       busy += stop.free_after + stop.then_routine * machine.cycle_seconds
     }
 

@@ -1,12 +1,13 @@
 // Runs a line through many shifts, on all cores.
 import parallel
-import ./bit_lanes { Batch }
+import ./bit_lanes
 import ./lanes
 import ./line { Line }
 import ./plain
 import ./rows
 import ./script { Script, expected_codes }
 import ./shift { Outcome, Shift, ShiftSeconds, Tally, most_shifts }
+import ./station { Batch }
 
 pub type ShiftCount = Int where 1 <= it <= most_shifts
 

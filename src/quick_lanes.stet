@@ -1,0 +1,252 @@
+// The loop of bit_lanes.stet, arranged for a line with short cycles.
+//
+// Its beats last a second or two, so there's little to do in each, and a calendar would take most
+// of the time. Here a stop's end is written straight into a row for that second, and the scalar
+// code steps in once for eight machines. It only counts the line's output.
+import hint
+import cpu/simd512
+import ./line { Line }
+import ./rows {
+  Lane, Row, Total, all_lanes, bit_of, flip_if, no_lanes, row, steps_between_settling, words_in_use,
+}
+import ./script
+import ./station { Batch, Second, Station }
+import ./stops { Stops }
+
+const longest_cycle = 64
+
+// The rows for stops reach this many seconds ahead. That's 64 KB for each machine, so a longer line
+// wouldn't stay in the cache.
+const horizon = 512
+const most_machines = 32
+
+pub fn can_run(line: Line) -> Bool {
+  line.size <= most_machines and line.all(machine => machine.cycle_seconds <= longest_cycle)
+}
+
+// What a stop can bring about: the index of a row in `stop_ends`.
+type Ending = Int where 0 <= it <= 1
+const delivers = 0
+const frees = 1
+
+// Each ring has an item for each second, and is reused in a circle.
+type QuickStation<ring> {
+  station: Station,
+  stopping: Row = no_lanes,         // It started a stop in the latest beat.
+  started_at_once: Row = no_lanes,  // It started a job in that beat's first second.
+  cycle_seconds: u8,
+  padding: [u8; 63] = [0; 63],
+  routine_ends: [Row; ring] = [no_lanes; ring],
+  stop_ends: [[Row; 2]; horizon] = [[no_lanes; 2]; horizon],
+}
+
+// The end of a stop that was beyond the horizon.
+type Distant { second: Int, at: Size, ending: Ending, lane: Lane }
+
+type Run<beat, ring> {
+  stations: List<QuickStation<ring>>,
+  distant: List<Distant> = [],
+  drawn: List<Stops>,
+}
+
+fn Run.new<beat, ring>(line: Line, batch: Batch) -> Run<beat, ring> {
+  var drawn = List<Stops>(), stations = List<QuickStation<ring>>()
+  stations.reserve(line.size)
+  for at, machine in line {
+    stations.push(QuickStation<ring> {
+      station: Station.new(line, at, batch, edit drawn),
+      cycle_seconds: u8(machine.cycle_seconds),
+    })
+  }
+
+  Run<beat, ring> { stations, drawn }
+}
+
+fn Run.book<beat, ring>(edit self, now: Second, end: Distant) {
+  if end.second < now + horizon {
+    flip_if(edit @stations[end.at].stop_ends[end.second % horizon][end.ending], end.lane, 1)
+  } else {
+    @distant.push(end)
+  }
+}
+
+fn Run.begin_any_stop<beat, ring>(
+  edit self,
+  batch: Batch,
+  at: Size,
+  lane: Lane,
+  now: Second,
+  start: Int,
+) {
+  hint.no_inline()
+  stop = @stations[at].station.take_stop(at, lane, batch, edit @drawn)
+  @book(now, Distant { second: start + stop.free_after, at, ending: frees, lane })
+  if stop.finished_after is some(delay) {
+    @book(now, Distant { second: start + delay, at, ending: delivers, lane })
+  }
+}
+
+// Returns the lanes where the machine delivers a part in each second of the beat, and where a
+// routine job ends.
+inline fn QuickStation.take_ends<ring, beat>(edit self, now: Second) -> ([Row; beat], [Row; beat]) {
+  var deliveries = [no_lanes; beat], routine = [no_lanes; beat]
+  for second in 0..beat {
+    routine[second] = @routine_ends[(now & (ring - beat)) + second]
+    edit stopped = @stop_ends[(now & (horizon - beat)) + second][delivers]
+    deliveries[second] = row(k => routine[second][k] | stopped[k])
+    stopped = [0; 8]
+  }
+
+  (deliveries, routine)
+}
+
+// Runs the machine through the seconds of a beat. `started` has the lanes that have started a job
+// by each second. It comes in as the next machine's, and goes out as this one's.
+inline fn QuickStation.run_beat<ring, beat>(
+  edit self,
+  now: Second,
+  routine_ends: [Row; beat],
+  has_part: [Row; beat],
+  is_blocked: Row,
+  edit started: [Row; beat],
+) -> u64 {
+  var is_free = @station.idle
+  for second in 0..beat {
+    edit repaired = @stop_ends[(now & (horizon - beat)) + second][frees]
+    is_free = row(k => is_free[k] | routine_ends[second][k] | repaired[k])
+    repaired = [0; 8]
+    has_room = row(k => ~is_blocked[k] | started[second][k])
+    started[second] = row(k => is_free[k] & has_part[second][k] & has_room[k])
+  }
+
+  took = started[beat - 1]
+  @station.took = took
+  @station.idle = row(k => is_free[k] & ~took[k])
+  stopping = @station.routine_jobs.step(took)
+  @stopping = stopping
+  @started_at_once = started[0]
+
+  var earlier: Row = [0; 8]
+  for second in 0..beat {
+    due = if ring == beat { second } else { (now + second + Int(@cycle_seconds)) & (ring - 1) }
+    @routine_ends[due] = row(k => started[second][k] & ~earlier[k] & ~stopping[k])
+    earlier = started[second]
+  }
+
+  words_in_use(stopping)
+}
+
+// Books the ends of the stops that have just started. `busy_words` has a byte for each machine from
+// `first` on, with a bit for each word of its `stopping` that isn't zero.
+inline fn Run.begin_stops<beat, ring>(
+  edit self,
+  batch: Batch,
+  first: Size,
+  busy_words: u64,
+  now: Second,
+) {
+  var words = busy_words
+  while words != 0 {
+    place = words.trailing_zeros()
+    words &= words - 1
+    at = first + (place >> 3)
+    word = place & 7
+    var bits = @stations[at].stopping[word]
+    loop {
+      edit machine = @stations[at]
+      bit = bits.trailing_zeros() & 63
+      lane = word * 64 + bit
+      start = now + (beat - 1) * Int((~machine.started_at_once[word] >> bit) & 1)
+      code = machine.station.bookmarks[lane].code
+      kind = script.kind_of(code)
+      delay = script.free_after(code)
+      if kind != script.unusual and delay < horizon - beat {
+        machine.station.pass_stop(word, bit, script.then_routine(code), batch.codes(at))
+        machine.stop_ends[(start + delay) & (horizon - 1)][frees][word] |= u64(1) << bit
+        finish = start
+          + if kind == script.finishes_on_time { Int(machine.cycle_seconds) } else { delay }
+        machine.stop_ends[finish & (horizon - 1)][delivers][word] |= u64(kind & 1) << bit
+      } else {
+        hint.cold_path()
+        @begin_any_stop(batch, at, lane, now, start)
+      }
+
+      bits &= bits -% 1
+      if bits == 0 { break }
+    }
+  }
+}
+
+inline fn any_in_beat<beat>(pulses: [Row; beat]) -> Row {
+  row(k => pulses[0][k] | pulses[beat - 1][k])
+}
+
+simd fn Run.run_shifts<beat, ring>(edit self, batch: Batch, end: Second, edit output: Total) {
+  simd512.enable()
+  var busy_by_eights = [u64(0); most_machines / 8]
+  for turn in 0..end / beat {
+    now = turn * beat
+    last = @stations.size - 1
+    (leaving, last_ends) = @stations[last].take_ends<beat>(now)
+    output.add(any_in_beat<beat>(leaving))
+
+    // Going backward lets a machine use room that the next one makes in the same second.
+    var own_ends = last_ends, started = [no_lanes; beat], is_blocked = no_lanes, busy_words: u64 = 0
+    for at in reverse 1..=last {
+      (arrivals, supplier_ends) = @stations[at - 1].take_ends<beat>(now)
+      edit machine = @stations[at]
+      arrives = any_in_beat<beat>(arrivals)
+      (had_part, is_full) = machine.station.stock.update(arrives, machine.station.took)
+      var has_part = [no_lanes; beat]
+      has_part[0] = row(k => had_part[k] | arrivals[0][k])
+      has_part[beat - 1] = row(k => had_part[k] | arrives[k])
+      busy_words =
+        (busy_words <<% 8) | machine.run_beat(now, own_ends, has_part, is_blocked, edit started)
+      (own_ends, is_blocked) = (supplier_ends, is_full)
+      busy_by_eights[(at >> 3) & 3] = busy_words
+    }
+
+    busy_words = (busy_words <<% 8)
+      | @stations[0].run_beat(now, own_ends, [all_lanes; beat], is_blocked, edit started)
+    busy_by_eights[0] = busy_words
+    for eight in 0..=last >> 3 { @begin_stops(batch, 8 * eight, busy_by_eights[eight], now) }
+
+    if turn % steps_between_settling == steps_between_settling - 1 {
+      for edit machine in @stations { machine.station.routine_jobs.settle() }
+      output.settle(at_most: turn + 1)
+      if (now + beat) % (horizon / 2) == 0 { @book_distant(now + beat) }
+    }
+  }
+
+  (leaving, _) = @stations[@stations.size - 1].take_ends<beat>(end)
+  output.add(leaving[0])
+}
+
+fn Run.book_distant<beat, ring>(edit self, now: Second) {
+  hint.no_inline()
+  for end in replace(edit @distant, []) { @book(now, end) }
+}
+
+fn outputs_in_beats<beat, ring>(line: Line, batch: Batch) -> List<Int> {
+  var run = Run.new<beat, ring>(line, batch), output = Total.zero()
+  end = batch.first.seconds.round_up(beat)
+  for lane in 0..batch.count {
+    run.book(0, Distant { second: end - batch.first.seconds, at: 0, ending: frees, lane })
+  }
+
+  run.run_shifts(batch, end, edit output)
+  List.filled_by(batch.count, lane => output.in_lane(lane))
+}
+
+// Returns how many parts each shift finishes.
+pub fn outputs(line: Line, batch: Batch) -> List<Int> {
+  require can_run(line)
+
+  if line.any(machine => machine.cycle_seconds == 1) {
+    outputs_in_beats<1, longest_cycle>(line, batch)
+  } else if line.all(machine => machine.cycle_seconds == 2) {
+    outputs_in_beats<2, 2>(line, batch)  // These rings never turn, which saves indexing them.
+  } else {
+    outputs_in_beats<2, longest_cycle>(line, batch)
+  }
+}

@@ -1,0 +1,102 @@
+// What the SIMD lanes keep for each machine, and where its stops come from.
+import ./line { Line }
+import ./rows { BitIndex, Countdown, Lane, LaneCount, Row, Stock, Word, all_lanes, lanes, no_lanes }
+import ./script { Script }
+import ./shift { Shift, longest_shift }
+import ./stops { RoutineJobs, Stop, Stops }
+
+// Shifts that run together: `first`, and those that follow it.
+pub data Batch {
+  first: Shift,
+  count: LaneCount,
+  scripts: List<Script>,  // One for each machine. With none, each run draws its stops as it goes.
+}
+
+pub fn Batch.shift(self, lane: Lane) -> Shift { Shift { ..@first, number: @first.number + lane } }
+
+// It's empty if the batch has no scripts.
+pub inline fn Batch.codes(self, at: Size) -> [u32] {
+  if @scripts.get(at) is some(listed) { listed.codes } else { [] }
+}
+
+pub const longest_beat = 32
+
+// A run's clock starts at whatever time makes the shift end with a whole beat.
+pub type Second = Int where 0 <= it <= longest_shift + longest_beat
+
+// Where a lane is in its script. The next stop's code is fetched early, to hide the wait for
+// memory.
+pub data Bookmark { code: u32 = script.unusual, next_index: u32 = 0 }
+
+// A machine and the storage before it, in every lane. Its size is a whole number of rows, which
+// keeps each row in one cache line.
+pub data Station {
+  // The parts that the machine before has finished by the end of the latest beat, less those that
+  // this one took in earlier beats. The last one to fit is still in that machine, and blocks it.
+  stock: Stock,
+  took: Row = no_lanes,  // It started a job in the latest beat.
+  idle: Row,             // It was free at the end of that beat.
+  routine_jobs: Countdown = Countdown.new(),
+  bookmarks: [Bookmark; lanes] = [Bookmark {}; lanes],
+}
+
+// The first machine isn't free yet, so that the run can choose when it starts, and in which lanes.
+// If the batch has no scripts, this adds the source of each lane's stops to `drawn`.
+pub fn Station.new(line: Line, at: Size, batch: Batch, edit drawn: List<Stops>) -> Station {
+  var station = Station {
+    stock: Stock.new(if at == 0 { 0 } else { u16(line[at - 1].spaces + 1) }),
+    idle: if at == 0 { no_lanes } else { all_lanes },
+  }
+
+  for lane in 0..batch.count {
+    if batch.scripts.get(at) is some(listed) {
+      start = listed.lane_starts[lane]
+      station.bookmarks[lane] = Bookmark { code: listed.codes[start], next_index: start + 1 }
+      station.pass_stop(
+        lane / 64,
+        lane % 64,
+        script.then_routine(listed.codes[start]),
+        listed.codes,
+      )
+    } else {
+      (stops, routine) = Stops.start(line[at], at, batch.shift(lane))
+      station.routine_jobs.restart(lane / 64, lane % 64, routine)
+      drawn.push(stops)
+    }
+  }
+
+  station
+}
+
+// Moves a lane past the stop at its bookmark, and counts down to the one after it.
+pub inline fn Station.pass_stop(
+  edit self,
+  word: Word,
+  bit: BitIndex,
+  routine: RoutineJobs,
+  codes: [u32],
+) {
+  @routine_jobs.restart(word, bit, routine)
+  edit bookmark = @bookmarks[word * 64 + bit]
+  if codes.get(bookmark.next_index) is some(code) {
+    bookmark = Bookmark { code, next_index: bookmark.next_index + 1 }
+  }
+}
+
+// Returns the stop that a lane has just started, and moves past it.
+pub fn Station.take_stop(
+  edit self,
+  at: Size,
+  lane: Lane,
+  batch: Batch,
+  edit drawn: [Stops],
+) -> Stop {
+  stop = if batch.scripts.get(at) is some(listed) {
+    listed.unpack(@bookmarks[lane].code)
+  } else {
+    drawn[at * batch.count + lane].next()
+  }
+
+  @pass_stop(lane / 64, lane % 64, stop.then_routine, batch.codes(at))
+  stop
+}
