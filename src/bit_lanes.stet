@@ -18,8 +18,10 @@ import ./rows {
   only_lane, row, steps_between_settling, words_in_use,
 }
 import ./script
+import ./shift { Outcome, Tally }
 import ./station { Batch, Second, Station, longest_beat }
 import ./stops { Stops, longest_routine_job }
+import ./timesheet { Timesheet }
 
 const longest_beat_bits = 5
 
@@ -54,13 +56,18 @@ type Run<beat> {
   pulses: List<Row>,
   ring_size: Size,
   handover: Box<Handover>,
+  timesheets: List<Timesheet> = [],  // One for each machine, or none if only the output matters.
   output: Box<Total>,
   end: Second,
 }
 
 fn Run.new<beat>(line: Line, batch: Batch) -> Run<beat> {
-  cycle_seconds = line.map(machine => machine.cycle_seconds)
-  longest = cycle_seconds.filter(cycle => cycle <= longest_routine_job).max() else beat
+  // A machine whose jobs are all stops writes only empty rows, but they mustn't lap the ring.
+  cycle_seconds: List<CycleSeconds> = line.map(machine => {
+    if machine.cycle_seconds > longest_routine_job { beat } else { machine.cycle_seconds }
+  })
+
+  longest = cycle_seconds.max() else beat
   ring_size = 1 << (longest - 1).bit_width()
   var drawn = List<Stops>()
   stations = List.filled_by(line.size, at => Station.new(line, at, batch, edit drawn))
@@ -164,6 +171,51 @@ simd fn run_beat<beat>(
   }
 }
 
+// Returns the lanes where a machine is free in each second of a beat, and those where it has no
+// room, which is only known until it has run the beat.
+inline fn Run.free_and_blocked<beat>(self, at: Size, now: Second) -> ([Row; beat], [Row; beat]) {
+  var free = [no_lanes; beat], no_room = [no_lanes; beat], is_free = @stations[at].idle
+  for second in 0..beat {
+    pulse = @pulses[@pulse_index(at, now + second)]
+    is_free = row(k => is_free[k] | pulse[k])
+    free[second] = is_free
+    no_room[second] = row(k => @handover.is_blocked[k] & ~@handover.started[second][k])
+  }
+
+  (free, no_room)
+}
+
+inline fn Run.run_machine<beat>(edit self, at: Size, now: Second) {
+  own = @pulse_index(at, 0)
+  from = @pulse_index(at - 1, now)
+  run_beat<beat>(
+    edit @stations[at],
+    edit @pulses[own..][..@ring_size],
+    @pulses[..own][from..from + beat],
+    @pulses[..own][max(from - @ring_size, 0)..],
+    edit @handover.value,
+    at,
+    now,
+    @cycle_seconds[at],
+  )
+}
+
+// Runs a machine through a beat, and notes when it waits.
+simd fn Run.run_timed_machine<beat>(edit self, at: Size, now: Second) {
+  hint.no_inline()
+  simd512.enable()
+  (free, no_room) = @free_and_blocked(at, now)
+  @run_machine(at, now)
+  for second in 0..beat {
+    waits = row(k => free[second][k] & ~@handover.started[second][k])
+    @timesheets[at].add_second(
+      now + second,
+      starved: row(k => waits[k] & ~no_room[second][k]),
+      blocked: row(k => waits[k] & no_room[second][k]),
+    )
+  }
+}
+
 // Books the ends of the stops that a machine has just started.
 simd fn Run.begin_stops<beat>(edit self, batch: Batch, at: Size, now: Second) {
   hint.no_inline()
@@ -232,9 +284,12 @@ fn Run.begin_any_stop<beat>(
 
   if free >= now + beat { return @book(at, lane, now, free, before_freeing) }
 
-  next_start = @wait_for_another_part(at, lane, now, free)
-    else return flip_if(edit @stations[at].idle, lane, 1)
+  part_at = @wait_for_another_part(at, lane, now, free)
+  if edit @timesheets.get(at) is some(sheet) {
+    sheet.correct_starved(lane, (part_at else now + beat) - free)
+  }
 
+  next_start = part_at else return flip_if(edit @stations[at].idle, lane, 1)
   if at > 0 { _ = @stations[at].stock.update(no_lanes, only_lane(lane)) }
   if @stations[at].routine_jobs.step(only_lane(lane)) == no_lanes {
     flip_if(edit @pulses[@pulse_index(at, next_start + @cycle_seconds[at])], lane, 1)
@@ -271,19 +326,7 @@ simd fn Run.run_shifts<beat>(edit self, batch: Batch) {
     @handover.is_blocked = no_lanes
     for at in reverse 0..=last {
       @end_stops(at, now)
-      own = @pulse_index(at, 0)
-      from = @pulse_index(at - 1, now)
-      run_beat<beat>(
-        edit @stations[at],
-        edit @pulses[own..][..@ring_size],
-        @pulses[..own][from..from + beat],
-        @pulses[..own][max(from - @ring_size, 0)..],
-        edit @handover.value,
-        at,
-        now,
-        @cycle_seconds[at],
-      )
-
+      if @timesheets.is_empty() { @run_machine(at, now) } else { @run_timed_machine(at, now) }
       @begin_stops(batch, at, now)
     }
 
@@ -303,13 +346,71 @@ fn outputs_in_beats<beat>(line: Line, batch: Batch) -> List<Int> {
   List.filled_by(batch.count, lane => run.output.in_lane(lane))
 }
 
+fn shortest_cycle(line: Line) -> Int { line.map(machine => machine.cycle_seconds).min() else 1 }
+
 // Returns how many parts each shift finishes.
 pub fn outputs(line: Line, batch: Batch) -> List<Int> {
-  match line.map(machine => machine.cycle_seconds).min() else 1 {
+  match shortest_cycle(line) {
     1..=7 if quick_lanes.can_run(line) => quick_lanes.outputs(line, batch)
     1 => outputs_in_beats<1>(line, batch)
     2..=7 => outputs_in_beats<2>(line, batch)
     8..=31 => outputs_in_beats<8>(line, batch)
     else => outputs_in_beats<32>(line, batch)
+  }
+}
+
+// Returns the parts after a machine at the end of the shift, in one lane. It counts a finished one
+// that's still in the machine.
+fn Run.parts_after<beat>(self, at: Size, lane: Lane, last_arrivals: [Row]) -> Int {
+  next = @stations.get(at + 1) else return @output.in_lane(lane)
+  next.stock.in_lane(lane) - bit_of(next.took, lane) + bit_of(last_arrivals[at], lane)
+}
+
+fn outcomes_in_beats<beat>(line: Line, batch: Batch, add: fn(Outcome)) {
+  var run = Run.new<beat>(line, batch)
+  run.timesheets = List.filled(line.size, Timesheet.new())
+  run.run_shifts(batch)
+
+  // A part that's finished in the shift's last second arrives in the one after it.
+  var last_arrivals = List.filled(line.size, no_lanes)
+  for at in reverse 0..line.size - 1 {
+    run.end_stops(at + 1, run.end)
+    last_arrivals[at] = run.pulses[run.pulse_index(at, run.end)]
+  }
+
+  for lane in 0..batch.count {
+    // All but the first machine were counted as starved before the shift began.
+    for edit sheet in run.timesheets[1..] {
+      sheet.correct_starved(lane, batch.first.seconds - run.end)
+    }
+
+    work = List.filled_by(
+      line.size,
+      at => run.timesheets[at].work(lane, line[at], at, batch.shift(lane)),
+    )
+    var on_line = work.count(one => one.has_unfinished_part)
+    for at, one in work {
+      parts = run.parts_after(at, lane, last_arrivals)
+      passed_on = if work.get(at + 1) is some(next) { next.started() } else { 0 }
+      if parts != one.finished - passed_on { panic("a machine's seconds don't match its parts") }
+      if at < line.size - 1 { on_line += parts }
+    }
+
+    add(Outcome {
+      started: work[0].started(),
+      finished: run.output.in_lane(lane),
+      on_line,
+      tallies: work.map(one => one.tally),
+    })
+  }
+}
+
+// Passes the full outcome of each shift to `add`, in order.
+pub fn each_outcome(line: Line, batch: Batch, add: fn(Outcome)) {
+  match shortest_cycle(line) {
+    1 => outcomes_in_beats<1>(line, batch, add)
+    2..=7 => outcomes_in_beats<2>(line, batch, add)
+    8..=31 => outcomes_in_beats<8>(line, batch, add)
+    else => outcomes_in_beats<32>(line, batch, add)
   }
 }

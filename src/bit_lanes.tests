@@ -2,7 +2,7 @@ import sim
 import ./line { Machine, Reliability }
 import ./plain
 import ./script { Script }
-import ./shift { Shift }
+import ./shift { Shift, most_shifts }
 import ./samples { any_line, any_line_from, fragile, shift_of, steady }
 
 fn expect_same_as_plain(line: Line, first: Shift, count: LaneCount, is_scripted: Bool = true) {
@@ -12,13 +12,21 @@ fn expect_same_as_plain(line: Line, first: Shift, count: LaneCount, is_scripted:
     List<Script>()
   }
 
-  expect outputs(line, Batch { first, count, scripts }) == List.filled_by(count, lane => {
-    plain.run_shift(line, Shift { ..first, number: first.number + lane }).finished
-  })
+  batch = Batch { first, count, scripts }
+  expected = List.filled_by(count, lane => plain.run_shift(line, batch.shift(lane)))
+  var outcomes = List<Outcome>()
+  each_outcome(line, batch, outcome => outcomes.push(outcome))
+  expect outcomes == expected
+  expect outputs(line, batch) == expected.map(outcome => outcome.finished)
 }
 
-test "each lane finishes as many parts as a plain run" (seed: Int, seconds: u8, is_scripted: Bool) {
-  first = Shift { seconds: 1 + Int(seconds), seed, number: sim.one_of([0, 512]) }
+test "each lane comes out exactly as a plain run does" (seed: Int, seconds: u8, is_scripted: Bool) {
+  first = Shift {
+    seconds: 1 + Int(seconds),
+    seed,
+    number: sim.one_of([0, 512, most_shifts - lanes]),
+  }
+
   expect_same_as_plain(any_line(), first, sim.one_of([9, 1, 70]), is_scripted)
 }
 
@@ -66,4 +74,38 @@ test "a line of two-second cycles, with repairs that pass the horizon" {
     Machine { ..steady(2), reliability },
   ]
   expect_same_as_plain(line, shift_of(each(3000, 3001)), 30)
+}
+
+test "machines that break every second" {
+  scrap_percent = each(0.0, 50.0, 100.0)
+  line: Line = [steady(1, spaces: 2), fragile(each(1, 2), scrap_percent), fragile(1, scrap_percent)]
+  expect_same_as_plain(line, shift_of(40), lanes)
+}
+
+// The first machine fills the largest storage. The second has the longest cycle, and in many lanes
+// a repair that outlasts the shift.
+test "counts that pass 16 bits" {
+  set_time_limit(120s)
+  reliability = Reliability {
+    failures_per_hour: 2.0,
+    mean_repair_seconds: 100_000.0,
+    scrap_percent: 50.0,
+  }
+
+  line: Line = [
+    steady(1, spaces: 60_000),
+    Machine { name: "kiln", cycle_seconds: 60_000, reliability },
+  ]
+  expect_same_as_plain(line, shift_of(70_000), 32)
+}
+
+test "a cycle that's longer than the ring of pulses" {
+  reliability = Reliability {
+    failures_per_hour: 30.0,
+    mean_repair_seconds: 2.0,
+    scrap_percent: 50.0,
+  }
+
+  slow = Machine { ..steady(each(257, 263)), reliability }
+  expect_same_as_plain([steady(each(2, 8, 32)), slow], shift_of(1500), 8)
 }

@@ -80,8 +80,8 @@ pub fn plan(line: Line, wanted: Size, trial: Trial) -> Plan {
     every at in 0..line.size - 1 { result.new_line[at].spaces == line[at].floor_space }
   }
 
-  today = trial.run(line)
   workload = trial.prepare(line)
+  today = workload.results(line)
   var new_line: Line = line
   var current = today.finished_by_shift, steps = List<Step>(), ending = Ending.all_added
   while steps.size < wanted {
@@ -97,5 +97,7 @@ pub fn plan(line: Line, wanted: Size, trial: Trial) -> Plan {
     current = tried[best]
   }
 
-  Plan { today, steps, ending, new_line, new_results: trial.run(new_line) }
+  new_results = if steps.is_empty() { copy today } else { workload.results(new_line) }
+  if new_results.finished_by_shift != current { panic("two runs of the same layout disagree") }
+  Plan { today, steps, ending, new_line, new_results }
 }

@@ -1,7 +1,6 @@
 // Runs a line through many shifts, on all cores.
 import parallel
 import ./bit_lanes
-import ./lanes
 import ./line { Line }
 import ./plain
 import ./rows
@@ -46,32 +45,6 @@ fn Results.join(edit self, take later: Results) {
   @finished_by_shift.append(later.finished_by_shift)
 }
 
-// A batch is as many shifts as there are lanes, but the last one may be short.
-fn Trial.run_batch(self, line: Line, batch: Size) -> List<Outcome> {
-  first = Shift { seconds: @shift_seconds, seed: @seed, number: batch * lanes.batch_size }
-  count = min(lanes.batch_size, @shifts - first.number)
-  match @engine {
-    :simd_lanes => copy lanes.run_shifts(line, first)[..count]
-    :plain_runs =>
-      List.filled_by(count, k => plain.run_shift(line, Shift { ..first, number: first.number + k }))
-  }
-}
-
-// How many groups the batches are split into, for the cores to share.
-const groups = 64
-
-pub fn Trial.run(self, line: Line) -> Results {
-  parallel.fold(
-    @shifts.ceil_div(lanes.batch_size),
-    groups,
-    Results.empty(line),
-    (edit results, batch) => {
-      for outcome in @run_batch(line, batch) { results.add_shift(outcome, @shift_seconds) }
-    },
-    (edit results, take later) => results.join(later),
-  )
-}
-
 // A trial's shifts, ready to be run on any layout of one line's machines.
 pub type Workload { engine: Engine, batches: List<Batch> }
 
@@ -99,8 +72,36 @@ pub fn Workload.outputs(self, line: Line) -> List<Int> {
     .map(@batches, batch => match @engine {
       :simd_lanes => bit_lanes.outputs(line, batch)
       :plain_runs => parallel.filled_by(batch.count, lane => {
-        plain.run_shift(line, Shift { ..batch.first, number: batch.first.number + lane }).finished
+        plain.run_shift(line, batch.shift(lane)).finished
       })
     })
     .flatten()
+}
+
+// How many groups the batches are split into, for the cores to share.
+const groups = 64
+
+fn Workload.run_batch(self, line: Line, batch: Batch, edit results: Results) {
+  match @engine {
+    :simd_lanes => bit_lanes.each_outcome(
+      line,
+      batch,
+      outcome => results.add_shift(outcome, batch.first.seconds),
+    )
+    :plain_runs => {
+      outcomes = parallel.filled_by(batch.count, lane => plain.run_shift(line, batch.shift(lane)))
+      for outcome in outcomes { results.add_shift(outcome, batch.first.seconds) }
+    }
+  }
+}
+
+// Accounts for every part and every second, which takes several times as long as `outputs`.
+pub fn Workload.results(self, line: Line) -> Results {
+  parallel.fold(
+    @batches.size,
+    groups,
+    Results.empty(line),
+    (edit results, at) => @run_batch(line, @batches[at], edit results),
+    (edit results, take later) => results.join(later),
+  )
 }

@@ -1,5 +1,7 @@
 import ./line { Machine, Reliability }
-import ./samples { any_line, shift_of, steady }
+import ./samples { any_line, fragile, shift_of, steady }
+
+fn Trial.run(self, line: Line) -> Results { @prepare(line).results(line) }
 
 test "the results are those of each shift, in order" (seed: Int, count: u8, engine: Engine) {
   line = any_line()
@@ -45,7 +47,19 @@ test "a lone machine's downtime is what theory says" {
 }
 
 test "the most shifts that are allowed" {
+  set_time_limit(120s)
   trial = Trial { shift_seconds: 3, shifts: most_shifts, seed: 1 }
-  expect trial.run_batch([steady(1)], most_shifts.ceil_div(lanes.batch_size) - 1).size
-    == lanes.batch_size
+  line: Line = [steady(1)]
+  batches = trial.prepare(line).batches
+  expect batches.sum(batch => Int(batch.count)) == most_shifts
+  expect bit_lanes.outputs(line, batches[batches.size - 1])
+    == List.filled(most_shifts % rows.lanes, 3)
+}
+
+test "shifts in several batches" {
+  line: Line = [fragile(2, scrap_percent: 30.0), steady(3)]
+  trial = Trial { shift_seconds: 20, shifts: 1030, seed: 1 }
+  results = trial.run(line)
+  expect results == Trial { ..trial, engine: :plain_runs }.run(line)
+  expect trial.prepare(line).outputs(line) == results.finished_by_shift
 }
