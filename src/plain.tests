@@ -1,5 +1,5 @@
 import sim
-import ./samples { any_line, fragile, shift_of, steady }
+import ./samples { any_line, any_line_from, fragile, shift_of, steady }
 
 test "a balanced line loses time only while it fills" {
   expect run_shift([steady(10), steady(10)], shift_of(100)) == Outcome {
@@ -55,6 +55,19 @@ test "another space never lowers a shift's output" (seed: Int) {
   var roomier = copy line
   roomier[at].floor_space += 1
   roomier[at].spaces += 1
+  expect run_shift(roomier, shift).finished >= run_shift(line, shift).finished
+}
+
+// The search relies on this, to rule out several gaps with one run.
+test "more spaces never lower a shift's output on a longer line" (seed: Int) {
+  line = any_line_from(sim.one_of([1, 2, 8]))
+  shift = Shift { seconds: 300, seed, number: 0 }
+  var roomier = copy line
+  for edit machine in roomier {
+    machine.floor_space += 1
+    machine.spaces += Sim.below(2)
+  }
+
   expect run_shift(roomier, shift).finished >= run_shift(line, shift).finished
 }
 

@@ -1,6 +1,6 @@
 // Adds storage spaces one at a time, each where it adds the most output.
-import parallel
 import ./line { Line }
+import ./search { Search }
 import ./trial { Results, Trial, gains }
 
 // One more space.
@@ -83,21 +83,25 @@ pub fn plan(line: Line, wanted: Size, trial: Trial) -> Plan {
   workload = trial.prepare(line)
   today = workload.results(line)
   var new_line: Line = line
-  var current = today.finished_by_shift, steps = List<Step>(), ending = Ending.all_added
+  var search = Search.new(workload, line, today.finished_by_shift)
+  var steps = List<Step>(), ending = Ending.all_added
   while steps.size < wanted {
     gaps = gaps_with_room(new_line)
-    tried = parallel.map(gaps, after => workload.outputs(with_another_space(new_line, after)))
-    best = best_improvement(tried.map(outputs => outputs.sum()), current.sum()) else {
+    best = best_improvement(search.try_gaps(new_line, gaps), search.outputs.sum()) else {
       ending = if gaps.is_empty() { :floor_is_full } else { :no_space_helps }
       break
     }
 
-    steps.push(Step { after: gaps[best], gain_by_shift: gains(current, tried[best]) })
+    before = copy search.outputs
+    search.add_space(gaps[best])
+    steps.push(Step { after: gaps[best], gain_by_shift: gains(before, search.outputs) })
     new_line = with_another_space(new_line, gaps[best])
-    current = tried[best]
   }
 
   new_results = if steps.is_empty() { copy today } else { workload.results(new_line) }
-  if new_results.finished_by_shift != current { panic("two runs of the same layout disagree") }
+  if new_results.finished_by_shift != search.outputs {
+    panic("two runs of the same layout disagree")
+  }
+
   Plan { today, steps, ending, new_line, new_results }
 }

@@ -1,0 +1,40 @@
+import sim
+import ./samples { any_line_from }
+import ./trial { Trial }
+
+fn with_spaces(take line: Line, gaps: [Size]) -> Line {
+  for gap in gaps { line[gap].spaces += 1 }
+  line
+}
+
+test "whatever the guesses, no gap is ruled out that could be best" (seed: Int) {
+  var line = any_line_from(sim.one_of([2, 1, 8]))
+  for edit machine in line { machine.floor_space += 3 }
+  workload = Trial { shift_seconds: 150, shifts: 4, seed }.prepare(line)
+  gaps = List.filled_by(line.size - 1, gap => Size(gap))
+  var search = Search.new(workload, line, workload.outputs(line))
+  for _ in 0..3 {
+    for edit guess in search.guessed_gains { guess = sim.one_of([0.0, 1.0, 3.0, 9.0]) }
+    exact = gaps.map(gap => workload.outputs(with_spaces(line, [gap])).sum())
+    now = search.outputs.sum()
+    best_total = max(exact.max() else 0, now + 1)
+    for gap, total in search.try_gaps(line, gaps) {
+      expect total == exact[gap] or exact[gap] <= total < best_total
+    }
+
+    best = exact.find(best_total) else break
+    search.add_space(best)
+    line = with_spaces(line, [best])
+    expect search.outputs == workload.outputs(line)
+  }
+}
+
+test "gaps with small gains share a run" {
+  line = List.filled(6, samples.steady(1))
+  workload = Trial { shift_seconds: 1, shifts: 1, seed: 1 }.prepare(line)
+  var search = Search.new(workload, line, [0])
+  expect search.group([0, 1, 2]) == [[0], [1], [2]]
+
+  search.guessed_gains = [1.0, 5.0, 10.0, 5.0, 2.0, 0.0]
+  expect search.group([0, 1, 2, 3, 4]) == [[0, 1, 4], [2], [3]]
+}
