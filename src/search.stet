@@ -3,7 +3,6 @@
 // Another space never delays a part, so it never lowers a shift's output. So if a space in each of
 // several gaps adds less than the best single space does, none of them is the best, and one run has
 // ruled them all out. Guesses decide which gaps are run together. A bad guess only costs time.
-import parallel
 import ./line { Line }
 import ./trial { Workload }
 
@@ -22,10 +21,7 @@ pub fn Search.new(workload: Workload, line: Line, take outputs: List<Int>) -> Se
 }
 
 // A group's gain should stay under this share of the best guess, to leave room for error.
-const safe_share = 0.85
-
-// A second space in a gap usually adds about this share of what the first did.
-const next_space_share = 0.8
+const safe_share = 0.8
 
 fn Search.group(self, gaps: [Size]) -> List<List<Size>> {
   limit = safe_share * (gaps.filter_map(gap => @guessed_gains[gap]).max() else 0.0)
@@ -44,22 +40,20 @@ fn Search.group(self, gaps: [Size]) -> List<List<Size>> {
   groups
 }
 
-fn Search.run_each(edit self, line: Line, groups: [List<Size>]) {
-  runs = parallel.map(groups, gaps => {
-    var layout = copy line
-    for gap in gaps { layout[gap].spaces += 1 }
-    outputs = @workload.outputs(layout)
-    Run { gaps, total: outputs.sum(), outputs }
-  })
+fn Search.run_each(self, line: Line, groups: [List<Size>]) -> List<Run> {
+  var runs = List<Run>()
+  for at, outputs in take @workload.outputs_with_spaces(line, groups) {
+    runs.push(Run { gaps: groups[at], total: outputs.sum(), outputs })
+  }
 
-  @runs.append(runs)
+  runs
 }
 
 // Returns the total output with one more space in each of `gaps`, which all have room for it. For a
 // gap that's ruled out, the number may be too high, but it's below the best, or no more than now.
 pub fn Search.try_gaps(edit self, line: Line, gaps: [Size]) -> List<Int> {
   now = @outputs.sum()
-  @run_each(line, @group(gaps))
+  @runs = @run_each(line, @group(gaps))
 
   var to_beat = now + 1, doubtful = List<List<Size>>()
   for run in @runs {
@@ -72,7 +66,7 @@ pub fn Search.try_gaps(edit self, line: Line, gaps: [Size]) -> List<Int> {
     }
   }
 
-  @run_each(line, doubtful)
+  @runs.append(@run_each(line, doubtful))
 
   // A gap that was run by itself after its group gets its total from the later run.
   var totals = List.filled(line.size, 0)
@@ -92,6 +86,4 @@ pub fn Search.try_gaps(edit self, line: Line, gaps: [Size]) -> List<Int> {
 pub fn Search.add_space(edit self, gap: Size) {
   best = @runs.first_where(run => run.gaps == [gap]) else panic("the best gap is run by itself")
   @outputs = best.outputs
-  @guessed_gains[gap] = @guessed_gains[gap].map(gain => next_space_share * gain)
-  @runs.clear()
 }

@@ -2,6 +2,10 @@ import sim
 import ./samples { any_line_from }
 import ./trial { Trial }
 
+fn outputs_of(workload: Workload, line: Line) -> List<Int> {
+  workload.results(line).finished_by_shift
+}
+
 fn with_spaces(take line: Line, gaps: [Size]) -> Line {
   for gap in gaps { line[gap].spaces += 1 }
   line
@@ -12,10 +16,10 @@ test "whatever the guesses, no gap is ruled out that could be best" (seed: Int) 
   for edit machine in line { machine.floor_space += 3 }
   workload = Trial { shift_seconds: 150, shifts: 4, seed }.prepare(line)
   gaps = List.filled_by(line.size - 1, gap => Size(gap))
-  var search = Search.new(workload, line, workload.outputs(line))
+  var search = Search.new(workload, line, outputs_of(workload, line))
   for _ in 0..3 {
     for edit guess in search.guessed_gains { guess = sim.one_of([0.0, 1.0, 3.0, 9.0]) }
-    exact = gaps.map(gap => workload.outputs(with_spaces(line, [gap])).sum())
+    exact = gaps.map(gap => outputs_of(workload, with_spaces(line, [gap])).sum())
     now = search.outputs.sum()
     best_total = max(exact.max() else 0, now + 1)
     for gap, total in search.try_gaps(line, gaps) {
@@ -25,7 +29,7 @@ test "whatever the guesses, no gap is ruled out that could be best" (seed: Int) 
     best = exact.find(best_total) else break
     search.add_space(best)
     line = with_spaces(line, [best])
-    expect search.outputs == workload.outputs(line)
+    expect search.outputs == outputs_of(workload, line)
   }
 }
 

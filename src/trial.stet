@@ -66,16 +66,25 @@ pub fn Trial.prepare(self, line: Line) -> Workload {
   Workload { engine: @engine, batches }
 }
 
-// Returns how many parts each shift finishes.
-pub fn Workload.outputs(self, line: Line) -> List<Int> {
-  parallel
-    .map(@batches, batch => match @engine {
-      :simd_lanes => bit_lanes.outputs(line, batch)
-      :plain_runs => parallel.filled_by(batch.count, lane => {
-        plain.run_shift(line, batch.shift(lane)).finished
-      })
-    })
-    .flatten()
+fn Workload.batch_outputs(self, line: Line, batch: Batch) -> List<Int> {
+  match @engine {
+    :simd_lanes => bit_lanes.outputs(line, batch)
+    :plain_runs =>
+      parallel.filled_by(batch.count, lane => plain.run_shift(line, batch.shift(lane)).finished)
+  }
+}
+
+// Each layout is the line with one more space after each of the listed machines. For each one, this
+// returns how many parts each shift finishes.
+pub fn Workload.outputs_with_spaces(self, line: Line, layouts: [List<Size>]) -> List<List<Int>> {
+  // One flat loop shares out the work more evenly than two nested ones.
+  by_batch = parallel.filled_by(layouts.size * @batches.size, job => {
+    var layout = copy line
+    for at in layouts[job / @batches.size] { layout[at].spaces += 1 }
+    @batch_outputs(layout, @batches[job % @batches.size])
+  })
+
+  by_batch.chunks(@batches.size).map(batches => batches.flatten())
 }
 
 // How many groups the batches are split into, for the cores to share.

@@ -61,5 +61,5 @@ test "shifts in several batches" {
   trial = Trial { shift_seconds: 20, shifts: 1030, seed: 1 }
   results = trial.run(line)
   expect results == Trial { ..trial, engine: :plain_runs }.run(line)
-  expect trial.prepare(line).outputs(line) == results.finished_by_shift
+  expect trial.prepare(line).outputs_with_spaces(line, [[]]) == [results.finished_by_shift]
 }
