@@ -118,7 +118,6 @@ simd fn run_beat<beat>(
   edit station: Station,
   edit ring: [Row],
   arrivals: [Row],
-  upcoming: [Row],
   edit handover: Handover,
   at: Size,
   now: Second,
@@ -129,21 +128,18 @@ simd fn run_beat<beat>(
   hint.no_inline()
   simd512.enable()
   is_blocked = handover.is_blocked
-  var has_part = all_lanes
-  if at > 0 {
-    (has_part, handover.is_blocked) =
-      station.stock.update(any_in_beat<beat>(arrivals), station.took)
-  }
-
+  had_part = if at == 0 { all_lanes } else { station.stock.has_part_after(station.took) }
   mask = ring.size - 1
-  first = now & mask
   stops_next = station.routine_jobs.at_zero()
-  var is_free = station.idle, started = no_lanes, gray_code = [no_lanes; longest_beat_bits]
+  var is_free = station.idle
+  var arrived = no_lanes
+  var started = no_lanes
+  var gray_code = [no_lanes; longest_beat_bits]
   for second in 0..beat {
-    pulse = ring[first + second]
+    pulse = ring[(now & mask)..][..beat][second]
     is_free = row(k => is_free[k] | pulse[k])
-    upcoming.prefetch(second)
-    has_part = row(k => has_part[k] | arrivals[second][k])
+    arrived = row(k => arrived[k] | arrivals[second][k])
+    has_part = row(k => had_part[k] | arrived[k])
     has_room = row(k => ~is_blocked[k] | handover.started[second][k])
 
     earlier = started
@@ -159,6 +155,7 @@ simd fn run_beat<beat>(
     }
   }
 
+  (_, handover.is_blocked) = station.stock.update(arrived, station.took)
   station.took = started
   station.idle = row(k => is_free[k] & ~started[k])
   handover.stopping = station.routine_jobs.step(started)
@@ -192,7 +189,6 @@ inline fn Run.run_machine<beat>(edit self, at: Size, now: Second) {
     edit @stations[at],
     edit @pulses[own..][..@ring_size],
     @pulses[..own][from..from + beat],
-    @pulses[..own][max(from - @ring_size, 0)..],
     edit @handover.value,
     at,
     now,

@@ -228,6 +228,18 @@ pub inline fn Stock.update(edit self, added: Row, removed: Row) -> (Row, Row) {
   (has_part, is_full)
 }
 
+// Returns the lanes that will still have a part after those of `removed` have lost one.
+pub inline fn Stock.has_part_after(self, removed: Row) -> Row {
+  var has_part = row(k => @digits[0].count[k] & ~removed[k])
+  digits_used = @digits_used
+  for at in 1..most_stock_bits {
+    if at >= 4 and at >= digits_used { break }
+    has_part = row(k => has_part[k] | @digits[at].count[k])
+  }
+
+  has_part
+}
+
 pub fn Stock.in_lane(self, lane: Lane) -> Int {
   var count = 0
   for digit in reverse @digits[..@digits_used] { count = 2 * count + bit_of(digit.count, lane) }

@@ -76,7 +76,9 @@ test "a stock knows when it's empty or full" (choices: List<u8>, size: u8) {
       counts[at] += adds - removes
     }
 
+    had_part = stock.has_part_after(removed)
     (has_part, is_full) = stock.update(added, removed)
+    expect has_part == had_part
     for at, lane in watched {
       expect stock.in_lane(lane) == counts[at]
       expect bit_of(has_part, lane) == Int(counts[at] > bit_of(added, lane))
