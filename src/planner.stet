@@ -1,12 +1,13 @@
 // Adds storage spaces one at a time, each where it adds the most output.
+import ./estimate { Estimate }
 import ./line { Line }
 import ./search { Search }
-import ./trial { Results, Trial, gains }
+import ./trial { Results, Trial }
 
 // One more space.
 pub data Step {
-  after: Size,               // The position of the machine that it follows.
-  gain_by_shift: List<Int>,  // The extra parts that it finished.
+  after: Size,     // The position of the machine that it follows.
+  gain: Estimate,  // The extra parts that it finishes in a shift.
 }
 
 pub type Ending = all_added | floor_is_full | no_space_helps
@@ -94,7 +95,7 @@ pub fn plan(line: Line, wanted: Size, trial: Trial) -> Plan {
 
     before = copy search.outputs
     search.add_space(gaps[best])
-    steps.push(Step { after: gaps[best], gain_by_shift: gains(before, search.outputs) })
+    steps.push(Step { after: gaps[best], gain: Estimate.of_gain(before, search.outputs) })
     new_line = with_another_space(new_line, gaps[best])
   }
 

@@ -1,3 +1,4 @@
+import sim
 import ./line { Machine, Reliability }
 import ./plain
 import ./samples { any_line, steady }
@@ -12,7 +13,7 @@ fn plain_output(line: Line, trial: Trial) -> List<Int> {
 // Replays the plan, and tries every other place for each space with plain runs.
 test "each space goes where it helps most, until none helps" (seed: Int, count: u8) {
   line = any_line()
-  trial = Trial { shift_seconds: 80, shifts: 3, seed }
+  trial = Trial { shift_seconds: 80, shifts: sim.one_of([3, 3, 30]), seed }
   found = plan(line, Int(count) % 5, trial)
   expect found.today.finished_by_shift == plain_output(line, trial)
 
@@ -35,7 +36,8 @@ test "each space goes where it helps most, until none helps" (seed: Int, count: 
     expect gains.find(gains[step.after]) == step.after
     layout[step.after].spaces += 1
     after = plain_output(layout, trial)
-    expect step.gain_by_shift == List.filled_by(3, at => after[at] - before[at])
+    expect step.gain
+      == Estimate.of_counts(List.filled_by(trial.shifts, at => after[at] - before[at]))
   }
 
   expect found.new_line == layout

@@ -1,23 +1,15 @@
 // Words the results for a supervisor.
 import unicode
+import ./estimate { Estimate }
 import ./line { Line }
 import ./planner { Ending, Plan, Step }
 import ./shift { Tally }
-import ./trial { Results, ShiftCount, Trial, gains }
+import ./trial { Results, ShiftCount, Trial }
 
-// The margin of error uses the normal distribution, which is too hopeful for fewer shifts.
-const fewest_shifts_for_margin = 30
-
-// Gives the mean of one count for each shift, and its 95% margin of error.
-fn estimate(counts: [Int]) -> Text {
-  shifts = F64(counts.size)
-  mean = F64(counts.sum()) / shifts
-  if 0.0 < mean < 0.01 { return "under 0.01" }
-  if counts.size < fewest_shifts_for_margin { return mean.to_fixed(2) }
-
-  variance = counts.sum(count => (F64(count) - mean).powi(2)) / (shifts - 1.0)
-  margin = 1.96 * (variance / shifts).sqrt()
-  "{mean.to_fixed(2)} ± {margin.to_fixed(2)}"
+fn show(estimate: Estimate) -> Text {
+  if 0.0 < estimate.mean < 0.01 { return "under 0.01" }
+  margin = estimate.margin else return estimate.mean.to_fixed(2)
+  "{estimate.mean.to_fixed(2)} ± {margin.to_fixed(2)}"
 }
 
 fn rounded_mean(total: Int, shifts: ShiftCount) -> Int {
@@ -66,7 +58,7 @@ fn heading(trial: Trial) -> Text {
 
 fn line_section(title: Str, line: Line, results: Results, shifts: ShiftCount) -> Text {
   total = results.total
-  "{title}: {estimate(results.finished_by_shift)} parts a shift\n\n"
+  "{title}: {show(Estimate.of_counts(results.finished_by_shift))} parts a shift\n\n"
     + machine_table(line, total.tallies, shifts)
     + "\nParts in all shifts: {total.started.with_commas()} started"
     + " = {total.finished.with_commas()} finished + {total.scrapped().with_commas()} scrapped"
@@ -77,7 +69,7 @@ fn step_table(line: Line, steps: [Step]) -> Text {
   var rows: List<List<Text>> = [["Space", "Between", "Extra parts a shift"]]
   for at, step in steps {
     gap = "{line[step.after].name} and {line[step.after + 1].name}"
-    rows.push(["{at + 1}", gap, estimate(step.gain_by_shift)])
+    rows.push(["{at + 1}", gap, show(step.gain)])
   }
 
   unicode.format_table(rows, [:right, :left, :right])
@@ -97,8 +89,8 @@ fn total_gain(plan: Plan) -> Text {
     " (+{percent(plan.new_results.total.finished - before, before)})"
   }
 
-  gain_by_shift = gains(plan.today.finished_by_shift, plan.new_results.finished_by_shift)
-  "Gain: {estimate(gain_by_shift)} parts a shift{share}\n"
+  gain = Estimate.of_gain(plan.today.finished_by_shift, plan.new_results.finished_by_shift)
+  "Gain: {show(gain)} parts a shift{share}\n"
 }
 
 pub fn describe(line: Line, plan: Plan, trial: Trial) -> Text {

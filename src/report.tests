@@ -1,8 +1,10 @@
+fn shown(counts: [Int]) -> Text { show(Estimate.of_counts(counts)) }
+
 // Half of the counts are 9 above the mean and half are 9 below, so the margin is 1.96 * 9 / √81.
-expect estimate(List.filled_by(82, at => 91 + 18 * (at % 2))) == "100.00 ± 1.96"
-expect estimate(List.filled(30, 7)) == "7.00 ± 0.00"
-expect estimate([1, 2]) == "1.50"
-expect estimate(List.filled(999, 0) + [1]) == "under 0.01"
+expect shown(List.filled_by(82, at => 91 + 18 * (at % 2))) == "100.00 ± 1.96"
+expect shown(List.filled(30, 7)) == "7.00 ± 0.00"
+expect shown([1, 2]) == "1.50"
+expect shown(List.filled(999, 0) + [1]) == "under 0.01"
 
 // Rounding each by itself would make this shift of 2 seconds last 4.
 expect mean_seconds(Tally { working: 1, starved: 1, blocked: 1, broken: 1 }, 2) == [1, 0, 1, 0]

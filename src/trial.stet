@@ -22,13 +22,6 @@ pub data Trial {
 
 pub data Results { total: Outcome, finished_by_shift: List<Int> }
 
-// How many more parts each shift finished than it did before.
-pub fn gains(before: [Int], after: [Int]) -> List<Int> {
-  require before.size == after.size
-
-  List.filled_by(before.size, at => after[at] - before[at])
-}
-
 fn Results.empty(line: Line) -> Results {
   tallies = List.filled(line.size, Tally {})
   Results { total: Outcome { started: 0, finished: 0, on_line: 0, tallies }, finished_by_shift: [] }
