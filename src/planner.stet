@@ -62,22 +62,22 @@ fn best_improvement(outputs: [Int], current: Int) -> Size? {
 // Adds up to `wanted` spaces. Every layout is tried on the same shifts, with the same breakdowns.
 pub fn plan(line: Line, wanted: Size, trial: Trial) -> Plan {
   // It suggests no more spaces than were asked for, and only between two machines.
-  tested claim result.steps.size <= wanted
-  tested claim (result.ending is :all_added) == (result.steps.size == wanted)
-  tested claim every step in result.steps { step.after < line.size - 1 }
+  claim result.steps.size <= wanted
+  claim (result.ending is :all_added) == (result.steps.size == wanted)
+  claim every step in result.steps { step.after < line.size - 1 }
 
   // The suggestions fit on the floor, and the new line has exactly those spaces.
-  tested claim result.new_line.size == line.size
-  tested claim every at, machine in line {
+  claim result.new_line.size == line.size
+  claim every at, machine in line {
     machine.spaces + result.steps.count(step => step.after == at) <= machine.floor_space
   }
 
-  tested claim every at, machine in line {
+  claim every at, machine in line {
     result.new_line[at].spaces == machine.spaces + result.steps.count(step => step.after == at)
   }
 
   // It only says that the floor is full if it is.
-  tested claim if result.ending is :floor_is_full {
+  claim if result.ending is :floor_is_full {
     every at in 0..line.size - 1 { result.new_line[at].spaces == line[at].floor_space }
   }
 
