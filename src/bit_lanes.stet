@@ -14,16 +14,19 @@ import ./calendar { Calendar }
 import ./line { CycleSeconds, Line }
 import ./quick_lanes
 import ./rows {
-  Countdown, Lane, LaneCount, Row, Stock, Total, all_lanes, bit_of, flip_if, lanes, no_lanes,
-  only_lane, row, steps_between_settling, words_in_use,
+  Lane, Row, Total, all_lanes, bit_of, each_bit, flip_if, lanes, no_lanes, only_lane, row,
+  steps_between_settling, words_in_use,
 }
 import ./script
-import ./shift { Outcome, Tally }
+import ./shift { Outcome }
 import ./station { Batch, Second, Station, longest_beat }
 import ./stops { Stops, longest_routine_job }
 import ./timesheet { Timesheet }
 
 const longest_beat_bits = 5
+
+// A shorter list may not start on a cache line, which would double the cost of each row.
+const fewest_aligned_rows = 64
 
 // What one machine's turn passes on to the next, or to the scalar code.
 type Handover {
@@ -37,12 +40,13 @@ type Handover {
 
 // A machine's pulses are read twice: by the next machine, as parts that arrive, and then by itself,
 // as the times when it's free. A stop flips a pulse before one reading or the other.
+type FlipTime = Int where 0 <= it <= 1
 const before_arrival = 1
 const before_freeing = 0
 
 // A calendar entry has a lane, then a second in the beat, and then when to flip its pulse.
-inline fn entry<beat>(lane: Lane, second: Int, when: Int) -> u16 {
-  u16.wrap((((when & 1) << 15) | ((second & (beat - 1)) << 9)) | lane)
+inline fn entry<beat>(lane: Lane, second: Int, when: FlipTime) -> u16 {
+  u16(((when << 15) | ((second & (beat - 1)) << 9)) | lane)
 }
 
 type Run<beat> {
@@ -76,7 +80,7 @@ fn Run.new<beat>(line: Line, batch: Batch) -> Run<beat> {
     cycle_seconds,
     calendars: List.filled(line.size + 1, Calendar.new()),
     drawn,
-    pulses: List.filled(max((line.size + 1) * ring_size, 64), no_lanes),
+    pulses: List.filled(max((line.size + 1) * ring_size, fewest_aligned_rows), no_lanes),
     ring_size,
     handover: Box.of(Handover {}),
     output: Box.of(Total.zero()),
@@ -159,6 +163,8 @@ simd fn run_beat<beat>(
   station.took = started
   station.idle = row(k => is_free[k] & ~started[k])
   handover.stopping = station.routine_jobs.step(started)
+
+  // Turn the Gray code into binary.
   var digit = started
   for place in reverse 0..longest_beat_bits {
     if 1 << place < beat {
@@ -221,41 +227,36 @@ simd fn Run.begin_stops<beat>(edit self, batch: Batch, at: Size, now: Second) {
   edit station = @stations[at]
   edit calendars = @calendars[at..at + 2]
   handover = @handover.value
-  var words = words_in_use(handover.stopping)
-  while words != 0 {
-    word = words.trailing_zeros() & 7
-    words &= words - 1
-    var bits = handover.stopping[word]
-    loop {
-      bit = bits.trailing_zeros() & 63
-      lane = word * 64 + bit
-      var second = 0
-      for place in reverse 0..longest_beat_bits {
-        if 1 << place < beat {
-          second = 2 * second + Int((handover.start_digits[place][word] >> bit) & 1)
-        }
-      }
+  words = words_in_use(handover.stopping)
+  if words == 0 { return }
 
-      code = station.bookmarks[lane].code
-      kind = script.kind_of(code)
-      free = second + script.free_after(code)
-      if (kind == script.finishes_when_free or kind == script.never_finishes) and free >= beat {
-        station.pass_stop(word, bit, script.then_routine(code), codes)
-        calendars[kind & 1].book(now / beat, (now + free) / beat, entry<beat>(lane, free, kind))
-      } else {
-        hint.cold_path()
-        awkward.push((lane, second))
+  each_bit(words, word => each_bit(handover.stopping[word], bit => {
+    lane = word * 64 + bit
+    var second = 0
+    for place in reverse 0..longest_beat_bits {
+      if 1 << place < beat {
+        second = 2 * second + Int((handover.start_digits[place][word] >> bit) & 1)
       }
-
-      bits &= bits - 1
-      if bits == 0 { break }
     }
-  }
+
+    // Most stops end with a single flip, in a later beat.
+    code = station.bookmarks[lane].code
+    kind = script.kind_of(code)
+    free = second + script.free_after(code)
+    if (kind == script.finishes_when_free or kind == script.never_finishes) and free >= beat {
+      station.pass_stop(word, bit, script.then_routine(code), codes)
+      when = if script.parts_finished(code) == 1 { before_arrival } else { before_freeing }
+      calendars[when].book(now / beat, (now + free) / beat, entry<beat>(lane, free, when))
+    } else {
+      hint.cold_path()
+      awkward.push((lane, second))
+    }
+  }))
 
   for (lane, second) in awkward { @begin_any_stop(batch, at, lane, now, now + second) }
 }
 
-fn Run.book<beat>(edit self, at: Size, lane: Lane, now: Second, second: Int, when: Int) {
+fn Run.book<beat>(edit self, at: Size, lane: Lane, now: Second, second: Int, when: FlipTime) {
   @calendars[at + when].book(now / beat, second / beat, entry<beat>(lane, second, when))
 }
 

@@ -5,7 +5,7 @@ import ./script { Script }
 import ./shift { Shift, most_shifts }
 import ./samples { any_line, any_line_from, fragile, shift_of, steady }
 
-fn expect_same_as_plain(line: Line, first: Shift, count: LaneCount, is_scripted: Bool = true) {
+fn expect_same_as_plain(line: Line, first: Shift, count: rows.LaneCount, is_scripted: Bool = true) {
   scripts = if is_scripted {
     List.filled_by(line.size, at => Script.new(line[at], at, first, count))
   } else {

@@ -7,7 +7,8 @@ import hint
 import cpu/simd512
 import ./line { Line }
 import ./rows {
-  Lane, Row, Total, all_lanes, bit_of, flip_if, no_lanes, row, steps_between_settling, words_in_use,
+  Lane, Row, Total, all_lanes, each_bit, flip_if, no_lanes, row, steps_between_settling,
+  words_in_use,
 }
 import ./script
 import ./station { Batch, Second, Station }
@@ -35,17 +36,17 @@ type QuickStation<ring> {
   stopping: Row = no_lanes,         // It started a stop in the latest beat.
   started_at_once: Row = no_lanes,  // It started a job in that beat's first second.
   cycle_seconds: u8,
-  padding: [u8; 63] = [0; 63],
+  padding: [u8; 63] = [0; 63],  // The size is a whole number of rows.
   routine_ends: [Row; ring] = [no_lanes; ring],
   stop_ends: [[Row; 2]; horizon] = [[no_lanes; 2]; horizon],
 }
 
-// The end of a stop that was beyond the horizon.
-type Distant { second: Int, at: Size, ending: Ending, lane: Lane }
+// One of the things that a stop brings about.
+type StopEnd { second: Int, at: Size, ending: Ending, lane: Lane }
 
 type Run<beat, ring> {
   stations: List<QuickStation<ring>>,
-  distant: List<Distant> = [],
+  distant: List<StopEnd> = [],  // Those that are still beyond the horizon.
   drawn: List<Stops>,
 }
 
@@ -62,7 +63,7 @@ fn Run.new<beat, ring>(line: Line, batch: Batch) -> Run<beat, ring> {
   Run<beat, ring> { stations, drawn }
 }
 
-fn Run.book<beat, ring>(edit self, now: Second, end: Distant) {
+fn Run.book<beat, ring>(edit self, now: Second, end: StopEnd) {
   if end.second < now + horizon {
     flip_if(edit @stations[end.at].stop_ends[end.second % horizon][end.ending], end.lane, 1)
   } else {
@@ -80,9 +81,9 @@ fn Run.begin_any_stop<beat, ring>(
 ) {
   hint.no_inline()
   stop = @stations[at].station.take_stop(at, lane, batch, edit @drawn)
-  @book(now, Distant { second: start + stop.free_after, at, ending: frees, lane })
+  @book(now, StopEnd { second: start + stop.free_after, at, ending: frees, lane })
   if stop.finished_after is some(delay) {
-    @book(now, Distant { second: start + delay, at, ending: delivers, lane })
+    @book(now, StopEnd { second: start + delay, at, ending: delivers, lane })
   }
 }
 
@@ -94,7 +95,7 @@ inline fn QuickStation.take_ends<ring, beat>(edit self, now: Second) -> ([Row; b
     routine[second] = @routine_ends[(now & (ring - beat)) + second]
     edit stopped = @stop_ends[(now & (horizon - beat)) + second][delivers]
     deliveries[second] = row(k => routine[second][k] | stopped[k])
-    stopped = [0; 8]
+    stopped = row(_ => 0)
   }
 
   (deliveries, routine)
@@ -114,7 +115,7 @@ inline fn QuickStation.run_beat<ring, beat>(
   for second in 0..beat {
     edit repaired = @stop_ends[(now & (horizon - beat)) + second][frees]
     is_free = row(k => is_free[k] | routine_ends[second][k] | repaired[k])
-    repaired = [0; 8]
+    repaired = row(_ => 0)
     has_room = row(k => ~is_blocked[k] | started[second][k])
     started[second] = row(k => is_free[k] & has_part[second][k] & has_room[k])
   }
@@ -126,7 +127,7 @@ inline fn QuickStation.run_beat<ring, beat>(
   @stopping = stopping
   @started_at_once = started[0]
 
-  var earlier: Row = [0; 8]
+  var earlier = row(_ => 0)
   for second in 0..beat {
     due = if ring == beat { second } else { (now + second + Int(@cycle_seconds)) & (ring - 1) }
     @routine_ends[due] = row(k => started[second][k] & ~earlier[k] & ~stopping[k])
@@ -145,16 +146,14 @@ inline fn Run.begin_stops<beat, ring>(
   busy_words: u64,
   now: Second,
 ) {
-  var words = busy_words
-  while words != 0 {
-    place = words.trailing_zeros()
-    words &= words - 1
+  if busy_words == 0 { return }
+
+  each_bit(busy_words, place => {
     at = first + (place >> 3)
     word = place & 7
-    var bits = @stations[at].stopping[word]
-    loop {
+    stopping = @stations[at].stopping[word]
+    each_bit(stopping, bit => {
       edit machine = @stations[at]
-      bit = bits.trailing_zeros() & 63
       lane = word * 64 + bit
       start = now + (beat - 1) * Int((~machine.started_at_once[word] >> bit) & 1)
       code = machine.station.bookmarks[lane].code
@@ -163,18 +162,16 @@ inline fn Run.begin_stops<beat, ring>(
       if kind != script.unusual and delay < horizon - beat {
         machine.station.pass_stop(word, bit, script.then_routine(code), batch.codes(at))
         machine.stop_ends[(start + delay) & (horizon - 1)][frees][word] |= u64(1) << bit
-        finish = start
-          + if kind == script.finishes_on_time { Int(machine.cycle_seconds) } else { delay }
-        machine.stop_ends[finish & (horizon - 1)][delivers][word] |= u64(kind & 1) << bit
+        work = if kind == script.finishes_on_time { Int(machine.cycle_seconds) } else { delay }
+        machine.stop_ends[(start + work) & (horizon - 1)][delivers][word] |= u64(
+          script.parts_finished(code)
+        ) << bit
       } else {
         hint.cold_path()
         @begin_any_stop(batch, at, lane, now, start)
       }
-
-      bits &= bits -% 1
-      if bits == 0 { break }
-    }
-  }
+    })
+  })
 }
 
 inline fn any_in_beat<beat>(pulses: [Row; beat]) -> Row {
@@ -182,6 +179,8 @@ inline fn any_in_beat<beat>(pulses: [Row; beat]) -> Row {
 }
 
 simd fn Run.run_shifts<beat, ring>(edit self, batch: Batch, end: Second, edit output: Total) {
+  require 1 <= @stations.size <= most_machines
+
   simd512.enable()
   var busy_by_eights = [u64(0); most_machines / 8]
   for turn in 0..end / beat {
@@ -203,7 +202,9 @@ simd fn Run.run_shifts<beat, ring>(edit self, batch: Batch, end: Second, edit ou
       busy_words =
         (busy_words <<% 8) | machine.run_beat(now, own_ends, has_part, is_blocked, edit started)
       (own_ends, is_blocked) = (supplier_ends, is_full)
-      busy_by_eights[(at >> 3) & 3] = busy_words
+
+      // The last value that's stored has the bytes of all eight machines.
+      busy_by_eights[at >> 3] = busy_words
     }
 
     busy_words = (busy_words <<% 8)
@@ -231,7 +232,7 @@ fn outputs_in_beats<beat, ring>(line: Line, batch: Batch) -> List<Int> {
   var run = Run.new<beat, ring>(line, batch), output = Total.zero()
   end = batch.first.seconds.round_up(beat)
   for lane in 0..batch.count {
-    run.book(0, Distant { second: end - batch.first.seconds, at: 0, ending: frees, lane })
+    run.book(0, StopEnd { second: end - batch.first.seconds, at: 0, ending: frees, lane })
   }
 
   run.run_shifts(batch, end, edit output)

@@ -3,6 +3,7 @@
 // A number is kept as several rows, lowest bit first, so one instruction works on the same bit of
 // every lane's number.
 import arrays
+import masks
 
 pub const lanes = 512
 pub const words = lanes / 64
@@ -50,6 +51,16 @@ pub inline fn words_in_use(bits: Row) -> u64 {
   }
 
   used
+}
+
+// Passes each set bit's index to `visit`. There has to be at least one, which saves a test.
+pub inline fn each_bit(bits: u64, visit: fn(BitIndex)) {
+  var left = bits
+  loop {
+    visit(masks.first_set_bit(left))
+    left = masks.clear_first_set_bit(left)
+    if left == 0 { break }
+  }
 }
 
 pub fn number_in(digits: [Row], lane: Lane) -> Int {

@@ -5,7 +5,8 @@ import ./rows { LaneCount }
 import ./shift { Shift }
 import ./stops { RoutineJobs, Stop, Stops, longest_routine_job, most_routine_jobs }
 
-// From the lowest bit, a code has one of these kinds, then `then_routine` and `free_after`.
+// From the lowest bit, a code has one of these kinds, then `then_routine` and `free_after`. The
+// odd kinds are those that finish their part.
 pub const unusual = 0  // It doesn't fit, so the rest of the code is its index in a list.
 pub const finishes_when_free = 1
 pub const never_finishes = 2
@@ -68,6 +69,7 @@ pub fn expected_codes(machine: Machine, first: Shift) -> F64 {
 }
 
 pub inline fn kind_of(code: u32) -> Int { Int(code) & ((1 << kind_bits) - 1) }
+pub inline fn parts_finished(code: u32) -> Int { Int(code) & 1 }
 pub inline fn free_after(code: u32) -> Int { Int(code) >> (kind_bits + routine_bits) }
 
 pub inline fn then_routine(code: u32) -> RoutineJobs {
