@@ -33,6 +33,11 @@ expect_same_as_plain() {
 
 expect_same_as_plain "$example" --shifts 70 --seed -5
 
+# These have the longest beats and the shortest, and a second batch of lanes.
+examples=$(dirname "$0")/../examples
+expect_same_as_plain "$examples/machining.csv" --shifts 5 --shift-length 2h --add 3
+expect_same_as_plain "$examples/bottling.csv" --shifts 515 --shift-length 1001s --add 3
+
 cat > extreme.csv <<END
 machine,cycle_seconds,failures_per_hour,repair_minutes,spaces,floor_space,scrap_percent
 fills storage,1,0,,59999,60000,
