@@ -8,7 +8,6 @@
 // The seconds are grouped into *beats*, which are no longer than any machine's cycle. A part that's
 // started in one beat is finished in a later one, so each machine can run a whole beat in its turn,
 // and its counts of parts and jobs are only updated once for it.
-import hint
 import cpu/simd512
 import ./calendar { Calendar }
 import ./line { CycleSeconds, Line }
@@ -129,7 +128,6 @@ simd fn run_beat<beat>(
 ) {
   require arrivals.size == beat, ring.size >= beat
 
-  hint.no_inline()
   simd512.enable()
   is_blocked = handover.is_blocked
   had_part = if at == 0 { all_lanes } else { station.stock.has_part_after(station.took) }
@@ -204,7 +202,6 @@ inline fn Run.run_machine<beat>(edit self, at: Size, now: Second) {
 
 // Runs a machine through a beat, and notes when it waits.
 simd fn Run.run_timed_machine<beat>(edit self, at: Size, now: Second) {
-  hint.no_inline()
   simd512.enable()
   (free, no_room) = @free_and_blocked(at, now)
   @run_machine(at, now)
@@ -220,7 +217,6 @@ simd fn Run.run_timed_machine<beat>(edit self, at: Size, now: Second) {
 
 // Books the ends of the stops that a machine has just started.
 simd fn Run.begin_stops<beat>(edit self, batch: Batch, at: Size, now: Second) {
-  hint.no_inline()
   simd512.enable()
   codes = batch.codes(at)
   var awkward = List<(Lane, Int)>()
@@ -248,7 +244,6 @@ simd fn Run.begin_stops<beat>(edit self, batch: Batch, at: Size, now: Second) {
       when = if script.parts_finished(code) == 1 { before_arrival } else { before_freeing }
       calendars[when].book(now / beat, (now + free) / beat, entry<beat>(lane, free, when))
     } else {
-      hint.cold_path()
       awkward.push((lane, second))
     }
   }))

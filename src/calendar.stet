@@ -1,5 +1,4 @@
 // Holds 16-bit entries until their turn comes. Turns are numbered from 0, and taken in order.
-import hint
 
 const page_count = 64
 const page_size = 31
@@ -27,20 +26,17 @@ pub inline fn Calendar.book(edit self, now: Int, turn: Int, entry: u16) {
     page.entries[count] = entry
     page.count = count + 1
   } else {
-    hint.cold_path()
     @postpone(turn, entry)
   }
 }
 
 fn Calendar.postpone(edit self, turn: Int, entry: u16) {
-  hint.no_inline()
   @postponed.push(Postponed { turn, entry })
   @first_postponed_turn = min(@first_postponed_turn, turn)
 }
 
 // Returns the postponed entries that are due now, and books the others again.
 fn Calendar.review_postponed(edit self, now: Int) -> List<u16> {
-  hint.no_inline()
   var due = List<u16>()
   @first_postponed_turn = Int.max_value()
   for item in replace(edit @postponed, []) {
@@ -53,7 +49,6 @@ fn Calendar.review_postponed(edit self, now: Int) -> List<u16> {
 // Removes this turn's entries, and passes them to `handle` in no particular order.
 pub inline fn Calendar.take_due(edit self, now: Int, handle: fn(u16)) {
   if now == @first_postponed_turn {
-    hint.cold_path()
     for entry in @review_postponed(now) { handle(entry) }
   }
 

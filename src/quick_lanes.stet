@@ -3,7 +3,6 @@
 // Its beats last a second or two, so there's little to do in each, and a calendar would take most
 // of the time. Here a stop's end is written straight into a row for that second, and the scalar
 // code steps in once for eight machines. It only counts the line's output.
-import hint
 import cpu/simd512
 import ./line { Line }
 import ./rows {
@@ -79,7 +78,6 @@ fn Run.begin_any_stop<beat, ring>(
   now: Second,
   start: Int,
 ) {
-  hint.no_inline()
   stop = @stations[at].station.take_stop(at, lane, batch, edit @drawn)
   @book(now, StopEnd { second: start + stop.free_after, at, ending: frees, lane })
   if stop.finished_after is some(delay) {
@@ -167,7 +165,6 @@ inline fn Run.begin_stops<beat, ring>(
           script.parts_finished(code)
         ) << bit
       } else {
-        hint.cold_path()
         @begin_any_stop(batch, at, lane, now, start)
       }
     })
@@ -224,7 +221,6 @@ simd fn Run.run_shifts<beat, ring>(edit self, batch: Batch, end: Second, edit ou
 }
 
 fn Run.book_distant<beat, ring>(edit self, now: Second) {
-  hint.no_inline()
   for end in replace(edit @distant, []) { @book(now, end) }
 }
 

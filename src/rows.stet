@@ -2,7 +2,6 @@
 //
 // A number is kept as several rows, lowest bit first, so one instruction works on the same bit of
 // every lane's number.
-import arrays
 import masks
 
 pub const lanes = 512
@@ -132,9 +131,18 @@ pub fn Countdown.new() -> Countdown { Countdown { low: [all_lanes; low_bits], is
 
 // For each count up to 15, a word of ones for each low bit that's clear, and then one if the count
 // isn't near.
-const restart_flips: [[u64; 4]; 16] = arrays.filled_by(count => {
-  arrays.filled_by(at => if ((count ^ 7) >> at) & 1 == 1 { u64.max_value() } else { u64(0) })
-})
+const restart_flips = list_restart_flips()
+
+fn list_restart_flips() -> [[u64; 4]; 16] {
+  var flips = [[u64(0); 4]; 16]
+  for count in 0..16 {
+    for at in 0..4 {
+      if ((count ^ 7) >> at) & 1 == 1 { flips[count][at] = u64.max_value() }
+    }
+  }
+
+  flips
+}
 
 // Restarts a lane that has expired, and so is near, with all its low bits set.
 pub inline fn Countdown.restart(edit self, word: Word, bit: BitIndex, count: CountdownStart) {
