@@ -9,6 +9,9 @@
 - **Can an idle machine fail?** Here it can't. A failure rate is per hour of work.
 - **How is floor space measured?** Here it's the number of storage spaces that fit after a machine,
   counting those already there. A space holds one part.
+- **Must the lanes go second by second?** The spec says so, and here they do. Working out each
+  part's start and finish times directly would give the same reports, and would probably be several
+  times faster on a line with long cycles.
 
 ## Rules that must always hold
 1. No part appears or vanishes: parts started equal parts finished, scrapped or still on the line.
@@ -16,7 +19,8 @@
 3. A shift in a SIMD lane comes out exactly as it does in a plain run.
 4. I'm never told to add a space that doesn't fit on my floor, or more spaces than I asked for.
 5. Each space goes where it adds the most output, and I'm never told to add one that adds nothing.
-6. The same line, options and seed give me the same report, on any number of cores.
+6. Another space never lowers a shift's output. The planner relies on this to rule out gaps.
+7. The same line, options and seed give me the same report, on any number of cores.
 
 ## Other rules that a user would notice
 - The first machine never runs out of material, and the last one is never blocked.

@@ -77,16 +77,24 @@ Each shift starts with an empty line. In every second, a working machine has the
 breaking, and a broken one has the same chance of being repaired. NOTES.md has the finer rules.
 
 For each space, the planner tries every gap that has room, on the same shifts with the same
-breakdowns, and keeps the best. It never takes a space back, so some other set of spaces could
-occasionally do better.
+breakdowns, and keeps the best. Gaps that seem weak are tried together: if a space in each of them
+adds less than the best single space, none of them can be the best. It never takes a space back, so
+some other set of spaces could occasionally do better.
 
-src/plain.stet defines a shift, and src/lanes.stet runs 32 at once in 16-bit SIMD lanes. The time
-grows with the square of the number of machines. On four cores, with the default options:
+src/plain.stet defines a shift. src/bit_lanes.stet runs 512 at once, second by second, with one bit
+of a vector for each, and src/quick_lanes.stet does the same for lines with short cycles. Breakdowns
+are drawn once, and reused for every layout, as far as they fit in about 64 MB.
 
-| Line | AVX-512 | AVX2 | `--plain` |
+The time grows with the square of the number of machines. On four cores, with 1,000 shifts of 8h:
+
+| Plan | AVX-512 | AVX2 | Memory |
 |-|-|-|-|
-| The example's 5 machines | 0.16 s | 0.26 s | 3.5 s |
-| 20 machines | 2.8 s | 4.3 s | 97 s |
+| examples/brackets.csv, 5 spaces | 0.03 s | 0.04 s | 3.4 MB |
+| examples/machining.csv, 20 spaces | 1.2 s | 1.6 s | 7.0 MB |
+| examples/bottling.csv, 200 spaces | 1.3 s | 2.1 s | 5.5 MB |
+
+With `--plain`, the first takes 3.4 s. In the lanes, one shift takes a good part of the time that
+512 do, so many ordinary shifts are much quicker than a few very long ones.
 
 ## What's proved, checked and tested
 
@@ -97,14 +105,22 @@ grows with the square of the number of machines. On four cores, with the default
   the floor full if it is.
 - Rounding a machine's four times to an average shift leaves them adding up to the shift.
 
-**Checked as it runs:** every shift, in a lane or not, has its parts and seconds added up. The
-program stops if they're wrong.
+**Checked as it runs,** for every shift of the two layouts that are reported in full. The program
+stops if any of these is wrong:
+- The parts add up, and so do each machine's seconds.
+- The lanes count a machine's starved and blocked seconds, and the rest of its shift is split into
+  working and broken by its breakdowns. The parts that this work would finish have to match the
+  parts that the lanes counted after the machine.
+- The last layout finishes the same parts as it did when it was tried.
+
+Other layouts that are tried have only their output counted, and aren't checked.
 
 **Only tested:**
 - Each SIMD lane gives exactly a plain run's results, and the report is the same on one core.
 - A plain run moves parts as it should. It's compared with cases worked by hand, and with a model
   that follows each part.
 - Breakdowns come at the listed rates, and another space never lowers output.
-- Each space goes where it adds the most output. Listing the gaps with room and picking the highest
-  output are proved, but running the trials between those two steps isn't.
+- Each space goes where it adds the most output. Trying gaps together relies on another space never
+  lowering output. Listing the gaps with room and picking the highest output are proved, but running
+  the trials between those two steps isn't.
 - Reading the file, and printing the report and its margins.
