@@ -44,3 +44,15 @@ pub fn Breakdowns.next(edit self) -> Breakdown {
   repair_seconds = @repair.draw(edit @rng)
   Breakdown { work_seconds, repair_seconds, ruins_part: @rng.float() < @ruin_chance }
 }
+
+// These two let proofs look ahead, without changing anything.
+pub spec fn Breakdowns.first(self) -> Breakdown {
+  var rest = self
+  rest.next()
+}
+
+pub spec fn Breakdowns.rest(self) -> Breakdowns {
+  var rest = self
+  _ = rest.next()
+  rest
+}

@@ -1,7 +1,10 @@
 // One shift, simulated in the slow and obvious way. This defines how a line behaves.
 import ./breakdowns { Breakdown, Breakdowns }
 import ./line { Line, Machine }
+import ./model { Progress, Stage, busy_seconds, progress_by, stages_of }
 import ./shift { Outcome, Shift, Tally }
+
+part proofs/plain
 
 // What a machine is holding.
 type Part = absent | needs_seconds(Int) | finished
@@ -96,6 +99,10 @@ pub fn run_shift(line: Line, shift: Shift) -> Outcome {
     t.working + t.starved + t.blocked + t.broken == shift.seconds
   }
 
+  // It finishes the parts that the model does.
+  claim result.finished == model.output(line, shift)
+
+  spec stages = stages_of(line, shift)
   var stations =
     List.filled_by(line.size, at => Station.new(Breakdowns.new(line[at].reliability, at, shift)))
   var started = 0, finished = 0
@@ -105,6 +112,8 @@ pub fn run_shift(line: Line, shift: Shift) -> Outcome {
     // Every machine has counted each second so far exactly once.
     invariant every station in stations { station.seconds_spent() == second }
 
+    invariant follow_model(stations, stages, second, line.size, finished)
+
     // Going backward lets a machine use room that the next one makes in the same second, and keeps
     // a part from being worked on twice in one second.
     for at in reverse 0..line.size {
@@ -113,6 +122,10 @@ pub fn run_shift(line: Line, shift: Shift) -> Outcome {
         station.seconds_spent() == if i < at { second } else { second + 1 }
       }
 
+      invariant follow_model(stations, stages, second, at, finished)
+
+      spec before = stations
+      proof turn_in_model(before, stages, second, at, finished)
       stations[at].store_finished_part(line[at])
 
       // The first machine never runs out of material.
@@ -122,6 +135,7 @@ pub fn run_shift(line: Line, shift: Shift) -> Outcome {
       }
 
       stations[at].spend_second()
+      proof turn_is_taken(before, stations, stages, second, at, finished)
     }
 
     if stations[line.size - 1].hand_over() { finished += 1 }
@@ -133,4 +147,12 @@ pub fn run_shift(line: Line, shift: Shift) -> Outcome {
     on_line: stations.sum(station => station.parts_held()),
     tallies: stations.map(station => station.tally),
   }
+}
+
+// More spaces, in any number of gaps, never lower a shift's output.
+pub proof fn more_spaces_never_lower_output(tight: Line, roomy: Line, shift: Shift) {
+  require model.is_as_roomy(roomy, tight)
+  claim run_shift(tight, shift).finished <= run_shift(roomy, shift).finished
+
+  model.room_never_lowers_output(tight, roomy, shift)
 }
