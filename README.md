@@ -43,7 +43,7 @@ randomness.
 | `--shift-length TIME` | 8h | Such as `7.5h` or `450m`, in whole seconds up to 8760h. |
 | `--shifts N` | 1000 | How many shifts to simulate, up to 1000000. |
 | `--seed N` | 1 | Chooses the random breakdowns. |
-| `--plain` | | Simulates one shift at a time, without SIMD. It's slower, with the same report. |
+| `--plain` | | Runs each gap and each shift by itself, without SIMD. It's slower, with the same report. |
 
 It exits with 1 for a mistake in the file, 2 for a wrong option or a file that can't be read, and 3
 if its output was lost.

@@ -22,7 +22,7 @@ data Options {
   shift_length: ShiftLength = 8h,  // how long a shift lasts, such as 8h or 450m
   shifts: ShiftCount = 1000,  // how many shifts to simulate
   seed: Int = 1,  // chooses the random breakdowns
-  plain: Bool,  // simulate one shift at a time, without SIMD: much slower, with the same report
+  plain: Bool,  // run each gap and each shift by itself: much slower, with the same report
 }
 
 Options is cli.Cli { file as "FILE" }

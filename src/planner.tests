@@ -1,7 +1,7 @@
 import sim
 import ./line { Machine, Reliability }
 import ./plain
-import ./samples { any_line, steady }
+import ./samples { any_line, any_line_from, steady }
 import ./shift { Shift }
 
 fn plain_output(line: Line, trial: Trial) -> List<Int> {
@@ -73,4 +73,12 @@ test "it stops when the floor is full" {
 test "storage is no help to a line that never breaks down" {
   found = plan([roomy(3), roomy(7), steady(5)], 3, ten_minutes)
   expect found.steps.is_empty() and found.ending == :no_space_helps
+}
+
+// This line has enough gaps for weak ones to be ruled out together, which plain runs never do.
+test "ruling gaps out doesn't change the plan" (seed: Int) {
+  var line = any_line_from(sim.one_of([2, 1, 8]))
+  for edit machine in line { machine.floor_space += Sim.below(4) }
+  trial = Trial { shift_seconds: 120, shifts: 4, seed }
+  expect plan(line, 4, trial) == plan(line, 4, Trial { ..trial, engine: :plain_runs })
 }

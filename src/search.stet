@@ -24,6 +24,9 @@ pub fn Search.new(workload: Workload, line: Line, take outputs: List<Int>) -> Se
 const safe_share = 0.8
 
 fn Search.group(self, gaps: [Size]) -> List<List<Size>> {
+  // Plain runs are there to check the rest against, so they take no shortcuts.
+  if @workload.trial.engine is :plain_runs { return gaps.map(gap => [gap]) }
+
   limit = safe_share * (gaps.filter_map(gap => @guessed_gains[gap]).max() else 0.0)
   var groups = List<List<Size>>(), gains = List<F64>()
   for gap in gaps {

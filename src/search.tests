@@ -42,3 +42,11 @@ test "gaps with small gains share a run" {
   search.guessed_gains = [1.0, 5.0, 10.0, 5.0, 2.0, 0.0]
   expect search.group([0, 1, 2, 3, 4]) == [[0, 1, 4], [2], [3]]
 }
+
+test "plain runs try every gap by itself" {
+  line = List.filled(4, samples.steady(1))
+  workload = Trial { shift_seconds: 1, shifts: 1, seed: 1, engine: :plain_runs }.prepare(line)
+  var search = Search.new(workload, line, [0])
+  search.guessed_gains = [0.0, 0.0, 10.0, 0.0]
+  expect search.group([0, 1, 2]) == [[0], [1], [2]]
+}

@@ -39,7 +39,7 @@ fn Results.join(edit self, take later: Results) {
 }
 
 // A trial's shifts, ready to be run on any layout of one line's machines.
-pub type Workload { engine: Engine, batches: List<Batch> }
+pub type Workload { pub readonly trial: Trial, batches: List<Batch> }
 
 // Scripts take at most about 64 MB. Batches that don't fit draw their stops again in every run.
 const most_codes = 16_000_000.0
@@ -56,11 +56,11 @@ pub fn Trial.prepare(self, line: Line) -> Workload {
     Batch { first, count, scripts }
   })
 
-  Workload { engine: @engine, batches }
+  Workload { trial: self, batches }
 }
 
 fn Workload.batch_outputs(self, line: Line, batch: Batch) -> List<Int> {
-  match @engine {
+  match @trial.engine {
     :simd_lanes => bit_lanes.outputs(line, batch)
     :plain_runs =>
       parallel.filled_by(batch.count, lane => plain.run_shift(line, batch.shift(lane)).finished)
@@ -84,7 +84,7 @@ pub fn Workload.outputs_with_spaces(self, line: Line, layouts: [List<Size>]) -> 
 const groups = 64
 
 fn Workload.run_batch(self, line: Line, batch: Batch, edit results: Results) {
-  match @engine {
+  match @trial.engine {
     :simd_lanes => bit_lanes.each_outcome(
       line,
       batch,
