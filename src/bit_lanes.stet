@@ -13,8 +13,8 @@ import ./calendar { Calendar }
 import ./line { CycleSeconds, Line }
 import ./quick_lanes
 import ./rows {
-  Lane, Row, Total, all_lanes, bit_of, each_bit, flip_if, lanes, no_lanes, only_lane, row,
-  steps_between_settling, words_in_use,
+  BitIndex, Lane, Row, Total, Word, all_lanes, bit_of, each_bit, flip_if, lanes, no_lanes,
+  only_lane, row, steps_between_settling, words_in_use,
 }
 import ./script
 import ./shift { Outcome }
@@ -35,6 +35,18 @@ type Handover {
   stopping: Row = no_lanes,    // The job is a stop.
   // Its second in the beat.
   start_digits: [Row; longest_beat_bits] = [no_lanes; longest_beat_bits],
+}
+
+// The second of the beat in which a lane started its job.
+inline fn Handover.start_second<beat>(self, word: Word, bit: BitIndex) -> Int {
+  var second = 0
+  for place in reverse 0..longest_beat_bits {
+    if 1 << place < beat {
+      second = 2 * second + Int((@start_digits[place][word] >> bit) & 1)
+    }
+  }
+
+  second
 }
 
 // A machine's pulses are read twice: by the next machine, as parts that arrive, and then by itself,
@@ -200,7 +212,7 @@ inline fn Run.run_machine<beat>(edit self, at: Size, now: Second) {
   )
 }
 
-// Runs a machine through a beat, and notes when it waits.
+// Runs a machine through a beat, and notes when it waits and when it starts.
 simd fn Run.run_timed_machine<beat>(edit self, at: Size, now: Second) {
   simd512.enable()
   (free, no_room) = @free_and_blocked(at, now)
@@ -213,6 +225,22 @@ simd fn Run.run_timed_machine<beat>(edit self, at: Size, now: Second) {
       blocked: row(k => waits[k] & no_room[second][k]),
     )
   }
+
+  started = @stations[at].took
+  @timesheets[at].add_beat(now / beat, started)
+  may_be_cut_short = if now + beat + @cycle_seconds[at] > @end {
+    started
+  } else {
+    @handover.stopping
+  }
+
+  words = words_in_use(may_be_cut_short)
+  if words == 0 { return }
+
+  each_bit(words, word => each_bit(may_be_cut_short[word], bit => {
+    start = now + @handover.start_second<beat>(word, bit)
+    @timesheets[at].note_start(word * 64 + bit, @end - start)
+  }))
 }
 
 // Books the ends of the stops that a machine has just started.
@@ -228,12 +256,7 @@ simd fn Run.begin_stops<beat>(edit self, batch: Batch, at: Size, now: Second) {
 
   each_bit(words, word => each_bit(handover.stopping[word], bit => {
     lane = word * 64 + bit
-    var second = 0
-    for place in reverse 0..longest_beat_bits {
-      if 1 << place < beat {
-        second = 2 * second + Int((handover.start_digits[place][word] >> bit) & 1)
-      }
-    }
+    second = handover.start_second<beat>(word, bit)
 
     // Most stops end with a single flip, in a later beat.
     code = station.bookmarks[lane].code
@@ -279,6 +302,10 @@ fn Run.begin_any_stop<beat>(
   part_at = @wait_for_another_part(at, lane, now, free)
   if edit @timesheets.get(at) is some(sheet) {
     sheet.correct_starved(lane, (part_at else now + beat) - free)
+    if part_at is some(second) {
+      sheet.add_extra_job(lane)
+      sheet.note_start(lane, @end - second)
+    }
   }
 
   next_start = part_at else return flip_if(edit @stations[at].idle, lane, 1)
@@ -380,7 +407,7 @@ fn outcomes_in_beats<beat>(line: Line, batch: Batch, add: fn(Outcome)) {
       line.size,
       at => run.timesheets[at].work(lane, line[at], at, batch.shift(lane)),
     )
-    var on_line = work.count(one => one.has_unfinished_part)
+    var on_line = work.count(one => one.has_unfinished_part())
     for at, one in work {
       parts = run.parts_after(at, lane, last_arrivals)
       passed_on = if work.get(at + 1) is some(next) { next.started() } else { 0 }

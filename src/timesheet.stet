@@ -1,16 +1,21 @@
 // Accounts for one machine's seconds in every lane.
 //
-// The lanes count the seconds in which it waits. It spends the rest working or broken, in an order
-// that its breakdowns alone decide, so those are found by going through the breakdowns again.
-import ./breakdowns { Breakdowns }
-import ./line { Machine }
+// The lanes count the seconds in which it waits, and the jobs that it starts. Its breakdowns alone
+// decide how long those jobs take, so its working and broken seconds are found by going through the
+// breakdowns again. Neither count uses the other, so they only add up to the shift if both are
+// right.
+import ./breakdowns { Breakdown, Breakdowns }
+import ./line { CycleSeconds, Machine }
 import ./rows { Lane, Row, Total, lanes, steps_between_settling }
 import ./shift { Shift, Tally }
 
 pub type Timesheet {
   starved: Total = Total.zero(),
   blocked: Total = Total.zero(),
+  jobs: Total = Total.zero(),
   starved_corrections: [i32; lanes] = [0; lanes],
+  extra_jobs: [i32; lanes] = [0; lanes],  // Those after the first in a beat.
+  time_for_last_job: [i32; lanes] = [i32.max_value(); lanes],
 }
 
 pub fn Timesheet.new() -> Timesheet { Timesheet {} }
@@ -29,36 +34,84 @@ pub fn Timesheet.correct_starved(edit self, lane: Lane, seconds: Int) {
   @starved_corrections[lane] += i32(seconds)
 }
 
-// What a machine did in a shift.
-pub data Work { tally: Tally, finished: Int, has_unfinished_part: Bool }
+// Counts a job in the lanes of `started`. It has to be called for each beat in turn, from 0.
+pub inline fn Timesheet.add_beat(edit self, turn: Int, started: Row) {
+  @jobs.add(started)
+  if turn % steps_between_settling == steps_between_settling - 1 { @jobs.settle(at_most: turn + 1) }
+}
 
-pub fn Work.started(self) -> Int { @finished + @tally.scrapped + Int(@has_unfinished_part) }
+pub fn Timesheet.add_extra_job(edit self, lane: Lane) { @extra_jobs[lane] += 1 }
+
+// Notes how much of the shift is left as a job starts. A job that's sure to end in time needs no
+// note.
+pub fn Timesheet.note_start(edit self, lane: Lane, seconds_left: Int) {
+  @time_for_last_job[lane] = i32(seconds_left)
+}
+
+// What a machine did in a shift.
+pub data Work { tally: Tally, finished: Int = 0, seconds_on_part: Int = 0 }
+
+pub fn Work.has_unfinished_part(self) -> Bool { @seconds_on_part > 0 }
+pub fn Work.started(self) -> Int { @finished + @tally.scrapped + Int(@has_unfinished_part()) }
+
+// A machine's breakdowns, as they're gone through again.
+type Replay {
+  cycle_seconds: CycleSeconds,
+  breakdowns: Breakdowns,
+  breakdown: Breakdown,  // The next one.
+  work_left: Int,        // Until that breakdown.
+}
+
+// Adds some jobs to `work`, or as much of them as fits in `seconds`.
+fn Replay.run(edit self, jobs: Int, seconds: Int, edit work: Work) {
+  var jobs_left = jobs, seconds_left = seconds
+  while jobs_left > 0 and seconds_left > 0 {
+    needed = jobs_left * @cycle_seconds - work.seconds_on_part
+    worked = min(needed, min(@work_left, seconds_left))
+    finished = (work.seconds_on_part + worked) / @cycle_seconds
+    work.seconds_on_part += worked - finished * @cycle_seconds
+    work.finished += finished
+    work.tally.working += worked
+    jobs_left -= finished
+    seconds_left -= worked
+    @work_left -= worked
+    if @work_left > 0 { break }
+
+    if @breakdown.ruins_part {
+      // In the part's last second, it has just been counted as finished.
+      if work.has_unfinished_part() { jobs_left -= 1 } else { work.finished -= 1 }
+      work.seconds_on_part = 0
+      work.tally.scrapped += 1
+    }
+
+    broken = min(@breakdown.repair_seconds, seconds_left)
+    work.tally.broken += broken
+    seconds_left -= broken
+    @breakdown = @breakdowns.next()
+    @work_left = @breakdown.work_seconds
+  }
+}
 
 // `position` is the machine's place in the line.
 pub fn Timesheet.work(self, lane: Lane, machine: Machine, position: Size, shift: Shift) -> Work {
-  var tally = Tally {
-    starved: @starved.in_lane(lane) + @starved_corrections[lane],
-    blocked: @blocked.in_lane(lane),
+  var work = Work {
+    tally: Tally {
+      starved: @starved.in_lane(lane) + @starved_corrections[lane],
+      blocked: @blocked.in_lane(lane),
+    },
   }
 
   var breakdowns = Breakdowns.new(machine.reliability, position, shift)
-  var finished = 0, seconds_on_part = 0
-  while tally.seconds() < shift.seconds {
-    breakdown = breakdowns.next()
-    worked = min(breakdown.work_seconds, shift.seconds - tally.seconds())
-    tally.working += worked
-    finished += (seconds_on_part + worked) / machine.cycle_seconds
-    seconds_on_part = (seconds_on_part + worked) % machine.cycle_seconds
-    if worked < breakdown.work_seconds { break }
-
-    if breakdown.ruins_part {
-      if seconds_on_part == 0 { finished -= 1 }  // It was the part's last second.
-      seconds_on_part = 0
-      tally.scrapped += 1
-    }
-
-    tally.broken += min(breakdown.repair_seconds, shift.seconds - tally.seconds())
+  breakdown = breakdowns.next()
+  var replay = Replay {
+    cycle_seconds: machine.cycle_seconds,
+    breakdowns,
+    breakdown,
+    work_left: breakdown.work_seconds,
   }
 
-  Work { tally, finished, has_unfinished_part: seconds_on_part > 0 }
+  jobs = @jobs.in_lane(lane) + @extra_jobs[lane]
+  replay.run(jobs - 1, shift.seconds, edit work)
+  replay.run(min(jobs, 1), @time_for_last_job[lane], edit work)
+  work
 }

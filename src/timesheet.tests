@@ -1,18 +1,38 @@
+import ./line { Line }
 import ./plain
 import ./rows { no_lanes, only_lane }
-import ./samples { any_line }
+import ./samples { any_line, shift_of, steady }
 
-test "a machine's waits settle the rest of its shift" (seed: Int, seconds: u8) {
+// Finds when the first machine starts its last job, by cutting the shift short.
+fn last_start(line: Line, shift: Shift) -> Int {
+  started = plain.run_shift(line, shift).started
+  lengths = List.filled_by(shift.seconds, second => second + 1)
+  lengths.partition_point(
+    seconds => plain.run_shift(line, Shift { ..shift, seconds }).started < started
+  )
+}
+
+test "a machine's jobs settle its working and broken seconds" (seed: Int, seconds: u8) {
   line = any_line()
   shift = Shift { seconds: 1 + Int(seconds), seed, number: 0 }
   outcome = plain.run_shift(line, shift)
-  for at, tally in outcome.tallies {
-    var sheet = Timesheet.new()
-    for second in 0..tally.blocked { sheet.add_second(second, no_lanes, only_lane(3)) }
-    sheet.correct_starved(3, tally.starved)
-    work = sheet.work(3, line[at], at, shift)
-    expect work.tally == tally
-    if at == 0 { expect work.started() == outcome.started }
-    if at == line.size - 1 { expect work.finished == outcome.finished }
-  }
+  var sheet = Timesheet.new()
+  for second in 0..outcome.tallies[0].blocked { sheet.add_second(second, no_lanes, only_lane(3)) }
+  for turn in 0..outcome.started - 1 { sheet.add_beat(turn, only_lane(3)) }
+  sheet.add_extra_job(3)
+  sheet.note_start(3, shift.seconds - last_start(line, shift))
+  work = sheet.work(3, line[0], 0, shift)
+  expect work.tally == outcome.tallies[0]
+  expect work.started() == outcome.started
+  if line.size == 1 { expect work.finished == outcome.finished }
+}
+
+test "a second that's miscounted keeps the times from adding up" {
+  error = each(-1, 0, 1)
+  var sheet = Timesheet.new()
+  for turn in 0..3 { sheet.add_beat(turn, only_lane(3)) }
+  sheet.note_start(3, 4)
+  sheet.correct_starved(3, 6 + error)
+  expect sheet.work(3, steady(10), 1, shift_of(30)).tally
+    == Tally { working: 24, starved: 6 + error }
 }
