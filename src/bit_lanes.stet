@@ -9,12 +9,13 @@
 // started in one beat is finished in a later one, so each machine can run a whole beat in its turn,
 // and its counts of parts and jobs are only updated once for it.
 import cpu/simd512
+import ./audit { Account, Due }
 import ./calendar { Calendar }
 import ./line { CycleSeconds, Line }
 import ./quick_lanes
 import ./rows {
-  BitIndex, Lane, Row, Total, Word, all_lanes, bit_of, each_bit, flip_if, lanes, no_lanes,
-  only_lane, row, steps_between_settling, words_in_use,
+  BitIndex, Lane, LaneCount, Row, Total, Word, all_lanes, bit_of, each_bit, flip_if, lanes,
+  no_lanes, only_lane, row, steps_between_settling, words_in_use,
 }
 import ./script
 import ./shift { Outcome }
@@ -263,7 +264,7 @@ simd fn Run.begin_stops<beat>(edit self, batch: Batch, at: Size, now: Second) {
     kind = script.kind_of(code)
     free = second + script.free_after(code)
     if (kind == script.finishes_when_free or kind == script.never_finishes) and free >= beat {
-      station.pass_stop(word, bit, script.then_routine(code), codes)
+      station.pass_packed_stop(word, bit, code, codes)
       when = if script.parts_finished(code) == 1 { before_arrival } else { before_freeing }
       calendars[when].book(now / beat, (now + free) / beat, entry<beat>(lane, free, when))
     } else {
@@ -359,10 +360,38 @@ simd fn Run.run_shifts<beat>(edit self, batch: Batch) {
   @output.add(@pulses[@pulse_index(last, @end)])
 }
 
+// What a machine's jobs were still to bring about when the run ended.
+fn Run.still_due<beat>(self, at: Size) -> Due {
+  var due = Due.nothing()
+  is_last = at == @stations.size - 1
+  for second in @end..@end + @cycle_seconds[at] {
+    pulses = @pulses[@pulse_index(at, second)]
+    due.add_frees(pulses)
+    if not (is_last and second == @end) { due.add_parts(pulses) }  // Those count as output.
+  }
+
+  for when in [before_freeing, before_arrival] {
+    @calendars[at + when].each_entry(booked => if Int(booked) >> 15 == when {
+      pulse = only_lane(Int(booked) & (lanes - 1))
+      due.add_frees(pulse)
+      if when == before_arrival { due.add_parts(pulse) }
+    })
+  }
+
+  due
+}
+
+// Returns how many parts each shift finished, or none if the run fails its audit.
+fn Run.audited_outputs<beat>(self, count: LaneCount) -> List<Int>? {
+  counted = List.filled_by(count, lane => @output.in_lane(lane))
+  accounts = List.filled_by(@stations.size, at => Account.of(@stations[at], @still_due(at), count))
+  if audit.is_balanced(accounts, counted) { counted } else { none }
+}
+
 fn outputs_in_beats<beat>(line: Line, batch: Batch) -> List<Int> {
   var run = Run.new<beat>(line, batch)
   run.run_shifts(batch)
-  List.filled_by(batch.count, lane => run.output.in_lane(lane))
+  run.audited_outputs(batch.count) else panic("a tried layout's parts don't add up")
 }
 
 fn shortest_cycle(line: Line) -> Int { line.map(machine => machine.cycle_seconds).min() else 1 }

@@ -109,3 +109,22 @@ test "a cycle that's longer than the ring of pulses" {
   slow = Machine { ..steady(each(257, 263)), reliability }
   expect_same_as_plain([steady(each(2, 8, 32)), slow], shift_of(1500), 8)
 }
+
+type Slip = none_at_all | extra_output | lost_from_stock | job_not_counted | never_freed
+
+test "the audit notices one slip in one lane" {
+  slip = each(Slip.all)
+  line: Line = [steady(2, spaces: 5), fragile(2, scrap_percent: 50.0), steady(90), steady(2)]
+  batch = Batch { first: shift_of(60), count: 70, scripts: [] }
+  var run = Run.new<2>(line, batch)
+  run.run_shifts(batch)
+  match slip {
+    :none_at_all => {}
+    :extra_output => run.output.add(only_lane(66))
+    :lost_from_stock => _ = run.stations[1].stock.update(no_lanes, only_lane(66))
+    :job_not_counted => _ = run.stations[2].routine_jobs.step(only_lane(66))
+    :never_freed => flip_if(edit run.stations[3].idle, 66, 1)
+  }
+
+  expect (run.audited_outputs(batch.count) is none) == (slip is not :none_at_all)
+}

@@ -56,3 +56,12 @@ pub inline fn Calendar.take_due(edit self, now: Int, handle: fn(u16)) {
   for entry in page.entries[..page.count] { handle(entry) }
   page.count = 0
 }
+
+// Passes each entry that's still booked to `visit`, in no particular order.
+pub fn Calendar.each_entry(self, visit: fn(u16)) {
+  for page in @pages {
+    for entry in page.entries[..page.count] { visit(entry) }
+  }
+
+  for item in @postponed { visit(item.entry) }
+}

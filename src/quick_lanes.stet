@@ -4,10 +4,11 @@
 // of the time. Here a stop's end is written straight into a row for that second, and the scalar
 // code steps in once for eight machines. It only counts the line's output.
 import cpu/simd512
+import ./audit { Account, Due }
 import ./line { Line }
 import ./rows {
-  Lane, Row, Total, all_lanes, each_bit, flip_if, no_lanes, row, steps_between_settling,
-  words_in_use,
+  Lane, LaneCount, Row, Total, all_lanes, each_bit, flip_if, no_lanes, only_lane, row,
+  steps_between_settling, words_in_use,
 }
 import ./script
 import ./station { Batch, Second, Station }
@@ -158,7 +159,7 @@ inline fn Run.begin_stops<beat, ring>(
       kind = script.kind_of(code)
       delay = script.free_after(code)
       if kind != script.unusual and delay < horizon - beat {
-        machine.station.pass_stop(word, bit, script.then_routine(code), batch.codes(at))
+        machine.station.pass_packed_stop(word, bit, code, batch.codes(at))
         machine.stop_ends[(start + delay) & (horizon - 1)][frees][word] |= u64(1) << bit
         work = if kind == script.finishes_on_time { Int(machine.cycle_seconds) } else { delay }
         machine.stop_ends[(start + work) & (horizon - 1)][delivers][word] |= u64(
@@ -216,12 +217,55 @@ simd fn Run.run_shifts<beat, ring>(edit self, batch: Batch, end: Second, edit ou
     }
   }
 
-  (leaving, _) = @stations[@stations.size - 1].take_ends<beat>(end)
+  (leaving, _) = @stations[@stations.size - 1].take_ends<1>(end)
   output.add(leaving[0])
 }
 
 fn Run.book_distant<beat, ring>(edit self, now: Second) {
   for end in replace(edit @distant, []) { @book(now, end) }
+}
+
+// What a machine's jobs were still to bring about when the run ended.
+fn Run.still_due<beat, ring>(self, at: Size, end: Second) -> Due {
+  var due = Due.nothing()
+  machine = @stations[at]
+  is_last = at == @stations.size - 1
+  for second in end..end + Int(machine.cycle_seconds) {
+    pulses = machine.routine_ends[second & (ring - 1)]
+    due.add_frees(pulses)
+    if not (is_last and second == end) { due.add_parts(pulses) }  // Those count as output.
+  }
+
+  for ends in machine.stop_ends {
+    if ends[delivers] != no_lanes { due.add_parts(ends[delivers]) }
+    due.add_frees(ends[frees])
+  }
+
+  for far in @distant {
+    if far.at != at { continue }
+    if far.ending == delivers {
+      due.add_parts(only_lane(far.lane))
+    } else {
+      due.add_frees(only_lane(far.lane))
+    }
+  }
+
+  due
+}
+
+// Returns how many parts each shift finished, or none if the run fails its audit.
+fn Run.audited_outputs<beat, ring>(
+  self,
+  count: LaneCount,
+  end: Second,
+  output: Total,
+) -> List<Int>? {
+  counted = List.filled_by(count, lane => output.in_lane(lane))
+  accounts = List.filled_by(
+    @stations.size,
+    at => Account.of(@stations[at].station, @still_due(at, end), count),
+  )
+  if audit.is_balanced(accounts, counted) { counted } else { none }
 }
 
 fn outputs_in_beats<beat, ring>(line: Line, batch: Batch) -> List<Int> {
@@ -232,7 +276,7 @@ fn outputs_in_beats<beat, ring>(line: Line, batch: Batch) -> List<Int> {
   }
 
   run.run_shifts(batch, end, edit output)
-  List.filled_by(batch.count, lane => output.in_lane(lane))
+  run.audited_outputs(batch.count, end, output) else panic("a tried layout's parts don't add up")
 }
 
 // Returns how many parts each shift finishes.

@@ -37,10 +37,14 @@ pub fn only_lane(lane: Lane) -> Row {
 }
 
 pub fn first_lanes(count: LaneCount) -> Row {
-  var bits = no_lanes
-  for lane in 0..count { flip_if(edit bits, lane, 1) }
-  bits
+  row(k => if count >= 64 * (k + 1) {
+    u64.max_value()
+  } else {
+    (u64(1) << max(count - 64 * k, 0)) - 1
+  })
 }
+
+pub fn count_lanes(bits: Row) -> Int { bits.sum(word => word.count_ones()) }
 
 // Returns a bit for each word that has a lane set.
 pub inline fn words_in_use(bits: Row) -> u64 {
@@ -196,6 +200,13 @@ pub inline fn Countdown.settle(edit self) {
   @borrows = no_lanes
 }
 
+// Adds up the counts. Only the lanes of `in_use` have ever been restarted.
+pub fn Countdown.sum(self, in_use: Row) -> Int {
+  var sum = @high.sum(high => Int(high)) - count_lanes(@borrows)
+  for digit in reverse @low { sum = 2 * sum + count_lanes(row(k => digit[k] & in_use[k])) }
+  sum
+}
+
 const most_stock_bits = 16
 
 // One bit of a stock in every lane.
@@ -263,4 +274,10 @@ pub fn Stock.in_lane(self, lane: Lane) -> Int {
   var count = 0
   for digit in reverse @digits[..@digits_used] { count = 2 * count + bit_of(digit.count, lane) }
   count
+}
+
+pub fn Stock.sum(self) -> Int {
+  var sum = 0
+  for digit in reverse @digits[..@digits_used] { sum = 2 * sum + count_lanes(digit.count) }
+  sum
 }

@@ -28,6 +28,13 @@ pub type Second = Int where 0 <= it <= longest_shift + longest_beat
 // memory.
 pub data Bookmark { code: u32 = script.unusual, next_index: u32 = 0 }
 
+// What the scalar code has booked for a machine, over all the lanes. It's only used for checking.
+pub data Ledger {
+  jobs: Int = 0,        // Up to each lane's next stop, and including it.
+  lost_parts: Int = 0,  // The stops that have been started, and never finish their parts.
+  padding: [Int; rows.words - 2] = [0; rows.words - 2],
+}
+
 // A machine and the storage before it, in every lane. Its size is a whole number of rows, which
 // keeps each row in one cache line.
 pub data Station {
@@ -37,6 +44,7 @@ pub data Station {
   took: Row = no_lanes,  // It started a job in the latest beat.
   idle: Row,             // It was free at the end of that beat.
   routine_jobs: Countdown = Countdown.new(),
+  ledger: Ledger = Ledger {},
   bookmarks: [Bookmark; lanes] = [Bookmark {}; lanes],
 }
 
@@ -60,7 +68,7 @@ pub fn Station.new(line: Line, at: Size, batch: Batch, edit drawn: List<Stops>) 
       )
     } else {
       (stops, routine) = Stops.start(line[at], at, batch.shift(lane))
-      station.routine_jobs.restart(lane / 64, lane % 64, routine)
+      station.pass_stop(lane / 64, lane % 64, routine, [])
       drawn.push(stops)
     }
   }
@@ -77,10 +85,23 @@ pub inline fn Station.pass_stop(
   codes: [u32],
 ) {
   @routine_jobs.restart(word, bit, routine)
+  @ledger.jobs += routine + 1
   edit bookmark = @bookmarks[word * 64 + bit]
   if codes.get(bookmark.next_index) is some(code) {
     bookmark = Bookmark { code, next_index: bookmark.next_index + 1 }
   }
+}
+
+// Moves a lane past the stop that it has just started, whose code isn't an unusual one.
+pub inline fn Station.pass_packed_stop(
+  edit self,
+  word: Word,
+  bit: BitIndex,
+  code: u32,
+  codes: [u32],
+) {
+  @ledger.lost_parts += 1 - script.parts_finished(code)
+  @pass_stop(word, bit, script.then_routine(code), codes)
 }
 
 // Returns the stop that a lane has just started, and moves past it.
@@ -97,6 +118,7 @@ pub fn Station.take_stop(
     drawn[at * batch.count + lane].next()
   }
 
+  if stop.finished_after is none { @ledger.lost_parts += 1 }
   @pass_stop(lane / 64, lane % 64, stop.then_routine, batch.codes(at))
   stop
 }

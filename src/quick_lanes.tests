@@ -1,0 +1,25 @@
+// bit_lanes.tests compares these lanes with plain runs.
+import ./samples { fragile, shift_of, steady }
+
+type Slip = none_at_all | extra_output | extra_delivery | distant_delivery | extra_freeing
+
+test "the audit notices one slip in one lane" {
+  slip = each(Slip.all)
+  line: Line = [steady(2, spaces: 5), fragile(2, scrap_percent: 50.0), steady(9)]
+  batch = Batch { first: shift_of(60), count: 70, scripts: [] }
+  var run = Run.new<2, longest_cycle>(line, batch), output = Total.zero()
+  for lane in 0..batch.count {
+    run.book(0, StopEnd { second: 0, at: 0, ending: frees, lane })
+  }
+
+  run.run_shifts(batch, 60, edit output)
+  match slip {
+    :none_at_all => {}
+    :extra_output => output.add(only_lane(66))
+    :extra_delivery => run.book(60, StopEnd { second: 99, at: 1, ending: delivers, lane: 66 })
+    :distant_delivery => run.book(60, StopEnd { second: 999, at: 1, ending: delivers, lane: 66 })
+    :extra_freeing => run.book(60, StopEnd { second: 99, at: 0, ending: frees, lane: 66 })
+  }
+
+  expect (run.audited_outputs(batch.count, 60, output) is none) == (slip is not :none_at_all)
+}
