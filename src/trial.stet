@@ -1,5 +1,6 @@
 // Runs a line through many shifts, on all cores.
 import parallel
+import random
 import ./bit_lanes
 import ./line { Line }
 import ./plain
@@ -7,6 +8,7 @@ import ./rows
 import ./script { Script, expected_codes }
 import ./shift { Outcome, Shift, ShiftSeconds, Tally, most_shifts }
 import ./station { Batch }
+import ./timetable
 
 pub type ShiftCount = Int where 1 <= it <= most_shifts
 
@@ -59,9 +61,24 @@ pub fn Trial.prepare(self, line: Line) -> Workload {
   Workload { trial: self, batches }
 }
 
+// Works out one of a layout's shifts again, if it's in this batch. The lanes' own audit covers
+// their parts, and this their timing. Each layout draws its shift, so that no lane's faults stay
+// hidden.
+fn Trial.passes_spot_check(self, line: Line, batch: Batch, outputs: [Int]) -> Bool {
+  var layout = 0
+  for at, machine in line { layout += (at + 1) * machine.spaces }
+  var rng = random.new(layout)
+  lane = rng.below(@shifts) - batch.first.number
+  lane < 0 or lane >= batch.count or outputs[lane] == timetable.output(line, batch.shift(lane))
+}
+
 fn Workload.batch_outputs(self, line: Line, batch: Batch) -> List<Int> {
   match @trial.engine {
-    :simd_lanes => bit_lanes.outputs(line, batch)
+    :simd_lanes => {
+      outputs = bit_lanes.outputs(line, batch)
+      if not @trial.passes_spot_check(line, batch, outputs) { panic("a lane's output is wrong") }
+      outputs
+    }
     :plain_runs =>
       parallel.filled_by(batch.count, lane => plain.run_shift(line, batch.shift(lane)).finished)
   }

@@ -63,3 +63,13 @@ test "shifts in several batches" {
   expect results == Trial { ..trial, engine: :plain_runs }.run(line)
   expect trial.prepare(line).outputs_with_spaces(line, [[]]) == [results.finished_by_shift]
 }
+
+test "the spot check reaches every lane of every batch" {
+  trial = Trial { shift_seconds: 10, shifts: 4, seed: 1 }
+  batch = Batch { first: Shift { ..shift_of(10), number: each(0, 2) }, count: 2, scripts: [] }
+  layouts: List<Line> = List.filled_by(40, spaces => [steady(2, spaces), steady(2)])
+  var outputs = [4, 4]
+  expect layouts.all(line => trial.passes_spot_check(line, batch, outputs))
+  outputs[each(0, 1)] += each(-1, 1)
+  expect layouts.any(line => not trial.passes_spot_check(line, batch, outputs))
+}
