@@ -21,6 +21,14 @@ pub data Tally {
 
 pub fn Tally.seconds(self) -> Int { @working + @starved + @blocked + @broken }
 
+pub spec fn Tally.is_sum(self, a: Tally, b: Tally) -> Bool {
+  @working == a.working + b.working
+    and @starved == a.starved + b.starved
+    and @blocked == a.blocked + b.blocked
+    and @broken == a.broken + b.broken
+    and @scrapped == a.scrapped + b.scrapped
+}
+
 pub data Outcome { started: Int, finished: Int, on_line: Int, tallies: List<Tally> }
 
 pub fn Outcome.scrapped(self) -> Int { @tallies.sum(tally => tally.scrapped) }
@@ -34,6 +42,13 @@ pub fn Outcome.adds_up(self, seconds: Int) -> Bool {
 // Adds in another shift of the same line.
 pub fn Outcome.add(edit self, other: Outcome) {
   require @tallies.size == other.tallies.size
+  claim @started == old @started + other.started
+  claim @finished == old @finished + other.finished
+  claim @on_line == old @on_line + other.on_line
+  claim @tallies.size == other.tallies.size
+  claim every at, more in other.tallies { @tallies[at].is_sum((old @tallies)[at], more) }
+  claim @tallies.sum(t => t.scrapped)
+    == (old @tallies).sum(t => t.scrapped) + other.tallies.sum(t => t.scrapped)
 
   @started += other.started
   @finished += other.finished

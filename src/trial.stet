@@ -22,22 +22,37 @@ pub data Trial {
   engine: Engine = :simd_lanes,
 }
 
-pub data Results { total: Outcome, finished_by_shift: List<Int> }
+// What came of some shifts. These rules hold whichever engine ran them, as each shift is checked.
+pub type Results {
+  pub readonly shift_seconds: ShiftSeconds,
+  pub readonly total: Outcome,
+  pub readonly finished_by_shift: List<Int>,
+}
+  // No part appears or vanishes.
+  claim @total.started == @total.finished + @total.tallies.sum(t => t.scrapped) + @total.on_line
+  claim @total.finished == @finished_by_shift.sum()
 
-fn Results.empty(line: Line) -> Results {
-  tallies = List.filled(line.size, Tally {})
-  Results { total: Outcome { started: 0, finished: 0, on_line: 0, tallies }, finished_by_shift: [] }
+  // Each machine's seconds add up to the shifts.
+  claim every t in @total.tallies {
+    t.working + t.starved + t.blocked + t.broken == @finished_by_shift.size * @shift_seconds
+  }
+
+fn Results.empty(line: Line, shift_seconds: ShiftSeconds) -> Results {
+  total = Outcome { started: 0, finished: 0, on_line: 0, tallies: List.filled(line.size, Tally {}) }
+  Results { shift_seconds, total, finished_by_shift: [] }
 }
 
-fn Results.add_shift(edit self, outcome: Outcome, seconds: ShiftSeconds) {
-  if not outcome.adds_up(seconds) { panic("a shift's parts or seconds don't add up") }
+fn Results.add_shift(edit self, outcome: Outcome) {
+  if not outcome.adds_up(@shift_seconds) { panic("a shift's parts or seconds don't add up") }
   @total.add(outcome)
   @finished_by_shift.push(outcome.finished)
 }
 
-fn Results.join(edit self, take later: Results) {
+fn Results.join(edit self, later: Results) {
+  require later.shift_seconds == @shift_seconds
+
   @total.add(later.total)
-  @finished_by_shift.append(later.finished_by_shift)
+  @finished_by_shift.extend(later.finished_by_shift)
 }
 
 // A trial's shifts, ready to be run on any layout of one line's machines.
@@ -102,14 +117,10 @@ const groups = 64
 
 fn Workload.run_batch(self, line: Line, batch: Batch, edit results: Results) {
   match @trial.engine {
-    :simd_lanes => bit_lanes.each_outcome(
-      line,
-      batch,
-      outcome => results.add_shift(outcome, batch.first.seconds),
-    )
+    :simd_lanes => bit_lanes.each_outcome(line, batch, outcome => results.add_shift(outcome))
     :plain_runs => {
       outcomes = parallel.filled_by(batch.count, lane => plain.run_shift(line, batch.shift(lane)))
-      for outcome in outcomes { results.add_shift(outcome, batch.first.seconds) }
+      for outcome in outcomes { results.add_shift(outcome) }
     }
   }
 }
@@ -119,7 +130,7 @@ pub fn Workload.results(self, line: Line) -> Results {
   parallel.fold(
     @batches.size,
     groups,
-    Results.empty(line),
+    Results.empty(line, @trial.shift_seconds),
     (edit results, at) => @run_batch(line, @batches[at], edit results),
     (edit results, take later) => results.join(later),
   )

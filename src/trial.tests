@@ -21,6 +21,7 @@ test "the results are those of each shift, in order" (seed: Int, count: u8, engi
   })
 
   expect trial.run(line) == Results {
+    shift_seconds: 20,
     total: Outcome {
       started: outcomes.sum(o => o.started),
       finished: outcomes.sum(o => o.finished),
