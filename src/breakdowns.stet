@@ -32,7 +32,7 @@ pub type Breakdowns { rng: random.Rng, failure: Wait, repair: Wait, ruin_chance:
 // `position` is the machine's place in the line.
 pub fn Breakdowns.new(reliability: Reliability, position: Size, shift: Shift) -> Breakdowns {
   Breakdowns {
-    rng: random.stream(shift.seed, position * most_shifts + shift.number),
+    rng: random.stream(shift.seed, Int(position) *% most_shifts +% shift.number),
     failure: Wait.with_chance(reliability.failures_per_hour / 3600.0),
     repair: Wait.with_chance(1.0 / reliability.mean_repair_seconds),
     ruin_chance: reliability.scrap_percent / 100.0,

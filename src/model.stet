@@ -6,6 +6,8 @@ import ./breakdowns { Breakdown, Breakdowns }
 import ./line { Machine }
 import ./shift { Shift }
 
+part proofs/model
+
 // How far a machine has got.
 pub spec data Progress {
   started: Int,
@@ -87,6 +89,7 @@ pub spec fn progress_by(stages: [Stage], at: Int, seconds: Int) -> Progress {
 }
 
 pub spec fn stages_of(line: [Machine], shift: Shift) -> [Stage] {
+  require line.size <= Size.max_items()
   claim result.size == line.size
 
   range_list(0, line.size).map(at => Stage {
@@ -98,53 +101,10 @@ pub spec fn stages_of(line: [Machine], shift: Shift) -> [Stage] {
 
 // How many parts the line finishes in the shift.
 pub spec fn output(line: [Machine], shift: Shift) -> Int {
-  if line.size == 0 { return 0 }
+  opaque
+
+  if line.size == 0 or line.size > Size.max_items() { return 0 }  // No real line is like that.
   progress_by(stages_of(line, shift), line.size - 1, shift.seconds).finished
-}
-
-// A part that's been started or finished stays so.
-proof fn progress_is_kept(stage: Stage, earlier: Int, later: Int) {
-  require earlier <= later
-  decreases later - earlier
-  claim stage.after(earlier).started <= stage.after(later).started
-  claim stage.after(earlier).finished <= stage.after(later).finished
-
-  if earlier < later { progress_is_kept(stage, earlier, later - 1) }
-}
-
-// No machine is ever behind on the roomier line. Where it's level, its neighbors are at least as
-// far on, so it can start whenever it could on the tighter one.
-proof fn room_keeps_busy(tight: [Stage], roomy: [Stage], at: Int, seconds: Int) {
-  require tight.size == roomy.size, 0 <= at < tight.size
-  require every i in 0..tight.size {
-    tight[i].cycle_seconds == roomy[i].cycle_seconds
-      and identical(tight[i].luck, roomy[i].luck)
-      and tight[i].spaces <= roomy[i].spaces
-  }
-
-  decreases (seconds, tight.size - at)
-  claim busy_seconds(tight, at, seconds) <= busy_seconds(roomy, at, seconds)
-
-  if seconds > 0 {
-    room_keeps_busy(tight, roomy, at, seconds - 1)
-    if at > 0 {
-      room_keeps_busy(tight, roomy, at - 1, seconds - 1)
-      progress_is_kept(
-        tight[at - 1],
-        busy_seconds(tight, at - 1, seconds - 1),
-        busy_seconds(roomy, at - 1, seconds - 1),
-      )
-    }
-
-    if at < tight.size - 1 {
-      room_keeps_busy(tight, roomy, at + 1, seconds)
-      progress_is_kept(
-        tight[at + 1],
-        busy_seconds(tight, at + 1, seconds),
-        busy_seconds(roomy, at + 1, seconds),
-      )
-    }
-  }
 }
 
 // It's the same line, with at least as many spaces in each gap.
@@ -156,17 +116,22 @@ pub spec fn is_as_roomy(roomy: [Machine], tight: [Machine]) -> Bool {
   }
 }
 
-pub proof fn room_never_lowers_output(tight: [Machine], roomy: [Machine], shift: Shift) {
-  require is_as_roomy(roomy, tight)
-  claim output(tight, shift) <= output(roomy, shift)
+// The line with one more space after a machine, if there's room for it.
+pub spec fn with_space(line: [Machine], gap: Int) -> [Machine] {
+  claim is_as_roomy(result, line)
+  claim every at, machine in line { result[at].floor_space == machine.floor_space }
 
-  if tight.size > 0 {
-    (before, after, last) = (stages_of(tight, shift), stages_of(roomy, shift), tight.size - 1)
-    room_keeps_busy(before, after, last, shift.seconds)
-    progress_is_kept(
-      before[last],
-      busy_seconds(before, last, shift.seconds),
-      busy_seconds(after, last, shift.seconds),
-    )
-  }
+  machine = line.get(gap) else return line
+  line.with_item_at(gap, Machine {
+    ..machine,
+    spaces: min(machine.spaces + 1, machine.floor_space),
+  })
+}
+
+pub spec fn with_spaces(line: [Machine], gaps: [Size]) -> [Machine] {
+  claim is_as_roomy(result, line)
+  claim every at, machine in line { result[at].floor_space == machine.floor_space }
+
+  last = gaps.last() else return line
+  with_space(with_spaces(line, gaps[..gaps.size - 1]), last)
 }

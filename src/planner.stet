@@ -1,7 +1,8 @@
 // Adds storage spaces one at a time, each where it adds the most output.
 import ./estimate { Estimate }
-import ./line { Line }
-import ./search { Search }
+import ./line { Line, Machine }
+import ./model
+import ./search { Search, total_with_space }
 import ./trial { Results, Trial }
 
 // One more space.
@@ -28,6 +29,10 @@ fn gaps_with_room(line: Line) -> List<Size> {
 
   claim every at in 0..line.size - 1 {
     if line[at].spaces < line[at].floor_space { result.has(at) }
+  }
+
+  claim every j in 0..result.size {
+    every i in 0..j { result[i] < result[j] }
   }
 
   var gaps = List<Size>()
@@ -59,6 +64,65 @@ fn best_improvement(outputs: [Int], current: Int) -> Size? {
   if outputs[best] > current { best } else { none }
 }
 
+// The line once the steps have been taken.
+spec fn after_steps(line: [Machine], steps: [Step]) -> [Machine] {
+  claim model.is_as_roomy(result, line)
+
+  last = steps.last() else return line
+  model.with_space(after_steps(line, steps[..steps.size - 1]), last.after)
+}
+
+spec fn has_room(line: [Machine], gap: Int) -> Bool {
+  0 <= gap < line.size - 1 and line[gap].spaces < line[gap].floor_space
+}
+
+// A space there adds output, and no other would add more. None that's nearer the start ties with
+// it.
+spec fn is_best_gap(trial: Trial, line: [Machine], best: Int) -> Bool {
+  total = total_with_space(trial, line, best)
+  has_room(line, best) and total > trial.outputs(line).sum() and every gap in 0..line.size {
+    if has_room(line, gap) {
+      total_with_space(trial, line, gap) <= if gap < best { total - 1 } else { total }
+    }
+  }
+}
+
+spec fn no_gap_helps(trial: Trial, line: [Machine]) -> Bool {
+  every gap in 0..line.size {
+    if has_room(line, gap) {
+      total_with_space(trial, line, gap) <= trial.outputs(line).sum()
+    }
+  }
+}
+
+// Returns the best of `gaps`, after adding a space there to the search.
+fn choose_gap(edit search: Search, line: Line, gaps: [Size]) -> Size? {
+  proved require every gap in gaps { has_room(line, gap) }
+  proved require every gap in 0..line.size {
+    if has_room(line, gap) { gaps.has(gap) }
+  }
+
+  proved require every j in 0..gaps.size {
+    every i in 0..j { gaps[i] < gaps[j] }
+  }
+
+  spec trial = (old search).workload.trial
+  claim identical(search.workload, old search.workload)
+  claim if result is some(gap) { has_room(line, gap) } else { search.outputs == old search.outputs }
+  claim if search.workload.counts_right(line) and old search.outputs == trial.outputs(line) {
+    if result is some(gap) {
+      is_best_gap(trial, line, gap) and search.outputs == trial.outputs(model.with_space(line, gap))
+    } else {
+      no_gap_helps(trial, line)
+    }
+  }
+
+  totals = search.try_gaps(line, gaps)
+  best = try best_improvement(totals, search.outputs.sum())
+  search.add_space(gaps[best])
+  gaps[best]
+}
+
 // Adds up to `wanted` spaces. Every layout is tried on the same shifts, with the same breakdowns.
 pub fn plan(line: Line, wanted: Size, trial: Trial) -> Plan {
   // It suggests no more spaces than were asked for, and only between two machines.
@@ -81,22 +145,50 @@ pub fn plan(line: Line, wanted: Size, trial: Trial) -> Plan {
     every at in 0..line.size - 1 { result.new_line[at].spaces == line[at].floor_space }
   }
 
+  // The rest is always true of plain runs, and is true of the lanes if they count as those do.
+  // Each space goes where it adds the most output, and it only says that none helps if that's so.
+  spec counts_right = trial.prepare(line).counts_right(line)
+  claim if counts_right {
+    every at, step in result.steps {
+      is_best_gap(trial, after_steps(line, result.steps[..at]), step.after)
+    }
+  }
+
+  claim if counts_right and result.ending is :no_space_helps {
+    no_gap_helps(trial, result.new_line)
+  }
+
+  // The outputs that it reports are those of the line today, and of the new one.
+  claim identical(result.new_line[..], after_steps(line, result.steps))
+  claim if counts_right {
+    result.today.finished_by_shift == trial.outputs(line)
+      and result.new_results.finished_by_shift == trial.outputs(result.new_line)
+  }
+
   workload = trial.prepare(line)
   today = workload.results(line)
   var new_line: Line = line
   var search = Search.new(workload, line, today.finished_by_shift)
   var steps = List<Step>(), ending = Ending.all_added
   while steps.size < wanted {
+    invariant identical(new_line[..], after_steps(line, steps))
+    invariant if counts_right { search.outputs == trial.outputs(new_line) }
+    invariant if counts_right {
+      every at, step in steps {
+        is_best_gap(trial, after_steps(line, steps[..at]), step.after)
+      }
+    }
+
+    prove if counts_right { workload.counts_right(new_line) }
     gaps = gaps_with_room(new_line)
-    best = best_improvement(search.try_gaps(new_line, gaps), search.outputs.sum()) else {
+    before = copy search.outputs
+    best = choose_gap(edit search, new_line, gaps) else {
       ending = if gaps.is_empty() { :floor_is_full } else { :no_space_helps }
       break
     }
 
-    before = copy search.outputs
-    search.add_space(gaps[best])
-    steps.push(Step { after: gaps[best], gain: Estimate.of_gain(before, search.outputs) })
-    new_line = with_another_space(new_line, gaps[best])
+    steps.push(Step { after: best, gain: Estimate.of_gain(before, search.outputs) })
+    new_line = with_another_space(new_line, best)
   }
 
   new_results = if steps.is_empty() { copy today } else { workload.results(new_line) }

@@ -3,20 +3,30 @@
 // Another space never delays a part, so it never lowers a shift's output. So if a space in each of
 // several gaps adds less than the best single space does, none of them is the best, and one run has
 // ruled them all out. Guesses decide which gaps are run together. A bad guess only costs time.
-import ./line { Line }
-import ./trial { Workload }
+import ./line { Line, Machine }
+import ./model { with_space, with_spaces }
+import ./trial { Trial, Workload, room_never_lowers_total }
+
+part proofs/search
 
 // The line with one more space in each of `gaps`. A gap is named by the machine that it follows.
 type Run { gaps: List<Size>, outputs: List<Int>, total: Int }
+  claim @total == @outputs.sum()
+
+spec fn are_right(runs: [Run], trial: Trial, line: [Machine]) -> Bool {
+  every run in runs { run.outputs == trial.outputs(with_spaces(line, run.gaps)) }
+}
 
 pub type Search {
-  workload: read Workload,
+  pub readonly workload: read Workload,
   pub readonly outputs: List<Int>,  // Of each shift, with the spaces that have been added so far.
   guessed_gains: List<F64?>,        // For each gap.
   runs: List<Run> = [],             // Of the current layout.
 }
 
 pub fn Search.new(workload: Workload, line: Line, take outputs: List<Int>) -> Search {
+  claim identical(result.workload, workload) and result.outputs == old outputs
+
   Search { workload, outputs, guessed_gains: List.filled(line.size, none) }
 }
 
@@ -24,6 +34,10 @@ pub fn Search.new(workload: Workload, line: Line, take outputs: List<Int>) -> Se
 const safe_share = 0.8
 
 fn Search.group(self, gaps: [Size]) -> List<List<Size>> {
+  claim every group in result {
+    every gap in group { gaps.has(gap) }
+  }
+
   // Plain runs are there to check the rest against, so they take no shortcuts.
   if @workload.trial.engine is :plain_runs { return gaps.map(gap => [gap]) }
 
@@ -44,6 +58,9 @@ fn Search.group(self, gaps: [Size]) -> List<List<Size>> {
 }
 
 fn Search.run_each(self, line: Line, groups: [List<Size>]) -> List<Run> {
+  claim result.size == groups.size and every at, run in result { run.gaps == groups[at] }
+  claim if @workload.counts_right(line) { are_right(result, @workload.trial, line) }
+
   var runs = List<Run>()
   for at, outputs in take @workload.outputs_with_spaces(line, groups) {
     runs.push(Run { gaps: groups[at], total: outputs.sum(), outputs })
@@ -52,41 +69,113 @@ fn Search.run_each(self, line: Line, groups: [List<Size>]) -> List<Run> {
   runs
 }
 
-// Returns the total output with one more space in each of `gaps`, which all have room for it. For a
-// gap that's ruled out, the number may be too high, but it's below the best, or no more than now.
-pub fn Search.try_gaps(edit self, line: Line, gaps: [Size]) -> List<Int> {
-  now = @outputs.sum()
-  @runs = @run_each(line, @group(gaps))
+// A group with a total below this can't have a gap that's the best, and that adds anything.
+fn total_to_beat(runs: [Run], now: Int) -> Int {
+  claim result == now + 1 or any run in runs { run.gaps.size == 1 and run.total == result }
 
-  var to_beat = now + 1, doubtful = List<List<Size>>()
-  for run in @runs {
+  var to_beat = now + 1
+  for run in runs {
     if run.gaps.size == 1 { to_beat = max(to_beat, run.total) }
   }
 
-  for run in @runs {
+  to_beat
+}
+
+// Lists the gaps that have to be run again, each by itself.
+fn doubtful_gaps(runs: [Run], to_beat: Int) -> List<List<Size>> {
+  claim every group in result { group.size == 1 }
+  claim every run in runs {
+    if run.gaps.size > 1 and run.total >= to_beat {
+      every gap in run.gaps {
+        any group in result { group[0] == gap }
+      }
+    }
+  }
+
+  var doubtful = List<List<Size>>()
+  for run in runs {
     if run.gaps.size > 1 and run.total >= to_beat {
       for gap in run.gaps { doubtful.push([gap]) }
     }
   }
 
-  @runs.append(@run_each(line, doubtful))
+  doubtful
+}
 
-  // A gap that was run by itself after its group gets its total from the later run.
-  var totals = List.filled(line.size, 0)
-  for run in @runs {
-    guessed = run.gaps.sum(gap => 1.0 + (@guessed_gains[gap] else 0.0))
+// A gap that was run by itself after its group gets its total from the later run.
+fn latest_total(runs: [Run], gap: Size) -> Int {
+  latest = runs.find_last_where(run => run.gaps.has(gap)) else panic("every gap is run")
+  runs[latest].total
+}
+
+// Shares out each run's gain among its gaps.
+fn revise_guesses(edit guesses: [F64?], runs: [Run], now: Int) {
+  for run in runs {
+    guessed = run.gaps.sum(gap => 1.0 + (guesses[gap] else 0.0))
     for gap in run.gaps {
-      totals[gap] = run.total
-      share = (1.0 + (@guessed_gains[gap] else 0.0)) / guessed
-      @guessed_gains[gap] = share * F64(run.total - now)
+      share = (1.0 + (guesses[gap] else 0.0)) / guessed
+      guesses[gap] = share * F64(run.total - now)
+    }
+  }
+}
+
+// The output of all the shifts, with one more space in `gap`.
+pub spec fn total_with_space(trial: Trial, line: [Machine], gap: Int) -> Int {
+  trial.outputs(with_space(line, gap)).sum()
+}
+
+// A gap's total is never too low. If it's too high, the gap can't be chosen with it: it's no more
+// than `now`, or is below what another gap gives.
+pub spec fn is_safe_total(
+  trial: Trial,
+  line: [Machine],
+  gaps: [Size],
+  gap: Int,
+  total: Int,
+  now: Int,
+) -> Bool {
+  exact = total_with_space(trial, line, gap)
+  total == exact
+    or (exact < total <= now)
+    or (exact < total and any other in gaps { total < total_with_space(trial, line, other) })
+}
+
+pub spec fn Search.has_tried(self, line: [Machine]) -> Bool {
+  are_right(@runs, @workload.trial, line)
+}
+
+// Returns the total output with one more space in each of `gaps`, which all have room for it.
+pub fn Search.try_gaps(edit self, line: Line, gaps: [Size]) -> List<Int> {
+  claim result.size == gaps.size
+  claim @outputs == old @outputs and identical(@workload, old @workload)
+  claim if @workload.counts_right(line) { @has_tried(line) }
+  claim if @workload.counts_right(line) {
+    every at, total in result {
+      is_safe_total(@workload.trial, line, gaps, gaps[at], total, @outputs.sum())
     }
   }
 
-  gaps.map(gap => totals[gap])
+  now = @outputs.sum()
+  var runs = @run_each(line, @group(gaps))
+  to_beat = total_to_beat(runs, now)
+  runs.append(@run_each(line, doubtful_gaps(runs, to_beat)))
+  prove is_settled(runs, to_beat)
+  proof if @workload.counts_right(line) {
+    latest_totals_are_safe(runs, @workload.trial, line, gaps, to_beat, now)
+  }
+
+  revise_guesses(edit @guessed_gains, runs, now)
+  @runs = runs
+  gaps.map(gap => latest_total(@runs, gap))
 }
 
 // Adds a space in the gap that `try_gaps` found best.
 pub fn Search.add_space(edit self, gap: Size) {
+  claim identical(@workload, old @workload)
+  claim every line: Line {
+    if (old self).has_tried(line) { @outputs == @workload.trial.outputs(with_space(line, gap)) }
+  }
+
   best = @runs.first_where(run => run.gaps == [gap]) else panic("the best gap is run by itself")
   @outputs = best.outputs
 }

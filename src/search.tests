@@ -6,7 +6,7 @@ fn outputs_of(workload: Workload, line: Line) -> List<Int> {
   workload.results(line).finished_by_shift
 }
 
-fn with_spaces(take line: Line, gaps: [Size]) -> Line {
+fn roomier(take line: Line, gaps: [Size]) -> Line {
   for gap in gaps { line[gap].spaces += 1 }
   line
 }
@@ -19,7 +19,7 @@ test "whatever the guesses, no gap is ruled out that could be best" (seed: Int) 
   var search = Search.new(workload, line, outputs_of(workload, line))
   for _ in 0..3 {
     for edit guess in search.guessed_gains { guess = sim.one_of([0.0, 1.0, 3.0, 9.0]) }
-    exact = gaps.map(gap => outputs_of(workload, with_spaces(line, [gap])).sum())
+    exact = gaps.map(gap => outputs_of(workload, roomier(line, [gap])).sum())
     now = search.outputs.sum()
     best_total = max(exact.max() else 0, now + 1)
     for gap, total in search.try_gaps(line, gaps) {
@@ -28,7 +28,7 @@ test "whatever the guesses, no gap is ruled out that could be best" (seed: Int) 
 
     best = exact.find(best_total) else break
     search.add_space(best)
-    line = with_spaces(line, [best])
+    line = roomier(line, [best])
     expect search.outputs == outputs_of(workload, line)
   }
 }

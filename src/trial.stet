@@ -2,7 +2,8 @@
 import parallel
 import random
 import ./bit_lanes
-import ./line { Line }
+import ./line { Line, Machine }
+import ./model
 import ./plain
 import ./rows
 import ./script { Script, expected_codes }
@@ -20,6 +21,29 @@ pub data Trial {
   shifts: ShiftCount,
   seed: Int,
   engine: Engine = :simd_lanes,
+}
+
+// How many parts each shift finishes, by the model that plain runs are proved to follow.
+pub spec fn Trial.outputs(self, line: [Machine]) -> [Int] {
+  claim result.size == @shifts
+
+  range_list(0, @shifts)
+    .map(number => model.output(line, Shift { seconds: @shift_seconds, seed: @seed, number }))
+}
+
+pub proof fn room_never_lowers_total(trial: Trial, tight: [Machine], roomy: [Machine]) {
+  require model.is_as_roomy(roomy, tight)
+  claim trial.outputs(tight).sum() <= trial.outputs(roomy).sum()
+
+  prove every number in 0..trial.shifts {
+    trial.outputs(tight)[number] <= trial.outputs(roomy)[number]
+  } by {
+    model.room_never_lowers_output(tight, roomy, Shift {
+      seconds: trial.shift_seconds,
+      seed: trial.seed,
+      number,
+    })
+  }
 }
 
 // What came of some shifts. These rules hold whichever engine ran them, as each shift is checked.
@@ -50,6 +74,7 @@ fn Results.add_shift(edit self, outcome: Outcome) {
 
 fn Results.join(edit self, later: Results) {
   require later.shift_seconds == @shift_seconds
+  claim @finished_by_shift == old @finished_by_shift + later.finished_by_shift
 
   @total.add(later.total)
   @finished_by_shift.extend(later.finished_by_shift)
@@ -57,11 +82,48 @@ fn Results.join(edit self, later: Results) {
 
 // A trial's shifts, ready to be run on any layout of one line's machines.
 pub type Workload { pub readonly trial: Trial, batches: List<Batch> }
+  // The batches have each of the trial's shifts once, in order.
+  claim @batches.size == @trial.shifts.ceil_div(rows.lanes)
+  claim every at, batch in @batches {
+    batch.first.seconds == @trial.shift_seconds
+      and batch.first.seed == @trial.seed
+      and batch.first.number == at * rows.lanes
+      and batch.count == min(rows.lanes, @trial.shifts - at * rows.lanes)
+  }
+
+spec fn Workload.is_right(self, counts: [Int], line: [Machine], at: Int) -> Bool {
+  0 <= at < @batches.size
+    and counts.size == @batches[at].count
+    and every lane, count in counts { count == @trial.outputs(line)[at * rows.lanes + lane] }
+}
+
+spec fn Workload.are_first(self, counts: [Int], line: [Machine], batches: Int) -> Bool {
+  counts.size == min(batches * rows.lanes, @trial.shifts)
+    and every number, count in counts { count == @trial.outputs(line)[number] }
+}
+
+// Either the lanes aren't used, or they count the parts that plain runs would, on this line and on
+// any with more spaces. For the lanes, that's tested and partly checked as they run, but not
+// proved.
+pub spec fn Workload.counts_right(self, line: [Machine]) -> Bool {
+  @trial.engine is :plain_runs or every layout: Line {
+    if model.is_as_roomy(layout, line) {
+      every at, batch in @batches {
+        (if bit_lanes.outputs(layout, batch) returns counts { @is_right(counts, layout, at) })
+          and if @lane_results(layout, batch) returns results {
+            @is_right(results.finished_by_shift, layout, at)
+          }
+      }
+    }
+  }
+}
 
 // Scripts take at most about 64 MB. Batches that don't fit draw their stops again in every run.
 const most_codes = 16_000_000.0
 
 pub fn Trial.prepare(self, line: Line) -> Workload {
+  claim result.trial == self
+
   start = Shift { seconds: @shift_seconds, seed: @seed, number: 0 }
   codes_per_shift = line.sum(machine => expected_codes(machine, start))
   batches = parallel.filled_by(@shifts.ceil_div(rows.lanes), batch => {
@@ -87,7 +149,10 @@ fn Trial.passes_spot_check(self, line: Line, batch: Batch, outputs: [Int]) -> Bo
   lane < 0 or lane >= batch.count or outputs[lane] == timetable.output(line, batch.shift(lane))
 }
 
-fn Workload.batch_outputs(self, line: Line, batch: Batch) -> List<Int> {
+fn Workload.batch_outputs(self, line: Line, at: Size) -> List<Int> {
+  claim if @counts_right(line) { @is_right(result, line, at) }
+
+  batch = @batches[at]
   match @trial.engine {
     :simd_lanes => {
       outputs = bit_lanes.outputs(line, batch)
@@ -99,39 +164,73 @@ fn Workload.batch_outputs(self, line: Line, batch: Batch) -> List<Int> {
   }
 }
 
+fn with_spaces(take line: Line, gaps: [Size]) -> Line {
+  claim identical(result[..], model.with_spaces(old line, gaps))
+
+  for gap in gaps { line[gap].spaces += 1 }
+
+  line
+}
+
 // Each layout is the line with one more space after each of the listed machines. For each one, this
 // returns how many parts each shift finishes.
 pub fn Workload.outputs_with_spaces(self, line: Line, layouts: [List<Size>]) -> List<List<Int>> {
+  claim result.size == layouts.size
+  claim if @counts_right(line) {
+    every at, gaps in layouts { result[at] == @trial.outputs(model.with_spaces(line, gaps)) }
+  }
+
   // One flat loop shares out the work more evenly than two nested ones.
-  by_batch = parallel.filled_by(layouts.size * @batches.size, job => {
-    var layout = copy line
-    for at in layouts[job / @batches.size] { layout[at].spaces += 1 }
-    @batch_outputs(layout, @batches[job % @batches.size])
+  batches = @batches.size
+  by_batch = parallel.filled_by(layouts.size * batches, job => {
+    @batch_outputs(with_spaces(line, layouts[job / batches]), job % batches)
   })
 
-  by_batch.chunks(@batches.size).map(batches => batches.flatten())
+  List.filled_by(layouts.size, at => List.filled_by(@trial.shifts, number => {
+    by_batch[at * batches + number / rows.lanes][number % rows.lanes]
+  }))
 }
 
-// How many groups the batches are split into, for the cores to share.
-const groups = 64
-
-fn Workload.run_batch(self, line: Line, batch: Batch, edit results: Results) {
-  match @trial.engine {
-    :simd_lanes => bit_lanes.each_outcome(line, batch, outcome => results.add_shift(outcome))
-    :plain_runs => {
-      outcomes = parallel.filled_by(batch.count, lane => plain.run_shift(line, batch.shift(lane)))
-      for outcome in outcomes { results.add_shift(outcome) }
-    }
-  }
+fn Workload.lane_results(self, line: Line, batch: Batch) -> Results {
+  var results = Results.empty(line, @trial.shift_seconds)
+  bit_lanes.each_outcome(line, batch, outcome => results.add_shift(outcome))
+  results
 }
+
+fn Workload.batch_results(self, line: Line, at: Size) -> Results {
+  claim if @counts_right(line) { @is_right(result.finished_by_shift, line, at) }
+
+  batch = @batches[at]
+  if @trial.engine is :simd_lanes { return @lane_results(line, batch) }
+
+  var results = Results.empty(line, @trial.shift_seconds)
+  outcomes = parallel.filled_by(batch.count, lane => plain.run_shift(line, batch.shift(lane)))
+  for outcome in outcomes { results.add_shift(outcome) }
+  results
+}
+
+// How many batches are run at a time, for the cores to share.
+const batches_at_once = 64
 
 // Accounts for every part and every second, which takes several times as long as `outputs`.
 pub fn Workload.results(self, line: Line) -> Results {
-  parallel.fold(
-    @batches.size,
-    groups,
-    Results.empty(line, @trial.shift_seconds),
-    (edit results, at) => @run_batch(line, @batches[at], edit results),
-    (edit results, take later) => results.join(later),
-  )
+  claim result.shift_seconds == @trial.shift_seconds
+  claim if @counts_right(line) { result.finished_by_shift == @trial.outputs(line) }
+
+  var results = Results.empty(line, @trial.shift_seconds)
+  var done = 0
+  while done < @batches.size {
+    invariant if @counts_right(line) { @are_first(results.finished_by_shift, line, done) }
+
+    count = min(batches_at_once, @batches.size - done)
+    for at, more in parallel.filled_by(count, at => @batch_results(line, done + at)) {
+      invariant if @counts_right(line) { @are_first(results.finished_by_shift, line, done + at) }
+
+      results.join(more)
+    }
+
+    done += count
+  }
+
+  results
 }

@@ -73,11 +73,6 @@ proof fn turn_in_model(stations: [Station], stages: [Stage], second: Int, at: In
 
   claim identical(next, if is_busy { own.after_busy_second(stages[at].cycle_seconds) } else { own })
   claim next.started == own.started + if can_start(stations, stages, at) { 1 } else { 0 }
-
-  prove busy_seconds(stages, at, second + 1)
-      == busy_seconds(stages, at, second) + if is_busy { 1 } else { 0 } by {
-    unfold busy_seconds(stages, at, second + 1)
-  }
 }
 
 proof fn turn_is_taken(

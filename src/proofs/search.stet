@@ -1,0 +1,45 @@
+// Why no gap is ruled out that could be the best.
+part of search
+
+// Every gap of a group that reached `to_beat` was run again later.
+spec fn is_settled(runs: [Run], to_beat: Int) -> Bool {
+  every at, run in runs {
+    if run.gaps.size > 1 and run.total >= to_beat {
+      every gap in run.gaps {
+        any later in at + 1..runs.size { runs[later].gaps.has(gap) }
+      }
+    }
+  }
+}
+
+// A group does at least as well as any one of its gaps.
+proof fn run_bounds_gap(run: Run, trial: Trial, line: [Machine], gap: Size) {
+  require run.gaps.has(gap), run.outputs == trial.outputs(with_spaces(line, run.gaps))
+  claim run.total >= total_with_space(trial, line, gap)
+  claim if run.gaps.size == 1 { run.total == total_with_space(trial, line, gap) }
+
+  model.group_is_as_roomy(line, run.gaps, gap)
+  room_never_lowers_total(trial, with_space(line, gap), with_spaces(line, run.gaps))
+}
+
+proof fn latest_totals_are_safe(
+  runs: [Run],
+  trial: Trial,
+  line: [Machine],
+  gaps: [Size],
+  to_beat: Int,
+  now: Int,
+) {
+  require are_right(runs, trial, line), is_settled(runs, to_beat)
+  require to_beat == now + 1
+    or any other in gaps { to_beat == total_with_space(trial, line, other) }
+  claim every gap in gaps {
+    if runs.find_last_where(run => run.gaps.has(gap)) is some(at) {
+      is_safe_total(trial, line, gaps, gap, runs[at].total, now)
+    }
+  } by {
+    if runs.find_last_where(run => run.gaps.has(gap)) is some(at) {
+      run_bounds_gap(runs[at], trial, line, gap)
+    }
+  }
+}
