@@ -4,6 +4,8 @@
 // every lane's number.
 import masks
 
+part proofs/rows
+
 pub const lanes = 512
 pub const words = lanes / 64
 
@@ -17,26 +19,54 @@ pub const no_lanes: Row = [0; words]
 pub const all_lanes: Row = [u64.max_value(); words]
 
 pub inline fn row(word: fn(Word) -> u64) -> Row {
-  var result = [u64(0); words]
-  for k in 0..words { result[k] = word(k) }
-  result
+  claim every k in 0..words { result[k] == word(k) }
+
+  var bits = [u64(0); words]
+  for k in 0..words { bits[k] = word(k) }
+  bits
 }
 
-// Returns 0 or 1.
-pub inline fn bit_of(bits: Row, lane: Lane) -> Int { Int((bits[lane >> 6] >> (lane & 63)) & 1) }
+pub spec fn is_set(bits: Row, lane: Lane) -> Bool { has_bit(bits[lane / 64], lane % 64) }
+
+pub spec fn bit_in(bits: Row, lane: Lane) -> Int {
+  if is_set(bits, lane) { 1 } else { 0 }
+}
+
+// The number that some rows hold in a lane.
+spec fn number(digits: [Row], lane: Lane) -> Int {
+  claim 0 <= result < 1 << digits.size
+
+  top = digits.last() else return 0
+  number(digits[..digits.size - 1], lane)
+    + if is_set(top, lane) { 1 << (digits.size - 1) } else { 0 }
+}
+
+pub inline fn bit_of(bits: Row, lane: Lane) -> Int {
+  claim result == bit_in(bits, lane)
+
+  Int((bits[lane >> 6] >> (lane & 63)) & 1)
+}
 
 // Flips a lane's bit if the lowest bit of `flag` is set. It has no branch to mispredict.
 pub inline fn flip_if(edit bits: Row, lane: Lane, flag: Int) {
+  claim every other: Lane {
+    is_set(bits, other) == (is_set(old bits, other) != (other == lane and flag & 1 == 1))
+  }
+
   bits[lane >> 6] ^= u64(flag & 1) <<% (lane & 63)
 }
 
 pub fn only_lane(lane: Lane) -> Row {
+  claim every other: Lane { is_set(result, other) == (other == lane) }
+
   var bits = no_lanes
   flip_if(edit bits, lane, 1)
   bits
 }
 
 pub fn first_lanes(count: LaneCount) -> Row {
+  claim every lane: Lane { is_set(result, lane) == (lane < count) }
+
   row(k => if count >= 64 * (k + 1) {
     u64.max_value()
   } else {
@@ -67,21 +97,63 @@ pub inline fn each_bit(bits: u64, visit: fn(BitIndex)) {
 }
 
 pub fn number_in(digits: [Row], lane: Lane) -> Int {
-  var number = 0
-  for digit in reverse digits { number = 2 * number + bit_of(digit, lane) }
-  number
+  claim result == number(digits, lane)
+
+  var sum = 0
+  for at, digit in reverse digits {
+    invariant sum == number(digits[at..], lane)
+
+    proof lowest_digit_first(digits[at..], lane)
+    sum = 2 * sum + bit_of(digit, lane)
+  }
+
+  sum
 }
 
 // Adds 1 in the lanes of `ones`, and returns the lanes that overflowed.
 inline fn increment(edit digits: [Row], ones: Row) -> Row {
+  claim every lane: Lane {
+    number(digits, lane) + (if is_set(result, lane) { 1 << digits.size } else { 0 })
+      == number(old digits, lane) + bit_in(ones, lane)
+  }
+
   var carry = ones
-  for edit digit in digits {
-    before = digit
-    digit = row(k => before[k] ^ carry[k])
+  for at in 0..digits.size {
+    invariant digits[at..] == (old digits)[at..]
+    invariant every lane: Lane {
+      number(digits[..at], lane) + (if is_set(carry, lane) { 1 << at } else { 0 })
+        == number((old digits)[..at], lane) + bit_in(ones, lane)
+    }
+
+    before = digits[at]
+    digits[at] = row(k => before[k] ^ carry[k])
     carry = row(k => before[k] & carry[k])
   }
 
   carry
+}
+
+// Subtracts 1 in the lanes of `ones`, and returns the lanes that were at zero.
+inline fn decrement(edit digits: [Row], ones: Row) -> Row {
+  claim every lane: Lane {
+    number(digits, lane) - (if is_set(result, lane) { 1 << digits.size } else { 0 })
+      == number(old digits, lane) - bit_in(ones, lane)
+  }
+
+  var borrow = ones
+  for at in 0..digits.size {
+    invariant digits[at..] == (old digits)[at..]
+    invariant every lane: Lane {
+      number(digits[..at], lane) - (if is_set(borrow, lane) { 1 << at } else { 0 })
+        == number((old digits)[..at], lane) - bit_in(ones, lane)
+    }
+
+    before = digits[at]
+    digits[at] = row(k => before[k] ^ borrow[k])
+    borrow = row(k => ~before[k] & borrow[k])
+  }
+
+  borrow
 }
 
 // A counter touches only its lowest bits at each step. It has to be settled after every eighth
@@ -96,26 +168,59 @@ pub type Total {
   high: [Row; 22] = [no_lanes; 22],
 }
 
-pub fn Total.zero() -> Total { Total {} }
+pub spec fn Total.count(self, lane: Lane) -> Int {
+  number(@low, lane) + 8 * (bit_in(@carries, lane) + number(@high, lane))
+}
 
-pub inline fn Total.add(edit self, ones: Row) {
-  var carry = ones
-  for at in 0..low_bits {
-    before = @low[at]
-    @low[at] = row(k => before[k] ^ carry[k])
-    carry = row(k => before[k] & carry[k])
+// How many more ones a lane can take before it has to be settled.
+pub spec fn Total.room(self, lane: Lane) -> Int {
+  15 - number(@low, lane) - 8 * bit_in(@carries, lane)
+}
+
+pub fn Total.zero() -> Total {
+  claim every lane: Lane {
+    result.count(lane) == 0 and result.room(lane) >= steps_between_settling
   }
 
+  Total {}
+}
+
+pub inline fn Total.add(edit self, ones: Row) {
+  claim every lane: Lane {
+    if (old self).room(lane) >= bit_in(ones, lane) {
+      @count(lane) == (old self).count(lane) + bit_in(ones, lane)
+        and @room(lane) == (old self).room(lane) - bit_in(ones, lane)
+    }
+  }
+
+  carry = increment(edit @low, ones)
   @carries = row(k => @carries[k] | carry[k])
 }
 
 // No lane has counted past `at_most`.
 pub inline fn Total.settle(edit self, at_most: Int) {
-  _ = increment(edit @high[..(at_most >> low_bits).bit_width()], @carries)
+  claim every lane: Lane {
+    @room(lane) >= steps_between_settling
+      and if (old self).count(lane) <= at_most { @count(lane) == (old self).count(lane) }
+  }
+
+  spec before = @high
+  in_use = (at_most >> low_bits).bit_width()
+  _ = increment(edit @high[..in_use], @carries)
+  prove every lane: Lane {
+    number(@high, lane) - number(before, lane)
+        == number(@high[..in_use], lane) - number(before[..in_use], lane)
+      and number(before[..in_use], lane) <= number(before, lane)
+  } by {
+    same_high_digits(@high, before, in_use, lane)
+  }
+
   @carries = no_lanes
 }
 
 pub fn Total.in_lane(self, lane: Lane) -> Int {
+  claim result == @count(lane)
+
   number_in(@low, lane) + ((bit_of(@carries, lane) + number_in(@high, lane)) << low_bits)
 }
 
@@ -130,8 +235,37 @@ pub type Countdown {
 
 pub type CountdownStart = Int where 0 <= it < 256 << low_bits
 
+pub spec fn Countdown.count(self, lane: Lane) -> Int {
+  number(@low, lane) + 8 * (Int(@high[lane]) - bit_in(@borrows, lane))
+}
+
+// How many more steps a lane can take before it has to be settled.
+pub spec fn Countdown.room(self, lane: Lane) -> Int {
+  number(@low, lane) + 8 - 8 * bit_in(@borrows, lane)
+}
+
+pub spec fn Countdown.is_sound(self, lane: Lane) -> Bool {
+  is_set(@is_near, lane) == (@high[lane] == 0)
+    and not (is_set(@is_near, lane) and is_set(@borrows, lane))
+}
+
+pub spec fn Countdown.can_restart(self, lane: Lane) -> Bool {
+  @is_sound(lane) and is_set(@is_near, lane) and number(@low, lane) == 7
+}
+
+pub spec fn Countdown.is_same_in(self, other: Countdown, lane: Lane) -> Bool {
+  number(@low, lane) == number(other.low, lane)
+    and is_set(@borrows, lane) == is_set(other.borrows, lane)
+    and is_set(@is_near, lane) == is_set(other.is_near, lane)
+    and @high[lane] == other.high[lane]
+}
+
 // Every lane starts out expired.
-pub fn Countdown.new() -> Countdown { Countdown { low: [all_lanes; low_bits], is_near: all_lanes } }
+pub fn Countdown.new() -> Countdown {
+  claim every lane: Lane { result.can_restart(lane) }
+
+  Countdown { low: [all_lanes; low_bits], is_near: all_lanes }
+}
 
 // For each count up to 15, a word of ones for each low bit that's clear, and then one if the count
 // isn't near.
@@ -150,6 +284,13 @@ fn list_restart_flips() -> [[u64; 4]; 16] {
 
 // Restarts a lane that has expired, and so is near, with all its low bits set.
 pub inline fn Countdown.restart(edit self, word: Word, bit: BitIndex, count: CountdownStart) {
+  spec own = word * 64 + bit
+  claim if (old self).can_restart(own) {
+    @is_sound(own) and @count(own) == count and @room(own) >= steps_between_settling
+  }
+
+  claim every lane: Lane { lane == own or @is_same_in(old self, lane) }
+
   lane_bit = u64(1) << bit
   high = count >> low_bits
   flips = restart_flips[(count & 7) + 8 * Int(high != 0)]
@@ -160,6 +301,10 @@ pub inline fn Countdown.restart(edit self, word: Word, bit: BitIndex, count: Cou
 
 // Returns the lanes that will expire at their next step.
 pub inline fn Countdown.at_zero(self) -> Row {
+  claim every lane: Lane {
+    if @is_sound(lane) and @room(lane) > 0 { is_set(result, lane) == (@count(lane) == 0) }
+  }
+
   var zero = @is_near
   for at in 0..low_bits { zero = row(k => zero[k] & ~@low[at][k]) }
   zero
@@ -168,20 +313,46 @@ pub inline fn Countdown.at_zero(self) -> Row {
 // Subtracts 1 in the lanes of `ones`, and returns those that expired, because they were at zero.
 // They have to be restarted before anything else is done.
 pub inline fn Countdown.step(edit self, ones: Row) -> Row {
-  var borrow = ones
-  for at in 0..low_bits {
-    before = @low[at]
-    @low[at] = row(k => before[k] ^ borrow[k])
-    borrow = row(k => ~before[k] & borrow[k])
+  claim every lane: Lane {
+    if not is_set(ones, lane) {
+      not is_set(result, lane) and @is_same_in(old self, lane)
+    } else if (old self).is_sound(lane) and (old self).room(lane) > 0 {
+      is_set(result, lane) == ((old self).count(lane) == 0)
+        and if is_set(result, lane) {
+          @can_restart(lane)
+        } else {
+          @is_sound(lane)
+            and @count(lane) == (old self).count(lane) - 1
+            and @room(lane) == (old self).room(lane) - 1
+        }
+    }
   }
 
+  borrow = decrement(edit @low, ones)
   is_near = @is_near
   @borrows = row(k => @borrows[k] | (borrow[k] & ~is_near[k]))
   row(k => borrow[k] & is_near[k])
 }
 
 pub inline fn Countdown.settle(edit self) {
+  claim every lane: Lane {
+    if (old self).is_sound(lane) {
+      @is_sound(lane)
+        and @count(lane) == (old self).count(lane)
+        and @room(lane) >= steps_between_settling
+    }
+  }
+
   for word in 0..words {
+    invariant every lane: Lane {
+      if lane < word * 64 {
+        @high[lane] == (old @high)[lane] -% u8(bit_in(@borrows, lane))
+          and is_set(@is_near, lane) == (@high[lane] == 0)
+      } else {
+        @high[lane] == (old @high)[lane]
+      }
+    }
+
     borrows = @borrows[word]
     var high = [u8(0); 64], are_zero: u64 = 0
     for k in 0..64 { high[k] = @high[word * 64 + k] }
@@ -191,6 +362,8 @@ pub inline fn Countdown.settle(edit self) {
 
     for k in 0..64 { @high[word * 64 + k] = high[k] }
     for k in 0..64 {
+      invariant every j in 0..64 { has_bit(are_zero, j) == (j < k and high[j] == 0) }
+
       are_zero |= if high[k] == 0 { u64(1) << k } else { 0 }
     }
 
