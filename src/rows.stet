@@ -78,6 +78,8 @@ pub fn count_lanes(bits: Row) -> Int { bits.sum(word => word.count_ones()) }
 
 // Returns a bit for each word that has a lane set.
 pub inline fn words_in_use(bits: Row) -> u64 {
+  claim every k in 0..64 { has_bit(result, k) == (k < words and bits[k] != 0) }
+
   var used: u64 = 0
   for k in 0..words {
     used |= if bits[k] != 0 { u64(1) << k } else { 0 }
@@ -391,13 +393,47 @@ type StockDigit {
 // Counts the parts between two machines, from zero to a capacity of up to 65,535.
 pub type Stock {
   digits: [StockDigit; most_stock_bits],
-  digits_used: Int,
+  digits_used: Int where 0 <= it <= most_stock_bits,
   padding: [Int; words - 1] = [0; words - 1],  // The size is a whole number of rows.
 }
 
+spec fn count_in(digits: [StockDigit], lane: Lane) -> Int {
+  claim 0 <= result < 1 << digits.size
+
+  top = digits.last() else return 0
+  count_in(digits[..digits.size - 1], lane)
+    + if is_set(top.count, lane) { 1 << (digits.size - 1) } else { 0 }
+}
+
+spec fn capacity_in(digits: [StockDigit], lane: Lane) -> Int {
+  claim 0 <= result < 1 << digits.size
+
+  top = digits.last() else return 0
+  capacity_in(digits[..digits.size - 1], lane)
+    + if is_set(top.spare, lane) { 0 } else { 1 << (digits.size - 1) }
+}
+
+pub spec fn Stock.count(self, lane: Lane) -> Int { count_in(@digits, lane) }
+pub spec fn Stock.capacity(self, lane: Lane) -> Int { capacity_in(@digits, lane) }
+
+pub spec fn Stock.is_sound(self, lane: Lane) -> Bool {
+  @count(lane) <= @capacity(lane) < 1 << @digits_used
+}
+
 pub fn Stock.new(capacity: u16) -> Stock {
+  claim every lane: Lane {
+    result.is_sound(lane) and result.count(lane) == 0 and result.capacity(lane) == capacity
+  } by {
+    new_digits(result.digits, capacity, lane)
+  }
+
   var digits = [StockDigit { spare: all_lanes }; most_stock_bits]
   for at in 0..most_stock_bits {
+    invariant every i, digit in digits {
+      digit.count == no_lanes
+        and digit.spare == if i < at and has_bit(capacity, i) { no_lanes } else { all_lanes }
+    }
+
     if (capacity >> at) & 1 == 1 { digits[at].spare = no_lanes }
   }
 
@@ -407,6 +443,21 @@ pub fn Stock.new(capacity: u16) -> Stock {
 // Adds 1 in the lanes of `added`, and subtracts 1 in those of `removed`. Returns the lanes that
 // have a part besides the one that was added, and those that are full.
 pub inline fn Stock.update(edit self, added: Row, removed: Row) -> (Row, Row) {
+  claim every lane: Lane {
+    kept = (old self).count(lane) - bit_in(removed, lane)
+    if (old self).is_sound(lane)
+        and kept >= 0
+        and kept + bit_in(added, lane) <= (old self).capacity(lane) {
+      @is_sound(lane)
+        and @count(lane) == kept + bit_in(added, lane)
+        and @capacity(lane) == (old self).capacity(lane)
+        and is_set(result.0, lane) == (kept > 0)
+        and is_set(result.1, lane) == (@count(lane) == @capacity(lane))
+    }
+  } by {
+    upper_digits(@digits, old @digits, max(@digits_used, 4), lane)
+  }
+
   lowest = @digits[0].count
   is_odd = row(k => lowest[k] ^ added[k] ^ removed[k])
   @digits[0].count = is_odd
@@ -417,6 +468,25 @@ pub inline fn Stock.update(edit self, added: Row, removed: Row) -> (Row, Row) {
   var is_full = row(k => is_odd[k] | @digits[0].spare[k])
   digits_used = @digits_used
   for at in 1..most_stock_bits {
+    invariant at <= max(digits_used, 4) and @digits[at..] == (old @digits)[at..]
+    invariant every lane: Lane {
+      count = count_in(@digits[..at], lane)
+      capacity = capacity_in(@digits[..at], lane)
+      carried = if not is_set(carry, lane) {
+        0
+      } else if is_set(removed, lane) {
+        -(1 << at)
+      } else {
+        1 << at
+      }
+
+      count + carried
+          == count_in((old @digits)[..at], lane) + bit_in(added, lane) - bit_in(removed, lane)
+        and capacity == capacity_in((old @digits)[..at], lane)
+        and is_set(has_part, lane) == (count > bit_in(added, lane))
+        and if is_set(is_full, lane) { count >= capacity } else { count != capacity }
+    }
+
     // A test costs nearly as much as a digit, so the lowest few are always updated.
     if at >= 4 and at >= digits_used { break }
     edit digit = @digits[at]
@@ -433,9 +503,22 @@ pub inline fn Stock.update(edit self, added: Row, removed: Row) -> (Row, Row) {
 
 // Returns the lanes that will still have a part after those of `removed` have lost one.
 pub inline fn Stock.has_part_after(self, removed: Row) -> Row {
+  claim every lane: Lane {
+    if @is_sound(lane) {
+      is_set(result, lane) == (@count(lane) > bit_in(removed, lane))
+    }
+  } by {
+    upper_digits(@digits, @digits, max(@digits_used, 4), lane)
+  }
+
   var has_part = row(k => @digits[0].count[k] & ~removed[k])
   digits_used = @digits_used
   for at in 1..most_stock_bits {
+    invariant at <= max(digits_used, 4)
+    invariant every lane: Lane {
+      is_set(has_part, lane) == (count_in(@digits[..at], lane) > bit_in(removed, lane))
+    }
+
     if at >= 4 and at >= digits_used { break }
     has_part = row(k => has_part[k] | @digits[at].count[k])
   }
@@ -444,8 +527,17 @@ pub inline fn Stock.has_part_after(self, removed: Row) -> Row {
 }
 
 pub fn Stock.in_lane(self, lane: Lane) -> Int {
+  claim if @is_sound(lane) { result == @count(lane) } by {
+    upper_digits(@digits, @digits, @digits_used, lane)
+  }
+
   var count = 0
-  for digit in reverse @digits[..@digits_used] { count = 2 * count + bit_of(digit.count, lane) }
+  for at in 0..@digits_used {
+    invariant count == count_in(@digits[..at], lane)
+
+    count += bit_of(@digits[at].count, lane) << at
+  }
+
   count
 }
 
