@@ -1,9 +1,9 @@
 // One machine's stops in a batch of shifts. They're drawn once, and packed into 32 bits each, so
 // that every layout of the line can be run from the same list.
 import ./line { CycleSeconds, Machine }
-import ./rows { LaneCount }
-import ./shift { Shift }
-import ./stops { RoutineJobs, Stop, Stops, longest_routine_job, most_routine_jobs }
+import ./rows { Lane, LaneCount }
+import ./shift { Shift, ShiftNumber }
+import ./stops { RoutineJobs, Stop, Stops, Track, longest_routine_job, most_routine_jobs }
 
 // From the lowest bit, a code has one of these kinds, then `then_routine` and `free_after`. The
 // odd kinds are those that finish their part.
@@ -18,13 +18,37 @@ const longest_packed_stop = (1 << (32 - kind_bits - routine_bits)) - 1
 
 // A lane's first code holds only the number of jobs before its first stop.
 pub type Script {
-  cycle_seconds: CycleSeconds,
+  pub readonly cycle_seconds: CycleSeconds,
   pub readonly codes: List<u32> = [],
   unusual_stops: List<Stop> = [],
   pub readonly lane_starts: List<u32> = [],
+  pub readonly stops: ProofOnly<List<Stop>> = proof_only([]),  // What each code was made from.
+}
+  // Packing loses nothing.
+  claim @codes.size == @stops.size
+  claim every at, code in @codes {
+    if kind_of(code) == unusual {
+      @unusual_stops.get(code >> kind_bits) == @stops[at]
+    } else {
+      spells(code, @stops[at], @cycle_seconds)
+    }
+  }
+
+// The code has the whole stop, as the lanes read it.
+spec fn spells(code: u32, stop: Stop, cycle_seconds: Int) -> Bool {
+  free_after(code) == stop.free_after
+    and then_routine(code) == stop.then_routine
+    and match stop.finished_after {
+      none => kind_of(code) == never_finishes and parts_finished(code) == 0
+      some(delay) => parts_finished(code) == 1
+        and delay
+          == if kind_of(code) == finishes_when_free { stop.free_after } else { cycle_seconds }
+    }
 }
 
 fn Script.add(edit self, stop: Stop) {
+  claim @stops == old @stops + [stop]
+
   kind = match stop.finished_after {
     none => never_finishes
     some(delay) if delay == stop.free_after => finishes_when_free
@@ -38,23 +62,70 @@ fn Script.add(edit self, stop: Stop) {
   } else {
     @codes.push(u32((((stop.free_after << routine_bits) | stop.then_routine) << kind_bits) | kind))
   }
+
+  @stops = proof_only(@stops + [stop])
+}
+
+spec fn span_of(stops: [Stop], track: Track) -> Int {
+  stops.sum(stop => stop.span(track.cycle_seconds))
+}
+
+// These are the model's jobs from the start of the shift, in order.
+spec fn follow(stops: [Stop], track: Track) -> Bool {
+  stops.size > 0
+    and stops[0].free_after == 0
+    and every at, stop in stops { track.has_stop(span_of(stops[..at], track), stop) }
+}
+
+spec fn fill_shift(stops: [Stop], track: Track) -> Bool {
+  opaque
+
+  follow(stops, track) and span_of(stops, track) >= track.shift_seconds
 }
 
 // Lists every stop that the machine could reach, which it would if it never had to wait.
+fn Script.add_lane(edit self, machine: Machine, position: Size, shift: Shift) {
+  spec track = Track.of(machine, position, shift)
+  spec first = old @stops.size
+  claim (old @stops).is_prefix_of(@stops) and fill_shift(@stops[first..], track)
+  claim @lane_starts.size == old @lane_starts.size + 1
+    and (old @lane_starts).is_prefix_of(@lane_starts)
+    and @lane_starts[old @lane_starts.size] == first
+
+  (start, routine) = Stops.start(machine, position, shift)
+  @lane_starts.push(u32(@codes.size))
+  @add(Stop { finished_after: none, free_after: 0, then_routine: routine })
+
+  var stops = copy start, earliest_start = routine * machine.cycle_seconds
+  while earliest_start < shift.seconds {
+    invariant (old @stops).is_prefix_of(@stops) and follow(@stops[first..], track)
+    invariant identical(stops.place.track, track) and stops.place.seconds == earliest_start
+    invariant earliest_start == span_of(@stops[first..], track)
+
+    stop = stops.next()
+    @add(stop)
+    earliest_start += stop.free_after + stop.then_routine * machine.cycle_seconds
+  }
+}
+
+spec fn Script.has_lane(self, lane: Lane, machine: Machine, position: Size, first: Shift) -> Bool {
+  number = ShiftNumber.of(first.number + lane) else return false
+  track = Track.of(machine, position, Shift { ..first, number })
+  start = @lane_starts.get(lane) else return false
+  end = if @lane_starts.get(lane + 1) is some(next) { Int(next) } else { @stops.size }
+  start <= end <= @stops.size and fill_shift(@stops[start..end], track)
+}
+
 pub fn Script.new(machine: Machine, position: Size, first: Shift, count: LaneCount) -> Script {
+  // Each lane has its own shift's stops, with a plain run's times, and enough to fill the shift.
+  claim every lane in 0..count { result.has_lane(lane, machine, position, first) }
+
   var script = Script { cycle_seconds: machine.cycle_seconds }
   for lane in 0..count {
-    (start, routine) =
-      Stops.start(machine, position, Shift { ..first, number: first.number + lane })
-    script.lane_starts.push(u32(script.codes.size))
-    script.add(Stop { finished_after: none, free_after: 0, then_routine: routine })
+    invariant script.lane_starts.size == lane
+    invariant every done in 0..lane { script.has_lane(done, machine, position, first) }
 
-    var stops = copy start, earliest_start = routine * machine.cycle_seconds
-    while earliest_start < first.seconds {
-      stop = stops.next()
-      script.add(stop)
-      earliest_start += stop.free_after + stop.then_routine * machine.cycle_seconds
-    }
+    script.add_lane(machine, position, Shift { ..first, number: first.number + lane })
   }
 
   script
@@ -77,6 +148,10 @@ pub inline fn then_routine(code: u32) -> RoutineJobs {
 }
 
 pub fn Script.unpack(self, code: u32) -> Stop {
+  claim every at, listed in @codes {
+    if listed == code { result == @stops[at] }
+  }
+
   finished_after: Int? = match kind_of(code) {
     script.unusual => return @unusual_stops[code >> kind_bits]
     script.finishes_when_free => free_after(code)
