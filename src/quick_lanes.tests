@@ -23,3 +23,17 @@ test "the audit notices one slip in one lane" {
 
   expect (run.audited_outputs(batch.count, 60, output) is none) == (slip is not :none_at_all)
 }
+
+// Each lane is first freed a second later than the one before.
+test "a stop ends on time at any distance from the horizon" {
+  first_free = each(horizon - 256, horizon + 256)
+  batch = Batch { first: shift_of(1300), count: rows.lanes, scripts: [] }
+  var run = Run.new<1, longest_cycle>([steady(1)], batch), output = Total.zero()
+  for lane in 0..batch.count {
+    run.book(0, StopEnd { second: first_free + lane, at: 0, ending: frees, lane })
+  }
+
+  run.run_shifts(batch, 1300, edit output)
+  expect run.audited_outputs(batch.count, 1300, output)
+    == List.filled_by(batch.count, lane => 1300 - first_free - lane)
+}

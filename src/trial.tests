@@ -1,3 +1,6 @@
+import runtime
+import sim
+import tasks
 import ./line { Machine, Reliability }
 import ./samples { any_line, fragile, shift_of, steady }
 
@@ -73,4 +76,30 @@ test "the spot check reaches every lane of every batch" {
   expect layouts.all(line => trial.passes_spot_check(line, batch, outputs))
   outputs[each(0, 1)] += each(-1, 1)
   expect layouts.any(line => not trial.passes_spot_check(line, batch, outputs))
+}
+
+fn panic_in(work: concurrent fn()) -> Text {
+  sim.allow_panics(1)
+  tasks.isolated(work) catch _ { return runtime.last_stop()?.message else "" }
+  "no panic"
+}
+
+// The lanes get the stops of a machine that's repaired in a second, so they lose no part, but their
+// times are wrong.
+test "lanes that run to the wrong times stop the program" {
+  var line: Line = [fragile(each(2, 8), scrap_percent: 0.0)]
+  workload = Trial { shift_seconds: 96, shifts: 3, seed: 1 }.prepare(line)
+  line[0].reliability.mean_repair_seconds = 9.0
+  expect panic_in(() => _ = workload.outputs_with_spaces(line, [[]])).contains("output is wrong")
+  expect panic_in(() => _ = workload.results(line)).contains("don't match its parts")
+}
+
+test "a shift that doesn't add up stops the program" {
+  line: Line = [steady(3), steady(4)]
+  var outcome = plain.run_shift(line, shift_of(20))
+  if each(true, false) { outcome.on_line += 1 } else { outcome.tallies[1].starved += 1 }
+  expect panic_in(() => {
+    var results = Results.empty(line, 20)
+    results.add_shift(outcome)
+  }).contains("don't add up")
 }
