@@ -1,0 +1,44 @@
+#!/bin/sh
+# Compares the lanes of the built program, $PROGRAM, with plain runs, on made-up lines. The tests in
+# src/ do so too, but with short shifts, few lanes and no real vector instructions.
+set -eu
+
+header=machine,cycle_seconds,failures_per_hour,repair_minutes,spaces,floor_space,scrap_percent
+
+# Sets $picked to one of its arguments. The numbers are the same on every machine.
+state=1
+pick() {
+  state=$(((state * 75 + 74) % 65537))
+  shift $((state % $#))
+  picked=$1
+}
+
+# Writes line.csv, with $1 machines whose cycles are at least $2 seconds.
+make_line() {
+  echo "$header"
+  for n in $(seq "$1"); do
+    pick 0 0 0 1 2 5 13 33;      cycle=$(($2 + picked))
+    pick 0 3 20 20 90 400;       failures=$picked
+    pick 0.017 0.05 0.3 1 9 100; repair=$picked
+    pick 0 0 1 2 7 15 16;        storage="$picked,$((picked + 2))"
+    pick 0 10 50 100;            scrap=$picked
+    if [ "$n" = "$1" ]; then storage=,; fi
+    echo "m$n,$cycle,$failures,$repair,$storage,$scrap"
+  done
+} > line.csv
+
+expect_same_as_plain() {
+  "$PROGRAM" line.csv --plain "$@" > plain
+  "$PROGRAM" line.csv "$@" | diff plain - || { echo "with $*, for:"; cat line.csv; exit 1; }
+}
+
+for shortest in 1 2 7 8 31 32 240; do
+  for size in 2 3 5 9; do
+    make_line "$size" "$shortest"
+    expect_same_as_plain --shifts $((1100 / size / size)) --shift-length "$((1500 + state % 999))s" --add 3
+  done
+done
+
+# The first 512 shifts' stops are kept, and the rest don't fit, so they're drawn in each run.
+printf '%s\nsaw,40,3600,0.017,0,1,1\npack,40,3600,0.017,,,1\n' "$header" > line.csv
+expect_same_as_plain --shifts 600 --shift-length 4h --add 1
