@@ -165,12 +165,21 @@ pub fn plan(line: Line, wanted: Size, trial: Trial) -> Plan {
       and result.new_results.finished_by_shift == trial.outputs(result.new_line)
   }
 
+  claim result.today.shift_seconds == trial.shift_seconds
+  claim result.new_results.shift_seconds == trial.shift_seconds
+
+  // Taking the advice never does harm: each space that I pay for gains at least a part.
+  claim if counts_right {
+    result.new_results.total.finished >= result.today.total.finished + result.steps.size
+  }
+
   workload = trial.prepare(line)
   today = workload.results(line)
   var new_line: Line = line
   var search = Search.new(workload, line, today.finished_by_shift)
   var steps = List<Step>(), ending = Ending.all_added
   while steps.size < wanted {
+    invariant if counts_right { search.outputs.sum() >= today.total.finished + steps.size }
     invariant identical(new_line[..], after_steps(line, steps))
     invariant if counts_right { search.outputs == trial.outputs(new_line) }
     invariant if counts_right {
