@@ -76,8 +76,7 @@ spec fn has_room(line: [Machine], gap: Int) -> Bool {
   0 <= gap < line.size - 1 and line[gap].spaces < line[gap].floor_space
 }
 
-// A space there adds output, and no other would add more. None that's nearer the start ties with
-// it.
+// A space there adds output, no other would add more, and none that's nearer the start would tie.
 spec fn is_best_gap(trial: Trial, line: [Machine], best: Int) -> Bool {
   total = total_with_space(trial, line, best)
   has_room(line, best) and total > trial.outputs(line).sum() and every gap in 0..line.size {
@@ -145,9 +144,10 @@ pub fn plan(line: Line, wanted: Size, trial: Trial) -> Plan {
     every at in 0..line.size - 1 { result.new_line[at].spaces == line[at].floor_space }
   }
 
-  // The rest is always true of plain runs, and is true of the lanes if they count as those do.
-  // Each space goes where it adds the most output, and it only says that none helps if that's so.
+  // This is always true of plain runs. That it's true of the lanes isn't proved.
   spec counts_right = trial.prepare(line).counts_right(line)
+
+  // Each space goes where it adds the most output, and it only says that none helps if that's so.
   claim if counts_right {
     every at, step in result.steps {
       is_best_gap(trial, after_steps(line, result.steps[..at]), step.after)

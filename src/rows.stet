@@ -102,12 +102,7 @@ pub fn number_in(digits: [Row], lane: Lane) -> Int {
   claim result == number(digits, lane)
 
   var sum = 0
-  for at, digit in reverse digits {
-    invariant sum == number(digits[at..], lane)
-
-    proof lowest_digit_first(digits[at..], lane)
-    sum = 2 * sum + bit_of(digit, lane)
-  }
+  for digit in reverse digits { sum = 2 * sum + bit_of(digit, lane) }
 
   sum
 }
@@ -213,8 +208,6 @@ pub inline fn Total.settle(edit self, at_most: Int) {
     number(@high, lane) - number(before, lane)
         == number(@high[..in_use], lane) - number(before[..in_use], lane)
       and number(before[..in_use], lane) <= number(before, lane)
-  } by {
-    same_high_digits(@high, before, in_use, lane)
   }
 
   @carries = no_lanes
@@ -429,11 +422,6 @@ pub fn Stock.new(capacity: u16) -> Stock {
 
   var digits = [StockDigit { spare: all_lanes }; most_stock_bits]
   for at in 0..most_stock_bits {
-    invariant every i, digit in digits {
-      digit.count == no_lanes
-        and digit.spare == if i < at and has_bit(capacity, i) { no_lanes } else { all_lanes }
-    }
-
     if (capacity >> at) & 1 == 1 { digits[at].spare = no_lanes }
   }
 

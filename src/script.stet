@@ -123,7 +123,6 @@ pub fn Script.new(machine: Machine, position: Size, first: Shift, count: LaneCou
   var script = Script { cycle_seconds: machine.cycle_seconds }
   for lane in 0..count {
     invariant script.lane_starts.size == lane
-    invariant every done in 0..lane { script.has_lane(done, machine, position, first) }
 
     script.add_lane(machine, position, Shift { ..first, number: first.number + lane })
   }

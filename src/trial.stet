@@ -103,8 +103,7 @@ spec fn Workload.are_first(self, counts: [Int], line: [Machine], batches: Int) -
 }
 
 // Either the lanes aren't used, or they count the parts that plain runs would, on this line and on
-// any with more spaces. For the lanes, that's tested and partly checked as they run, but not
-// proved.
+// any with more spaces. That's tested, and partly checked as they run, but it isn't proved.
 pub spec fn Workload.counts_right(self, line: [Machine]) -> Bool {
   @trial.engine is :plain_runs or every layout: Line {
     if model.is_as_roomy(layout, line) {

@@ -35,7 +35,8 @@ expect_same_as_plain() {
 for shortest in 1 2 7 8 31 32 240; do
   for size in 2 3 5 9; do
     make_line "$size" "$shortest"
-    expect_same_as_plain --shifts $((1100 / size / size)) --shift-length "$((1500 + state % 999))s" --add 3
+    seconds=$((1500 + state % 999))
+    expect_same_as_plain --shifts $((1100 / size / size)) --shift-length "${seconds}s" --add 3
   done
 done
 

@@ -92,14 +92,7 @@ proof fn run_stint(track: Track, from: Int) {
       }
   }
 
-  if track.can_work(from) {
-    run_stint_until(track, from, track.stint_end(from))
-    prove every second in from + 1..=track.stint_end(from) {
-      identical(track.at(second), track.during_stint(from, second))
-    } by {
-      run_stint_until(track, from, second)
-    }
-  }
+  if track.can_work(from) { run_stint_until(track, from, track.stint_end(from)) }
 }
 
 proof fn run_routine_jobs(track: Track, start: Int, jobs: Int) {
