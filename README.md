@@ -81,9 +81,10 @@ breakdowns, and keeps the best. Gaps that seem weak are tried together: if a spa
 adds less than the best single space, none of them can be the best. It never takes a space back, so
 some other set of spaces could occasionally do better.
 
-src/plain.stet defines a shift. src/bit_lanes.stet runs 512 at once, second by second, with one bit
-of a vector for each, and src/quick_lanes.stet does the same for lines with short cycles. Breakdowns
-are drawn once, and reused for every layout, as far as they fit in about 64 MB.
+src/plain.stet defines a shift, and src/model.stet restates it for the proofs. src/bit_lanes.stet
+runs 512 at once, second by second, with one bit of a vector for each, and src/quick_lanes.stet does
+the same for lines with short cycles. Breakdowns are drawn once, and reused for every layout, as far
+as they fit in about 64 MB.
 
 The time grows with the square of the number of machines. On four cores, with 1,000 shifts of 8h:
 
@@ -93,34 +94,64 @@ The time grows with the square of the number of machines. On four cores, with 1,
 | examples/machining.csv, 20 spaces | 1.2 s | 1.6 s | 7.0 MB |
 | examples/bottling.csv, 200 spaces | 1.3 s | 2.1 s | 5.5 MB |
 
-With `--plain`, the first takes 3.4 s. In the lanes, one shift takes a good part of the time that
-512 do, so many ordinary shifts are much quicker than a few very long ones.
+Checking the layouts that are tried came later than these timings, and adds about 4% to the second
+and 8% to the third. With `--plain`, the first takes about 3 s. In the lanes, one shift takes a good
+part of the time that 512 do, so many ordinary shifts are much quicker than a few very long ones.
 
 ## What's proved, checked and tested
 
-**Proved:**
+**That a lane comes out exactly as a plain run does isn't proved.** Its building blocks are, but the
+loops that put them together are only tested, and checked as they run.
+
+**Proved,** of runs that finish:
 - In a plain run, parts started equal parts finished, scrapped or still on the line, and each
   machine's working, starved, blocked and broken seconds add up to the shift.
+- In a plain run, more spaces never lower a shift's output, in one gap or in several.
 - A plan never exceeds the floor space, or the number of spaces that you asked for. It only finds
   the floor full if it is.
-- Rounding a machine's four times to an average shift leaves them adding up to the shift.
+- Adding up shifts keeps their parts and seconds adding up, and so does rounding a machine's four
+  times to an average shift. That each of the lanes' shifts adds up is checked, as below.
 
-**Checked as it runs,** for every shift of the two layouts that are reported in full. The program
-stops if any of these is wrong:
-- The parts add up, and so do each machine's seconds.
-- The lanes count a machine's starved and blocked seconds, and the rest of its shift is split into
-  working and broken by its breakdowns. The parts that this work would finish have to match the
-  parts that the lanes counted after the machine.
+**Proved for `--plain`, and for the lanes provided that they finish the parts that plain runs do:**
+- Each space goes where it adds the most output over the simulated shifts, and a tie goes to the gap
+  nearest the start. So no gap is ruled out that would have been chosen.
+- Each space adds at least one part to the total, and the plan only says that no space would help if
+  none would.
+- The outputs that a plan holds for today's line and the new one are those of the shifts that you
+  asked for, each once.
+
+**Proved of the lanes' building blocks,** in every lane:
+- The counters of output and of waiting count exactly, and the countdown to a machine's next stop
+  expires at the right job. That's provided that they're settled every eight steps, that a counter
+  is told how high it may have got, and that a countdown is only restarted once it has expired.
+- A stock holds the parts that were added and not removed, and knows when it's empty or full,
+  provided that it's never overdrawn or overfilled.
+- A machine's jobs have the times that its breakdowns give them in a plain run. A lane's packed
+  stops are those of its own shift, reach the end of it, and read back unchanged.
+- The calendar gives back each entry that's booked for a later turn, once and in that turn, provided
+  that the turns are taken in order.
+
+That the loops meet these provisos is only tested.
+
+**Checked as the lanes run.** The program stops if any of these is wrong. For every layout that's
+tried:
+- Each machine's finished parts all reached the next machine or the output. That's checked on the
+  sum of up to 512 shifts, so two opposite errors could cancel out.
+- In every shift, each machine ends up either idle or due to be free.
+- One shift, drawn afresh for each layout, finishes the parts that a timetable of each part says.
+  The other shifts' seconds aren't checked, so a rare error in timing could get past.
+
+For every shift of the two layouts that are reported in full:
+- The parts add up, on the whole line and in each gap.
+- Each machine's seconds add up. The lanes count its starved and blocked seconds, and its working
+  and broken ones come from the jobs that it started, so one miscounted second shows. Taking a
+  starved second for a blocked one wouldn't.
 - The last layout finishes the same parts as it did when it was tried.
 
-Other layouts that are tried have only their output counted, and aren't checked.
-
 **Only tested:**
-- Each SIMD lane gives exactly a plain run's results, and the report is the same on one core.
-- A plain run moves parts as it should. It's compared with cases worked by hand, and with a model
-  that follows each part.
-- Breakdowns come at the listed rates, and another space never lowers output.
-- Each space goes where it adds the most output. Trying gaps together relies on another space never
-  lowering output. Listing the gaps with room and picking the highest output are proved, but running
-  the trials between those two steps isn't.
-- Reading the file, and printing the report and its margins.
+- Each SIMD lane gives exactly a plain run's results, and so does the timetable for its output.
+- The report is the same on one core.
+- A plain run moves parts as a real line would. It's compared with cases worked by hand, and with a
+  model that follows each part.
+- Breakdowns come at the listed rates. The proofs take them as they're drawn.
+- Reading the file, working out each space's gain and the margins, and printing the report.

@@ -1,6 +1,6 @@
 #!/bin/sh
-# Runs the built program, $PROGRAM, at each of its limits. The program checks each shift's parts
-# and seconds as it goes, so finishing at all shows that they add up.
+# Runs the built program, $PROGRAM, at each of its limits. The program checks each reported shift's
+# parts and seconds as it goes, so finishing at all shows that they add up.
 set -eu
 
 header=machine,cycle_seconds,failures_per_hour,repair_minutes,spaces,floor_space
