@@ -28,7 +28,7 @@
 - A machine that has nowhere to put a finished part holds it, and is blocked until there's room.
 - A breakdown in a part's last second can still ruin it. A part that survives keeps the work done on
   it, and if it's finished, it can move on while the machine is being repaired.
-- If one of its checks on the lanes fails, the program stops with exit code 101, and gives no advice.
+- If a check on the lanes fails, the program stops with exit code 101, and gives no advice.
 - If two places for a space tie, the one nearer the start of the line gets it.
 - An average shift's seconds are each within a second of the exact figure.
 - With fewer than 30 shifts, no margin of error is shown.
