@@ -32,6 +32,13 @@ test "reads what a spreadsheet exports" {
   expect parse(text) == [Machine { name: "Saw, large", cycle_seconds: 30 }]
 }
 
+test "skips a blank row of any length, even before the header" {
+  blank = each(" ", ",,", ",,,,,", ",,,,,,,,")
+  saw = "Saw,30,0,,,"
+  text = each("{blank}\n{header}\n{saw}", "{header}\n{blank}\n{saw}", "{header}\n{saw}\n{blank}\n")
+  expect parse(text) == [Machine { name: "Saw", cycle_seconds: 30 }]
+}
+
 test "accepts the ends of each range" {
   expect parse("{header}\nA,1,3600,0.017,60000,60000\nB,60000,1e-300,1e308,0,0").size == 2
 }
