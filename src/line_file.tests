@@ -1,3 +1,7 @@
+import random
+import sim
+import ./samples { any_line }
+
 const header = "machine,cycle_seconds,failures_per_hour,repair_minutes,spaces,floor_space"
 
 fn refusal(text: Str) -> Text {
@@ -37,6 +41,54 @@ test "skips a blank row of any length, even before the header" {
   saw = "Saw,30,0,,,"
   text = each("{blank}\n{header}\n{saw}", "{header}\n{blank}\n{saw}", "{header}\n{saw}\n{blank}\n")
   expect parse(text) == [Machine { name: "Saw", cycle_seconds: 30 }]
+}
+
+fn written(machine: Machine, column: Column) -> Text {
+  match column {
+    :machine => machine.name
+    :cycle_seconds => "{machine.cycle_seconds}"
+    :failures_per_hour => "{machine.reliability.failures_per_hour}"
+    :repair_minutes => "{machine.reliability.mean_repair_seconds / 60.0}"
+    :spaces => "{machine.spaces}"
+    :floor_space => "{machine.floor_space}"
+    :scrap_percent => "{machine.reliability.scrap_percent}"
+  }
+}
+
+// Writes the rows in one of the ways that a person or a spreadsheet might.
+fn any_file(rows: [List<Text>]) -> Text {
+  separator = sim.one_of([",", ";", "\t", "|"])
+  ending = sim.one_of(["\n", "\r\n"])
+  paddings = ["", " "]
+  (before, after) = (sim.one_of(paddings), sim.one_of(paddings))
+  is_quoted = sim.one_of([false, true])
+  var file: Text = sim.one_of(["", "\u{feff}"])
+  for row in rows {
+    blank_rows = List.filled_by(Sim.below(3), _ => List<Text>.filled(1 + Sim.below(9), ""))
+    for cells in blank_rows + [row] {
+      file += cells
+        .map(text => "{before}{text}{after}")
+        .map(text => if is_quoted or text.contains(separator) { "\"{text}\"" } else { text })
+        .join(separator)
+      file += ending
+    }
+  }
+
+  file
+}
+
+test "a line reads back the same, however its file is laid out" (seed: Int) {
+  var line = any_line()
+  for edit machine in line {
+    machine.name += sim.one_of(["", ", large", "; left", " | a|b|c|d|e|f|g"])
+    if machine.reliability.failures_per_hour == 0.0 { machine.reliability = Reliability {} }
+  }
+
+  var columns = Column.all.map(column => column), rng = random.new(seed)
+  rng.shuffle(edit columns)
+  names = columns.map(column => sim.one_of([copy column.name, column.name.upper_ascii()]))
+  rows = line.map(machine => columns.map(column => written(machine, column)))
+  expect parse(any_file([names] + rows)) == line
 }
 
 test "accepts the ends of each range" {
