@@ -16,10 +16,30 @@ table Column        | is_required: Bool | expected: Str {
   scrap_percent     | false             | "a number from 0 to 100"
 }
 
+// Returns false if only blank rows are left. csv's reader with names would refuse those that
+// aren't as wide as the header.
+fn next_filled_row(edit reader: csv.Reader) -> Bool {
+  while reader.next() {
+    if not reader.row.all(value => value.is_blank()) { return true }
+  }
+
+  false
+}
+
+fn read_header(edit reader: csv.Reader) -> List<Text> {
+  if not next_filled_row(edit reader) { return [] }
+  reader.row.map(name => name.trim().lower_ascii())
+}
+
 // An unknown column is refused, since it may be an optional one that's misspelled.
 fn check_header(names: [Text]) {
   for column in Column.all {
-    if column.is_required and not names.has(column.name) {
+    count = names.count(name => name == column.name)
+    if count > 1 {
+      fail Problem { message: "two columns are named {column.name}" }
+    }
+
+    if count == 0 and column.is_required {
       fail Problem { message: "the first row needs a column named {column.name}" }
     }
   }
@@ -29,30 +49,35 @@ fn check_header(names: [Text]) {
   }
 }
 
-// An optional column that's left out reads as blank.
-fn cell(row: csv.Reader, column: Column) -> Str { (row.get(column.name) else "").trim() }
+type Row { line: Size, header: [Text], cells: [Text] }
 
-fn problem_in(row: csv.Reader, message: Str) -> Problem {
+// An optional column that's left out reads as blank.
+fn cell(row: Row, column: Column) -> Str {
+  at = row.header.find_where(name => name == column.name) else return ""
+  row.cells[at].trim()
+}
+
+fn problem_in(row: Row, message: Str) -> Problem {
   Problem { message: "line {row.line}: {message}" }
 }
 
-fn bad_cell(row: csv.Reader, column: Column) -> Problem {
+fn bad_cell(row: Row, column: Column) -> Problem {
   problem_in(row, "{column.name} must be {column.expected}, but it's \"{cell(row, column)}\"")
 }
 
-fn whole_number(row: csv.Reader, column: Column, if_blank: Int? = none) -> Int {
+fn whole_number(row: Row, column: Column, if_blank: Int? = none) -> Int {
   text = cell(row, column)
   (if text.is_empty() { if_blank } else { text.to_int() }) else fail bad_cell(row, column)
 }
 
-fn number(row: csv.Reader, column: Column, if_blank: F64? = none) -> F64 {
+fn number(row: Row, column: Column, if_blank: F64? = none) -> F64 {
   text = cell(row, column)
   value = (if text.is_empty() { if_blank } else { text.to_float() }) else fail bad_cell(row, column)
   if not value.is_finite() or value < 0.0 { fail bad_cell(row, column) }
   value
 }
 
-fn read_reliability(row: csv.Reader) -> Reliability {
+fn read_reliability(row: Row) -> Reliability {
   failures_per_hour =
     FailuresPerHour.of(number(row, :failures_per_hour)) else fail bad_cell(row, :failures_per_hour)
   repair_minutes = number(row, :repair_minutes, if_blank: 0.0)
@@ -65,11 +90,11 @@ fn read_reliability(row: csv.Reader) -> Reliability {
   Reliability { failures_per_hour, mean_repair_seconds, scrap_percent }
 }
 
-fn read_spaces(row: csv.Reader, column: Column) -> Spaces {
+fn read_spaces(row: Row, column: Column) -> Spaces {
   Spaces.of(whole_number(row, column, if_blank: 0)) else fail bad_cell(row, column)
 }
 
-fn read_machine(row: csv.Reader) -> Machine {
+fn read_machine(row: Row) -> Machine {
   name = cell(row, :machine)
   if name.is_empty() { fail bad_cell(row, :machine) }
 
@@ -86,13 +111,17 @@ fn read_machine(row: csv.Reader) -> Machine {
 }
 
 fn read_machines(text: Str) -> List<Machine> {
-  var row = csv.named_reader(text, csv.guess_separator(text))
-  row.rename_columns(name => name.trim().lower_ascii())
-  check_header(row.names)
+  var reader = csv.reader(text, csv.guess_separator(text))
+  header = read_header(edit reader)
+  check_header(header)
 
   var machines = List<Machine>(), names = Set<Text>()
-  while row.next() {
-    if row.row.all(value => value.is_blank()) { continue }  // Spreadsheets export such rows.
+  while next_filled_row(edit reader) {
+    if reader.row.size != header.size {
+      fail csv.ParseError { line: reader.line, kind: :wrong_cell_count }
+    }
+
+    row = Row { line: reader.line, header, cells: reader.row }
     machine = read_machine(row)
     if names.has(machine.name) {
       fail problem_in(row, "another machine is already named \"{machine.name}\"")

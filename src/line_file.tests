@@ -120,6 +120,9 @@ test "refuses a file that doesn't describe a line" {
   expect refusal("") == "the first row needs a column named machine"
   expect refusal(header) == "no machines are listed"
   expect refusal("{header},scrap\nA,1,0,0,0,0,5") == "unknown column \"scrap\""
+  expect refusal("{header}, Spaces\nA,1,0,0,0,0,0") == "two columns are named spaces"
+  expect refusal(" \n{header}\n,,\n\nA,1,0,0,0,0,")
+    == "a row has a different number of cells than the header, on line 5"
   expect refusal("{header}\nA,1,0,0,0")
     == "a row has a different number of cells than the header, on line 2"
   expect refusal("{header}\nA,1,0,0,3,2\nB,1,0,0,,")
