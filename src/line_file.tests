@@ -43,6 +43,12 @@ test "skips a blank row of any length, even before the header" {
   expect parse(text) == [Machine { name: "Saw", cycle_seconds: 30 }]
 }
 
+test "the separator is the one between the columns' names" {
+  text =
+    each("{header}\nSaw,30,0,,,".replace(",", ",\t"), " \n{header}\nSaw,30,0,,,".replace(",", "|"))
+  expect parse(text) == [Machine { name: "Saw", cycle_seconds: 30 }]
+}
+
 fn written(machine: Machine, column: Column) -> Text {
   match column {
     :machine => machine.name
