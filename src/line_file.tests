@@ -65,7 +65,7 @@ fn written(machine: Machine, column: Column) -> Text {
 fn any_file(rows: [List<Text>]) -> Text {
   separator = sim.one_of([",", ";", "\t", "|"])
   ending = sim.one_of(["\n", "\r\n"])
-  paddings = ["", " "]
+  paddings = if separator == "\t" { ["", " ", "  "] } else { ["", " ", "\t"] }
   (before, after) = (sim.one_of(paddings), sim.one_of(paddings))
   is_quoted = sim.one_of([false, true])
   var file: Text = sim.one_of(["", "\u{feff}"])
