@@ -31,6 +31,20 @@ fn read_header(edit reader: csv.Reader) -> List<Text> {
   reader.row.map(name => name.trim().lower_ascii())
 }
 
+// Tabs come last, and so lose a tie, since they may only be padding.
+const separators: List<csv.Separator> = [',', ';', '|', '\t']
+
+// Returns the separator that splits the header into the most known columns.
+fn separator_of(text: Str) -> csv.Separator {
+  best = separators.max_by(separator => {
+    var reader = csv.reader(text, separator)
+    names = read_header(edit reader) catch csv.ParseError(_) { [] }
+    names.count(name => Column.from_name(name) is not none)
+  })
+
+  best else panic("there are some separators")
+}
+
 // An unknown column is refused, since it may be an optional one that's misspelled.
 fn check_header(names: [Text]) {
   for column in Column.all {
@@ -111,7 +125,7 @@ fn read_machine(row: Row) -> Machine {
 }
 
 fn read_machines(text: Str) -> List<Machine> {
-  var reader = csv.reader(text, csv.guess_separator(text))
+  var reader = csv.reader(text, separator_of(text))
   header = read_header(edit reader)
   check_header(header)
 

@@ -126,6 +126,8 @@ test "refuses a file that doesn't describe a line" {
   expect refusal("") == "the first row needs a column named machine"
   expect refusal(header) == "no machines are listed"
   expect refusal("{header},scrap\nA,1,0,0,0,0,5") == "unknown column \"scrap\""
+  expect refusal(header.replace(",", "\t") + "\tmake, model") == "unknown column \"make, model\""
+  expect refusal("\"{header}").contains("quote")
   expect refusal("{header}, Spaces\nA,1,0,0,0,0,0") == "two columns are named spaces"
   expect refusal(" \n{header}\n,,\n\nA,1,0,0,0,0,")
     == "a row has a different number of cells than the header, on line 5"
