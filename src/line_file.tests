@@ -141,6 +141,15 @@ test "refuses a file that doesn't describe a line" {
     == "floor_space is the room after a machine, so leave it blank for the last one"
 }
 
+test "a no-break space is a space, and an accent is the same however it's typed" {
+  (first, second) = each(("Saw", "Saw\u{a0}"), ("Fr\u{e4}se", "Fra\u{308}se"))
+  expect refusal("{header}\n{first},1,0,,,\n{second},1,0,,,")
+    .starts_with("line 3: another machine is already named")
+  expect refusal("{header}\n{each("\u{a0}", "\u{200b}")},1,0,,,")
+    .starts_with("line 2: machine must be a name")
+  expect parse("{header}\u{a0}\nSaw,30\u{a0},0,,\u{a0},") == parse("{header}\nSaw,30,0,,,")
+}
+
 test "a damaged file is read or refused, without a panic" (position: u8, new_byte: u8?) {
   var bytes = concat([header, ",scrap_percent\n\"Saw\",30,1.5,2,1,4,25\nPack,20,0,,,,\n"])
   index = Int(position) % bytes.size
