@@ -1,5 +1,6 @@
 // Reads the supervisor's CSV file, which has a row for each machine.
 import csv
+import unicode
 import ./line {
   CycleSeconds, FailuresPerHour, Line, Machine, Percent, Reliability, RepairSeconds, Spaces,
 }
@@ -28,7 +29,7 @@ fn next_filled_row(edit reader: csv.Reader) -> Bool {
 
 fn read_header(edit reader: csv.Reader) -> List<Text> {
   if not next_filled_row(edit reader) { return [] }
-  reader.row.map(name => name.trim().lower_ascii())
+  reader.row.map(name => unicode.trim(name).lower_ascii())
 }
 
 // Tabs come last, and so lose a tie, since they may only be padding.
@@ -68,7 +69,7 @@ type Row { line: Size, header: [Text], cells: [Text] }
 // An optional column that's left out reads as blank.
 fn cell(row: Row, column: Column) -> Str {
   at = row.header.find_where(name => name == column.name) else return ""
-  row.cells[at].trim()
+  unicode.trim(row.cells[at])
 }
 
 fn problem_in(row: Row, message: Str) -> Problem {
@@ -110,7 +111,7 @@ fn read_spaces(row: Row, column: Column) -> Spaces {
 
 fn read_machine(row: Row) -> Machine {
   name = cell(row, :machine)
-  if name.is_empty() { fail bad_cell(row, :machine) }
+  if name.is_blank() { fail bad_cell(row, :machine) }
 
   cycle_seconds =
     CycleSeconds.of(whole_number(row, :cycle_seconds)) else fail bad_cell(row, :cycle_seconds)
@@ -137,11 +138,10 @@ fn read_machines(text: Str) -> List<Machine> {
 
     row = Row { line: reader.line, header, cells: reader.row }
     machine = read_machine(row)
-    if names.has(machine.name) {
+    if not names.add(unicode.nfc(machine.name)) {
       fail problem_in(row, "another machine is already named \"{machine.name}\"")
     }
 
-    names.add(machine.name)
     machines.push(machine)
   }
 
