@@ -74,7 +74,8 @@ spec fn span_of(stops: [Stop], track: Track) -> Int {
 spec fn follow(stops: [Stop], track: Track) -> Bool {
   stops.size > 0
     and stops[0].free_after == 0
-    and every at, stop in stops { track.has_stop(span_of(stops[..at], track), stop) }
+    and track.has_routine_jobs(0, stops[0].then_routine)
+    and every at in 1..stops.size { track.has_stop(span_of(stops[..at], track), stops[at]) }
 }
 
 spec fn fill_shift(stops: [Stop], track: Track) -> Bool {
@@ -119,6 +120,9 @@ spec fn Script.has_lane(self, lane: Lane, machine: Machine, position: Size, firs
 pub fn Script.new(machine: Machine, position: Size, first: Shift, count: LaneCount) -> Script {
   // Each lane has its own shift's stops, with a plain run's times, and enough to fill the shift.
   claim every lane in 0..count { result.has_lane(lane, machine, position, first) }
+
+  // The quick lanes unpack a code with the machine's own cycle time.
+  claim result.cycle_seconds == machine.cycle_seconds
 
   var script = Script { cycle_seconds: machine.cycle_seconds }
   for lane in 0..count {

@@ -34,14 +34,16 @@ pub spec fn Track.of(machine: Machine, position: Size, shift: Shift) -> Track {
 
 spec fn Track.at(self, seconds: Int) -> Progress { progress(@cycle_seconds, @luck, seconds) }
 
-// In the model, the job that begins at `start` has these times, as far as the shift goes.
+// In the model, the job that begins at `start` has these times, as far as the shift goes. It takes
+// some time, and if it finishes a part, it does so within that time.
 pub spec fn Track.has_job(self, start: Int, finished_after: Int?, free_after: Int) -> Bool {
-  every second in start + 1..=min(start + free_after, @shift_seconds) {
-    is_finished = finished_after is some(delay) and second >= start + delay
-    @at(second).started == @at(start).started + 1
-      and @at(second).finished == @at(start).finished + Int(is_finished)
-      and @at(second).is_free() == (second == start + free_after)
-  }
+  0 < (finished_after else free_after) <= free_after
+    and every second in start + 1..=min(start + free_after, @shift_seconds) {
+      is_finished = finished_after is some(delay) and second >= start + delay
+      @at(second).started == @at(start).started + 1
+        and @at(second).finished == @at(start).finished + Int(is_finished)
+        and @at(second).is_free() == (second == start + free_after)
+    }
 }
 
 spec fn Track.is_routine(self, start: Int) -> Bool {
@@ -129,6 +131,7 @@ pub fn Stops.next(edit self) -> Stop {
   var needed: Int = @cycle_seconds, elapsed = 0, finished_after: Int? = none
   while needed > 0 and elapsed <= @shift_seconds {
     invariant 0 <= needed <= @cycle_seconds and elapsed >= 0 and @work_left > 0
+    invariant if finished_after is some(delay) { 0 < delay <= elapsed } else { needed > 0 }
     invariant start.seconds > @shift_seconds
       or (start.track.is_partway(start.seconds, elapsed, needed, finished_after)
         and awaits(start.track.at(start.seconds + elapsed), @breakdown, @breakdowns, @work_left))
