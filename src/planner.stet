@@ -144,6 +144,11 @@ pub fn plan(line: Line, wanted: Size, trial: Trial) -> Plan {
     every at in 0..line.size - 1 { result.new_line[at].spaces == line[at].floor_space }
   }
 
+  // If it stops early for a lack of room, it says so, and not that more storage would be no use.
+  claim if result.ending is :no_space_helps {
+    any at in 0..line.size - 1 { result.new_line[at].spaces < result.new_line[at].floor_space }
+  }
+
   // This is always true of plain runs. That it's true of the lanes isn't proved.
   spec counts_right = trial.prepare(line).counts_right(line)
 
@@ -193,6 +198,7 @@ pub fn plan(line: Line, wanted: Size, trial: Trial) -> Plan {
     before = copy search.outputs
     best = choose_gap(edit search, new_line, gaps) else {
       ending = if gaps.is_empty() { :floor_is_full } else { :no_space_helps }
+      prove gaps.is_empty() or has_room(new_line, gaps[0])
       break
     }
 
