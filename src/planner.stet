@@ -184,9 +184,14 @@ pub fn plan(line: Line, wanted: Size, trial: Trial) -> Plan {
   var search = Search.new(workload, line, today.finished_by_shift)
   var steps = List<Step>(), ending = Ending.all_added
   while steps.size < wanted {
+    // Each step so far has gained at least a part.
     invariant if counts_right { search.outputs.sum() >= today.total.finished + steps.size }
+
+    // The line and the search have both taken those steps.
     invariant identical(new_line[..], after_steps(line, steps))
     invariant if counts_right { search.outputs == trial.outputs(new_line) }
+
+    // Each was the best one at the time.
     invariant if counts_right {
       every at, step in steps {
         is_best_gap(trial, after_steps(line, steps[..at]), step.after)

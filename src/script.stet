@@ -99,6 +99,7 @@ fn Script.add_lane(edit self, machine: Machine, position: Size, shift: Shift) {
 
   var stops = copy start, earliest_start = routine * machine.cycle_seconds
   while earliest_start < shift.seconds {
+    // The earlier lanes are left alone, and this one has the model's jobs so far.
     invariant (old @stops).is_prefix_of(@stops) and follow(@stops[first..], track)
     invariant identical(stops.place.track, track) and stops.place.seconds == earliest_start
     invariant earliest_start == span_of(@stops[first..], track)
