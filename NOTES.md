@@ -5,7 +5,13 @@
   ruins the part that's being worked on, and nothing else does. An optional column says what share
   of a machine's breakdowns do so.
 - **Does a shift start with an empty line?** Here it does, which makes the count of parts exact for
-  each shift. A line that keeps its parts overnight would make a few more than is reported.
+  each shift. A line that keeps its parts overnight makes more than is reported: 0.6% more for
+  examples/brackets.csv, but 8% for examples/machining.csv (230 parts a shift, not 212), where 20
+  spaces would gain 31 parts and not 23. The alternative is to warm the line up before each shift.
+- **Should spaces ever be tried in pairs?** The spec says one at a time, and so they are. That
+  misses a machine that needs a space on both sides before either helps much. Of 210 made-up lines,
+  206 got the best set of spaces and three nearly did, but one gained 20 parts a shift where 32 were
+  possible. Trying pairs would be much slower on a long line.
 - **Can an idle machine fail?** Here it can't. A failure rate is per hour of work.
 - **How is floor space measured?** Here it's the number of storage spaces that fit after a machine,
   counting those already there. A space holds one part.
@@ -32,6 +38,7 @@
 - If two places for a space tie, the one nearer the start of the line gets it.
 - An average shift's seconds are each within a second of the exact figure.
 - With fewer than 30 shifts, no margin of error is shown.
-- Columns may come in any order and any case. An unknown column or a repeated machine name is
-  refused, and a blank row is skipped.
+- Columns may come in any order and any case. An unknown or repeated column is refused.
+- A repeated machine name is refused. Case counts, but how an accent was typed doesn't.
+- A blank row is skipped, wherever it is, and so is any kind of space around a cell's text.
 - Cells may be separated by commas, semicolons, tabs or bars. Decimals are written with a point.

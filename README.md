@@ -46,7 +46,7 @@ randomness.
 | `--plain` | | Runs each gap and each shift by itself, without SIMD. It's slower, with the same report. |
 
 It exits with 1 for a mistake in the file, 2 for a wrong option or a file that can't be read, and 3
-if its output was lost.
+if its output couldn't be written. If the reader of a pipe goes away, it ends quietly with 141.
 
 ## Describing a line
 
@@ -79,12 +79,12 @@ breaking, and a broken one has the same chance of being repaired. NOTES.md has t
 For each space, the planner tries every gap that has room, on the same shifts with the same
 breakdowns, and keeps the best. Gaps that seem weak are tried together: if a space in each of them
 adds less than the best single space, none of them can be the best. It never takes a space back, so
-some other set of spaces could occasionally do better.
+some other set of spaces could occasionally do much better. NOTES.md says when.
 
 src/plain.stet defines a shift, and src/model.stet restates it for the proofs. src/bit_lanes.stet
 runs 512 at once, second by second, with one bit of a vector for each, and src/quick_lanes.stet does
 the same for lines with short cycles. Breakdowns are drawn once, and reused for every layout, as far
-as they fit in about 64 MB.
+as they fit in about 64 MB, or twice that if machines break every few seconds.
 
 The time grows with the square of the number of machines. On four cores, with 1,000 shifts of 8h:
 
@@ -97,6 +97,7 @@ The time grows with the square of the number of machines. On four cores, with 1,
 Checking the layouts that are tried came later than these timings, and adds about 4% to the second
 and 8% to the third. With `--plain`, the first takes about 3 s. In the lanes, one shift takes a good
 part of the time that 512 do, so many ordinary shifts are much quicker than a few very long ones.
+Memory grows with the shifts times the gaps: a million shifts of the second line take about 600 MB.
 
 ## What's proved, checked and tested
 
@@ -107,16 +108,16 @@ loops that put them together are only tested, and checked as they run.
 - In a plain run, parts started equal parts finished, scrapped or still on the line, and each
   machine's working, starved, blocked and broken seconds add up to the shift.
 - In a plain run, more spaces never lower a shift's output, in one gap or in several.
-- A plan never exceeds the floor space, or the number of spaces that you asked for. It only finds
-  the floor full if it is.
+- A plan never exceeds the floor space, or the number of spaces that you asked for. If it stops
+  early, it finds the floor full exactly when it is.
 - Adding up shifts keeps their parts and seconds adding up, and so does rounding a machine's four
   times to an average shift. That each of the lanes' shifts adds up is checked, as below.
 
 **Proved for `--plain`, and for the lanes provided that they finish the parts that plain runs do:**
 - Each space goes where it adds the most output over the simulated shifts, and a tie goes to the gap
   nearest the start. So no gap is ruled out that would have been chosen.
-- Each space adds at least one part to the total, and the plan only says that no space would help if
-  none would.
+- Each space adds at least one part to the total, and the plan only says that one more would be no
+  help if that's so in every gap.
 - The outputs that a plan holds for today's line and the new one are those of the shifts that you
   asked for, each once.
 
