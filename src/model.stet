@@ -99,12 +99,14 @@ pub spec fn stages_of(line: [Machine], shift: Shift) -> [Stage] {
   })
 }
 
-// How many parts the line finishes in the shift.
-pub spec fn output(line: [Machine], shift: Shift) -> Int {
+// How many parts the line finishes in the first `seconds`, however long the shift is.
+pub spec fn output(line: [Machine], shift: Shift, seconds: Int) -> Int {
   opaque
 
+  claim if seconds == 0 { result == 0 }
+
   if line.size == 0 or line.size > Size.max_items() { return 0 }  // No real line is like that.
-  progress_by(stages_of(line, shift), line.size - 1, shift.seconds).finished
+  progress_by(stages_of(line, shift), line.size - 1, seconds).finished
 }
 
 // It's the same line, with at least as many spaces in each gap.

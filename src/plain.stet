@@ -2,7 +2,7 @@
 import ./breakdowns { Breakdown, Breakdowns }
 import ./line { Line, Machine }
 import ./model { Progress, Stage, busy_seconds, progress_by, stages_of }
-import ./shift { Outcome, Shift, Tally }
+import ./shift { Elapsed, Outcome, Shift, Tally }
 
 part proofs/plain
 
@@ -89,64 +89,84 @@ fn Station.spend_second(edit self) {
   }
 }
 
-pub fn run_shift(line: Line, shift: Shift) -> Outcome {
-  // No part appears or vanishes.
-  claim result.started == result.finished + result.tallies.sum(t => t.scrapped) + result.on_line
-
-  // Each machine's seconds add up to the shift.
-  claim result.tallies.size == line.size
-  claim every t in result.tallies {
-    t.working + t.starved + t.blocked + t.broken == shift.seconds
-  }
-
-  // It finishes the parts that the model does.
-  claim result.finished == model.output(line, shift)
+// Returns what has come of the shift by each of `times`.
+pub fn readings(line: Line, shift: Shift, times: [Elapsed]) -> List<Outcome> {
+  require times.is_sorted()
+  claim result.size == times.size
+  claim every at, reading in result { is_true_reading(reading, line, shift, times[at]) }
 
   spec stages = stages_of(line, shift)
   var stations =
     List.filled_by(line.size, at => Station.new(Breakdowns.new(line[at].reliability, at, shift)))
-  var started = 0, finished = 0
-  for second in 0..shift.seconds {
+  var started = 0, finished = 0, elapsed = 0, taken = List<Outcome>()
+  for done, time in times {
+    invariant taken.size == done and elapsed == if done == 0 { 0 } else { times[done - 1] }
+    invariant every at, reading in taken { is_true_reading(reading, line, shift, times[at]) }
     invariant started == finished + stations.sum(station => station.parts_accounted_for())
+    invariant every station in stations { station.seconds_spent() == elapsed }
+    invariant follow_model(stations, stages, elapsed, line.size, finished)
 
-    // Every machine has counted each second so far exactly once.
-    invariant every station in stations { station.seconds_spent() == second }
-
-    invariant follow_model(stations, stages, second, line.size, finished)
-
-    // Going backward lets a machine use room that the next one makes in the same second, and keeps
-    // a part from being worked on twice in one second.
-    for at in reverse 0..line.size {
+    for second in elapsed..time {
       invariant started == finished + stations.sum(station => station.parts_accounted_for())
-      invariant every i, station in stations {
-        station.seconds_spent() == if i < at { second } else { second + 1 }
+
+      // Every machine has counted each second so far exactly once.
+      invariant every station in stations { station.seconds_spent() == second }
+
+      invariant follow_model(stations, stages, second, line.size, finished)
+
+      // Going backward lets a machine use room that the next one makes in the same second, and
+      // keeps a part from being worked on twice in one second.
+      for at in reverse 0..line.size {
+        invariant started == finished + stations.sum(station => station.parts_accounted_for())
+        invariant every i, station in stations {
+          station.seconds_spent() == if i < at { second } else { second + 1 }
+        }
+
+        invariant follow_model(stations, stages, second, at, finished)
+
+        spec before = stations
+        proof turn_in_model(before, stages, second, at, finished)
+        stations[at].store_finished_part(line[at])
+
+        // The first machine never runs out of material.
+        if stations[at].wants_part() and (at == 0 or stations[at - 1].hand_over()) {
+          stations[at].part = :needs_seconds(line[at].cycle_seconds)
+          if at == 0 { started += 1 }
+        }
+
+        stations[at].spend_second()
+        proof turn_is_taken(before, stations, stages, second, at, finished)
       }
 
-      invariant follow_model(stations, stages, second, at, finished)
-
-      spec before = stations
-      proof turn_in_model(before, stages, second, at, finished)
-      stations[at].store_finished_part(line[at])
-
-      // The first machine never runs out of material.
-      if stations[at].wants_part() and (at == 0 or stations[at - 1].hand_over()) {
-        stations[at].part = :needs_seconds(line[at].cycle_seconds)
-        if at == 0 { started += 1 }
-      }
-
-      stations[at].spend_second()
-      proof turn_is_taken(before, stations, stages, second, at, finished)
+      if stations[line.size - 1].hand_over() { finished += 1 }
     }
 
-    if stations[line.size - 1].hand_over() { finished += 1 }
+    elapsed = time
+    taken.push(Outcome {
+      started,
+      finished,
+      on_line: stations.sum(station => station.parts_held()),
+      tallies: stations.map(station => station.tally),
+    })
   }
 
-  Outcome {
-    started,
-    finished,
-    on_line: stations.sum(station => station.parts_held()),
-    tallies: stations.map(station => station.tally),
-  }
+  taken
+}
+
+spec fn is_true_reading(reading: Outcome, line: [Machine], shift: Shift, seconds: Int) -> Bool {
+  // No part appears or vanishes.
+  reading.started == reading.finished + reading.tallies.sum(t => t.scrapped) + reading.on_line
+    // Each machine's seconds add up to the time so far.
+    and reading.tallies.size == line.size
+    and (every t in reading.tallies { t.working + t.starved + t.blocked + t.broken == seconds })
+    // It has finished the parts that the model does.
+    and reading.finished == model.output(line, shift, seconds)
+}
+
+pub fn run_shift(line: Line, shift: Shift) -> Outcome {
+  claim is_true_reading(result, line, shift, shift.seconds)
+
+  readings(line, shift, [shift.seconds])[0]
 }
 
 // More spaces, in any number of gaps, never lower a shift's output.
@@ -154,5 +174,13 @@ pub proof fn more_spaces_never_lower_output(tight: Line, roomy: Line, shift: Shi
   require model.is_as_roomy(roomy, tight)
   claim run_shift(tight, shift).finished <= run_shift(roomy, shift).finished
 
-  model.room_never_lowers_output(tight, roomy, shift)
+  model.room_never_lowers_output(tight, roomy, shift, shift.seconds)
+}
+
+// A change of shift changes nothing: by each one, a run has finished the parts that a single shift
+// of that length does.
+pub proof fn readings_change_nothing(line: Line, run: Shift, times: [Elapsed], at: Size) {
+  require times.is_sorted(), at < times.size, times[at] > 0
+  claim readings(line, run, times)[at].finished
+    == run_shift(line, Shift { ..run, seconds: times[at] }).finished
 }

@@ -39,6 +39,23 @@ test "work on a part that survives a breakdown carries on after the repair" {
     == Outcome { started: 3, finished: 2, on_line: 1, tallies: [Tally { working: 7, broken: 7 }] }
 }
 
+test "a reading is what a shift of that length would give" (seed: Int, length: u8, count: u8) {
+  line = any_line()
+  times: List<Elapsed> = List.filled_by(1 + count % 5, at => (at + 1) * (1 + length % 40))
+  run = Shift { seconds: times[times.size - 1], seed, number: sim.one_of([0, 700]) }
+  expect readings(line, run, times)
+    == times.map(seconds => run_shift(line, Shift { ..run, seconds }))
+}
+
+// The first part is finished in second 5, and the repair that follows takes second 6.
+test "a half-made part and an unfinished repair outlast a reading" {
+  expect readings([fragile(3, scrap_percent: 0.0)], shift_of(6), [1, 5, 6]) == [
+    Outcome { started: 1, finished: 0, on_line: 1, tallies: [Tally { working: 1 }] },
+    Outcome { started: 1, finished: 1, on_line: 0, tallies: [Tally { working: 3, broken: 2 }] },
+    Outcome { started: 1, finished: 1, on_line: 0, tallies: [Tally { working: 3, broken: 3 }] },
+  ]
+}
+
 test "the line never holds more than fits, or outruns a machine" (seed: Int, seconds: u8) {
   line = any_line()
   outcome = run_shift(line, Shift { seconds: 1 + Int(seconds), seed, number: 0 })

@@ -7,7 +7,11 @@ pub const most_shifts = 1_000_000
 pub type ShiftSeconds = Int where 1 <= it <= longest_shift
 pub type ShiftNumber = Int where 0 <= it < most_shifts
 
-// The seed and the number choose the shift's breakdowns.
+// How far into a shift, or a run of them, something happens.
+pub type Elapsed = Int where 0 <= it <= longest_shift
+
+// The seed and the number choose the shift's breakdowns. Nothing happens between the shifts of a
+// run, so a run is simulated as one long shift, and a *reading* is taken as each of its own ends.
 pub data Shift { seconds: ShiftSeconds, seed: Int, number: ShiftNumber }
 
 // How one machine spent its seconds, and how many parts its breakdowns ruined.

@@ -27,8 +27,9 @@ pub data Trial {
 pub spec fn Trial.outputs(self, line: [Machine]) -> [Int] {
   claim result.size == @shifts
 
-  range_list(0, @shifts)
-    .map(number => model.output(line, Shift { seconds: @shift_seconds, seed: @seed, number }))
+  range_list(0, @shifts).map(number => {
+    model.output(line, Shift { seconds: @shift_seconds, seed: @seed, number }, @shift_seconds)
+  })
 }
 
 pub proof fn room_never_lowers_total(trial: Trial, tight: [Machine], roomy: [Machine]) {
@@ -38,11 +39,12 @@ pub proof fn room_never_lowers_total(trial: Trial, tight: [Machine], roomy: [Mac
   prove every number in 0..trial.shifts {
     trial.outputs(tight)[number] <= trial.outputs(roomy)[number]
   } by {
-    model.room_never_lowers_output(tight, roomy, Shift {
-      seconds: trial.shift_seconds,
-      seed: trial.seed,
-      number,
-    })
+    model.room_never_lowers_output(
+      tight,
+      roomy,
+      Shift { seconds: trial.shift_seconds, seed: trial.seed, number },
+      trial.shift_seconds,
+    )
   }
 }
 

@@ -46,17 +46,22 @@ proof fn room_keeps_busy(tight: [Stage], roomy: [Stage], at: Int, seconds: Int) 
   }
 }
 
-pub proof fn room_never_lowers_output(tight: [Machine], roomy: [Machine], shift: Shift) {
+pub proof fn room_never_lowers_output(
+  tight: [Machine],
+  roomy: [Machine],
+  shift: Shift,
+  seconds: Int,
+) {
   require is_as_roomy(roomy, tight)
-  claim output(tight, shift) <= output(roomy, shift)
+  claim output(tight, shift, seconds) <= output(roomy, shift, seconds)
 
   if 0 < tight.size <= Size.max_items() {
     (before, after, last) = (stages_of(tight, shift), stages_of(roomy, shift), tight.size - 1)
-    room_keeps_busy(before, after, last, shift.seconds)
+    room_keeps_busy(before, after, last, seconds)
     progress_is_kept(
       before[last],
-      busy_seconds(before, last, shift.seconds),
-      busy_seconds(after, last, shift.seconds),
+      busy_seconds(before, last, seconds),
+      busy_seconds(after, last, seconds),
     )
   }
 }
