@@ -18,10 +18,10 @@ import ./rows {
   no_lanes, only_lane, row, steps_between_settling, words_in_use,
 }
 import ./script
-import ./shift { Outcome }
+import ./shift { Elapsed, Outcome }
 import ./station { Batch, Second, Station, longest_beat }
 import ./stops { Stops, longest_routine_job }
-import ./timesheet { Timesheet }
+import ./timesheet { Replay, Timesheet, Work }
 
 const longest_beat_bits = 5
 
@@ -74,7 +74,9 @@ type Run<beat> {
   handover: Box<Handover>,
   timesheets: List<Timesheet> = [],  // One for each machine, or none if only the output matters.
   output: Box<Total>,
+  begin: Second,
   end: Second,
+  pause: Second = 0,  // Where it's running to, or has got to.
 }
 
 fn Run.new<beat>(line: Line, batch: Batch) -> Run<beat> {
@@ -87,6 +89,7 @@ fn Run.new<beat>(line: Line, batch: Batch) -> Run<beat> {
   ring_size = 1 << (longest - 1).bit_width()
   var drawn = List<Stops>()
   stations = List.filled_by(line.size, at => Station.new(line, at, batch, edit drawn))
+  end = batch.first.seconds.round_up(beat)
   var run = Run<beat> {
     stations,
     cycle_seconds,
@@ -96,13 +99,13 @@ fn Run.new<beat>(line: Line, batch: Batch) -> Run<beat> {
     ring_size,
     handover: Box.of(Handover {}),
     output: Box.of(Total.zero()),
-    end: batch.first.seconds.round_up(beat),
+    begin: end - batch.first.seconds,
+    end,
   }
 
   // The first machine is freed as the shift begins, in the lanes that are in use.
-  begin = run.end - batch.first.seconds
   for lane in 0..batch.count {
-    run.calendars[0].book(-1, 0, entry<beat>(lane, begin, before_freeing))
+    run.calendars[0].book(-1, 0, entry<beat>(lane, run.begin, before_freeing))
   }
 
   run
@@ -229,7 +232,7 @@ simd fn Run.run_timed_machine<beat>(edit self, at: Size, now: Second) {
 
   started = @stations[at].took
   @timesheets[at].add_beat(now / beat, started)
-  may_be_cut_short = if now + beat + @cycle_seconds[at] > @end {
+  may_be_cut_short = if now + beat + @cycle_seconds[at] > @pause {
     started
   } else {
     @handover.stopping
@@ -239,8 +242,7 @@ simd fn Run.run_timed_machine<beat>(edit self, at: Size, now: Second) {
   if words == 0 { return }
 
   each_bit(words, word => each_bit(may_be_cut_short[word], bit => {
-    start = now + @handover.start_second<beat>(word, bit)
-    @timesheets[at].note_start(word * 64 + bit, @end - start)
+    @timesheets[at].note_start(word * 64 + bit, now + @handover.start_second<beat>(word, bit))
   }))
 }
 
@@ -305,7 +307,7 @@ fn Run.begin_any_stop<beat>(
     sheet.correct_starved(lane, (part_at else now + beat) - free)
     if part_at is some(second) {
       sheet.add_extra_job(lane)
-      sheet.note_start(lane, @end - second)
+      sheet.note_start(lane, second)
     }
   }
 
@@ -333,10 +335,13 @@ fn Run.wait_for_another_part<beat>(self, at: Size, lane: Lane, now: Second, free
   free
 }
 
-simd fn Run.run_shifts<beat>(edit self, batch: Batch) {
+// Runs on through the beats that are over by `pause`.
+simd fn Run.run_until<beat>(edit self, batch: Batch, pause: Second) {
   simd512.enable()
   last = @stations.size - 1
-  for turn in 0..@end / beat {
+  first_turn = @pause / beat
+  @pause = pause
+  for turn in first_turn..pause / beat {
     now = turn * beat
     @end_stops(last + 1, now)
     leaving = @pulse_index(last, now)
@@ -355,9 +360,33 @@ simd fn Run.run_shifts<beat>(edit self, batch: Batch) {
       @output.settle(at_most: turn + 1)
     }
   }
+}
 
-  @end_stops(last + 1, @end)
-  @output.add(@pulses[@pulse_index(last, @end)])
+// Runs the beats that are left, and counts the parts that are finished in the very last second.
+fn Run.run_shifts<beat>(edit self, batch: Batch) {
+  @run_until(batch, @end)
+  @end_stops(@stations.size, @end)
+  @output.add(@pulses[@pulse_index(@stations.size - 1, @end)])
+}
+
+// Returns the lanes where a machine has finished a part by the pause that hasn't been counted yet,
+// as it arrives in the beat that's still to be run.
+fn Run.uncounted_parts<beat>(self, at: Size) -> Row {
+  turn = @pause / beat
+  var parts = no_lanes
+  for second in turn * beat..=@pause {
+    parts = row(k => parts[k] | @pulses[@pulse_index(at, second)][k])
+  }
+
+  var calendar = copy @calendars[at + 1]
+  calendar.take_due(turn, due => {
+    second = turn * beat + ((Int(due) >> 9) & (beat - 1))
+    if Int(due) >> 15 == before_arrival and second <= @pause {
+      flip_if(edit parts, Int(due) & (lanes - 1), 1)
+    }
+  })
+
+  parts
 }
 
 // What a machine's jobs were still to bring about when the run ended.
@@ -407,58 +436,71 @@ pub fn outputs(line: Line, batch: Batch) -> List<Int> {
   }
 }
 
-// Returns the parts after a machine at the end of the shift, in one lane. It counts a finished one
-// that's still in the machine.
-fn Run.parts_after<beat>(self, at: Size, lane: Lane, last_arrivals: [Row]) -> Int {
-  next = @stations.get(at + 1) else return @output.in_lane(lane)
-  next.stock.in_lane(lane) - bit_of(next.took, lane) + bit_of(last_arrivals[at], lane)
+// Returns the parts after a machine at the pause, in one lane. It counts a finished one that's
+// still in the machine.
+fn Run.parts_after<beat>(self, at: Size, lane: Lane, uncounted: [Row]) -> Int {
+  bit_of(uncounted[at], lane)
+    + if @stations.get(at + 1) is some(next) {
+      next.stock.in_lane(lane) - bit_of(next.took, lane)
+    } else {
+      @output.in_lane(lane)
+    }
 }
 
-fn outcomes_in_beats<beat>(line: Line, batch: Batch, add: fn(Outcome)) {
+// What has come of a lane by the pause, given each machine's work.
+fn Run.reading<beat>(self, lane: Lane, work: [Work], uncounted: [Row]) -> Outcome {
+  var on_line = work.count(one => one.has_unfinished_part()), finished = 0
+  for at, one in work {
+    parts = @parts_after(at, lane, uncounted)
+    passed_on = if work.get(at + 1) is some(next) { next.started() } else { 0 }
+    if parts != one.finished - passed_on { panic("a machine's seconds don't match its parts") }
+    if at < work.size - 1 { on_line += parts } else { finished = parts }
+  }
+
+  Outcome { started: work[0].started(), finished, on_line, tallies: work.map(one => one.tally) }
+}
+
+fn readings_in_beats<beat>(line: Line, batch: Batch, times: [Elapsed], add: fn(Size, Outcome)) {
   var run = Run.new<beat>(line, batch)
   run.timesheets = List.filled(line.size, Timesheet.new())
-  run.run_shifts(batch)
 
-  // A part that's finished in the shift's last second arrives in the one after it.
-  var last_arrivals = List.filled(line.size, no_lanes)
-  for at in reverse 0..line.size - 1 {
-    run.end_stops(at + 1, run.end)
-    last_arrivals[at] = run.pulses[run.pulse_index(at, run.end)]
+  // All but the first machine get counted as starved before the shift begins.
+  for edit sheet in run.timesheets[1..] {
+    for lane in 0..batch.count { sheet.correct_starved(lane, -run.begin) }
   }
 
-  for lane in 0..batch.count {
-    // All but the first machine were counted as starved before the shift began.
-    for edit sheet in run.timesheets[1..] {
-      sheet.correct_starved(lane, batch.first.seconds - run.end)
-    }
+  // Replays take more memory than the run itself, so they're only kept if there's a later reading.
+  var kept = List.filled_by(if times.size > 1 { batch.count } else { 0 }, lane => {
+    List.filled_by(line.size, at => Replay.new(line[at], at, batch.shift(lane)))
+  })
 
-    work = List.filled_by(
-      line.size,
-      at => run.timesheets[at].work(lane, line[at], at, batch.shift(lane)),
-    )
-    var on_line = work.count(one => one.has_unfinished_part())
-    for at, one in work {
-      parts = run.parts_after(at, lane, last_arrivals)
-      passed_on = if work.get(at + 1) is some(next) { next.started() } else { 0 }
-      if parts != one.finished - passed_on { panic("a machine's seconds don't match its parts") }
-      if at < line.size - 1 { on_line += parts }
-    }
+  for index, time in times {
+    run.run_until(batch, run.begin + time)
+    uncounted = List.filled_by(line.size, at => run.uncounted_parts(at))
+    for lane in 0..batch.count {
+      work = List.filled_by(line.size, at => if kept.is_empty() {
+        var replay = Replay.new(line[at], at, batch.shift(lane))
+        run.timesheets[at].work(lane, edit replay, run.pause)
+      } else {
+        run.timesheets[at].work(lane, edit kept[lane][at], run.pause)
+      })
 
-    add(Outcome {
-      started: work[0].started(),
-      finished: run.output.in_lane(lane),
-      on_line,
-      tallies: work.map(one => one.tally),
-    })
+      add(index, run.reading(lane, work, uncounted))
+    }
   }
 }
 
-// Passes the full outcome of each shift to `add`, in order.
-pub fn each_outcome(line: Line, batch: Batch, add: fn(Outcome)) {
-  match shortest_cycle(line) {
-    1 => outcomes_in_beats<1>(line, batch, add)
-    2..=7 => outcomes_in_beats<2>(line, batch, add)
-    8..=31 => outcomes_in_beats<8>(line, batch, add)
-    else => outcomes_in_beats<32>(line, batch, add)
+// For each of `times`, passes `add` its index and what has come of each lane by then, in order.
+pub fn each_reading(line: Line, batch: Batch, times: [Elapsed], add: fn(Size, Outcome)) {
+  require times.is_sorted(), times.last() == batch.first.seconds
+
+  // Timesheets can only be read between two beats, so each time has to be whole beats from the end.
+  var spacing = longest_beat
+  for time in times { spacing = spacing.gcd(batch.first.seconds - time) }
+  match min(shortest_cycle(line), spacing) {
+    1 => readings_in_beats<1>(line, batch, times, add)
+    2..=7 => readings_in_beats<2>(line, batch, times, add)
+    8..=31 => readings_in_beats<8>(line, batch, times, add)
+    else => readings_in_beats<32>(line, batch, times, add)
   }
 }

@@ -5,7 +5,14 @@ import ./script { Script }
 import ./shift { Shift, most_shifts }
 import ./samples { any_line, any_line_from, fragile, shift_of, steady }
 
-fn expect_same_as_plain(line: Line, first: Shift, count: rows.LaneCount, is_scripted: Bool = true) {
+// `first` lasts as long as all of `shifts`, and the lanes are read at the end of each.
+fn expect_same_as_plain(
+  line: Line,
+  first: Shift,
+  count: rows.LaneCount,
+  is_scripted: Bool = true,
+  shifts: Int = 1,
+) {
   scripts = if is_scripted {
     List.filled_by(line.size, at => Script.new(line[at], at, first, count))
   } else {
@@ -13,11 +20,13 @@ fn expect_same_as_plain(line: Line, first: Shift, count: rows.LaneCount, is_scri
   }
 
   batch = Batch { first, count, scripts }
-  expected = List.filled_by(count, lane => plain.run_shift(line, batch.shift(lane)))
-  var outcomes = List<Outcome>()
-  each_outcome(line, batch, outcome => outcomes.push(outcome))
+  times: List<Elapsed> = List.filled_by(shifts, at => (at + 1) * first.seconds / shifts)
+  by_lane = List.filled_by(count, lane => plain.readings(line, batch.shift(lane), times))
+  expected = List.filled_by(shifts, at => by_lane.map(readings => readings[at]))
+  var outcomes = List.filled(shifts, List<Outcome>())
+  each_reading(line, batch, times, (at, outcome) => outcomes[at].push(outcome))
   expect outcomes == expected
-  expect outputs(line, batch) == expected.map(outcome => outcome.finished)
+  expect outputs(line, batch) == expected[shifts - 1].map(outcome => outcome.finished)
 }
 
 test "each lane comes out exactly as a plain run does" (seed: Int, seconds: u8, is_scripted: Bool) {
@@ -37,12 +46,22 @@ test "in beats of each length" (seed: Int, cycles: u8, is_scripted: Bool) {
   expect_same_as_plain(line, Shift { seconds, seed, number: 0 }, 5, is_scripted)
 }
 
+// Some shifts are whole beats, some aren't, and some are shorter than a cycle.
+test "at each change of shift" (seed: Int, is_scripted: Bool) {
+  shortest = sim.one_of([32, 8, 2, 1])
+  shift_seconds = sim.one_of([shortest, 1, 2]) * (1 + Sim.below(12))
+  shifts = 2 + Sim.below(5)
+  first = Shift { seconds: shifts * shift_seconds, seed, number: 0 }
+  expect_same_as_plain(any_line_from(shortest), first, 5, is_scripted, shifts)
+}
+
 test "a machine that ruins many parts in one beat" {
   cycle_seconds = each(8, 32)
   reliability = Reliability { failures_per_hour: 3600.0 / F64(cycle_seconds) * 2.0 }
   jamming = Machine { name: "jamming", cycle_seconds, reliability, spaces: 2, floor_space: 2 }
   line: Line = [jamming, steady(cycle_seconds, spaces: 3), jamming, jamming, steady(cycle_seconds)]
   expect_same_as_plain(line, shift_of(40 * cycle_seconds + 3), 20)
+  expect_same_as_plain(line, shift_of(40 * cycle_seconds), 20, shifts: 20)
 }
 
 // The scalar code takes the machines of a quick line eight at a time, and a longer line isn't
@@ -73,13 +92,13 @@ test "a line of two-second cycles, with repairs that pass the horizon" {
     Machine { ..steady(2, spaces: 40), reliability },
     Machine { ..steady(2), reliability },
   ]
-  expect_same_as_plain(line, shift_of(each(3000, 3001)), 30)
+  expect_same_as_plain(line, shift_of(each(3000, 3001)), 30, shifts: each(1, 4))
 }
 
 test "machines that break every second" {
   scrap_percent = each(0.0, 50.0, 100.0)
   line: Line = [steady(1, spaces: 2), fragile(each(1, 2), scrap_percent), fragile(1, scrap_percent)]
-  expect_same_as_plain(line, shift_of(40), lanes)
+  expect_same_as_plain(line, shift_of(40), lanes, shifts: each(1, 4))
 }
 
 // The first machine fills the largest storage. The second has the longest cycle, and in many lanes
@@ -107,7 +126,7 @@ test "a cycle that's longer than the ring of pulses" {
   }
 
   slow = Machine { ..steady(each(257, 263)), reliability }
-  expect_same_as_plain([steady(each(2, 8, 32)), slow], shift_of(1500), 8)
+  expect_same_as_plain([steady(each(2, 8, 32)), slow], shift_of(1500), 8, shifts: each(1, 15))
 }
 
 type Slip = none_at_all | extra_output | lost_from_stock | job_not_counted | never_freed

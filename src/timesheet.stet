@@ -15,7 +15,7 @@ pub type Timesheet {
   jobs: Total = Total.zero(),
   starved_corrections: [i32; lanes] = [0; lanes],
   extra_jobs: [i32; lanes] = [0; lanes],  // Those after the first in a beat.
-  time_for_last_job: [i32; lanes] = [i32.max_value(); lanes],
+  last_starts: [i32; lanes] = [0; lanes],
 }
 
 pub fn Timesheet.new() -> Timesheet { Timesheet {} }
@@ -42,11 +42,9 @@ pub inline fn Timesheet.add_beat(edit self, turn: Int, started: Row) {
 
 pub fn Timesheet.add_extra_job(edit self, lane: Lane) { @extra_jobs[lane] += 1 }
 
-// Notes how much of the shift is left as a job starts. A job that's sure to end in time needs no
+// Notes the second in which a job starts. A job that's sure to end by the next reading needs no
 // note.
-pub fn Timesheet.note_start(edit self, lane: Lane, seconds_left: Int) {
-  @time_for_last_job[lane] = i32(seconds_left)
-}
+pub fn Timesheet.note_start(edit self, lane: Lane, second: Int) { @last_starts[lane] = i32(second) }
 
 // What a machine did in a shift.
 pub data Work { tally: Tally, finished: Int = 0, seconds_on_part: Int = 0 }
@@ -54,16 +52,30 @@ pub data Work { tally: Tally, finished: Int = 0, seconds_on_part: Int = 0 }
 pub fn Work.has_unfinished_part(self) -> Bool { @seconds_on_part > 0 }
 pub fn Work.started(self) -> Int { @finished + @tally.scrapped + Int(@has_unfinished_part()) }
 
-// A machine's breakdowns, as they're gone through again.
-type Replay {
+// A machine's breakdowns in one lane, as they're gone through again.
+pub type Replay {
   cycle_seconds: CycleSeconds,
   breakdowns: Breakdowns,
   breakdown: Breakdown,  // The next one.
   work_left: Int,        // Until that breakdown.
+  work: Work = Work { tally: Tally {} },
 }
 
-// Adds some jobs to `work`, or as much of them as fits in `seconds`.
-fn Replay.run(edit self, jobs: Int, seconds: Int, edit work: Work) {
+// `position` is the machine's place in the line.
+pub fn Replay.new(machine: Machine, position: Size, shift: Shift) -> Replay {
+  var breakdowns = Breakdowns.new(machine.reliability, position, shift)
+  breakdown = breakdowns.next()
+  Replay {
+    cycle_seconds: machine.cycle_seconds,
+    breakdowns,
+    breakdown,
+    work_left: breakdown.work_seconds,
+  }
+}
+
+// Does some more jobs, or as much of them as fits in `seconds`.
+fn Replay.run(edit self, jobs: Int, seconds: Int) {
+  edit work = @work
   var jobs_left = jobs, seconds_left = seconds
   while jobs_left > 0 and seconds_left > 0 {
     needed = jobs_left * @cycle_seconds - work.seconds_on_part
@@ -92,26 +104,17 @@ fn Replay.run(edit self, jobs: Int, seconds: Int, edit work: Work) {
   }
 }
 
-// `position` is the machine's place in the line.
-pub fn Timesheet.work(self, lane: Lane, machine: Machine, position: Size, shift: Shift) -> Work {
-  var work = Work {
-    tally: Tally {
-      starved: @starved.in_lane(lane) + @starved_corrections[lane],
-      blocked: @blocked.in_lane(lane),
-    },
-  }
-
-  var breakdowns = Breakdowns.new(machine.reliability, position, shift)
-  breakdown = breakdowns.next()
-  var replay = Replay {
-    cycle_seconds: machine.cycle_seconds,
-    breakdowns,
-    breakdown,
-    work_left: breakdown.work_seconds,
-  }
-
+// Returns what the machine has done before second `now`. The latest job may not be over, so
+// `replay` is left just before that one, ready for a later reading.
+pub fn Timesheet.work(self, lane: Lane, edit replay: Replay, now: Int) -> Work {
   jobs = @jobs.in_lane(lane) + @extra_jobs[lane]
-  replay.run(jobs - 1, shift.seconds, edit work)
-  replay.run(min(jobs, 1), @time_for_last_job[lane], edit work)
-  work
+  replay.run(jobs - 1 - replay.work.started(), now)
+
+  var latest = copy replay
+  latest.run(min(jobs, 1), now - @last_starts[lane])
+  starved = @starved.in_lane(lane) + @starved_corrections[lane]
+  Work {
+    ..latest.work,
+    tally: Tally { ..latest.work.tally, starved, blocked: @blocked.in_lane(lane) },
+  }
 }

@@ -20,8 +20,9 @@ test "a machine's jobs settle its working and broken seconds" (seed: Int, second
   for second in 0..outcome.tallies[0].blocked { sheet.add_second(second, no_lanes, only_lane(3)) }
   for turn in 0..outcome.started - 1 { sheet.add_beat(turn, only_lane(3)) }
   sheet.add_extra_job(3)
-  sheet.note_start(3, shift.seconds - last_start(line, shift))
-  work = sheet.work(3, line[0], 0, shift)
+  sheet.note_start(3, last_start(line, shift))
+  var replay = Replay.new(line[0], 0, shift)
+  work = sheet.work(3, edit replay, shift.seconds)
   expect work.tally == outcome.tallies[0]
   expect work.started() == outcome.started
   if line.size == 1 { expect work.finished == outcome.finished }
@@ -31,8 +32,8 @@ test "a second that's miscounted keeps the times from adding up" {
   error = each(-1, 0, 1)
   var sheet = Timesheet.new()
   for turn in 0..3 { sheet.add_beat(turn, only_lane(3)) }
-  sheet.note_start(3, 4)
+  sheet.note_start(3, 26)
   sheet.correct_starved(3, 6 + error)
-  expect sheet.work(3, steady(10), 1, shift_of(30)).tally
-    == Tally { working: 24, starved: 6 + error }
+  var replay = Replay.new(steady(10), 1, shift_of(30))
+  expect sheet.work(3, edit replay, 30).tally == Tally { working: 24, starved: 6 + error }
 }

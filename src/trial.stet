@@ -194,7 +194,12 @@ pub fn Workload.outputs_with_spaces(self, line: Line, layouts: [List<Size>]) -> 
 
 fn Workload.lane_results(self, line: Line, batch: Batch) -> Results {
   var results = Results.empty(line, @trial.shift_seconds)
-  bit_lanes.each_outcome(line, batch, outcome => results.add_shift(outcome))
+  bit_lanes.each_reading(
+    line,
+    batch,
+    [@trial.shift_seconds],
+    (_, outcome) => results.add_shift(outcome),
+  )
   results
 }
 
