@@ -19,7 +19,7 @@ import ./rows {
 }
 import ./script
 import ./shift { Elapsed, Outcome }
-import ./station { Batch, Second, Station, longest_beat }
+import ./station { Batch, Counts, Second, Station, longest_beat }
 import ./stops { Stops, longest_routine_job }
 import ./timesheet { Replay, Timesheet, Work }
 
@@ -417,22 +417,30 @@ fn Run.audited_outputs<beat>(self, count: LaneCount) -> List<Int>? {
   if audit.is_balanced(accounts, counted) { counted } else { none }
 }
 
-fn outputs_in_beats<beat>(line: Line, batch: Batch) -> List<Int> {
-  var run = Run.new<beat>(line, batch)
+fn outputs_in_beats<beat>(line: Line, batch: Batch, warm_up_seconds: Elapsed) -> Counts {
+  var run = Run.new<beat>(line, batch), warm_up = List.filled(batch.count, 0)
+  if warm_up_seconds > 0 {
+    run.run_until(batch, run.begin + warm_up_seconds)
+    uncounted = run.uncounted_parts(line.size - 1)
+    for lane, edit parts in warm_up { parts = run.output.in_lane(lane) + bit_of(uncounted, lane) }
+  }
+
   run.run_shifts(batch)
-  run.audited_outputs(batch.count) else panic("a tried layout's parts don't add up")
+  whole = run.audited_outputs(batch.count) else panic("a tried layout's parts don't add up")
+  Counts { warm_up, whole }
 }
 
 fn shortest_cycle(line: Line) -> Int { line.map(machine => machine.cycle_seconds).min() else 1 }
 
-// Returns how many parts each shift finishes.
-pub fn outputs(line: Line, batch: Batch) -> List<Int> {
+pub fn outputs(line: Line, batch: Batch, warm_up_seconds: Elapsed) -> Counts {
+  require warm_up_seconds < batch.first.seconds
+
   match shortest_cycle(line) {
-    1..=7 if quick_lanes.can_run(line) => quick_lanes.outputs(line, batch)
-    1 => outputs_in_beats<1>(line, batch)
-    2..=7 => outputs_in_beats<2>(line, batch)
-    8..=31 => outputs_in_beats<8>(line, batch)
-    else => outputs_in_beats<32>(line, batch)
+    1..=7 if quick_lanes.can_run(line) => quick_lanes.outputs(line, batch, warm_up_seconds)
+    1 => outputs_in_beats<1>(line, batch, warm_up_seconds)
+    2..=7 => outputs_in_beats<2>(line, batch, warm_up_seconds)
+    8..=31 => outputs_in_beats<8>(line, batch, warm_up_seconds)
+    else => outputs_in_beats<32>(line, batch, warm_up_seconds)
   }
 }
 

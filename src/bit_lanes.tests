@@ -26,7 +26,11 @@ fn expect_same_as_plain(
   var outcomes = List.filled(shifts, List<Outcome>())
   each_reading(line, batch, times, (at, outcome) => outcomes[at].push(outcome))
   expect outcomes == expected
-  expect outputs(line, batch) == expected[shifts - 1].map(outcome => outcome.finished)
+
+  // The last shift is counted, and any others are the warm-up.
+  finished = [List.filled(count, 0)] + expected.map(readings => readings.map(one => one.finished))
+  expect outputs(line, batch, (shifts - 1) * first.seconds / shifts)
+    == Counts { warm_up: finished[shifts - 1], whole: finished[shifts] }
 }
 
 test "each lane comes out exactly as a plain run does" (seed: Int, seconds: u8, is_scripted: Bool) {
@@ -53,6 +57,25 @@ test "at each change of shift" (seed: Int, is_scripted: Bool) {
   shifts = 2 + Sim.below(5)
   first = Shift { seconds: shifts * shift_seconds, seed, number: 0 }
   expect_same_as_plain(any_line_from(shortest), first, 5, is_scripted, shifts)
+}
+
+test "a warm-up can end in any second of a beat" {
+  reliability = Reliability {
+    failures_per_hour: 300.0,
+    mean_repair_seconds: 3.0,
+    scrap_percent: 30.0,
+  }
+
+  machine = Machine { ..steady(each(1, 2, 3, 8, 32)), reliability }
+  line: Line = [steady(each(2, 8, 32)), machine]
+  batch = Batch { first: shift_of(each(160, 171)), count: 9, scripts: [] }
+  times: List<Elapsed> = List.filled_by(33, at => 100 + at)
+  by_lane = List.filled_by(batch.count, lane => plain.readings(line, batch.shift(lane), times))
+  whole = outputs(line, batch, 0).whole
+  for at, time in times {
+    warm_up = by_lane.map(readings => readings[at].finished)
+    expect outputs(line, batch, time) == Counts { warm_up, whole }
+  }
 }
 
 test "a machine that ruins many parts in one beat" {

@@ -7,11 +7,12 @@ import cpu/simd512
 import ./audit { Account, Due }
 import ./line { Line }
 import ./rows {
-  Lane, LaneCount, Row, Total, all_lanes, each_bit, flip_if, no_lanes, only_lane, row,
+  Lane, LaneCount, Row, Total, all_lanes, bit_of, each_bit, flip_if, no_lanes, only_lane, row,
   steps_between_settling, words_in_use,
 }
 import ./script
-import ./station { Batch, Second, Station }
+import ./shift { Elapsed }
+import ./station { Batch, Counts, Second, Station }
 import ./stops { Stops }
 
 const longest_cycle = 64
@@ -48,6 +49,7 @@ type Run<beat, ring> {
   stations: List<QuickStation<ring>>,
   distant: List<StopEnd> = [],  // Those that are still beyond the horizon.
   drawn: List<Stops>,
+  pause: Second = 0,  // Where it's running to, or has got to.
 }
 
 fn Run.new<beat, ring>(line: Line, batch: Batch) -> Run<beat, ring> {
@@ -176,12 +178,15 @@ inline fn any_in_beat<beat>(pulses: [Row; beat]) -> Row {
   row(k => pulses[0][k] | pulses[beat - 1][k])
 }
 
-simd fn Run.run_shifts<beat, ring>(edit self, batch: Batch, end: Second, edit output: Total) {
+// Runs on through the beats that are over by `pause`.
+simd fn Run.run_until<beat, ring>(edit self, batch: Batch, pause: Second, edit output: Total) {
   require 1 <= @stations.size <= most_machines
 
   simd512.enable()
   var busy_by_eights = [u64(0); most_machines / 8]
-  for turn in 0..end / beat {
+  first_turn = @pause / beat
+  @pause = pause
+  for turn in first_turn..pause / beat {
     now = turn * beat
     last = @stations.size - 1
     (leaving, last_ends) = @stations[last].take_ends<beat>(now)
@@ -216,9 +221,27 @@ simd fn Run.run_shifts<beat, ring>(edit self, batch: Batch, end: Second, edit ou
       if (now + beat) % (horizon / 2) == 0 { @book_distant(now + beat) }
     }
   }
+}
 
+// Runs the beats that are left, and counts the parts that are finished in the very last second.
+fn Run.run_shifts<beat, ring>(edit self, batch: Batch, end: Second, edit output: Total) {
+  @run_until(batch, end, edit output)
   (leaving, _) = @stations[@stations.size - 1].take_ends<1>(end)
   output.add(leaving[0])
+}
+
+// Returns the lanes where the line has finished a part by the pause that hasn't been counted yet,
+// as it leaves in the beat that's still to be run.
+fn Run.uncounted_output<beat, ring>(self) -> Row {
+  machine = @stations[@stations.size - 1]
+  var parts = no_lanes
+  for second in @pause / beat * beat..=@pause {
+    routine = machine.routine_ends[second % ring]
+    stopped = machine.stop_ends[second % horizon][delivers]
+    parts = row(k => parts[k] | routine[k] | stopped[k])
+  }
+
+  parts
 }
 
 fn Run.book_distant<beat, ring>(edit self, now: Second) {
@@ -268,26 +291,38 @@ fn Run.audited_outputs<beat, ring>(
   if audit.is_balanced(accounts, counted) { counted } else { none }
 }
 
-fn outputs_in_beats<beat, ring>(line: Line, batch: Batch) -> List<Int> {
+fn outputs_in_beats<beat, ring>(line: Line, batch: Batch, warm_up_seconds: Elapsed) -> Counts {
   var run = Run.new<beat, ring>(line, batch), output = Total.zero()
   end = batch.first.seconds.round_up(beat)
+  begin = end - batch.first.seconds
   for lane in 0..batch.count {
-    run.book(0, StopEnd { second: end - batch.first.seconds, at: 0, ending: frees, lane })
+    run.book(0, StopEnd { second: begin, at: 0, ending: frees, lane })
+  }
+
+  var warm_up = List.filled(batch.count, 0)
+  if warm_up_seconds > 0 {
+    run.run_until(batch, begin + warm_up_seconds, edit output)
+    uncounted = run.uncounted_output()
+    for lane, edit parts in warm_up { parts = output.in_lane(lane) + bit_of(uncounted, lane) }
   }
 
   run.run_shifts(batch, end, edit output)
-  run.audited_outputs(batch.count, end, output) else panic("a tried layout's parts don't add up")
+  whole = run.audited_outputs(batch.count, end, output) else {
+    panic("a tried layout's parts don't add up")
+  }
+
+  Counts { warm_up, whole }
 }
 
-// Returns how many parts each shift finishes.
-pub fn outputs(line: Line, batch: Batch) -> List<Int> {
+pub fn outputs(line: Line, batch: Batch, warm_up_seconds: Elapsed) -> Counts {
   require can_run(line)
 
   if line.any(machine => machine.cycle_seconds == 1) {
-    outputs_in_beats<1, longest_cycle>(line, batch)
+    outputs_in_beats<1, longest_cycle>(line, batch, warm_up_seconds)
   } else if line.all(machine => machine.cycle_seconds == 2) {
-    outputs_in_beats<2, 2>(line, batch)  // These rings never turn, which saves indexing them.
+    // These rings never turn, which saves indexing them.
+    outputs_in_beats<2, 2>(line, batch, warm_up_seconds)
   } else {
-    outputs_in_beats<2, longest_cycle>(line, batch)
+    outputs_in_beats<2, longest_cycle>(line, batch, warm_up_seconds)
   }
 }

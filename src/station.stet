@@ -19,6 +19,9 @@ pub inline fn Batch.codes(self, at: Size) -> [u32] {
   if @scripts.get(at) is some(listed) { listed.codes } else { [] }
 }
 
+// How many parts each lane has finished by the end of its warm-up, and by the end of its run.
+pub data Counts { warm_up: List<Int>, whole: List<Int> }
+
 pub const longest_beat = 32
 
 // A run's clock starts at whatever time makes the shift end with a whole beat.

@@ -110,7 +110,9 @@ pub spec fn Workload.counts_right(self, line: [Machine]) -> Bool {
   @trial.engine is :plain_runs or every layout: Line {
     if model.is_as_roomy(layout, line) {
       every at, batch in @batches {
-        (if bit_lanes.outputs(layout, batch) returns counts { @is_right(counts, layout, at) })
+        (if bit_lanes.outputs(layout, batch, 0) returns counts {
+          @is_right(counts.whole, layout, at)
+        })
           and if @lane_results(layout, batch) returns results {
             @is_right(results.finished_by_shift, layout, at)
           }
@@ -156,7 +158,7 @@ fn Workload.batch_outputs(self, line: Line, at: Size) -> List<Int> {
   batch = @batches[at]
   match @trial.engine {
     :simd_lanes => {
-      outputs = bit_lanes.outputs(line, batch)
+      outputs = bit_lanes.outputs(line, batch, 0).whole
       if not @trial.passes_spot_check(line, batch, outputs) { panic("a lane's output is wrong") }
       outputs
     }

@@ -56,7 +56,7 @@ test "the most shifts that are allowed" {
   line: Line = [steady(1)]
   batches = trial.prepare(line).batches
   expect batches.sum(batch => Int(batch.count)) == most_shifts
-  expect bit_lanes.outputs(line, batches[batches.size - 1])
+  expect bit_lanes.outputs(line, batches[batches.size - 1], 0).whole
     == List.filled(most_shifts % rows.lanes, 3)
 }
 
