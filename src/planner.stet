@@ -3,7 +3,8 @@ import ./estimate { Estimate }
 import ./line { Line, Machine }
 import ./model
 import ./search { Search, total_with_space }
-import ./trial { Results, Trial }
+import ./results { Stretch }
+import ./trial { Trial }
 
 // One more space.
 pub data Step {
@@ -14,11 +15,11 @@ pub data Step {
 pub type Ending = all_added | floor_is_full | no_space_helps
 
 pub data Plan {
-  today: Results,
+  today: Stretch,
   steps: List<Step>,
   ending: Ending,
   new_line: Line,
-  new_results: Results,
+  new_results: Stretch,
 }
 
 // Lists the machines that have room for another space before the next one.
@@ -166,12 +167,12 @@ pub fn plan(line: Line, wanted: Size, trial: Trial) -> Plan {
   // The outputs that it reports are those of the line today, and of the new one.
   claim identical(result.new_line[..], after_steps(line, result.steps))
   claim if counts_right {
-    result.today.finished_by_shift == trial.outputs(line)
-      and result.new_results.finished_by_shift == trial.outputs(result.new_line)
+    result.today.finished_by_run == trial.outputs(line)
+      and result.new_results.finished_by_run == trial.outputs(result.new_line)
   }
 
-  claim result.today.shift_seconds == trial.shift_seconds
-  claim result.new_results.shift_seconds == trial.shift_seconds
+  claim result.today.seconds == trial.shift_seconds
+  claim result.new_results.seconds == trial.shift_seconds
 
   // Taking the advice never does harm: each space that I pay for gains at least a part.
   claim if counts_right {
@@ -181,7 +182,7 @@ pub fn plan(line: Line, wanted: Size, trial: Trial) -> Plan {
   workload = trial.prepare(line)
   today = workload.results(line)
   var new_line: Line = line
-  var search = Search.new(workload, line, today.finished_by_shift)
+  var search = Search.new(workload, line, today.finished_by_run)
   var steps = List<Step>(), ending = Ending.all_added
   while steps.size < wanted {
     // Each step so far has gained at least a part.
@@ -212,9 +213,7 @@ pub fn plan(line: Line, wanted: Size, trial: Trial) -> Plan {
   }
 
   new_results = if steps.is_empty() { copy today } else { workload.results(new_line) }
-  if new_results.finished_by_shift != search.outputs {
-    panic("two runs of the same layout disagree")
-  }
+  if new_results.finished_by_run != search.outputs { panic("two runs of the same layout disagree") }
 
   Plan { today, steps, ending, new_line, new_results }
 }

@@ -15,7 +15,7 @@ test "each space goes where it helps most, until none helps" (seed: Int, count: 
   line = any_line()
   trial = Trial { shift_seconds: 80, shifts: sim.one_of([3, 3, 30]), seed }
   found = plan(line, Int(count) % 5, trial)
-  expect found.today.finished_by_shift == plain_output(line, trial)
+  expect found.today.finished_by_run == plain_output(line, trial)
 
   var layout = copy line
   for step_number in 0..=found.steps.size {
@@ -41,7 +41,7 @@ test "each space goes where it helps most, until none helps" (seed: Int, count: 
   }
 
   expect found.new_line == layout
-  expect found.new_results.finished_by_shift == plain_output(layout, trial)
+  expect found.new_results.finished_by_run == plain_output(layout, trial)
   if found.ending is not :all_added {
     expect (found.ending is :floor_is_full)
       == layout.all(machine => machine.spaces == machine.floor_space)

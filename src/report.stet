@@ -4,7 +4,8 @@ import ./estimate { Estimate }
 import ./line { Line }
 import ./planner { Ending, Plan, Step }
 import ./shift { Tally }
-import ./trial { Results, ShiftCount, Trial }
+import ./results { Stretch }
+import ./trial { ShiftCount, Trial }
 
 fn show(estimate: Estimate) -> Text {
   if 0.0 < estimate.mean < 0.01 { return "under 0.01" }
@@ -56,9 +57,9 @@ fn heading(trial: Trial) -> Text {
   "Simulated {shifts} of {trial.shift_seconds.with_commas()}s, with seed {trial.seed}.\n"
 }
 
-fn line_section(title: Str, line: Line, results: Results, shifts: ShiftCount) -> Text {
+fn line_section(title: Str, line: Line, results: Stretch, shifts: ShiftCount) -> Text {
   total = results.total
-  "{title}: {show(Estimate.of_counts(results.finished_by_shift))} parts a shift\n\n"
+  "{title}: {show(Estimate.of_counts(results.finished_by_run))} parts a shift\n\n"
     + machine_table(line, total.tallies, shifts)
     + "\nParts in all shifts: {total.started.with_commas()} started"
     + " = {total.finished.with_commas()} finished + {total.scrapped().with_commas()} scrapped"
@@ -89,7 +90,7 @@ fn total_gain(plan: Plan) -> Text {
     " (+{percent(plan.new_results.total.finished - before, before)})"
   }
 
-  gain = Estimate.of_gain(plan.today.finished_by_shift, plan.new_results.finished_by_shift)
+  gain = Estimate.of_gain(plan.today.finished_by_run, plan.new_results.finished_by_run)
   "Gain: {show(gain)} parts a shift{share}\n"
 }
 

@@ -3,7 +3,7 @@ import ./samples { any_line_from }
 import ./trial { Trial }
 
 fn outputs_of(workload: Workload, line: Line) -> List<Int> {
-  workload.results(line).finished_by_shift
+  workload.results(line).finished_by_run
 }
 
 fn roomier(take line: Line, gaps: [Size]) -> Line {

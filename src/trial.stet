@@ -5,9 +5,10 @@ import ./bit_lanes
 import ./line { Line, Machine }
 import ./model
 import ./plain
+import ./results { Stretch }
 import ./rows
 import ./script { Script, expected_codes }
-import ./shift { Outcome, Shift, ShiftSeconds, Tally, most_shifts }
+import ./shift { Shift, ShiftSeconds, most_shifts }
 import ./station { Batch }
 import ./timetable
 
@@ -48,40 +49,6 @@ pub proof fn room_never_lowers_total(trial: Trial, tight: [Machine], roomy: [Mac
   }
 }
 
-// What came of some shifts. These rules hold whichever engine ran them, as each shift is checked.
-pub type Results {
-  pub readonly shift_seconds: ShiftSeconds,
-  pub readonly total: Outcome,
-  pub readonly finished_by_shift: List<Int>,
-}
-  // No part appears or vanishes.
-  claim @total.started == @total.finished + @total.tallies.sum(t => t.scrapped) + @total.on_line
-  claim @total.finished == @finished_by_shift.sum()
-
-  // Each machine's seconds add up to the shifts.
-  claim every t in @total.tallies {
-    t.working + t.starved + t.blocked + t.broken == @finished_by_shift.size * @shift_seconds
-  }
-
-fn Results.empty(line: Line, shift_seconds: ShiftSeconds) -> Results {
-  total = Outcome { started: 0, finished: 0, on_line: 0, tallies: List.filled(line.size, Tally {}) }
-  Results { shift_seconds, total, finished_by_shift: [] }
-}
-
-fn Results.add_shift(edit self, outcome: Outcome) {
-  if not outcome.adds_up(@shift_seconds) { panic("a shift's parts or seconds don't add up") }
-  @total.add(outcome)
-  @finished_by_shift.push(outcome.finished)
-}
-
-fn Results.join(edit self, later: Results) {
-  require later.shift_seconds == @shift_seconds
-  claim @finished_by_shift == old @finished_by_shift + later.finished_by_shift
-
-  @total.add(later.total)
-  @finished_by_shift.extend(later.finished_by_shift)
-}
-
 // A trial's shifts, ready to be run on any layout of one line's machines.
 pub type Workload { pub readonly trial: Trial, batches: List<Batch> }
   // The batches have each of the trial's shifts once, in order.
@@ -113,8 +80,8 @@ pub spec fn Workload.counts_right(self, line: [Machine]) -> Bool {
         (if bit_lanes.outputs(layout, batch, 0) returns counts {
           @is_right(counts.whole, layout, at)
         })
-          and if @lane_results(layout, batch) returns results {
-            @is_right(results.finished_by_shift, layout, at)
+          and if @lane_results(layout, batch) returns stretch {
+            @is_right(stretch.finished_by_run, layout, at)
           }
       }
     }
@@ -194,51 +161,51 @@ pub fn Workload.outputs_with_spaces(self, line: Line, layouts: [List<Size>]) -> 
   }))
 }
 
-fn Workload.lane_results(self, line: Line, batch: Batch) -> Results {
-  var results = Results.empty(line, @trial.shift_seconds)
+fn Workload.lane_results(self, line: Line, batch: Batch) -> Stretch {
+  var stretch = Stretch.empty(line, @trial.shift_seconds)
   bit_lanes.each_reading(
     line,
     batch,
     [@trial.shift_seconds],
-    (_, outcome) => results.add_shift(outcome),
+    (_, outcome) => stretch.add_run(outcome),
   )
-  results
+  stretch
 }
 
-fn Workload.batch_results(self, line: Line, at: Size) -> Results {
-  claim if @counts_right(line) { @is_right(result.finished_by_shift, line, at) }
+fn Workload.batch_results(self, line: Line, at: Size) -> Stretch {
+  claim if @counts_right(line) { @is_right(result.finished_by_run, line, at) }
 
   batch = @batches[at]
   if @trial.engine is :simd_lanes { return @lane_results(line, batch) }
 
-  var results = Results.empty(line, @trial.shift_seconds)
+  var stretch = Stretch.empty(line, @trial.shift_seconds)
   outcomes = parallel.filled_by(batch.count, lane => plain.run_shift(line, batch.shift(lane)))
-  for outcome in outcomes { results.add_shift(outcome) }
-  results
+  for outcome in outcomes { stretch.add_run(outcome) }
+  stretch
 }
 
 // How many batches are run at a time, for the cores to share.
 const batches_at_once = 64
 
 // Accounts for every part and every second, which takes several times as long as `outputs`.
-pub fn Workload.results(self, line: Line) -> Results {
-  claim result.shift_seconds == @trial.shift_seconds
-  claim if @counts_right(line) { result.finished_by_shift == @trial.outputs(line) }
+pub fn Workload.results(self, line: Line) -> Stretch {
+  claim result.seconds == @trial.shift_seconds
+  claim if @counts_right(line) { result.finished_by_run == @trial.outputs(line) }
 
-  var results = Results.empty(line, @trial.shift_seconds)
+  var stretch = Stretch.empty(line, @trial.shift_seconds)
   var done = 0
   while done < @batches.size {
-    invariant if @counts_right(line) { @are_first(results.finished_by_shift, line, done) }
+    invariant if @counts_right(line) { @are_first(stretch.finished_by_run, line, done) }
 
     count = min(batches_at_once, @batches.size - done)
     for at, more in parallel.filled_by(count, at => @batch_results(line, done + at)) {
-      invariant if @counts_right(line) { @are_first(results.finished_by_shift, line, done + at) }
+      invariant if @counts_right(line) { @are_first(stretch.finished_by_run, line, done + at) }
 
-      results.join(more)
+      stretch.join(more)
     }
 
     done += count
   }
 
-  results
+  stretch
 }

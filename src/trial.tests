@@ -2,9 +2,10 @@ import runtime
 import sim
 import tasks
 import ./line { Machine, Reliability }
+import ./shift { Outcome, Tally }
 import ./samples { any_line, fragile, shift_of, steady }
 
-fn Trial.run(self, line: Line) -> Results { @prepare(line).results(line) }
+fn Trial.run(self, line: Line) -> Stretch { @prepare(line).results(line) }
 
 test "the results are those of each shift, in order" (seed: Int, count: u8, engine: Engine) {
   line = any_line()
@@ -23,15 +24,13 @@ test "the results are those of each shift, in order" (seed: Int, count: u8, engi
     scrapped: outcomes.sum(o => o.tallies[at].scrapped),
   })
 
-  expect trial.run(line) == Results {
-    shift_seconds: 20,
-    total: Outcome {
-      started: outcomes.sum(o => o.started),
-      finished: outcomes.sum(o => o.finished),
-      on_line: outcomes.sum(o => o.on_line),
-      tallies,
-    },
-    finished_by_shift: outcomes.map(o => o.finished),
+  found = trial.run(line)
+  expect found.seconds == 20 and found.finished_by_run == outcomes.map(o => o.finished)
+  expect found.total == Outcome {
+    started: outcomes.sum(o => o.started),
+    finished: outcomes.sum(o => o.finished),
+    on_line: outcomes.sum(o => o.on_line),
+    tallies,
   }
 }
 
@@ -65,7 +64,7 @@ test "shifts in several batches" {
   trial = Trial { shift_seconds: 20, shifts: 1030, seed: 1 }
   results = trial.run(line)
   expect results == Trial { ..trial, engine: :plain_runs }.run(line)
-  expect trial.prepare(line).outputs_with_spaces(line, [[]]) == [results.finished_by_shift]
+  expect trial.prepare(line).outputs_with_spaces(line, [[]]) == [results.finished_by_run]
 }
 
 test "the spot check reaches every lane of every batch" {
@@ -99,7 +98,7 @@ test "a shift that doesn't add up stops the program" {
   var outcome = plain.run_shift(line, shift_of(20))
   if each(true, false) { outcome.on_line += 1 } else { outcome.tallies[1].starved += 1 }
   expect panic_in(() => {
-    var results = Results.empty(line, 20)
-    results.add_shift(outcome)
+    var results = Stretch.empty(line, 20)
+    results.add_run(outcome)
   }).contains("don't add up")
 }
