@@ -6,11 +6,13 @@ import ./shift { Elapsed, Outcome, Tally }
 // as each run is checked.
 pub type Stretch {
   pub readonly seconds: Elapsed,
+  pub readonly carried_in: Int = 0,  // The parts that were on the line as it began.
   pub readonly total: Outcome,
   pub readonly finished_by_run: List<Int>,
 }
   // No part appears or vanishes.
-  claim @total.started == @total.finished + @total.tallies.sum(t => t.scrapped) + @total.on_line
+  claim @carried_in + @total.started
+    == @total.finished + @total.tallies.sum(t => t.scrapped) + @total.on_line
   claim @total.finished == @finished_by_run.sum()
 
   // Each machine's seconds add up to the stretch, in each run.
@@ -33,6 +35,65 @@ pub fn Stretch.join(edit self, more: Stretch) {
   require more.seconds == @seconds
   claim @finished_by_run == old @finished_by_run + more.finished_by_run
 
+  @carried_in += more.carried_in
   @total.add(more.total)
   @finished_by_run.extend(more.finished_by_run)
+}
+
+// It's what happened from one reading of some runs until a later one.
+pub spec fn Stretch.is_between(self, earlier: Stretch, later: Stretch) -> Bool {
+  @seconds == later.seconds - earlier.seconds
+    and @carried_in == earlier.total.on_line
+    and @total.on_line == later.total.on_line
+    and @total.started == later.total.started - earlier.total.started
+    and @total.finished == later.total.finished - earlier.total.finished
+    and @finished_by_run.size == later.finished_by_run.size == earlier.finished_by_run.size
+    and every run, parts in @finished_by_run {
+      parts == later.finished_by_run[run] - earlier.finished_by_run[run]
+    }
+}
+
+fn Stretch.since(self, earlier: Stretch) -> Stretch {
+  require earlier.seconds <= @seconds, earlier.carried_in == @carried_in
+  require earlier.finished_by_run.size == @finished_by_run.size
+  claim result.is_between(earlier, self)
+
+  Stretch {
+    seconds: @seconds - earlier.seconds,
+    carried_in: earlier.total.on_line,
+    total: @total.since(earlier.total),
+    finished_by_run: List.filled_by(@finished_by_run.size, run => {
+      @finished_by_run[run] - earlier.finished_by_run[run]
+    }),
+  }
+}
+
+// What came of one layout.
+pub type Results {
+  pub readonly warm_up: Stretch,
+  pub readonly shifts: List<Stretch>,  // Each counted shift of a run.
+  pub readonly counted: Stretch,       // All of those together.
+}
+  // Each shift takes over exactly what the last one left.
+  claim @shifts.size > 0 and @shifts[0].carried_in == @warm_up.total.on_line
+  claim every at in 1..@shifts.size { @shifts[at].carried_in == @shifts[at - 1].total.on_line }
+
+  // The counted shifts add up to their total.
+  claim @counted.carried_in == @shifts[0].carried_in
+  claim @counted.total.started == @shifts.sum(shift => shift.total.started)
+  claim @counted.total.finished == @shifts.sum(shift => shift.total.finished)
+  claim @counted.total.on_line == @shifts[@shifts.size - 1].total.on_line
+
+// The readings are taken as counting begins, and then as each shift ends. Each is of the whole time
+// since the runs were empty.
+pub fn Results.new(readings: [Stretch]) -> Results {
+  require readings.size >= 2
+  claim result.warm_up == readings[0]
+  claim result.counted.is_between(readings[0], readings[readings.size - 1])
+  claim result.shifts.size == readings.size - 1
+  claim every at, shift in result.shifts { shift.is_between(readings[at], readings[at + 1]) }
+
+  last = readings.size - 1
+  shifts = List.filled_by(last, at => readings[at + 1].since(readings[at]))
+  Results { warm_up: readings[0], shifts, counted: readings[last].since(readings[0]) }
 }

@@ -66,3 +66,30 @@ pub fn Outcome.add(edit self, other: Outcome) {
     tally.scrapped += more.scrapped
   }
 }
+
+// What has come of a run since an earlier reading. The parts on the line are those that are there
+// now.
+pub fn Outcome.since(self, earlier: Outcome) -> Outcome {
+  require @tallies.size == earlier.tallies.size
+  claim result.started == @started - earlier.started
+  claim result.finished == @finished - earlier.finished
+  claim result.on_line == @on_line
+  claim result.tallies.size == @tallies.size
+  claim every at, tally in @tallies { tally.is_sum(earlier.tallies[at], result.tallies[at]) }
+  claim result.tallies.sum(t => t.scrapped)
+    == @tallies.sum(t => t.scrapped) - earlier.tallies.sum(t => t.scrapped)
+
+  var since = copy self
+  since.started -= earlier.started
+  since.finished -= earlier.finished
+  for at, before in earlier.tallies {
+    edit tally = since.tallies[at]
+    tally.working -= before.working
+    tally.starved -= before.starved
+    tally.blocked -= before.blocked
+    tally.broken -= before.broken
+    tally.scrapped -= before.scrapped
+  }
+
+  since
+}
