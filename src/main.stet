@@ -48,7 +48,7 @@ fn main() -> u8 {
 
   trial = Trial {
     shift_seconds: options.shift_length.seconds(),
-    shifts: options.shifts,
+    runs: options.shifts,
     seed: options.seed,
     engine: if options.plain { :plain_runs } else { :simd_lanes },
   }

@@ -3,7 +3,7 @@ import ./estimate { Estimate }
 import ./line { Line, Machine }
 import ./model
 import ./search { Search, total_with_space }
-import ./results { Stretch }
+import ./results { Results }
 import ./trial { Trial }
 
 // One more space.
@@ -15,11 +15,11 @@ pub data Step {
 pub type Ending = all_added | floor_is_full | no_space_helps
 
 pub data Plan {
-  today: Stretch,
+  today: Results,
   steps: List<Step>,
   ending: Ending,
   new_line: Line,
-  new_results: Stretch,
+  new_results: Results,
 }
 
 // Lists the machines that have room for another space before the next one.
@@ -167,26 +167,31 @@ pub fn plan(line: Line, wanted: Size, trial: Trial) -> Plan {
   // The outputs that it reports are those of the line today, and of the new one.
   claim identical(result.new_line[..], after_steps(line, result.steps))
   claim if counts_right {
-    result.today.finished_by_run == trial.outputs(line)
-      and result.new_results.finished_by_run == trial.outputs(result.new_line)
+    result.today.counted.finished_by_run == trial.outputs(line)
+      and result.new_results.counted.finished_by_run == trial.outputs(result.new_line)
   }
 
-  claim result.today.seconds == trial.shift_seconds
-  claim result.new_results.seconds == trial.shift_seconds
+  // Each has every counted shift, at its full length.
+  claim result.today.shifts.size == result.new_results.shifts.size == trial.in_a_row
+  claim every shift in result.today.shifts { shift.seconds == trial.shift_seconds }
+  claim every shift in result.new_results.shifts { shift.seconds == trial.shift_seconds }
 
   // Taking the advice never does harm: each space that I pay for gains at least a part.
   claim if counts_right {
-    result.new_results.total.finished >= result.today.total.finished + result.steps.size
+    result.new_results.counted.total.finished
+      >= result.today.counted.total.finished + result.steps.size
   }
 
   workload = trial.prepare(line)
   today = workload.results(line)
   var new_line: Line = line
-  var search = Search.new(workload, line, today.finished_by_run)
+  var search = Search.new(workload, line, today.counted.finished_by_run)
   var steps = List<Step>(), ending = Ending.all_added
   while steps.size < wanted {
     // Each step so far has gained at least a part.
-    invariant if counts_right { search.outputs.sum() >= today.total.finished + steps.size }
+    invariant if counts_right {
+      search.outputs.sum() >= today.counted.total.finished + steps.size
+    }
 
     // The line and the search have both taken those steps.
     invariant identical(new_line[..], after_steps(line, steps))
@@ -213,7 +218,9 @@ pub fn plan(line: Line, wanted: Size, trial: Trial) -> Plan {
   }
 
   new_results = if steps.is_empty() { copy today } else { workload.results(new_line) }
-  if new_results.finished_by_run != search.outputs { panic("two runs of the same layout disagree") }
+  if new_results.counted.finished_by_run != search.outputs {
+    panic("two runs of the same layout disagree")
+  }
 
   Plan { today, steps, ending, new_line, new_results }
 }

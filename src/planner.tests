@@ -5,7 +5,7 @@ import ./samples { any_line, any_line_from, steady }
 import ./shift { Shift }
 
 fn plain_output(line: Line, trial: Trial) -> List<Int> {
-  List.filled_by(trial.shifts, number => {
+  List.filled_by(trial.runs, number => {
     plain.run_shift(line, Shift { seconds: trial.shift_seconds, seed: trial.seed, number }).finished
   })
 }
@@ -13,9 +13,9 @@ fn plain_output(line: Line, trial: Trial) -> List<Int> {
 // Replays the plan, and tries every other place for each space with plain runs.
 test "each space goes where it helps most, until none helps" (seed: Int, count: u8) {
   line = any_line()
-  trial = Trial { shift_seconds: 80, shifts: sim.one_of([3, 3, 30]), seed }
+  trial = Trial { shift_seconds: 80, runs: sim.one_of([3, 3, 30]), seed }
   found = plan(line, Int(count) % 5, trial)
-  expect found.today.finished_by_run == plain_output(line, trial)
+  expect found.today.counted.finished_by_run == plain_output(line, trial)
 
   var layout = copy line
   for step_number in 0..=found.steps.size {
@@ -36,19 +36,18 @@ test "each space goes where it helps most, until none helps" (seed: Int, count: 
     expect gains.find(gains[step.after]) == step.after
     layout[step.after].spaces += 1
     after = plain_output(layout, trial)
-    expect step.gain
-      == Estimate.of_counts(List.filled_by(trial.shifts, at => after[at] - before[at]))
+    expect step.gain == Estimate.of_counts(List.filled_by(trial.runs, at => after[at] - before[at]))
   }
 
   expect found.new_line == layout
-  expect found.new_results.finished_by_run == plain_output(layout, trial)
+  expect found.new_results.counted.finished_by_run == plain_output(layout, trial)
   if found.ending is not :all_added {
     expect (found.ending is :floor_is_full)
       == layout.all(machine => machine.spaces == machine.floor_space)
   }
 }
 
-const ten_minutes = Trial { shift_seconds: 600, shifts: 32, seed: 1 }
+const ten_minutes = Trial { shift_seconds: 600, runs: 32, seed: 1 }
 
 fn unreliable(floor_space: Int) -> Machine {
   reliability = Reliability { failures_per_hour: 60.0, mean_repair_seconds: 20.0 }
@@ -79,6 +78,6 @@ test "storage is no help to a line that never breaks down" {
 test "ruling gaps out doesn't change the plan" (seed: Int) {
   var line = any_line_from(sim.one_of([2, 1, 8]))
   for edit machine in line { machine.floor_space += Sim.below(4) }
-  trial = Trial { shift_seconds: 120, shifts: 4, seed }
+  trial = Trial { shift_seconds: 120, runs: 4, seed }
   expect plan(line, 4, trial) == plan(line, 4, Trial { ..trial, engine: :plain_runs })
 }

@@ -4,7 +4,7 @@ import ./estimate { Estimate }
 import ./line { Line }
 import ./planner { Ending, Plan, Step }
 import ./shift { Tally }
-import ./results { Stretch }
+import ./results { Results }
 import ./trial { ShiftCount, Trial }
 
 fn show(estimate: Estimate) -> Text {
@@ -53,13 +53,13 @@ fn machine_table(line: Line, tallies: [Tally], shifts: ShiftCount) -> Text {
 }
 
 fn heading(trial: Trial) -> Text {
-  shifts = trial.shifts.with_noun("shift", "shifts")
+  shifts = trial.shifts().with_noun("shift", "shifts")
   "Simulated {shifts} of {trial.shift_seconds.with_commas()}s, with seed {trial.seed}.\n"
 }
 
-fn line_section(title: Str, line: Line, results: Stretch, shifts: ShiftCount) -> Text {
-  total = results.total
-  "{title}: {show(Estimate.of_counts(results.finished_by_run))} parts a shift\n\n"
+fn line_section(title: Str, line: Line, results: Results, shifts: ShiftCount) -> Text {
+  total = results.counted.total
+  "{title}: {show(Estimate.of_counts(results.counted.finished_by_run))} parts a shift\n\n"
     + machine_table(line, total.tallies, shifts)
     + "\nParts in all shifts: {total.started.with_commas()} started"
     + " = {total.finished.with_commas()} finished + {total.scrapped().with_commas()} scrapped"
@@ -83,19 +83,20 @@ table ending_note(ending: Ending) -> Str {
 }
 
 fn total_gain(plan: Plan) -> Text {
-  before = plan.today.total.finished
+  before = plan.today.counted.total.finished
   share = if before == 0 {
     ""
   } else {
-    " (+{percent(plan.new_results.total.finished - before, before)})"
+    " (+{percent(plan.new_results.counted.total.finished - before, before)})"
   }
 
-  gain = Estimate.of_gain(plan.today.finished_by_run, plan.new_results.finished_by_run)
+  gain =
+    Estimate.of_gain(plan.today.counted.finished_by_run, plan.new_results.counted.finished_by_run)
   "Gain: {show(gain)} parts a shift{share}\n"
 }
 
 pub fn describe(line: Line, plan: Plan, trial: Trial) -> Text {
-  today = heading(trial) + "\n" + line_section("Today", line, plan.today, trial.shifts)
+  today = heading(trial) + "\n" + line_section("Today", line, plan.today, trial.shifts())
   if plan.steps.is_empty() { return today + ending_note(plan.ending) }
 
   title = "With {plan.steps.size.with_noun("more space", "more spaces")}"
@@ -104,7 +105,7 @@ pub fn describe(line: Line, plan: Plan, trial: Trial) -> Text {
     + step_table(line, plan.steps)
     + ending_note(plan.ending)
     + "\n"
-    + line_section(title, plan.new_line, plan.new_results, trial.shifts)
+    + line_section(title, plan.new_line, plan.new_results, trial.shifts())
     + "\n"
     + total_gain(plan)
 }

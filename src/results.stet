@@ -25,6 +25,11 @@ pub fn Stretch.empty(line: Line, seconds: Elapsed) -> Stretch {
   Stretch { seconds, total, finished_by_run: [] }
 }
 
+// Some runs that have yet to begin.
+pub fn Stretch.at_start(line: Line, runs: Size) -> Stretch {
+  Stretch { ..Stretch.empty(line, 0), finished_by_run: List.filled(runs, 0) }
+}
+
 pub fn Stretch.add_run(edit self, outcome: Outcome) {
   if not outcome.adds_up(@seconds) { panic("a shift's parts or seconds don't add up") }
   @total.add(outcome)

@@ -3,7 +3,7 @@ import ./samples { any_line_from }
 import ./trial { Trial }
 
 fn outputs_of(workload: Workload, line: Line) -> List<Int> {
-  workload.results(line).finished_by_run
+  workload.results(line).counted.finished_by_run
 }
 
 fn roomier(take line: Line, gaps: [Size]) -> Line {
@@ -14,7 +14,7 @@ fn roomier(take line: Line, gaps: [Size]) -> Line {
 test "whatever the guesses, no gap is ruled out that could be best" (seed: Int) {
   var line = any_line_from(sim.one_of([2, 1, 8]))
   for edit machine in line { machine.floor_space += 3 }
-  workload = Trial { shift_seconds: 150, shifts: 4, seed }.prepare(line)
+  workload = Trial { shift_seconds: 150, runs: 4, seed }.prepare(line)
   gaps = List.filled_by(line.size - 1, gap => Size(gap))
   var search = Search.new(workload, line, outputs_of(workload, line))
   for _ in 0..3 {
@@ -35,7 +35,7 @@ test "whatever the guesses, no gap is ruled out that could be best" (seed: Int) 
 
 test "gaps with small gains share a run" {
   line = List.filled(6, samples.steady(1))
-  workload = Trial { shift_seconds: 1, shifts: 1, seed: 1 }.prepare(line)
+  workload = Trial { shift_seconds: 1, runs: 1, seed: 1 }.prepare(line)
   var search = Search.new(workload, line, [0])
   expect search.group([0, 1, 2]) == [[0], [1], [2]]
 
@@ -45,7 +45,7 @@ test "gaps with small gains share a run" {
 
 test "plain runs try every gap by itself" {
   line = List.filled(4, samples.steady(1))
-  workload = Trial { shift_seconds: 1, shifts: 1, seed: 1, engine: :plain_runs }.prepare(line)
+  workload = Trial { shift_seconds: 1, runs: 1, seed: 1, engine: :plain_runs }.prepare(line)
   var search = Search.new(workload, line, [0])
   search.guessed_gains = [0.0, 0.0, 10.0, 0.0]
   expect search.group([0, 1, 2]) == [[0], [1], [2]]

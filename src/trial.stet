@@ -1,74 +1,103 @@
-// Runs a line through many shifts, on all cores.
+// Runs a line through many runs of shifts, on all cores.
 import parallel
 import random
 import ./bit_lanes
 import ./line { Line, Machine }
 import ./model
 import ./plain
-import ./results { Stretch }
+import ./results { Results, Stretch }
 import ./rows
 import ./script { Script, expected_codes }
-import ./shift { Shift, ShiftSeconds, most_shifts }
+import ./shift { Elapsed, Shift, ShiftNumber, ShiftSeconds, longest_shift, most_shifts }
 import ./station { Batch }
 import ./timetable
 
 pub type ShiftCount = Int where 1 <= it <= most_shifts
+pub type ShiftsInARow = Int where 1 <= it <= 1000
 
 // Both give the same results.
 pub type Engine = simd_lanes | plain_runs
 
+// Each run starts with an empty line, and then works its shifts.
 pub data Trial {
   shift_seconds: ShiftSeconds,
-  shifts: ShiftCount,
+  runs: ShiftCount,
   seed: Int,
   engine: Engine = :simd_lanes,
+  in_a_row: ShiftsInARow = 1,
+} where runs * in_a_row <= most_shifts and in_a_row * shift_seconds <= longest_shift
+
+pub fn Trial.shifts(self) -> ShiftCount { @runs * @in_a_row }
+pub fn Trial.run_seconds(self) -> ShiftSeconds { @in_a_row * @shift_seconds }
+
+// A run, as one long shift.
+fn Trial.whole_run(self, number: ShiftNumber) -> Shift {
+  Shift { seconds: @run_seconds(), seed: @seed, number }
 }
 
-// How many parts each shift finishes, by the model that plain runs are proved to follow.
-pub spec fn Trial.outputs(self, line: [Machine]) -> [Int] {
-  claim result.size == @shifts
-
-  range_list(0, @shifts).map(number => {
-    model.output(line, Shift { seconds: @shift_seconds, seed: @seed, number }, @shift_seconds)
-  })
+// When each shift of a run ends.
+fn Trial.shift_ends(self) -> List<Elapsed> {
+  List.filled_by(@in_a_row, at => (at + 1) * @shift_seconds)
 }
 
-pub proof fn room_never_lowers_total(trial: Trial, tight: [Machine], roomy: [Machine]) {
+// How many parts each run finishes in its first `seconds`, by the model that plain runs are proved
+// to follow.
+pub spec fn Trial.finished_by(self, line: [Machine], seconds: Int) -> [Int] {
+  claim result.size == @runs
+
+  range_list(0, @runs).map(number => model.output(line, @whole_run(number), seconds))
+}
+
+pub spec fn Trial.outputs(self, line: [Machine]) -> [Int] { @finished_by(line, @run_seconds()) }
+
+pub proof fn room_never_lowers_total(
+  trial: Trial,
+  tight: [Machine],
+  roomy: [Machine],
+  seconds: Int,
+) {
   require model.is_as_roomy(roomy, tight)
-  claim trial.outputs(tight).sum() <= trial.outputs(roomy).sum()
+  claim trial.finished_by(tight, seconds).sum() <= trial.finished_by(roomy, seconds).sum()
 
-  prove every number in 0..trial.shifts {
-    trial.outputs(tight)[number] <= trial.outputs(roomy)[number]
+  prove every number in 0..trial.runs {
+    trial.finished_by(tight, seconds)[number] <= trial.finished_by(roomy, seconds)[number]
   } by {
-    model.room_never_lowers_output(
-      tight,
-      roomy,
-      Shift { seconds: trial.shift_seconds, seed: trial.seed, number },
-      trial.shift_seconds,
-    )
+    model.room_never_lowers_output(tight, roomy, trial.whole_run(number), seconds)
   }
 }
 
-// A trial's shifts, ready to be run on any layout of one line's machines.
+// A trial's runs, ready to be tried on any layout of one line's machines.
 pub type Workload { pub readonly trial: Trial, batches: List<Batch> }
-  // The batches have each of the trial's shifts once, in order.
-  claim @batches.size == @trial.shifts.ceil_div(rows.lanes)
+  // The batches have each of the trial's runs once, in order.
+  claim @batches.size == @trial.runs.ceil_div(rows.lanes)
   claim every at, batch in @batches {
-    batch.first.seconds == @trial.shift_seconds
+    batch.first.seconds == @trial.run_seconds()
       and batch.first.seed == @trial.seed
       and batch.first.number == at * rows.lanes
-      and batch.count == min(rows.lanes, @trial.shifts - at * rows.lanes)
+      and batch.count == min(rows.lanes, @trial.runs - at * rows.lanes)
   }
 
-spec fn Workload.is_right(self, counts: [Int], line: [Machine], at: Int) -> Bool {
-  0 <= at < @batches.size
-    and counts.size == @batches[at].count
-    and every lane, count in counts { count == @trial.outputs(line)[at * rows.lanes + lane] }
+// These are the parts that each of a batch's runs finishes in its first `seconds`.
+spec fn Workload.is_right(self, counts: [Int], line: [Machine], at: Int, seconds: Int) -> Bool {
+  0 <= at < @batches.size and counts.size == @batches[at].count and every lane, count in counts {
+    count == @trial.finished_by(line, seconds)[at * rows.lanes + lane]
+  }
 }
 
-spec fn Workload.are_first(self, counts: [Int], line: [Machine], batches: Int) -> Bool {
-  counts.size == min(batches * rows.lanes, @trial.shifts)
-    and every number, count in counts { count == @trial.outputs(line)[number] }
+spec fn Workload.are_right(self, readings: [Stretch], line: [Machine], at: Int) -> Bool {
+  every reading in readings {
+    @is_right(reading.finished_by_run, line, at, reading.seconds)
+  }
+}
+
+// The readings are right for the runs of the first few batches.
+spec fn Workload.are_first(self, readings: [Stretch], line: [Machine], batches: Int) -> Bool {
+  every reading in readings {
+    reading.finished_by_run.size == min(batches * rows.lanes, @trial.runs)
+      and every number, count in reading.finished_by_run {
+        count == @trial.finished_by(line, reading.seconds)[number]
+      }
+  }
 }
 
 // Either the lanes aren't used, or they count the parts that plain runs would, on this line and on
@@ -78,28 +107,26 @@ pub spec fn Workload.counts_right(self, line: [Machine]) -> Bool {
     if model.is_as_roomy(layout, line) {
       every at, batch in @batches {
         (if bit_lanes.outputs(layout, batch, 0) returns counts {
-          @is_right(counts.whole, layout, at)
+          @is_right(counts.whole, layout, at, @trial.run_seconds())
         })
-          and if @lane_results(layout, batch) returns stretch {
-            @is_right(stretch.finished_by_run, layout, at)
-          }
+          and if @lane_readings(layout, batch) returns readings { @are_right(readings, layout, at) }
       }
     }
   }
 }
 
-// Scripts take at most about 64 MB. Batches that don't fit draw their stops again in every run.
+// Scripts take at most about 64 MB. Batches that don't fit draw their stops again for every layout.
 const most_codes = 16_000_000.0
 
 pub fn Trial.prepare(self, line: Line) -> Workload {
   claim result.trial == self
 
-  start = Shift { seconds: @shift_seconds, seed: @seed, number: 0 }
-  codes_per_shift = line.sum(machine => expected_codes(machine, start))
-  batches = parallel.filled_by(@shifts.ceil_div(rows.lanes), batch => {
+  start = @whole_run(0)
+  codes_per_run = line.sum(machine => expected_codes(machine, start))
+  batches = parallel.filled_by(@runs.ceil_div(rows.lanes), batch => {
     first = Shift { ..start, number: batch * rows.lanes }
-    count = min(rows.lanes, @shifts - first.number)
-    fits = codes_per_shift * F64(first.number + count) <= most_codes
+    count = min(rows.lanes, @runs - first.number)
+    fits = codes_per_run * F64(first.number + count) <= most_codes
     scripted = if fits and @engine is :simd_lanes { line.size } else { 0 }
     scripts = parallel.filled_by(scripted, at => Script.new(line[at], at, first, count))
     Batch { first, count, scripts }
@@ -108,19 +135,19 @@ pub fn Trial.prepare(self, line: Line) -> Workload {
   Workload { trial: self, batches }
 }
 
-// Works out one of a layout's shifts again, if it's in this batch. The lanes' own audit covers
-// their parts, and this their timing. Each layout draws its shift, so that no lane's faults stay
+// Works out one of a layout's runs again, if it's in this batch. The lanes' own audit covers
+// their parts, and this their timing. Each layout draws its run, so that no lane's faults stay
 // hidden.
 fn Trial.passes_spot_check(self, line: Line, batch: Batch, outputs: [Int]) -> Bool {
   var layout = 0
   for at, machine in line { layout += (at + 1) * machine.spaces }
   var rng = random.new(layout)
-  lane = rng.below(@shifts) - batch.first.number
+  lane = rng.below(@runs) - batch.first.number
   lane < 0 or lane >= batch.count or outputs[lane] == timetable.output(line, batch.shift(lane))
 }
 
 fn Workload.batch_outputs(self, line: Line, at: Size) -> List<Int> {
-  claim if @counts_right(line) { @is_right(result, line, at) }
+  claim if @counts_right(line) { @is_right(result, line, at, @trial.run_seconds()) }
 
   batch = @batches[at]
   match @trial.engine {
@@ -143,7 +170,7 @@ fn with_spaces(take line: Line, gaps: [Size]) -> Line {
 }
 
 // Each layout is the line with one more space after each of the listed machines. For each one, this
-// returns how many parts each shift finishes.
+// returns how many parts each run finishes.
 pub fn Workload.outputs_with_spaces(self, line: Line, layouts: [List<Size>]) -> List<List<Int>> {
   claim result.size == layouts.size
   claim if @counts_right(line) {
@@ -156,56 +183,57 @@ pub fn Workload.outputs_with_spaces(self, line: Line, layouts: [List<Size>]) -> 
     @batch_outputs(with_spaces(line, layouts[job / batches]), job % batches)
   })
 
-  List.filled_by(layouts.size, at => List.filled_by(@trial.shifts, number => {
+  List.filled_by(layouts.size, at => List.filled_by(@trial.runs, number => {
     by_batch[at * batches + number / rows.lanes][number % rows.lanes]
   }))
 }
 
-fn Workload.lane_results(self, line: Line, batch: Batch) -> Stretch {
-  var stretch = Stretch.empty(line, @trial.shift_seconds)
-  bit_lanes.each_reading(
-    line,
-    batch,
-    [@trial.shift_seconds],
-    (_, outcome) => stretch.add_run(outcome),
-  )
-  stretch
+fn Workload.lane_readings(self, line: Line, batch: Batch) -> List<Stretch> {
+  times = @trial.shift_ends()
+  var readings = times.map(time => Stretch.empty(line, time))
+  bit_lanes.each_reading(line, batch, times, (at, outcome) => readings[at].add_run(outcome))
+  readings
 }
 
-fn Workload.batch_results(self, line: Line, at: Size) -> Stretch {
-  claim if @counts_right(line) { @is_right(result.finished_by_run, line, at) }
+fn Workload.batch_readings(self, line: Line, at: Size) -> List<Stretch> {
+  claim if @counts_right(line) { @are_right(result, line, at) }
 
   batch = @batches[at]
-  if @trial.engine is :simd_lanes { return @lane_results(line, batch) }
+  if @trial.engine is :simd_lanes { return @lane_readings(line, batch) }
 
-  var stretch = Stretch.empty(line, @trial.shift_seconds)
-  outcomes = parallel.filled_by(batch.count, lane => plain.run_shift(line, batch.shift(lane)))
-  for outcome in outcomes { stretch.add_run(outcome) }
-  stretch
+  times = @trial.shift_ends()
+  by_run = parallel.filled_by(batch.count, lane => plain.readings(line, batch.shift(lane), times))
+  List.filled_by(times.size, index => {
+    var reading = Stretch.empty(line, times[index])
+    for outcomes in by_run { reading.add_run(outcomes[index]) }
+    reading
+  })
 }
 
 // How many batches are run at a time, for the cores to share.
 const batches_at_once = 64
 
 // Accounts for every part and every second, which takes several times as long as `outputs`.
-pub fn Workload.results(self, line: Line) -> Stretch {
-  claim result.seconds == @trial.shift_seconds
-  claim if @counts_right(line) { result.finished_by_run == @trial.outputs(line) }
+pub fn Workload.results(self, line: Line) -> Results {
+  claim result.shifts.size == @trial.in_a_row
+  claim every shift in result.shifts { shift.seconds == @trial.shift_seconds }
+  claim if @counts_right(line) { result.counted.finished_by_run == @trial.outputs(line) }
 
-  var stretch = Stretch.empty(line, @trial.shift_seconds)
+  var readings = @trial.shift_ends().map(time => Stretch.empty(line, time))
   var done = 0
   while done < @batches.size {
-    invariant if @counts_right(line) { @are_first(stretch.finished_by_run, line, done) }
+    invariant if @counts_right(line) { @are_first(readings, line, done) }
 
     count = min(batches_at_once, @batches.size - done)
-    for at, more in parallel.filled_by(count, at => @batch_results(line, done + at)) {
-      invariant if @counts_right(line) { @are_first(stretch.finished_by_run, line, done + at) }
+    for at, more in parallel.filled_by(count, at => @batch_readings(line, done + at)) {
+      invariant if @counts_right(line) { @are_first(readings, line, done + at) }
 
-      stretch.join(more)
+      for index, edit reading in readings { reading.join(more[index]) }
     }
 
     done += count
   }
 
-  stretch
+  readings.insert(0, Stretch.at_start(line, @trial.runs))
+  Results.new(readings)
 }

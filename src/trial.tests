@@ -5,16 +5,13 @@ import ./line { Machine, Reliability }
 import ./shift { Outcome, Tally }
 import ./samples { any_line, fragile, shift_of, steady }
 
-fn Trial.run(self, line: Line) -> Stretch { @prepare(line).results(line) }
+fn Trial.run(self, line: Line) -> Stretch { @prepare(line).results(line).counted }
 
 test "the results are those of each shift, in order" (seed: Int, count: u8, engine: Engine) {
   line = any_line()
-  trial = Trial { shift_seconds: 20, shifts: 1 + Int(count) % 70, seed, engine }
-  outcomes = List.filled_by(trial.shifts, number => plain.run_shift(line, Shift {
-    seconds: 20,
-    seed,
-    number,
-  }))
+  trial = Trial { shift_seconds: 20, runs: 1 + Int(count) % 70, seed, engine }
+  outcomes =
+    List.filled_by(trial.runs, number => plain.run_shift(line, Shift { seconds: 20, seed, number }))
 
   tallies = List.filled_by(line.size, at => Tally {
     working: outcomes.sum(o => o.tallies[at].working),
@@ -34,6 +31,31 @@ test "the results are those of each shift, in order" (seed: Int, count: u8, engi
   }
 }
 
+// Each shift is checked against single shifts that last until its start and until its end.
+test "a change of shift changes nothing" (seed: Int, engine: Engine) {
+  line = any_line()
+  shift_seconds = 1 + Sim.below(20)
+  trial = Trial { shift_seconds, runs: 3, seed, engine, in_a_row: 1 + Sim.below(4) }
+  found = trial.prepare(line).results(line)
+  expect found.shifts.size == trial.in_a_row
+
+  var before = Stretch.at_start(line, trial.runs)
+  for at, shift in found.shifts {
+    after = Trial { shift_seconds: (at + 1) * shift_seconds, runs: 3, seed }.run(line)
+    expect shift.seconds == shift_seconds and shift.carried_in == before.total.on_line
+    expect shift.total.on_line == after.total.on_line
+    expect shift.finished_by_run
+      == List.filled_by(3, run => after.finished_by_run[run] - before.finished_by_run[run])
+
+    var sum = copy before.total
+    sum.add(shift.total)
+    expect sum.started == after.total.started and sum.tallies == after.total.tallies
+    before = after
+  }
+
+  expect trial.prepare(line).outputs_with_spaces(line, [[]]) == [found.counted.finished_by_run]
+}
+
 test "a lost part or second is noticed" {
   right = plain.run_shift([steady(3), steady(4)], shift_of(20))
   expect right.adds_up(20)
@@ -44,14 +66,14 @@ test "a lost part or second is noticed" {
 // It works for 30 seconds between repairs of 10, so it's broken a quarter of the time.
 test "a lone machine's downtime is what theory says" {
   reliability = Reliability { failures_per_hour: 120.0, mean_repair_seconds: 10.0 }
-  trial = Trial { shift_seconds: 4000, shifts: 32, seed: 1 }
+  trial = Trial { shift_seconds: 4000, runs: 32, seed: 1 }
   results = trial.run([Machine { name: "saw", cycle_seconds: 5, reliability }])
   expect (results.total.tallies[0].broken - 32_000).abs() < 2300  // Four standard errors.
 }
 
 test "the most shifts that are allowed" {
   set_time_limit(120s)
-  trial = Trial { shift_seconds: 3, shifts: most_shifts, seed: 1 }
+  trial = Trial { shift_seconds: 3, runs: most_shifts, seed: 1 }
   line: Line = [steady(1)]
   batches = trial.prepare(line).batches
   expect batches.sum(batch => Int(batch.count)) == most_shifts
@@ -61,14 +83,14 @@ test "the most shifts that are allowed" {
 
 test "shifts in several batches" {
   line: Line = [fragile(2, scrap_percent: 30.0), steady(3)]
-  trial = Trial { shift_seconds: 20, shifts: 1030, seed: 1 }
+  trial = Trial { shift_seconds: 20, runs: 1030, seed: 1, in_a_row: each(1, 2) }
   results = trial.run(line)
   expect results == Trial { ..trial, engine: :plain_runs }.run(line)
   expect trial.prepare(line).outputs_with_spaces(line, [[]]) == [results.finished_by_run]
 }
 
 test "the spot check reaches every lane of every batch" {
-  trial = Trial { shift_seconds: 10, shifts: 4, seed: 1 }
+  trial = Trial { shift_seconds: 10, runs: 4, seed: 1 }
   batch = Batch { first: Shift { ..shift_of(10), number: each(0, 2) }, count: 2, scripts: [] }
   layouts: List<Line> = List.filled_by(40, spaces => [steady(2, spaces), steady(2)])
   var outputs = [4, 4]
@@ -87,7 +109,7 @@ fn panic_in(work: concurrent fn()) -> Text {
 // times are wrong.
 test "lanes that run to the wrong times stop the program" {
   var line: Line = [fragile(each(2, 8), scrap_percent: 0.0)]
-  workload = Trial { shift_seconds: 96, shifts: 3, seed: 1 }.prepare(line)
+  workload = Trial { shift_seconds: 96, runs: 3, seed: 1 }.prepare(line)
   line[0].reliability.mean_repair_seconds = 9.0
   expect panic_in(() => _ = workload.outputs_with_spaces(line, [[]])).contains("output is wrong")
   expect panic_in(() => _ = workload.results(line)).contains("don't match its parts")

@@ -19,7 +19,12 @@ proof fn run_bounds_gap(run: Run, trial: Trial, line: [Machine], gap: Size) {
   claim if run.gaps.size == 1 { run.total == total_with_space(trial, line, gap) }
 
   model.group_is_as_roomy(line, run.gaps, gap)
-  room_never_lowers_total(trial, with_space(line, gap), with_spaces(line, run.gaps))
+  room_never_lowers_total(
+    trial,
+    with_space(line, gap),
+    with_spaces(line, run.gaps),
+    trial.run_seconds(),
+  )
 }
 
 proof fn latest_totals_are_safe(
