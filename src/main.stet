@@ -7,7 +7,7 @@ import ./line_file
 import ./planner
 import ./report
 import ./shift { longest_shift }
-import ./trial { ShiftCount, Trial }
+import ./trial { ShiftCount, ShiftsInARow, Trial }
 
 type ShiftLength = Duration where is_shift_length(it), "must be whole seconds, from 1s to 8760h"
 
@@ -15,15 +15,20 @@ fn is_shift_length(length: Duration) -> Bool {
   1 <= length.seconds() <= longest_shift and length == Duration.from_seconds(length.seconds())
 }
 
+const default_runs = 1000
+
 // Simulates breakdowns on a production line, and finds where extra storage adds the most output.
 data Options {
   file: cli.FileOrDash,  // a CSV file with a row for each machine, or - for standard input
   add: Size = 5,  // the most storage spaces to add
   shift_length: ShiftLength = 8h,  // how long a shift lasts, such as 8h or 450m
-  shifts: ShiftCount = 1000,  // how many shifts to simulate
+  shifts: ShiftCount?,  // how many shifts to count in all (enough for 1000 runs by default)
+  in_a_row: ShiftsInARow = 1,  // the counted shifts in a run, which keeps its parts between them
   seed: Int = 1,  // chooses the random breakdowns
   plain: Bool,  // run each gap and each shift by itself: much slower, with the same report
 }
+  where (shifts else in_a_row) % in_a_row == 0, "--shifts must be a multiple of --in-a-row",
+    in_a_row * shift_length.seconds() <= longest_shift, "a run can't last longer than 8760h"
 
 Options is cli.Cli { file as "FILE" }
 
@@ -48,9 +53,10 @@ fn main() -> u8 {
 
   trial = Trial {
     shift_seconds: options.shift_length.seconds(),
-    runs: options.shifts,
+    runs: if options.shifts is some(shifts) { shifts / options.in_a_row } else { default_runs },
     seed: options.seed,
     engine: if options.plain { :plain_runs } else { :simd_lanes },
+    in_a_row: options.in_a_row,
   }
 
   text = report.describe(line, planner.plan(line, options.add, trial), trial)

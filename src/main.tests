@@ -101,6 +101,8 @@ test "an option that's out of range exits with 2" with scenarios {
     ("--add", "-1"),
     ("--shifts", "0"),
     ("--shifts", "1000001"),
+    ("--in-a-row", "0"),
+    ("--in-a-row", "1001"),
   )
   with_tool(() => {
     refused = run_command("steady.csv {option} {value}")
@@ -126,5 +128,101 @@ test "a reader that goes away ends the tool with 141" with scenarios {
     process = start_command("steady.csv {quick}")
     process.close_output()
     expect process.wait_for_exit(1m) == 141
+  })
+}
+
+// These lines are run for several shifts in a row.
+const scrap_header = header.replace("\n", ",scrap_percent\n")
+const saw_line = scrap_header + "Saw,3,0,0,1,2,100\nPack,5,0,0,0,0,100\n"
+const weld_line = scrap_header + "Saw,8,12,0.5,0,3,100\nWeld,9,10,1,1,2,50\nPack,8,15,0.5,0,0,0\n"
+
+fn expect_report(line: Str, options: Str, expected: Str) {
+  engine = each("", "--plain")
+  with_tool(() => {
+    expect run_command("- {options} {engine}", input: line) == CommandResult { stdout: expected }
+  })
+}
+
+test "reports each shift of a run" with scenarios {
+  expected = """
+    Simulated 3 shifts of 12s, with seed 1.
+    Each run has 0 warm-up shifts and 3 counted shifts.
+
+    Today: 2.00 parts a shift
+
+    Machine  Spaces  Working  Starved  Blocked  Broken  Time lost  Scrapped
+    Saw      1 of 2       9s       0s       3s      0s      25.0%      0.00
+    Pack          -      11s       1s       0s      0s       8.3%      0.00
+
+    Parts in all shifts: 0 carried in + 9 started = 6 finished + 0 scrapped + 3 on the line
+
+    Shift  Carried in  Started  Finished  Scrapped  On the line  Parts a shift
+        1           0        4         1         0            3           1.00
+        2           3        3         3         0            3           3.00
+        3           3        2         2         0            3           2.00
+
+    One more storage space would add no output, wherever it fits.
+
+    """
+  expect_report(saw_line, "--add 1 --shift-length 12s --shifts 3 --in-a-row 3", expected)
+}
+
+test "plans for 1,000 runs, with one observation from each" with scenarios {
+  expected = """
+    Simulated 3,000 shifts of 300s, with seed 1.
+    Each run has 0 warm-up shifts and 3 counted shifts.
+
+    Today: 24.27 ± 0.24 parts a shift
+
+    Machine  Spaces  Working  Starved  Blocked  Broken  Time lost  Scrapped
+    Saw      0 of 3     206s       0s      73s     21s      31.4%      0.68
+    Weld     1 of 2     224s      25s      16s     35s      25.4%      0.32
+    Pack          -     195s      82s       0s     23s      35.0%      0.00
+
+    Parts in all shifts: 0 carried in + 78,394 started = 72,809 finished + 2,999 scrapped + 2,586 on the line
+
+    Shift  Carried in  Started  Finished  Scrapped  On the line  Parts a shift
+        1           0   27,345    23,682     1,048        2,615   23.68 ± 0.35
+        2       2,615   25,597    24,709       952        2,551   24.71 ± 0.39
+        3       2,551   25,452    24,418       999        2,586   24.42 ± 0.40
+
+    Add storage in this order:
+
+    Space  Between        Extra parts a shift
+        1  Saw and Weld           0.42 ± 0.03
+        2  Weld and Pack          0.28 ± 0.02
+
+    With 2 more spaces: 24.97 ± 0.24 parts a shift
+
+    Machine  Spaces  Working  Starved  Blocked  Broken  Time lost  Scrapped
+    Saw      1 of 3     214s       0s      65s     21s      28.5%      0.71
+    Weld     2 of 2     231s      20s      13s     36s      23.1%      0.33
+    Pack          -     201s      75s       0s     24s      33.1%      0.00
+
+    Parts in all shifts: 0 carried in + 81,652 started = 74,900 finished + 3,134 scrapped + 3,618 on the line
+
+    Shift  Carried in  Started  Finished  Scrapped  On the line  Parts a shift
+        1           0   28,974    24,163     1,097        3,714   24.16 ± 0.35
+        2       3,714   26,293    25,421       996        3,590   25.42 ± 0.39
+        3       3,590   26,385    25,316     1,041        3,618   25.32 ± 0.40
+
+    Gain: 0.70 ± 0.04 parts a shift (+2.9%)
+
+    """
+  expect_report(weld_line, "--add 2 --shift-length 300s --in-a-row 3", expected)
+}
+
+test "shifts that don't make whole runs exit with 2" with scenarios {
+  with_tool(() => {
+    refused = run_command("- --in-a-row 15 --shifts {each(1000, 14)}", input: saw_line)
+    expect refused.exit_code == 2 and refused.stdout == "" and refused.stderr.contains("--shifts")
+  })
+}
+
+test "a run that would outlast 8760h exits with 2" with scenarios {
+  options = each("--in-a-row 2 --shift-length 15768001s", "--in-a-row 1000 --shift-length 8760h")
+  with_tool(() => {
+    refused = run_command("- {options}", input: saw_line)
+    expect refused.exit_code == 2 and refused.stdout == "" and refused.stderr.contains("8760h")
   })
 }

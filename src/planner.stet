@@ -213,7 +213,7 @@ pub fn plan(line: Line, wanted: Size, trial: Trial) -> Plan {
       break
     }
 
-    steps.push(Step { after: best, gain: Estimate.of_gain(before, search.outputs) })
+    steps.push(Step { after: best, gain: Estimate.of_gain(before, search.outputs, trial.in_a_row) })
     new_line = with_another_space(new_line, best)
   }
 

@@ -4,7 +4,7 @@ import ./estimate { Estimate }
 import ./line { Line }
 import ./planner { Ending, Plan, Step }
 import ./shift { Tally }
-import ./results { Results }
+import ./results { Results, Stretch }
 import ./trial { ShiftCount, Trial }
 
 fn show(estimate: Estimate) -> Text {
@@ -54,16 +54,57 @@ fn machine_table(line: Line, tallies: [Tally], shifts: ShiftCount) -> Text {
 
 fn heading(trial: Trial) -> Text {
   shifts = trial.shifts().with_noun("shift", "shifts")
-  "Simulated {shifts} of {trial.shift_seconds.with_commas()}s, with seed {trial.seed}.\n"
+  first = "Simulated {shifts} of {trial.shift_seconds.with_commas()}s, with seed {trial.seed}.\n"
+  if not trial.keeps_parts() { return first }
+
+  counted = trial.in_a_row.with_noun("counted shift", "counted shifts")
+  first + "Each run has 0 warm-up shifts and {counted}.\n"
 }
 
-fn line_section(title: Str, line: Line, results: Results, shifts: ShiftCount) -> Text {
-  total = results.counted.total
-  "{title}: {show(Estimate.of_counts(results.counted.finished_by_run))} parts a shift\n\n"
-    + machine_table(line, total.tallies, shifts)
-    + "\nParts in all shifts: {total.started.with_commas()} started"
+fn parts_line(counted: Stretch, trial: Trial) -> Text {
+  total = counted.total
+  carried_in = if trial.keeps_parts() {
+    "{counted.carried_in.with_commas()} carried in + "
+  } else {
+    ""
+  }
+
+  "Parts in all shifts: {carried_in}{total.started.with_commas()} started"
     + " = {total.finished.with_commas()} finished + {total.scrapped().with_commas()} scrapped"
     + " + {total.on_line.with_commas()} on the line\n"
+}
+
+fn shift_table(shifts: [Stretch]) -> Text {
+  var rows: List<List<Text>> = [
+    ["Shift", "Carried in", "Started", "Finished", "Scrapped", "On the line", "Parts a shift"],
+  ]
+  for at, shift in shifts {
+    total = shift.total
+    var row: List<Text> = ["{at + 1}"]
+    for parts in [
+      shift.carried_in,
+      total.started,
+      total.finished,
+      total.scrapped(),
+      total.on_line,
+    ] {
+      row.push(parts.with_commas())
+    }
+
+    row.push(show(Estimate.of_counts(shift.finished_by_run)))
+    rows.push(row)
+  }
+
+  unicode.format_table(rows, [:right, :right, :right, :right, :right, :right, :right])
+}
+
+fn line_section(title: Str, line: Line, results: Results, trial: Trial) -> Text {
+  counted = results.counted
+  "{title}: {show(Estimate.of_counts(counted.finished_by_run, trial.in_a_row))} parts a shift\n\n"
+    + machine_table(line, counted.total.tallies, trial.shifts())
+    + "\n"
+    + parts_line(counted, trial)
+    + if trial.in_a_row > 1 { "\n" + shift_table(results.shifts) } else { "" }
 }
 
 fn step_table(line: Line, steps: [Step]) -> Text {
@@ -82,21 +123,21 @@ table ending_note(ending: Ending) -> Str {
   :no_space_helps => "\nOne more storage space would add no output, wherever it fits.\n"
 }
 
-fn total_gain(plan: Plan) -> Text {
-  before = plan.today.counted.total.finished
-  share = if before == 0 {
+fn total_gain(plan: Plan, trial: Trial) -> Text {
+  before = plan.today.counted
+  after = plan.new_results.counted
+  share = if before.total.finished == 0 {
     ""
   } else {
-    " (+{percent(plan.new_results.counted.total.finished - before, before)})"
+    " (+{percent(after.total.finished - before.total.finished, before.total.finished)})"
   }
 
-  gain =
-    Estimate.of_gain(plan.today.counted.finished_by_run, plan.new_results.counted.finished_by_run)
+  gain = Estimate.of_gain(before.finished_by_run, after.finished_by_run, trial.in_a_row)
   "Gain: {show(gain)} parts a shift{share}\n"
 }
 
 pub fn describe(line: Line, plan: Plan, trial: Trial) -> Text {
-  today = heading(trial) + "\n" + line_section("Today", line, plan.today, trial.shifts())
+  today = heading(trial) + "\n" + line_section("Today", line, plan.today, trial)
   if plan.steps.is_empty() { return today + ending_note(plan.ending) }
 
   title = "With {plan.steps.size.with_noun("more space", "more spaces")}"
@@ -105,7 +146,7 @@ pub fn describe(line: Line, plan: Plan, trial: Trial) -> Text {
     + step_table(line, plan.steps)
     + ending_note(plan.ending)
     + "\n"
-    + line_section(title, plan.new_line, plan.new_results, trial.shifts())
+    + line_section(title, plan.new_line, plan.new_results, trial)
     + "\n"
-    + total_gain(plan)
+    + total_gain(plan, trial)
 }

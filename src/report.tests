@@ -2,6 +2,11 @@ fn shown(counts: [Int]) -> Text { show(Estimate.of_counts(counts)) }
 
 // Half of the counts are 9 above the mean and half are 9 below, so the margin is 1.96 * 9 / √81.
 expect shown(List.filled_by(82, at => 91 + 18 * (at % 2))) == "100.00 ± 1.96"
+
+expect show(Estimate.of_counts(List.filled_by(82, at => 91 + 18 * (at % 2)), shifts: 4))
+  == "25.00 ± 0.49"
+
+expect show(Estimate.of_counts(List.filled(29, 8), shifts: 4)) == "2.00"
 expect shown(List.filled(30, 7)) == "7.00 ± 0.00"
 expect shown([1, 2]) == "1.50"
 expect shown(List.filled(999, 0) + [1]) == "under 0.01"

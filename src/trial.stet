@@ -29,6 +29,7 @@ pub data Trial {
 
 pub fn Trial.shifts(self) -> ShiftCount { @runs * @in_a_row }
 pub fn Trial.run_seconds(self) -> ShiftSeconds { @in_a_row * @shift_seconds }
+pub fn Trial.keeps_parts(self) -> Bool { @run_seconds() > @shift_seconds }
 
 // A run, as one long shift.
 fn Trial.whole_run(self, number: ShiftNumber) -> Shift {
