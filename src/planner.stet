@@ -1,4 +1,4 @@
-// Adds storage spaces one at a time, each where it adds the most output.
+// Adds storage spaces one at a time, each where it adds the most output to the counted shifts.
 import ./estimate { Estimate }
 import ./line { Line, Machine }
 import ./model
@@ -109,16 +109,16 @@ fn choose_gap(edit search: Search, line: Line, gaps: [Size]) -> Size? {
   spec trial = (old search).workload.trial
   claim identical(search.workload, old search.workload)
   claim if result is some(gap) { has_room(line, gap) } else { search.outputs == old search.outputs }
-  claim if search.workload.counts_right(line) and old search.outputs == trial.outputs(line) {
+  claim if search.workload.counts_right(line) and trial.gives(line, old search.outputs) {
     if result is some(gap) {
-      is_best_gap(trial, line, gap) and search.outputs == trial.outputs(model.with_space(line, gap))
+      is_best_gap(trial, line, gap) and trial.gives(model.with_space(line, gap), search.outputs)
     } else {
       no_gap_helps(trial, line)
     }
   }
 
   totals = search.try_gaps(line, gaps)
-  best = try best_improvement(totals, search.outputs.sum())
+  best = try best_improvement(totals, search.outputs.counted.sum())
   search.add_space(gaps[best])
   gaps[best]
 }
@@ -185,17 +185,17 @@ pub fn plan(line: Line, wanted: Size, trial: Trial) -> Plan {
   workload = trial.prepare(line)
   today = workload.results(line)
   var new_line: Line = line
-  var search = Search.new(workload, line, today.counted.finished_by_run)
+  var search = Search.new(workload, line, today.outputs())
   var steps = List<Step>(), ending = Ending.all_added
   while steps.size < wanted {
     // Each step so far has gained at least a part.
     invariant if counts_right {
-      search.outputs.sum() >= today.counted.total.finished + steps.size
+      search.outputs.counted.sum() >= today.counted.total.finished + steps.size
     }
 
     // The line and the search have both taken those steps.
     invariant identical(new_line[..], after_steps(line, steps))
-    invariant if counts_right { search.outputs == trial.outputs(new_line) }
+    invariant if counts_right { trial.gives(new_line, search.outputs) }
 
     // Each was the best one at the time.
     invariant if counts_right {
@@ -206,21 +206,23 @@ pub fn plan(line: Line, wanted: Size, trial: Trial) -> Plan {
 
     prove if counts_right { workload.counts_right(new_line) }
     gaps = gaps_with_room(new_line)
-    before = copy search.outputs
+    before = copy search.outputs.counted
     best = choose_gap(edit search, new_line, gaps) else {
       ending = if gaps.is_empty() { :floor_is_full } else { :no_space_helps }
       prove gaps.is_empty() or has_room(new_line, gaps[0])
       break
     }
 
-    steps.push(Step { after: best, gain: Estimate.of_gain(before, search.outputs, trial.in_a_row) })
+    steps.push(Step {
+      after: best,
+      gain: Estimate.of_gain(before, search.outputs.counted, trial.in_a_row),
+    })
+
     new_line = with_another_space(new_line, best)
   }
 
   new_results = if steps.is_empty() { copy today } else { workload.results(new_line) }
-  if new_results.counted.finished_by_run != search.outputs {
-    panic("two runs of the same layout disagree")
-  }
+  if new_results.outputs() != search.outputs { panic("two runs of the same layout disagree") }
 
   Plan { today, steps, ending, new_line, new_results }
 }

@@ -1,19 +1,35 @@
 import sim
 import ./line { Machine, Reliability }
 import ./plain
-import ./samples { any_line, any_line_from, steady }
+import ./samples { any_line, any_line_from, jamming, steady }
 import ./shift { Shift }
 
+// A run's counted parts are those of one shift of its whole length, less those of its warm-up.
 fn plain_output(line: Line, trial: Trial) -> List<Int> {
   List.filled_by(trial.runs, number => {
-    plain.run_shift(line, Shift { seconds: trial.shift_seconds, seed: trial.seed, number }).finished
+    finished = [trial.warm_up, trial.warm_up + trial.in_a_row].map(shifts => {
+      if shifts == 0 { return 0 }
+      plain.run_shift(line, Shift {
+        seconds: shifts * trial.shift_seconds,
+        seed: trial.seed,
+        number,
+      }).finished
+    })
+
+    finished[1] - finished[0]
   })
+}
+
+// Splits about `seconds` into the shifts of a run.
+fn any_trial(seconds: Int, runs: Int, seed: Int) -> Trial {
+  (warm_up, in_a_row) = sim.one_of([(0, 1), (1, 1), (0, 3), (2, 2), (4, 1)])
+  Trial { shift_seconds: seconds / (warm_up + in_a_row), runs, seed, in_a_row, warm_up }
 }
 
 // Replays the plan, and tries every other place for each space with plain runs.
 test "each space goes where it helps most, until none helps" (seed: Int, count: u8) {
   line = any_line()
-  trial = Trial { shift_seconds: 80, runs: sim.one_of([3, 3, 30]), seed }
+  trial = any_trial(80, sim.one_of([3, 3, 30]), seed)
   found = plan(line, Int(count) % 5, trial)
   expect found.today.counted.finished_by_run == plain_output(line, trial)
 
@@ -36,7 +52,10 @@ test "each space goes where it helps most, until none helps" (seed: Int, count: 
     expect gains.find(gains[step.after]) == step.after
     layout[step.after].spaces += 1
     after = plain_output(layout, trial)
-    expect step.gain == Estimate.of_counts(List.filled_by(trial.runs, at => after[at] - before[at]))
+    expect step.gain == Estimate.of_counts(
+      List.filled_by(trial.runs, at => after[at] - before[at]),
+      trial.in_a_row,
+    )
   }
 
   expect found.new_line == layout
@@ -74,10 +93,18 @@ test "storage is no help to a line that never breaks down" {
   expect found.steps.is_empty() and found.ending == :no_space_helps
 }
 
+// With this seed, the counted shift finishes 6 parts. A space in the first gap leaves it at 6, and
+// one in the second lowers it to 4.
+test "a space that adds nothing to the counted shifts, or loses, isn't advised" {
+  line: Line = [jamming(each(0, 1)), jamming(1), jamming(0), jamming(0)]
+  found = plan(line, 1, Trial { shift_seconds: 60, runs: 1, seed: 477, warm_up: 1 })
+  expect found.steps.is_empty() and found.ending == :no_space_helps
+}
+
 // This line has enough gaps for weak ones to be ruled out together, which plain runs never do.
 test "ruling gaps out doesn't change the plan" (seed: Int) {
   var line = any_line_from(sim.one_of([2, 1, 8]))
   for edit machine in line { machine.floor_space += Sim.below(4) }
-  trial = Trial { shift_seconds: 120, runs: 4, seed }
+  trial = any_trial(120, 4, seed)
   expect plan(line, 4, trial) == plan(line, 4, Trial { ..trial, engine: :plain_runs })
 }

@@ -102,3 +102,15 @@ pub fn Results.new(readings: [Stretch]) -> Results {
   shifts = List.filled_by(last, at => readings[at + 1].since(readings[at]))
   Results { warm_up: readings[0], shifts, counted: readings[last].since(readings[0]) }
 }
+
+// The parts that a layout finishes, which is all that's needed to compare it with another.
+pub data Outputs {
+  counted: List<Int>,  // In the counted shifts of each run.
+  warm_up: Int,        // In the warm-ups of all the runs.
+}
+
+pub fn Outputs.since_empty(self) -> Int { @warm_up + @counted.sum() }
+
+pub fn Results.outputs(self) -> Outputs {
+  Outputs { counted: @counted.finished_by_run, warm_up: @warm_up.total.finished }
+}

@@ -16,6 +16,12 @@ pub fn fragile(cycle_seconds: Int, scrap_percent: F64) -> Machine {
   Machine { name: "fragile", cycle_seconds, reliability }
 }
 
+// A machine that breaks about twice a minute.
+pub fn jamming(floor_space: Int) -> Machine {
+  reliability = Reliability { failures_per_hour: 120.0, mean_repair_seconds: 15.0 }
+  Machine { name: "jamming", cycle_seconds: 4, reliability, floor_space }
+}
+
 // A short line on which a lot happens in a minute or two.
 pub fn any_line() -> Line {
   size = 1 + Sim.below(4)

@@ -1,30 +1,50 @@
 // Finds the gap where one more space adds the most output, without running every gap by itself.
 //
-// Another space never delays a part, so it never lowers a shift's output. So if a space in each of
-// several gaps adds less than the best single space does, none of them is the best, and one run has
-// ruled them all out. Guesses decide which gaps are run together. A bad guess only costs time.
+// Another space never delays a part, so it never lowers a run's output since it was empty, or its
+// warm-up's. So a gap adds no more to the counted shifts than a group with it adds since the line
+// was empty. If that's less than the best single space adds, no gap of the group is the best, and
+// one run has ruled them all out. Guesses decide which gaps are run together. A bad guess only
+// costs time.
 import ./line { Line, Machine }
 import ./model { with_space, with_spaces }
+import ./results { Outputs }
 import ./trial { Trial, Workload, room_never_lowers_total }
 
 part proofs/search
 
 // The line with one more space in each of `gaps`. A gap is named by the machine that it follows.
-type Run { gaps: List<Size>, outputs: List<Int>, total: Int }
-  claim @total == @outputs.sum()
+type Run {
+  gaps: List<Size>,
+  outputs: Outputs,
+  total: Int,  // The counted parts with its gap, or the most that one of its gaps could give.
+}
+
+// A group's own counted parts are no limit: it may move more parts into the warm-up than one of its
+// gaps does.
+fn counted_limit(gaps: [Size], outputs: Outputs, now: Outputs) -> Int {
+  if gaps.size == 1 { outputs.counted.sum() } else { outputs.since_empty() - now.warm_up }
+}
 
 spec fn are_right(runs: [Run], trial: Trial, line: [Machine]) -> Bool {
-  every run in runs { run.outputs == trial.outputs(with_spaces(line, run.gaps)) }
+  every run in runs { trial.gives(with_spaces(line, run.gaps), run.outputs) }
+}
+
+spec fn have_limits(runs: [Run], now: Outputs) -> Bool {
+  every run in runs {
+    run.total
+      == run.outputs.counted.sum()
+        + if run.gaps.size == 1 { 0 } else { run.outputs.warm_up - now.warm_up }
+  }
 }
 
 pub type Search {
   pub readonly workload: read Workload,
-  pub readonly outputs: List<Int>,  // Of each shift, with the spaces that have been added so far.
-  guessed_gains: List<F64?>,        // For each gap.
-  runs: List<Run> = [],             // Of the current layout.
+  pub readonly outputs: Outputs,  // With the spaces that have been added so far.
+  guessed_gains: List<F64?>,      // For each gap, since the line was empty.
+  runs: List<Run> = [],           // Of the current layout.
 }
 
-pub fn Search.new(workload: Workload, line: Line, take outputs: List<Int>) -> Search {
+pub fn Search.new(workload: Workload, line: Line, take outputs: Outputs) -> Search {
   claim identical(result.workload, workload) and result.outputs == old outputs
 
   Search { workload, outputs, guessed_gains: List.filled(line.size, none) }
@@ -41,7 +61,9 @@ fn Search.group(self, gaps: [Size]) -> List<List<Size>> {
   // Plain runs are there to check the rest against, so they take no shortcuts.
   if @workload.trial.engine is :plain_runs { return gaps.map(gap => [gap]) }
 
-  limit = safe_share * (gaps.filter_map(gap => @guessed_gains[gap]).max() else 0.0)
+  trial = @workload.trial
+  counted_share = F64(trial.in_a_row) / F64(trial.warm_up + trial.in_a_row)
+  limit = safe_share * counted_share * (gaps.filter_map(gap => @guessed_gains[gap]).max() else 0.0)
   var groups = List<List<Size>>(), gains = List<F64>()
   for gap in gaps {
     guess = @guessed_gains[gap] else F64.infinity()
@@ -59,11 +81,16 @@ fn Search.group(self, gaps: [Size]) -> List<List<Size>> {
 
 fn Search.run_each(self, line: Line, groups: [List<Size>]) -> List<Run> {
   claim result.size == groups.size and every at, run in result { run.gaps == groups[at] }
+  claim have_limits(result, @outputs)
   claim if @workload.counts_right(line) { are_right(result, @workload.trial, line) }
 
   var runs = List<Run>()
   for at, outputs in take @workload.outputs_with_spaces(line, groups) {
-    runs.push(Run { gaps: groups[at], total: outputs.sum(), outputs })
+    runs.push(Run {
+      gaps: groups[at],
+      total: counted_limit(groups[at], outputs, @outputs),
+      outputs,
+    })
   }
 
   runs
@@ -111,15 +138,16 @@ fn latest_total(runs: [Run], gap: Size) -> Int {
 // Shares out each run's gain among its gaps.
 fn revise_guesses(edit guesses: [F64?], runs: [Run], now: Int) {
   for run in runs {
+    gain = run.outputs.since_empty() - now
     guessed = run.gaps.sum(gap => 1.0 + (guesses[gap] else 0.0))
     for gap in run.gaps {
       share = (1.0 + (guesses[gap] else 0.0)) / guessed
-      guesses[gap] = share * F64(run.total - now)
+      guesses[gap] = share * F64(gain)
     }
   }
 }
 
-// The output of all the shifts, with one more space in `gap`.
+// The output of all the counted shifts, with one more space in `gap`.
 pub spec fn total_with_space(trial: Trial, line: [Machine], gap: Int) -> Int {
   trial.outputs(with_space(line, gap)).sum()
 }
@@ -144,27 +172,27 @@ pub spec fn Search.has_tried(self, line: [Machine]) -> Bool {
   are_right(@runs, @workload.trial, line)
 }
 
-// Returns the total output with one more space in each of `gaps`, which all have room for it.
+// Returns the counted output with one more space in each of `gaps`, which all have room for it.
 pub fn Search.try_gaps(edit self, line: Line, gaps: [Size]) -> List<Int> {
   claim result.size == gaps.size
   claim @outputs == old @outputs and identical(@workload, old @workload)
   claim if @workload.counts_right(line) { @has_tried(line) }
-  claim if @workload.counts_right(line) {
+  claim if @workload.counts_right(line) and @workload.trial.gives(line, @outputs) {
     every at, total in result {
-      is_safe_total(@workload.trial, line, gaps, gaps[at], total, @outputs.sum())
+      is_safe_total(@workload.trial, line, gaps, gaps[at], total, @outputs.counted.sum())
     }
   }
 
-  now = @outputs.sum()
+  now = @outputs.counted.sum()
   var runs = @run_each(line, @group(gaps))
   to_beat = total_to_beat(runs, now)
   runs.append(@run_each(line, doubtful_gaps(runs, to_beat)))
   prove is_settled(runs, to_beat)
-  proof if @workload.counts_right(line) {
-    latest_totals_are_safe(runs, @workload.trial, line, gaps, to_beat, now)
+  proof if @workload.counts_right(line) and @workload.trial.gives(line, @outputs) {
+    latest_totals_are_safe(runs, @workload.trial, line, gaps, to_beat, @outputs)
   }
 
-  revise_guesses(edit @guessed_gains, runs, now)
+  revise_guesses(edit @guessed_gains, runs, @outputs.since_empty())
   @runs = runs
   gaps.map(gap => latest_total(@runs, gap))
 }
@@ -173,7 +201,7 @@ pub fn Search.try_gaps(edit self, line: Line, gaps: [Size]) -> List<Int> {
 pub fn Search.add_space(edit self, gap: Size) {
   claim identical(@workload, old @workload)
   claim every line: Line {
-    if (old self).has_tried(line) { @outputs == @workload.trial.outputs(with_space(line, gap)) }
+    if (old self).has_tried(line) { @workload.trial.gives(with_space(line, gap), @outputs) }
   }
 
   best = @runs.first_where(run => run.gaps == [gap]) else panic("the best gap is run by itself")

@@ -5,30 +5,34 @@ import ./bit_lanes
 import ./line { Line, Machine }
 import ./model
 import ./plain
-import ./results { Results, Stretch }
+import ./results { Outputs, Results, Stretch }
 import ./rows
 import ./script { Script, expected_codes }
 import ./shift { Elapsed, Shift, ShiftNumber, ShiftSeconds, longest_shift, most_shifts }
-import ./station { Batch }
+import ./station { Batch, Counts }
 import ./timetable
 
 pub type ShiftCount = Int where 1 <= it <= most_shifts
 pub type ShiftsInARow = Int where 1 <= it <= 1000
+pub type WarmUpShifts = Int where 0 <= it <= 1000
 
 // Both give the same results.
 pub type Engine = simd_lanes | plain_runs
 
-// Each run starts with an empty line, and then works its shifts.
+// Each run starts with an empty line, works its warm-up shifts, and then the `in_a_row` that are
+// counted.
 pub data Trial {
   shift_seconds: ShiftSeconds,
   runs: ShiftCount,
   seed: Int,
   engine: Engine = :simd_lanes,
   in_a_row: ShiftsInARow = 1,
-} where runs * in_a_row <= most_shifts and in_a_row * shift_seconds <= longest_shift
+  warm_up: WarmUpShifts = 0,
+} where runs * in_a_row <= most_shifts and (warm_up + in_a_row) * shift_seconds <= longest_shift
 
 pub fn Trial.shifts(self) -> ShiftCount { @runs * @in_a_row }
-pub fn Trial.run_seconds(self) -> ShiftSeconds { @in_a_row * @shift_seconds }
+pub fn Trial.warm_up_seconds(self) -> Elapsed { @warm_up * @shift_seconds }
+pub fn Trial.run_seconds(self) -> ShiftSeconds { (@warm_up + @in_a_row) * @shift_seconds }
 pub fn Trial.keeps_parts(self) -> Bool { @run_seconds() > @shift_seconds }
 
 // A run, as one long shift.
@@ -36,9 +40,10 @@ fn Trial.whole_run(self, number: ShiftNumber) -> Shift {
   Shift { seconds: @run_seconds(), seed: @seed, number }
 }
 
-// When each shift of a run ends.
+// When the warm-up ends, if there is one, and then each counted shift.
 fn Trial.shift_ends(self) -> List<Elapsed> {
-  List.filled_by(@in_a_row, at => (at + 1) * @shift_seconds)
+  first = max(@warm_up, 1)
+  List.filled_by(@warm_up + @in_a_row + 1 - first, at => (first + at) * @shift_seconds)
 }
 
 // How many parts each run finishes in its first `seconds`, by the model that plain runs are proved
@@ -49,7 +54,19 @@ pub spec fn Trial.finished_by(self, line: [Machine], seconds: Int) -> [Int] {
   range_list(0, @runs).map(number => model.output(line, @whole_run(number), seconds))
 }
 
-pub spec fn Trial.outputs(self, line: [Machine]) -> [Int] { @finished_by(line, @run_seconds()) }
+// How many it finishes in its counted shifts.
+pub spec fn Trial.outputs(self, line: [Machine]) -> [Int] {
+  claim result.size == @runs
+
+  range_list(0, @runs).map(number => {
+    @finished_by(line, @run_seconds())[number] - @finished_by(line, @warm_up_seconds())[number]
+  })
+}
+
+pub spec fn Trial.gives(self, line: [Machine], outputs: Outputs) -> Bool {
+  outputs.counted == @outputs(line)
+    and outputs.warm_up == @finished_by(line, @warm_up_seconds()).sum()
+}
 
 pub proof fn room_never_lowers_total(
   trial: Trial,
@@ -85,6 +102,11 @@ spec fn Workload.is_right(self, counts: [Int], line: [Machine], at: Int, seconds
   }
 }
 
+spec fn Workload.has_counts(self, counts: Counts, line: [Machine], at: Int) -> Bool {
+  @is_right(counts.warm_up, line, at, @trial.warm_up_seconds())
+    and @is_right(counts.whole, line, at, @trial.run_seconds())
+}
+
 spec fn Workload.are_right(self, readings: [Stretch], line: [Machine], at: Int) -> Bool {
   every reading in readings {
     @is_right(reading.finished_by_run, line, at, reading.seconds)
@@ -107,8 +129,8 @@ pub spec fn Workload.counts_right(self, line: [Machine]) -> Bool {
   @trial.engine is :plain_runs or every layout: Line {
     if model.is_as_roomy(layout, line) {
       every at, batch in @batches {
-        (if bit_lanes.outputs(layout, batch, 0) returns counts {
-          @is_right(counts.whole, layout, at, @trial.run_seconds())
+        (if bit_lanes.outputs(layout, batch, @trial.warm_up_seconds()) returns counts {
+          @has_counts(counts, layout, at)
         })
           and if @lane_readings(layout, batch) returns readings { @are_right(readings, layout, at) }
       }
@@ -139,27 +161,49 @@ pub fn Trial.prepare(self, line: Line) -> Workload {
 // Works out one of a layout's runs again, if it's in this batch. The lanes' own audit covers
 // their parts, and this their timing. Each layout draws its run, so that no lane's faults stay
 // hidden.
-fn Trial.passes_spot_check(self, line: Line, batch: Batch, outputs: [Int]) -> Bool {
+fn Trial.passes_spot_check(self, line: Line, batch: Batch, counts: Counts) -> Bool {
   var layout = 0
   for at, machine in line { layout += (at + 1) * machine.spaces }
   var rng = random.new(layout)
   lane = rng.below(@runs) - batch.first.number
-  lane < 0 or lane >= batch.count or outputs[lane] == timetable.output(line, batch.shift(lane))
+  if lane < 0 or lane >= batch.count { return true }
+
+  run = batch.shift(lane)
+  in_warm_up = if @warm_up == 0 {
+    0
+  } else {
+    timetable.output(line, Shift { ..run, seconds: @warm_up_seconds() })
+  }
+
+  counts.warm_up[lane] == in_warm_up and counts.whole[lane] == timetable.output(line, run)
 }
 
-fn Workload.batch_outputs(self, line: Line, at: Size) -> List<Int> {
-  claim if @counts_right(line) { @is_right(result, line, at, @trial.run_seconds()) }
+fn Workload.batch_counts(self, line: Line, at: Size) -> Counts {
+  claim if @counts_right(line) { @has_counts(result, line, at) }
 
   batch = @batches[at]
   match @trial.engine {
     :simd_lanes => {
-      outputs = bit_lanes.outputs(line, batch, 0).whole
-      if not @trial.passes_spot_check(line, batch, outputs) { panic("a lane's output is wrong") }
-      outputs
+      counts = bit_lanes.outputs(line, batch, @trial.warm_up_seconds())
+      if not @trial.passes_spot_check(line, batch, counts) { panic("a lane's output is wrong") }
+      counts
     }
-    :plain_runs =>
-      parallel.filled_by(batch.count, lane => plain.run_shift(line, batch.shift(lane)).finished)
+    :plain_runs => {
+      times: [Elapsed; 2] = [@trial.warm_up_seconds(), @trial.run_seconds()]
+      by_run =
+        parallel.filled_by(batch.count, lane => plain.readings(line, batch.shift(lane), times))
+      Counts {
+        warm_up: by_run.map(run => run[0].finished),
+        whole: by_run.map(run => run[1].finished),
+      }
+    }
   }
+}
+
+fn Workload.batch_outputs(self, line: Line, at: Size) -> Outputs {
+  counts = @batch_counts(line, at)
+  counted = List.filled_by(counts.whole.size, lane => counts.whole[lane] - counts.warm_up[lane])
+  Outputs { counted, warm_up: counts.warm_up.sum() }
 }
 
 fn with_spaces(take line: Line, gaps: [Size]) -> Line {
@@ -170,12 +214,11 @@ fn with_spaces(take line: Line, gaps: [Size]) -> Line {
   line
 }
 
-// Each layout is the line with one more space after each of the listed machines. For each one, this
-// returns how many parts each run finishes.
-pub fn Workload.outputs_with_spaces(self, line: Line, layouts: [List<Size>]) -> List<List<Int>> {
+// Each layout is the line with one more space after each of the listed machines.
+pub fn Workload.outputs_with_spaces(self, line: Line, layouts: [List<Size>]) -> List<Outputs> {
   claim result.size == layouts.size
   claim if @counts_right(line) {
-    every at, gaps in layouts { result[at] == @trial.outputs(model.with_spaces(line, gaps)) }
+    every at, gaps in layouts { @trial.gives(model.with_spaces(line, gaps), result[at]) }
   }
 
   // One flat loop shares out the work more evenly than two nested ones.
@@ -184,9 +227,17 @@ pub fn Workload.outputs_with_spaces(self, line: Line, layouts: [List<Size>]) -> 
     @batch_outputs(with_spaces(line, layouts[job / batches]), job % batches)
   })
 
-  List.filled_by(layouts.size, at => List.filled_by(@trial.runs, number => {
-    by_batch[at * batches + number / rows.lanes][number % rows.lanes]
-  }))
+  List.filled_by(layouts.size, at => @joined(by_batch[at * batches..][..batches]))
+}
+
+fn Workload.joined(self, by_batch: [Outputs]) -> Outputs {
+  Outputs {
+    counted: List.filled_by(
+      @trial.runs,
+      number => by_batch[number / rows.lanes].counted[number % rows.lanes],
+    ),
+    warm_up: by_batch.sum(outputs => outputs.warm_up),
+  }
 }
 
 fn Workload.lane_readings(self, line: Line, batch: Batch) -> List<Stretch> {
@@ -218,7 +269,7 @@ const batches_at_once = 64
 pub fn Workload.results(self, line: Line) -> Results {
   claim result.shifts.size == @trial.in_a_row
   claim every shift in result.shifts { shift.seconds == @trial.shift_seconds }
-  claim if @counts_right(line) { result.counted.finished_by_run == @trial.outputs(line) }
+  claim if @counts_right(line) { @trial.gives(line, result.outputs()) }
 
   var readings = @trial.shift_ends().map(time => Stretch.empty(line, time))
   var done = 0
@@ -235,6 +286,6 @@ pub fn Workload.results(self, line: Line) -> Results {
     done += count
   }
 
-  readings.insert(0, Stretch.at_start(line, @trial.runs))
+  if @trial.warm_up == 0 { readings.insert(0, Stretch.at_start(line, @trial.runs)) }
   Results.new(readings)
 }

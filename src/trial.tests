@@ -35,13 +35,28 @@ test "the results are those of each shift, in order" (seed: Int, count: u8, engi
 test "a change of shift changes nothing" (seed: Int, engine: Engine) {
   line = any_line()
   shift_seconds = 1 + Sim.below(20)
-  trial = Trial { shift_seconds, runs: 3, seed, engine, in_a_row: 1 + Sim.below(4) }
+  trial = Trial {
+    shift_seconds,
+    runs: 3,
+    seed,
+    engine,
+    in_a_row: 1 + Sim.below(4),
+    warm_up: Sim.below(3),
+  }
+
   found = trial.prepare(line).results(line)
   expect found.shifts.size == trial.in_a_row
 
-  var before = Stretch.at_start(line, trial.runs)
+  var before = if trial.warm_up == 0 {
+    Stretch.at_start(line, 3)
+  } else {
+    Trial { shift_seconds: trial.warm_up * shift_seconds, runs: 3, seed }.run(line)
+  }
+
+  expect found.warm_up == before
   for at, shift in found.shifts {
-    after = Trial { shift_seconds: (at + 1) * shift_seconds, runs: 3, seed }.run(line)
+    after =
+      Trial { shift_seconds: (trial.warm_up + at + 1) * shift_seconds, runs: 3, seed }.run(line)
     expect shift.seconds == shift_seconds and shift.carried_in == before.total.on_line
     expect shift.total.on_line == after.total.on_line
     expect shift.finished_by_run
@@ -53,7 +68,7 @@ test "a change of shift changes nothing" (seed: Int, engine: Engine) {
     before = after
   }
 
-  expect trial.prepare(line).outputs_with_spaces(line, [[]]) == [found.counted.finished_by_run]
+  expect trial.prepare(line).outputs_with_spaces(line, [[]]) == [found.outputs()]
 }
 
 test "a lost part or second is noticed" {
@@ -83,20 +98,23 @@ test "the most shifts that are allowed" {
 
 test "shifts in several batches" {
   line: Line = [fragile(2, scrap_percent: 30.0), steady(3)]
-  trial = Trial { shift_seconds: 20, runs: 1030, seed: 1, in_a_row: each(1, 2) }
-  results = trial.run(line)
-  expect results == Trial { ..trial, engine: :plain_runs }.run(line)
-  expect trial.prepare(line).outputs_with_spaces(line, [[]]) == [results.finished_by_run]
+  (in_a_row, warm_up) = each((1, 0), (2, 1))
+  trial = Trial { shift_seconds: 20, runs: 1030, seed: 1, in_a_row, warm_up }
+  found = trial.prepare(line).results(line)
+  expect found == Trial { ..trial, engine: :plain_runs }.prepare(line).results(line)
+  expect trial.prepare(line).outputs_with_spaces(line, [[]]) == [found.outputs()]
 }
 
-test "the spot check reaches every lane of every batch" {
-  trial = Trial { shift_seconds: 10, runs: 4, seed: 1 }
+test "the spot check reaches every lane of every batch, in the warm-up and at the end" {
+  warm_up = each(0, 1)
+  trial = Trial { shift_seconds: 10 / (1 + warm_up), runs: 4, seed: 1, warm_up }
   batch = Batch { first: Shift { ..shift_of(10), number: each(0, 2) }, count: 2, scripts: [] }
   layouts: List<Line> = List.filled_by(40, spaces => [steady(2, spaces), steady(2)])
-  var outputs = [4, 4]
-  expect layouts.all(line => trial.passes_spot_check(line, batch, outputs))
-  outputs[each(0, 1)] += each(-1, 1)
-  expect layouts.any(line => not trial.passes_spot_check(line, batch, outputs))
+  var counts = Counts { warm_up: [warm_up, warm_up], whole: [4, 4] }
+  expect layouts.all(line => trial.passes_spot_check(line, batch, counts))
+  edit wrong = if each(true, false) { counts.whole } else { counts.warm_up }
+  wrong[each(0, 1)] += each(-1, 1)
+  expect layouts.any(line => not trial.passes_spot_check(line, batch, counts))
 }
 
 fn panic_in(work: concurrent fn()) -> Text {

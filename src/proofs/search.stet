@@ -12,19 +12,18 @@ spec fn is_settled(runs: [Run], to_beat: Int) -> Bool {
   }
 }
 
-// A group does at least as well as any one of its gaps.
-proof fn run_bounds_gap(run: Run, trial: Trial, line: [Machine], gap: Size) {
-  require run.gaps.has(gap), run.outputs == trial.outputs(with_spaces(line, run.gaps))
+// Since the line was empty, a group does at least as well as any one of its gaps, and in the
+// warm-up, that gap does at least as well as the line does now.
+proof fn run_bounds_gap(run: Run, trial: Trial, line: [Machine], gap: Size, now: Outputs) {
+  require run.gaps.has(gap), trial.gives(with_spaces(line, run.gaps), run.outputs)
+  require trial.gives(line, now), have_limits([run], now)
   claim run.total >= total_with_space(trial, line, gap)
   claim if run.gaps.size == 1 { run.total == total_with_space(trial, line, gap) }
 
+  (single, group) = (with_space(line, gap), with_spaces(line, run.gaps))
   model.group_is_as_roomy(line, run.gaps, gap)
-  room_never_lowers_total(
-    trial,
-    with_space(line, gap),
-    with_spaces(line, run.gaps),
-    trial.run_seconds(),
-  )
+  room_never_lowers_total(trial, single, group, trial.run_seconds())
+  room_never_lowers_total(trial, line, single, trial.warm_up_seconds())
 }
 
 proof fn latest_totals_are_safe(
@@ -33,18 +32,19 @@ proof fn latest_totals_are_safe(
   line: [Machine],
   gaps: [Size],
   to_beat: Int,
-  now: Int,
+  now: Outputs,
 ) {
   require are_right(runs, trial, line), is_settled(runs, to_beat)
-  require to_beat == now + 1
+  require trial.gives(line, now), have_limits(runs, now)
+  require to_beat == now.counted.sum() + 1
     or any other in gaps { to_beat == total_with_space(trial, line, other) }
   claim every gap in gaps {
     if runs.find_last_where(run => run.gaps.has(gap)) is some(at) {
-      is_safe_total(trial, line, gaps, gap, runs[at].total, now)
+      is_safe_total(trial, line, gaps, gap, runs[at].total, now.counted.sum())
     }
   } by {
     if runs.find_last_where(run => run.gaps.has(gap)) is some(at) {
-      run_bounds_gap(runs[at], trial, line, gap)
+      run_bounds_gap(runs[at], trial, line, gap, now)
     }
   }
 }
