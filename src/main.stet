@@ -7,7 +7,7 @@ import ./line_file
 import ./planner
 import ./report
 import ./shift { longest_shift }
-import ./trial { ShiftCount, ShiftsInARow, Trial }
+import ./trial { ShiftCount, ShiftsInARow, Trial, WarmUpShifts }
 
 type ShiftLength = Duration where is_shift_length(it), "must be whole seconds, from 1s to 8760h"
 
@@ -24,11 +24,13 @@ data Options {
   shift_length: ShiftLength = 8h,  // how long a shift lasts, such as 8h or 450m
   shifts: ShiftCount?,  // how many shifts to count in all (enough for 1000 runs by default)
   in_a_row: ShiftsInARow = 1,  // the counted shifts in a run, which keeps its parts between them
+  warm_up: WarmUpShifts = 0,  // the uncounted shifts before those, for a line that's never cleared
   seed: Int = 1,  // chooses the random breakdowns
   plain: Bool,  // run each gap and each shift by itself: much slower, with the same report
 }
   where (shifts else in_a_row) % in_a_row == 0, "--shifts must be a multiple of --in-a-row",
-    in_a_row * shift_length.seconds() <= longest_shift, "a run can't last longer than 8760h"
+    (warm_up + in_a_row) * shift_length.seconds() <= longest_shift,
+    "a run, with its warm-up, can't last longer than 8760h"
 
 Options is cli.Cli { file as "FILE" }
 
@@ -57,6 +59,7 @@ fn main() -> u8 {
     seed: options.seed,
     engine: if options.plain { :plain_runs } else { :simd_lanes },
     in_a_row: options.in_a_row,
+    warm_up: options.warm_up,
   }
 
   text = report.describe(line, planner.plan(line, options.add, trial), trial)

@@ -103,6 +103,8 @@ test "an option that's out of range exits with 2" with scenarios {
     ("--shifts", "1000001"),
     ("--in-a-row", "0"),
     ("--in-a-row", "1001"),
+    ("--warm-up", "-1"),
+    ("--warm-up", "1001"),
   )
   with_tool(() => {
     refused = run_command("steady.csv {option} {value}")
@@ -135,6 +137,9 @@ test "a reader that goes away ends the tool with 141" with scenarios {
 const scrap_header = header.replace("\n", ",scrap_percent\n")
 const saw_line = scrap_header + "Saw,3,0,0,1,2,100\nPack,5,0,0,0,0,100\n"
 const weld_line = scrap_header + "Saw,8,12,0.5,0,3,100\nWeld,9,10,1,1,2,50\nPack,8,15,0.5,0,0,0\n"
+
+const paint_line = scrap_header
+  + "Saw,5,30,1,0,2,0\nPress,5,30,0.5,0,2,100\nWeld,5,60,1,0,2,100\nPaint,4,60,0.5,0,0,0\n"
 
 fn expect_report(line: Str, options: Str, expected: Str) {
   engine = each("", "--plain")
@@ -212,6 +217,149 @@ test "plans for 1,000 runs, with one observation from each" with scenarios {
   expect_report(weld_line, "--add 2 --shift-length 300s --in-a-row 3", expected)
 }
 
+test "a warm-up isn't counted, but its parts are carried in" with scenarios {
+  expected = """
+    Simulated 2 shifts of 12s, with seed 1.
+    Each run has 1 warm-up shift and 1 counted shift.
+
+    Today: 3.00 parts a shift
+
+    Machine  Spaces  Working  Starved  Blocked  Broken  Time lost  Scrapped
+    Saw      1 of 2       7s       0s       5s      0s      41.7%      0.00
+    Pack          -      12s       0s       0s      0s       0.0%      0.00
+
+    Parts in all shifts: 6 carried in + 6 started = 6 finished + 0 scrapped + 6 on the line
+
+    One more storage space would add no output, wherever it fits.
+
+    """
+  expect_report(saw_line, "--add 1 --shift-length 12s --shifts 2 --warm-up 1", expected)
+}
+
+test "58 shifts in 29 runs have no margins" with scenarios {
+  expected = """
+    Simulated 58 shifts of 200s, with seed 7.
+    Each run has 2 warm-up shifts and 2 counted shifts.
+
+    Today: 15.60 parts a shift
+
+    Machine  Spaces  Working  Starved  Blocked  Broken  Time lost  Scrapped
+    Saw      0 of 3     130s       0s      52s     18s      34.9%      0.59
+    Weld     1 of 2     143s      18s      12s     27s      28.7%      0.29
+    Pack          -     125s      57s       0s     18s      37.6%      0.00
+
+    Parts in all shifts: 80 carried in + 956 started = 905 finished + 51 scrapped + 80 on the line
+
+    Shift  Carried in  Started  Finished  Scrapped  On the line  Parts a shift
+        1          80      467       442        25           80          15.24
+        2          80      489       463        26           80          15.97
+
+    Add storage in this order:
+
+    Space  Between       Extra parts a shift
+        1  Saw and Weld                 0.38
+        2  Saw and Weld                 0.22
+        3  Saw and Weld                 0.22
+
+    With 3 more spaces: 16.43 parts a shift
+
+    Machine  Spaces  Working  Starved  Blocked  Broken  Time lost  Scrapped
+    Saw      3 of 3     136s       0s      45s     19s      31.8%      0.62
+    Weld     1 of 2     150s      10s      13s     27s      24.8%      0.24
+    Pack          -     131s      49s       0s     20s      34.4%      0.00
+
+    Parts in all shifts: 155 carried in + 1,004 started = 953 finished + 50 scrapped + 156 on the line
+
+    Shift  Carried in  Started  Finished  Scrapped  On the line  Parts a shift
+        1         155      485       476        26          138          16.41
+        2         138      519       477        24          156          16.45
+
+    Gain: 0.83 parts a shift (+5.3%)
+
+    """
+  expect_report(
+    weld_line,
+    "--add 3 --shift-length 200s --shifts 58 --seed 7 --in-a-row 2 --warm-up 2",
+    expected,
+  )
+}
+
+test "plans by the counted shifts alone" with scenarios {
+  expected = """
+    Simulated 4 shifts of 120s, with seed 1.
+    Each run has 1 warm-up shift and 1 counted shift.
+
+    Today: 6.75 parts a shift
+
+    Machine  Spaces  Working  Starved  Blocked  Broken  Time lost  Scrapped
+    Saw      0 of 2      40s       0s      48s     32s      67.1%      0.00
+    Press    0 of 2      38s      29s      36s     17s      68.5%      0.50
+    Weld     0 of 2      35s      34s       0s     51s      71.3%      1.00
+    Paint         -      27s      92s       0s      1s      77.9%      0.00
+
+    Parts in all shifts: 10 carried in + 32 started = 27 finished + 6 scrapped + 9 on the line
+
+    Add storage in this order:
+
+    Space  Between        Extra parts a shift
+        1  Saw and Press                 0.25
+        2  Saw and Press                 0.25
+
+    One more storage space would add no output, wherever it fits.
+
+    With 2 more spaces: 7.25 parts a shift
+
+    Machine  Spaces  Working  Starved  Blocked  Broken  Time lost  Scrapped
+    Saw      2 of 2      42s       0s      48s     30s      65.4%      0.00
+    Press    0 of 2      40s      16s      45s     19s      66.9%      0.75
+    Weld     0 of 2      37s      23s       9s     51s      69.6%      1.00
+    Paint         -      28s      71s       0s     21s      76.7%      0.00
+
+    Parts in all shifts: 15 carried in + 33 started = 29 finished + 7 scrapped + 12 on the line
+
+    Gain: 0.50 parts a shift (+7.4%)
+
+    """
+  expect_report(paint_line, "--add 3 --shift-length 120s --shifts 4 --warm-up 1", expected)
+}
+
+test "a run of one shift is reported as a shift" with scenarios {
+  expected = """
+    Simulated 37 shifts of 300s, with seed 1.
+
+    Today: 24.22 ± 1.82 parts a shift
+
+    Machine  Spaces  Working  Starved  Blocked  Broken  Time lost  Scrapped
+    Saw      0 of 3     218s       0s      58s     24s      27.5%      0.89
+    Weld     1 of 2     230s      32s       7s     31s      23.4%      0.32
+    Pack          -     197s      89s       0s     14s      34.5%      0.00
+
+    Parts in all shifts: 1,033 started = 896 finished + 45 scrapped + 92 on the line
+
+    Add storage in this order:
+
+    Space  Between       Extra parts a shift
+        1  Saw and Weld          0.62 ± 0.22
+
+    With 1 more space: 24.84 ± 1.74 parts a shift
+
+    Machine  Spaces  Working  Starved  Blocked  Broken  Time lost  Scrapped
+    Saw      1 of 3     228s       0s      48s     24s      23.9%      0.95
+    Weld     1 of 2     235s      26s       8s     31s      21.7%      0.32
+    Pack          -     201s      85s       0s     14s      33.0%      0.00
+
+    Parts in all shifts: 1,083 started = 919 finished + 47 scrapped + 117 on the line
+
+    Gain: 0.62 ± 0.22 parts a shift (+2.6%)
+
+    """
+  expect_report(
+    weld_line,
+    "--add 1 --shift-length 300s --shifts 37 --in-a-row 1 --warm-up 0",
+    expected,
+  )
+}
+
 test "shifts that don't make whole runs exit with 2" with scenarios {
   with_tool(() => {
     refused = run_command("- --in-a-row 15 --shifts {each(1000, 14)}", input: saw_line)
@@ -220,7 +368,12 @@ test "shifts that don't make whole runs exit with 2" with scenarios {
 }
 
 test "a run that would outlast 8760h exits with 2" with scenarios {
-  options = each("--in-a-row 2 --shift-length 15768001s", "--in-a-row 1000 --shift-length 8760h")
+  options = each(
+    "--in-a-row 2 --shift-length 15768001s",
+    "--in-a-row 1000 --shift-length 8760h",
+    "--in-a-row 1000 --warm-up 96 --shifts 1000",
+    "--warm-up 1 --shift-length 4381h",
+  )
   with_tool(() => {
     refused = run_command("- {options}", input: saw_line)
     expect refused.exit_code == 2 and refused.stdout == "" and refused.stderr.contains("8760h")

@@ -57,8 +57,9 @@ fn heading(trial: Trial) -> Text {
   first = "Simulated {shifts} of {trial.shift_seconds.with_commas()}s, with seed {trial.seed}.\n"
   if not trial.keeps_parts() { return first }
 
+  warm_up = trial.warm_up.with_noun("warm-up shift", "warm-up shifts")
   counted = trial.in_a_row.with_noun("counted shift", "counted shifts")
-  first + "Each run has 0 warm-up shifts and {counted}.\n"
+  first + "Each run has {warm_up} and {counted}.\n"
 }
 
 fn parts_line(counted: Stretch, trial: Trial) -> Text {
