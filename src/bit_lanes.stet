@@ -337,6 +337,8 @@ fn Run.wait_for_another_part<beat>(self, at: Size, lane: Lane, now: Second, free
 
 // Runs on through the beats that are over by `pause`.
 simd fn Run.run_until<beat>(edit self, batch: Batch, pause: Second) {
+  require @pause <= pause
+
   simd512.enable()
   last = @stations.size - 1
   first_turn = @pause / beat
@@ -500,7 +502,7 @@ fn readings_in_beats<beat>(line: Line, batch: Batch, times: [Elapsed], add: fn(S
 
 // For each of `times`, passes `add` its index and what has come of each lane by then, in order.
 pub fn each_reading(line: Line, batch: Batch, times: [Elapsed], add: fn(Size, Outcome)) {
-  require times.is_sorted(), times.last() == batch.first.seconds
+  require times.last() == batch.first.seconds
 
   // Timesheets can only be read between two beats, so each time has to be whole beats from the end.
   var spacing = longest_beat

@@ -89,64 +89,78 @@ fn Station.spend_second(edit self) {
   }
 }
 
+// The whole line, partway through a shift.
+type Floor { stations: List<Station>, started: Int = 0, finished: Int = 0 }
+
+spec fn Floor.is_after(self, stages: [Stage], seconds: Int) -> Bool {
+  @started == @finished + @stations.sum(station => station.parts_accounted_for())
+    and (every station in @stations { station.seconds_spent() == seconds })
+    and follow_model(@stations, stages, seconds, stages.size, @finished)
+}
+
+// Works the seconds in `from..until`.
+fn Floor.work(edit self, line: Line, shift: Shift, from: Elapsed, until: Elapsed) {
+  spec stages = stages_of(line, shift)
+  require from <= until, @stations.size == line.size
+  proved require @is_after(stages, from)
+  claim @is_after(stages, until)
+
+  edit stations = @stations
+  for second in from..until {
+    invariant @started == @finished + stations.sum(station => station.parts_accounted_for())
+
+    // Every machine has counted each second so far exactly once.
+    invariant every station in stations { station.seconds_spent() == second }
+
+    invariant follow_model(stations, stages, second, line.size, @finished)
+
+    // Going backward lets a machine use room that the next one makes in the same second, and keeps
+    // a part from being worked on twice in one second.
+    for at in reverse 0..line.size {
+      invariant @started == @finished + stations.sum(station => station.parts_accounted_for())
+      invariant every i, station in stations {
+        station.seconds_spent() == if i < at { second } else { second + 1 }
+      }
+
+      invariant follow_model(stations, stages, second, at, @finished)
+
+      spec before = stations
+      proof turn_in_model(before, stages, second, at, @finished)
+      stations[at].store_finished_part(line[at])
+
+      // The first machine never runs out of material.
+      if stations[at].wants_part() and (at == 0 or stations[at - 1].hand_over()) {
+        stations[at].part = :needs_seconds(line[at].cycle_seconds)
+        if at == 0 { @started += 1 }
+      }
+
+      stations[at].spend_second()
+      proof turn_is_taken(before, stations, stages, second, at, @finished)
+    }
+
+    if stations[line.size - 1].hand_over() { @finished += 1 }
+  }
+}
+
 // Returns what has come of the shift by each of `times`.
 pub fn readings(line: Line, shift: Shift, times: [Elapsed]) -> List<Outcome> {
-  require times.is_sorted()
   claim result.size == times.size
   claim every at, reading in result { is_true_reading(reading, line, shift, times[at]) }
 
-  spec stages = stages_of(line, shift)
-  var stations =
+  stations =
     List.filled_by(line.size, at => Station.new(Breakdowns.new(line[at].reliability, at, shift)))
-  var started = 0, finished = 0, elapsed = 0, taken = List<Outcome>()
+  var floor = Floor { stations }, elapsed = 0, taken = List<Outcome>()
   for done, time in times {
-    invariant taken.size == done and elapsed == if done == 0 { 0 } else { times[done - 1] }
+    invariant floor.is_after(stages_of(line, shift), elapsed) and taken.size == done
     invariant every at, reading in taken { is_true_reading(reading, line, shift, times[at]) }
-    invariant started == finished + stations.sum(station => station.parts_accounted_for())
-    invariant every station in stations { station.seconds_spent() == elapsed }
-    invariant follow_model(stations, stages, elapsed, line.size, finished)
 
-    for second in elapsed..time {
-      invariant started == finished + stations.sum(station => station.parts_accounted_for())
-
-      // Every machine has counted each second so far exactly once.
-      invariant every station in stations { station.seconds_spent() == second }
-
-      invariant follow_model(stations, stages, second, line.size, finished)
-
-      // Going backward lets a machine use room that the next one makes in the same second, and
-      // keeps a part from being worked on twice in one second.
-      for at in reverse 0..line.size {
-        invariant started == finished + stations.sum(station => station.parts_accounted_for())
-        invariant every i, station in stations {
-          station.seconds_spent() == if i < at { second } else { second + 1 }
-        }
-
-        invariant follow_model(stations, stages, second, at, finished)
-
-        spec before = stations
-        proof turn_in_model(before, stages, second, at, finished)
-        stations[at].store_finished_part(line[at])
-
-        // The first machine never runs out of material.
-        if stations[at].wants_part() and (at == 0 or stations[at - 1].hand_over()) {
-          stations[at].part = :needs_seconds(line[at].cycle_seconds)
-          if at == 0 { started += 1 }
-        }
-
-        stations[at].spend_second()
-        proof turn_is_taken(before, stations, stages, second, at, finished)
-      }
-
-      if stations[line.size - 1].hand_over() { finished += 1 }
-    }
-
+    floor.work(line, shift, elapsed, time)
     elapsed = time
     taken.push(Outcome {
-      started,
-      finished,
-      on_line: stations.sum(station => station.parts_held()),
-      tallies: stations.map(station => station.tally),
+      started: floor.started,
+      finished: floor.finished,
+      on_line: floor.stations.sum(station => station.parts_held()),
+      tallies: floor.stations.map(station => station.tally),
     })
   }
 
@@ -180,7 +194,7 @@ pub proof fn more_spaces_never_lower_output(tight: Line, roomy: Line, shift: Shi
 // A change of shift changes nothing: by each one, a run has finished the parts that a single shift
 // of that length does.
 pub proof fn readings_change_nothing(line: Line, run: Shift, times: [Elapsed], at: Size) {
-  require times.is_sorted(), at < times.size, times[at] > 0
+  require at < times.size, times[at] > 0
   claim readings(line, run, times)[at].finished
     == run_shift(line, Shift { ..run, seconds: times[at] }).finished
 }

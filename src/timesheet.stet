@@ -107,14 +107,12 @@ fn Replay.run(edit self, jobs: Int, seconds: Int) {
 // Returns what the machine has done before second `now`. The latest job may not be over, so
 // `replay` is left just before that one, ready for a later reading.
 pub fn Timesheet.work(self, lane: Lane, edit replay: Replay, now: Int) -> Work {
+  starved = @starved.in_lane(lane) + @starved_corrections[lane]
+  blocked = @blocked.in_lane(lane)
   jobs = @jobs.in_lane(lane) + @extra_jobs[lane]
   replay.run(jobs - 1 - replay.work.started(), now)
 
   var latest = copy replay
   latest.run(min(jobs, 1), now - @last_starts[lane])
-  starved = @starved.in_lane(lane) + @starved_corrections[lane]
-  Work {
-    ..latest.work,
-    tally: Tally { ..latest.work.tally, starved, blocked: @blocked.in_lane(lane) },
-  }
+  Work { ..latest.work, tally: Tally { ..latest.work.tally, starved, blocked } }
 }
