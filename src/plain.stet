@@ -98,6 +98,31 @@ spec fn Floor.is_after(self, stages: [Stage], seconds: Int) -> Bool {
     and follow_model(@stations, stages, seconds, stages.size, @finished)
 }
 
+fn Floor.new(line: Line, shift: Shift) -> Floor {
+  spec stages = stages_of(line, shift)
+  claim result.is_after(stages, 0)
+
+  stations =
+    List.filled_by(line.size, at => Station.new(Breakdowns.new(line[at].reliability, at, shift)))
+  prove every at in 0..line.size { identical(progress_by(stages, at, 0), stages[at].after(0)) }
+  prove every at in 0..line.size { stations[at].follows(stages, at, 0, 0) }
+  Floor { stations }
+}
+
+fn Floor.reading(self) -> Outcome {
+  claim result.started == @started and result.finished == @finished
+  claim result.tallies == @stations.map(station => station.tally)
+  claim result.on_line + result.tallies.sum(t => t.scrapped)
+    == @stations.sum(station => station.parts_accounted_for())
+
+  Outcome {
+    started: @started,
+    finished: @finished,
+    on_line: @stations.sum(station => station.parts_held()),
+    tallies: @stations.map(station => station.tally),
+  }
+}
+
 // Works the seconds in `from..until`.
 fn Floor.work(edit self, line: Line, shift: Shift, from: Elapsed, until: Elapsed) {
   spec stages = stages_of(line, shift)
@@ -147,21 +172,15 @@ pub fn readings(line: Line, shift: Shift, times: [Elapsed]) -> List<Outcome> {
   claim result.size == times.size
   claim every at, reading in result { is_true_reading(reading, line, shift, times[at]) }
 
-  stations =
-    List.filled_by(line.size, at => Station.new(Breakdowns.new(line[at].reliability, at, shift)))
-  var floor = Floor { stations }, elapsed = 0, taken = List<Outcome>()
+  var floor = Floor.new(line, shift), elapsed = 0, taken = List<Outcome>()
   for done, time in times {
     invariant floor.is_after(stages_of(line, shift), elapsed) and taken.size == done
     invariant every at, reading in taken { is_true_reading(reading, line, shift, times[at]) }
 
     floor.work(line, shift, elapsed, time)
     elapsed = time
-    taken.push(Outcome {
-      started: floor.started,
-      finished: floor.finished,
-      on_line: floor.stations.sum(station => station.parts_held()),
-      tallies: floor.stations.map(station => station.tally),
-    })
+    prove floor.finished == model.output(line, shift, time)
+    taken.push(floor.reading())
   }
 
   taken
@@ -195,6 +214,12 @@ pub proof fn more_spaces_never_lower_output(tight: Line, roomy: Line, shift: Shi
 // of that length does.
 pub proof fn readings_change_nothing(line: Line, run: Shift, times: [Elapsed], at: Size) {
   require at < times.size, times[at] > 0
-  claim readings(line, run, times)[at].finished
-    == run_shift(line, Shift { ..run, seconds: times[at] }).finished
+
+  spec single = Shift { ..run, seconds: times[at] }
+  claim if readings(line, run, times) returns taken {
+    if run_shift(line, single) returns outcome { taken[at].finished == outcome.finished }
+  }
+
+  prove identical(stages_of(line, single), stages_of(line, run))
+  prove model.output(line, single, times[at]) == model.output(line, run, times[at])
 }

@@ -31,18 +31,39 @@ pub fn Stretch.at_start(line: Line, runs: Size) -> Stretch {
 }
 
 pub fn Stretch.add_run(edit self, outcome: Outcome) {
+  claim @seconds == old @seconds and @finished_by_run == old @finished_by_run + [outcome.finished]
+
   if not outcome.adds_up(@seconds) { panic("a shift's parts or seconds don't add up") }
   @total.add(outcome)
   @finished_by_run.push(outcome.finished)
 }
 
-pub fn Stretch.join(edit self, more: Stretch) {
+pub fn Stretch.of_runs(line: Line, seconds: Elapsed, outcomes: [Outcome]) -> Stretch {
+  claim result.seconds == seconds and result.finished_by_run == outcomes.map(one => one.finished)
+
+  var stretch = Stretch.empty(line, seconds)
+  for outcome in outcomes { stretch.add_run(outcome) }
+  stretch
+}
+
+fn Stretch.join(edit self, more: Stretch) {
   require more.seconds == @seconds
-  claim @finished_by_run == old @finished_by_run + more.finished_by_run
+  claim @seconds == old @seconds and @finished_by_run == old @finished_by_run + more.finished_by_run
 
   @carried_in += more.carried_in
   @total.add(more.total)
   @finished_by_run.extend(more.finished_by_run)
+}
+
+// Adds in the same readings of some more runs.
+pub fn join_each(edit readings: [Stretch], more: [Stretch]) {
+  require more.size == readings.size
+  claim every at, reading in readings {
+    reading.seconds == (old readings)[at].seconds == more[at].seconds
+      and reading.finished_by_run == (old readings)[at].finished_by_run + more[at].finished_by_run
+  }
+
+  for at in 0..readings.size { readings[at].join(more[at]) }
 }
 
 // It's what happened from one reading of some runs until a later one.
@@ -99,7 +120,18 @@ pub fn Results.new(readings: [Stretch]) -> Results {
   claim every at, shift in result.shifts { shift.is_between(readings[at], readings[at + 1]) }
 
   last = readings.size - 1
-  shifts = List.filled_by(last, at => readings[at + 1].since(readings[at]))
+  var shifts = List<Stretch>()
+  for done in 0..last {
+    invariant shifts.size == done
+    invariant every at, shift in shifts { shift.is_between(readings[at], readings[at + 1]) }
+    invariant shifts.sum(shift => shift.total.started)
+      == readings[done].total.started - readings[0].total.started
+    invariant shifts.sum(shift => shift.total.finished)
+      == readings[done].total.finished - readings[0].total.finished
+
+    shifts.push(readings[done + 1].since(readings[done]))
+  }
+
   Results { warm_up: readings[0], shifts, counted: readings[last].since(readings[0]) }
 }
 

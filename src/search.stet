@@ -8,7 +8,7 @@
 import ./line { Line, Machine }
 import ./model { with_space, with_spaces }
 import ./results { Outputs }
-import ./trial { Trial, Workload, room_never_lowers_total }
+import ./trial { Trial, Workload, counted_total, room_never_lowers_total }
 
 part proofs/search
 

@@ -68,6 +68,12 @@ pub spec fn Trial.gives(self, line: [Machine], outputs: Outputs) -> Bool {
     and outputs.warm_up == @finished_by(line, @warm_up_seconds()).sum()
 }
 
+pub proof fn counted_total(trial: Trial, line: [Machine]) {
+  claim trial.outputs(line).sum()
+    == trial.finished_by(line, trial.run_seconds()).sum()
+      - trial.finished_by(line, trial.warm_up_seconds()).sum()
+}
+
 pub proof fn room_never_lowers_total(
   trial: Trial,
   tight: [Machine],
@@ -105,6 +111,18 @@ spec fn Workload.is_right(self, counts: [Int], line: [Machine], at: Int, seconds
 spec fn Workload.has_counts(self, counts: Counts, line: [Machine], at: Int) -> Bool {
   @is_right(counts.warm_up, line, at, @trial.warm_up_seconds())
     and @is_right(counts.whole, line, at, @trial.run_seconds())
+}
+
+spec fn Workload.has_outputs(self, outputs: Outputs, line: [Machine], at: Int) -> Bool {
+  first = at * rows.lanes
+  end = min(first + rows.lanes, @trial.runs)
+  0 <= first < end
+    and outputs.counted == @trial.outputs(line)[first..end]
+    and outputs.warm_up == @trial.finished_by(line, @trial.warm_up_seconds())[first..end].sum()
+}
+
+spec fn Workload.have_outputs(self, by_batch: [Outputs], line: [Machine]) -> Bool {
+  every at, outputs in by_batch { @has_outputs(outputs, line, at) }
 }
 
 spec fn Workload.are_right(self, readings: [Stretch], line: [Machine], at: Int) -> Bool {
@@ -201,6 +219,8 @@ fn Workload.batch_counts(self, line: Line, at: Size) -> Counts {
 }
 
 fn Workload.batch_outputs(self, line: Line, at: Size) -> Outputs {
+  claim if @counts_right(line) { @has_outputs(result, line, at) }
+
   counts = @batch_counts(line, at)
   counted = List.filled_by(counts.whole.size, lane => counts.whole[lane] - counts.warm_up[lane])
   Outputs { counted, warm_up: counts.warm_up.sum() }
@@ -230,14 +250,29 @@ pub fn Workload.outputs_with_spaces(self, line: Line, layouts: [List<Size>]) -> 
   List.filled_by(layouts.size, at => @joined(by_batch[at * batches..][..batches]))
 }
 
+// Puts together the outputs of a layout's batches.
 fn Workload.joined(self, by_batch: [Outputs]) -> Outputs {
-  Outputs {
-    counted: List.filled_by(
-      @trial.runs,
-      number => by_batch[number / rows.lanes].counted[number % rows.lanes],
-    ),
-    warm_up: by_batch.sum(outputs => outputs.warm_up),
+  require by_batch.size == @batches.size
+  claim every layout: [Machine] {
+    if @have_outputs(by_batch, layout) { @trial.gives(layout, result) }
   }
+
+  var all = Outputs { counted: [], warm_up: 0 }
+  all.counted.reserve(@trial.runs)
+  for at, outputs in by_batch {
+    invariant every layout: [Machine] {
+      done = min(at * rows.lanes, @trial.runs)
+      if @have_outputs(by_batch, layout) {
+        all.counted == @trial.outputs(layout)[..done]
+          and all.warm_up == @trial.finished_by(layout, @trial.warm_up_seconds())[..done].sum()
+      }
+    }
+
+    all.counted.extend(outputs.counted)
+    all.warm_up += outputs.warm_up
+  }
+
+  all
 }
 
 fn Workload.lane_readings(self, line: Line, batch: Batch) -> List<Stretch> {
@@ -255,11 +290,10 @@ fn Workload.batch_readings(self, line: Line, at: Size) -> List<Stretch> {
 
   times = @trial.shift_ends()
   by_run = parallel.filled_by(batch.count, lane => plain.readings(line, batch.shift(lane), times))
-  List.filled_by(times.size, index => {
-    var reading = Stretch.empty(line, times[index])
-    for outcomes in by_run { reading.add_run(outcomes[index]) }
-    reading
-  })
+  List.filled_by(
+    times.size,
+    index => Stretch.of_runs(line, times[index], by_run.map(run => run[index])),
+  )
 }
 
 // How many batches are run at a time, for the cores to share.
@@ -280,7 +314,7 @@ pub fn Workload.results(self, line: Line) -> Results {
     for at, more in parallel.filled_by(count, at => @batch_readings(line, done + at)) {
       invariant if @counts_right(line) { @are_first(readings, line, done + at) }
 
-      for index, edit reading in readings { reading.join(more[index]) }
+      results.join_each(edit readings, more)
     }
 
     done += count
