@@ -176,6 +176,11 @@ pub fn plan(line: Line, wanted: Size, trial: Trial) -> Plan {
   claim every shift in result.today.shifts { shift.seconds == trial.shift_seconds }
   claim every shift in result.new_results.shifts { shift.seconds == trial.shift_seconds }
 
+  claim if counts_right {
+    trial.has_shifts(line, result.today.shifts)
+      and trial.has_shifts(result.new_line, result.new_results.shifts)
+  }
+
   // Taking the advice never does harm: each space that I pay for gains at least a part.
   claim if counts_right {
     result.new_results.counted.total.finished

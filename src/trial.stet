@@ -51,7 +51,9 @@ fn Trial.shift_ends(self) -> List<Elapsed> {
 pub spec fn Trial.finished_by(self, line: [Machine], seconds: Int) -> [Int] {
   claim result.size == @runs
 
-  range_list(0, @runs).map(number => model.output(line, @whole_run(number), seconds))
+  range_list(0, @runs).map(number => {
+    model.output(line, Shift { seconds: @shift_seconds, seed: @seed, number }, seconds)
+  })
 }
 
 // How many it finishes in its counted shifts.
@@ -59,8 +61,19 @@ pub spec fn Trial.outputs(self, line: [Machine]) -> [Int] {
   claim result.size == @runs
 
   range_list(0, @runs).map(number => {
-    @finished_by(line, @run_seconds())[number] - @finished_by(line, @warm_up_seconds())[number]
+    @finished_by(line, (@warm_up + @in_a_row) * @shift_seconds)[number]
+      - @finished_by(line, @warm_up * @shift_seconds)[number]
   })
+}
+
+// Each counted shift has the parts that each run finishes in that shift's own seconds.
+pub spec fn Trial.has_shifts(self, line: [Machine], shifts: [Stretch]) -> Bool {
+  every at, shift in shifts {
+    before = @finished_by(line, (@warm_up + at) * @shift_seconds)
+    after = @finished_by(line, (@warm_up + at + 1) * @shift_seconds)
+    shift.finished_by_run.size == @runs
+      and every number, parts in shift.finished_by_run { parts == after[number] - before[number] }
+  }
 }
 
 pub spec fn Trial.gives(self, line: [Machine], outputs: Outputs) -> Bool {
@@ -86,7 +99,12 @@ pub proof fn room_never_lowers_total(
   prove every number in 0..trial.runs {
     trial.finished_by(tight, seconds)[number] <= trial.finished_by(roomy, seconds)[number]
   } by {
-    model.room_never_lowers_output(tight, roomy, trial.whole_run(number), seconds)
+    model.room_never_lowers_output(
+      tight,
+      roomy,
+      Shift { seconds: trial.shift_seconds, seed: trial.seed, number },
+      seconds,
+    )
   }
 }
 
@@ -303,6 +321,7 @@ const batches_at_once = 64
 pub fn Workload.results(self, line: Line) -> Results {
   claim result.shifts.size == @trial.in_a_row
   claim every shift in result.shifts { shift.seconds == @trial.shift_seconds }
+  claim if @counts_right(line) { @trial.has_shifts(line, result.shifts) }
   claim if @counts_right(line) { @trial.gives(line, result.outputs()) }
 
   var readings = @trial.shift_ends().map(time => Stretch.empty(line, time))
