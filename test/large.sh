@@ -25,6 +25,15 @@ printf '%s\nsaw,2,200,0.1,0,1\npack,2,200,0.1,,\n' "$header" > jamming.csv
 "$PROGRAM" jamming.csv --shift-length 1m --shifts 1000000 > out
 expect_text 'With 1 more space:'
 
+# The longest run, of 1,095 shifts. Storage is full by the end of its warm-up.
+"$PROGRAM" steady.csv --warm-up 95 --in-a-row 1000 --shifts 1000 > out
+expect_text '60,002 carried in + 14,400,000 started = 14,400,000 finished + 0 scrapped + 60,002 on'
+
+# The most shifts in a run, and in all.
+"$PROGRAM" jamming.csv --shift-length 1m --warm-up 1000 --in-a-row 1000 > out
+expect_text 'Simulated 1,000,000 shifts'
+expect_text 'With 1 more space:'
+
 # A long line, planned in full, and a very long one.
 long_line 30 | "$PROGRAM" - --shifts 64 --shift-length 1h > out
 expect_text 'With 5 more spaces:'

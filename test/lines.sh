@@ -40,6 +40,17 @@ for shortest in 1 2 7 8 31 32 240; do
   done
 done
 
+# Runs of several shifts. Some shifts are whole beats of each length, and some aren't.
+for shortest in 1 2 8 32 240; do
+  for seconds in 320 328 330 331; do
+    pick 2 3 5;   make_line "$picked" "$shortest"
+    pick 0 1 1 3; warm_up=$picked
+    pick 1 2 5;   in_a_row=$picked
+    expect_same_as_plain --shifts $((520 * in_a_row)) --shift-length "${seconds}s" --add 3 \
+      --in-a-row "$in_a_row" --warm-up "$warm_up"
+  done
+done
+
 # The first 512 shifts' stops are kept, and the rest don't fit, so they're drawn in each run.
 printf '%s\nsaw,40,3600,0.017,0,1,1\npack,40,3600,0.017,,,1\n' "$header" > line.csv
 expect_same_as_plain --shifts 600 --shift-length 4h --add 1

@@ -37,6 +37,8 @@ expect_same_as_plain "$example" --shifts 70 --seed -5
 examples=$(dirname "$0")/../examples
 expect_same_as_plain "$examples/machining.csv" --shifts 5 --shift-length 2h --add 3
 expect_same_as_plain "$examples/bottling.csv" --shifts 515 --shift-length 1001s --add 3
+expect_same_as_plain "$examples/machining.csv" --shifts 6 --shift-length 1h --add 3 \
+  --in-a-row 3 --warm-up 1
 
 cat > extreme.csv <<END
 machine,cycle_seconds,failures_per_hour,repair_minutes,spaces,floor_space,scrap_percent
@@ -46,6 +48,7 @@ long repairs,3,0.1,2000,40000,60000,50
 longest cycle,60000,0.05,1,,,50
 END
 expect_same_as_plain extreme.csv --shifts 33 --shift-length 100h
+expect_same_as_plain extreme.csv --shifts 36 --shift-length 10h --in-a-row 9 --warm-up 1
 
 # One core gives the same report as all of them.
 if command -v taskset > /dev/null; then
