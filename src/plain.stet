@@ -70,7 +70,7 @@ fn Station.break_down(edit self) {
   @next_breakdown = @breakdowns.next()
 }
 
-fn Station.spend_second(edit self) {
+inline fn Station.spend_second(edit self) {
   if @repair_left > 0 {
     @tally.broken += 1
     @repair_left -= 1
@@ -151,15 +151,23 @@ fn Floor.work(edit self, line: Line, shift: Shift, from: Elapsed, until: Elapsed
 
       spec before = stations
       proof turn_in_model(before, stages, second, at, @finished)
-      stations[at].store_finished_part(line[at])
 
-      // The first machine never runs out of material.
-      if stations[at].wants_part() and (at == 0 or stations[at - 1].hand_over()) {
-        stations[at].part = :needs_seconds(line[at].cycle_seconds)
-        if at == 0 { @started += 1 }
+      // A machine that's partway through a part has nothing to store or start, so it takes a
+      // shortcut.
+      if stations[at].part is :needs_seconds(_) {
+        stations[at].spend_second()
+      } else {
+        stations[at].store_finished_part(line[at])
+
+        // The first machine never runs out of material.
+        if stations[at].wants_part() and (at == 0 or stations[at - 1].hand_over()) {
+          stations[at].part = :needs_seconds(line[at].cycle_seconds)
+          if at == 0 { @started += 1 }
+        }
+
+        stations[at].spend_second()
       }
 
-      stations[at].spend_second()
       proof turn_is_taken(before, stations, stages, second, at, @finished)
     }
 
