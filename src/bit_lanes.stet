@@ -1,5 +1,5 @@
 // Simulates up to 512 shifts side by side, one in each 1-bit SIMD lane, with the same results as
-// plain.stet.
+// plain.stet. Each may be a whole run of shifts, which the lanes pause in to be read.
 //
 // Vector code goes through the shift second by second, and starts a job in each lane where the
 // machine is free, has a part waiting and has room for its last one. It times routine jobs by

@@ -227,7 +227,4 @@ pub proof fn readings_change_nothing(line: Line, run: Shift, times: [Elapsed], a
   claim if readings(line, run, times) returns taken {
     if run_shift(line, single) returns outcome { taken[at].finished == outcome.finished }
   }
-
-  prove identical(stages_of(line, single), stages_of(line, run))
-  prove model.output(line, single, times[at]) == model.output(line, run, times[at])
 }

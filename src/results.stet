@@ -124,8 +124,12 @@ pub fn Results.new(readings: [Stretch]) -> Results {
   for done in 0..last {
     invariant shifts.size == done
     invariant every at, shift in shifts { shift.is_between(readings[at], readings[at + 1]) }
+
+    // Each reading ends one shift and begins the next, so those in between cancel out.
     invariant shifts.sum(shift => shift.total.started)
       == readings[done].total.started - readings[0].total.started
+
+    // So it is for finished parts.
     invariant shifts.sum(shift => shift.total.finished)
       == readings[done].total.finished - readings[0].total.finished
 

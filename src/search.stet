@@ -1,10 +1,10 @@
 // Finds the gap where one more space adds the most output, without running every gap by itself.
 //
-// Another space never delays a part, so it never lowers a run's output since it was empty, or its
-// warm-up's. So a gap adds no more to the counted shifts than a group with it adds since the line
-// was empty. If that's less than the best single space adds, no gap of the group is the best, and
-// one run has ruled them all out. Guesses decide which gaps are run together. A bad guess only
-// costs time.
+// Another space never delays a part, so it never lowers the output since the line was empty, or
+// that of the warm-up. So a gap adds no more to the counted shifts than a group that has it adds
+// since the line was empty. If that's less than the best single space adds, no gap of the group is
+// the best, and trying it has ruled them all out. Guesses decide which gaps are run together. A bad
+// guess only costs time.
 import ./line { Line, Machine }
 import ./model { with_space, with_spaces }
 import ./results { Outputs }

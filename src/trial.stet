@@ -1,4 +1,4 @@
-// Runs a line through many runs of shifts, on all cores.
+// Takes a line through many runs of shifts, on all cores.
 import parallel
 import random
 import ./bit_lanes
@@ -264,6 +264,13 @@ pub fn Workload.outputs_with_spaces(self, line: Line, layouts: [List<Size>]) -> 
   by_batch = parallel.filled_by(layouts.size * batches, job => {
     @batch_outputs(with_spaces(line, layouts[job / batches]), job % batches)
   })
+
+  // Each layout's batches lie side by side.
+  prove if @counts_right(line) {
+    every at, gaps in layouts {
+      @have_outputs(by_batch[at * batches..][..batches], model.with_spaces(line, gaps))
+    }
+  }
 
   List.filled_by(layouts.size, at => @joined(by_batch[at * batches..][..batches]))
 }

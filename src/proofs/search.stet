@@ -25,6 +25,8 @@ proof fn run_bounds_gap(run: Run, trial: Trial, line: [Machine], gap: Size, now:
   counted_total(trial, group)
   model.group_is_as_roomy(line, run.gaps, gap)
   room_never_lowers_total(trial, single, group, trial.run_seconds())
+
+  // The gap's own warm-up isn't known, so the line's stands in for it.
   room_never_lowers_total(trial, line, single, trial.warm_up_seconds())
 }
 
