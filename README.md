@@ -41,12 +41,42 @@ randomness.
 |-|-|-|
 | `--add N` | 5 | The most spaces to add. It stops early if the floor is full, or no space helps. |
 | `--shift-length TIME` | 8h | Such as `7.5h` or `450m`, in whole seconds up to 8760h. |
-| `--shifts N` | 1000 | How many shifts to simulate, up to 1000000. |
+| `--shifts N` | 1,000 runs | The counted shifts in all, up to 1000000. It has to be a multiple of `--in-a-row`. |
+| `--in-a-row N` | 1 | The counted shifts in a run, up to 1000. |
+| `--warm-up N` | 0 | The uncounted shifts before them, up to 1000. |
 | `--seed N` | 1 | Chooses the random breakdowns. |
-| `--plain` | | Runs each gap and each shift by itself, without SIMD. It's slower, with the same report. |
+| `--plain` | | Tries each gap and each run by itself, without SIMD. It's slower, with the same report. |
 
 It exits with 1 for a mistake in the file, 2 for a wrong option or a file that can't be read, and 3
 if its output couldn't be written. If the reader of a pipe goes away, it ends quietly with 141.
+
+## Keeping parts from one shift to the next
+
+A *run* starts with an empty line, works its warm-up shifts, and then its counted shifts. Nothing
+happens in between, so parts and repairs stay as they are. A whole run can last up to 8760h.
+
+| If your line is | Use |
+|-|-|
+| cleared after every shift | neither option |
+| cleared now and then | `--in-a-row` with the shifts between clearings, such as 15 for a week |
+| never cleared | `--warm-up` with enough shifts for it to fill |
+
+It matters most where parts spend a long time on the line. examples/machining.csv makes 212 parts a
+shift from empty, and 231 after `--warm-up 1`, and 20 spaces gain 31 parts instead of 23.
+
+Every figure covers the counted shifts only, and so does the advice. A margin needs 30 runs. The
+report then says how many parts were carried in as counting began, and with `--in-a-row` it totals
+each shift over the runs. Here's that line with `--in-a-row 3`:
+
+    Parts in all shifts: 0 carried in + 822,386 started = 673,033 finished + 115,203 scrapped + 34,150 on the line
+
+    Shift  Carried in  Started  Finished  Scrapped  On the line  Parts a shift
+        1           0  283,637   211,978    37,482       34,177  211.98 ± 1.20
+        2      34,177  269,846   230,748    38,919       34,356  230.75 ± 1.27
+        3      34,356  268,903   230,307    38,802       34,150  230.31 ± 1.35
+
+This is also how to choose a warm-up: take the shifts that pass before the last two columns level
+off, which is one here. Look at the table for the new line too, as more storage takes longer to fill.
 
 ## Describing a line
 
@@ -73,16 +103,18 @@ Leave `spaces` and `floor_space` blank for the last machine.
 
 ## How it works
 
-Each shift starts with an empty line. In every second, a working machine has the same chance of
-breaking, and a broken one has the same chance of being repaired. NOTES.md has the finer rules.
+A run is simulated as one long shift, and read as each of its own shifts ends. In every second, a
+working machine has the same chance of breaking, and a broken one has the same chance of being
+repaired. NOTES.md has the finer rules.
 
-For each space, the planner tries every gap that has room, on the same shifts with the same
+For each space, the planner tries every gap that has room, on the same runs with the same
 breakdowns, and keeps the best. Gaps that seem weak are tried together: if a space in each of them
-adds less than the best single space, none of them can be the best. It never takes a space back, so
-some other set of spaces could occasionally do much better. NOTES.md says when.
+adds less, even with the warm-up included, than the best single space adds to the counted shifts,
+none of them can be the best. It never takes a space back, so some other set of spaces could
+occasionally do much better, as where a machine needs a space on both sides before either helps.
 
-src/plain.stet defines a shift, and src/model.stet restates it for the proofs. src/bit_lanes.stet
-runs 512 at once, second by second, with one bit of a vector for each, and src/quick_lanes.stet does
+src/plain.stet defines a run, and src/model.stet restates it for the proofs. src/bit_lanes.stet
+does 512 at once, second by second, with one bit of a vector for each, and src/quick_lanes.stet does
 the same for lines with short cycles. Breakdowns are drawn once, and reused for every layout, as far
 as they fit in about 64 MB, or twice that if machines break every few seconds.
 
@@ -95,9 +127,14 @@ The time grows with the square of the number of machines. On four cores, with 1,
 | examples/bottling.csv, 200 spaces | 1.3 s | 2.1 s | 5.5 MB |
 
 Checking the layouts that are tried came later than these timings, and adds about 4% to the second
-and 8% to the third. With `--plain`, the first takes about 3 s. In the lanes, one shift takes a good
-part of the time that 512 do, so many ordinary shifts are much quicker than a few very long ones.
-Memory grows with the shifts times the gaps: a million shifts of the second line take about 600 MB.
+and 8% to the third. With `--plain`, the first takes about 3 s. In the lanes, one run takes a good
+part of the time that 512 do, so many short runs are much quicker than a few very long ones.
+Memory grows with the runs times the gaps: a million runs of the second line take about 600 MB.
+
+The time also grows with the shifts in a run, and a warm-up lets fewer gaps be ruled out together.
+The second plan takes about 2.5 times as long with `--warm-up 1`, and 17 times with
+`--in-a-row 15`. `--plain` holds every shift of up to 512 runs at once, which is 1 GB for that line
+with `--in-a-row 1000`.
 
 ## What's proved, checked and tested
 
@@ -105,21 +142,26 @@ Memory grows with the shifts times the gaps: a million shifts of the second line
 loops that put them together are only tested, and checked as they run.
 
 **Proved,** of runs that finish:
-- In a plain run, parts started equal parts finished, scrapped or still on the line, and each
-  machine's working, starved, blocked and broken seconds add up to the shift.
-- In a plain run, more spaces never lower a shift's output, in one gap or in several.
+- Whenever a plain run is read, the parts started since it was empty equal those finished, scrapped
+  or still on the line, and each machine's working, starved, blocked and broken seconds add up to
+  the time so far.
+- By each change of shift, a plain run has finished the parts that one shift of that length does.
+- In a plain run, more spaces never lower the output since it was empty, in one gap or in several.
 - A plan never exceeds the floor space, or the number of spaces that you asked for. If it stops
   early, it finds the floor full exactly when it is.
-- Adding up shifts keeps their parts and seconds adding up, and so does rounding a machine's four
-  times to an average shift. That each of the lanes' shifts adds up is checked, as below.
+- In each counted shift, totalled over the runs, parts carried in and started equal parts finished,
+  scrapped or still on the line, and each machine's seconds add up to the shift. Each shift carries
+  in as many parts as the last one left, and the shifts' parts add up to the total. All that rests
+  on each reading of each run adding up, which is checked, as below.
+- Rounding a machine's four times to an average shift keeps them adding up.
 
 **Proved for `--plain`, and for the lanes provided that they finish the parts that plain runs do:**
-- Each space goes where it adds the most output over the simulated shifts, and a tie goes to the gap
-  nearest the start. So no gap is ruled out that would have been chosen.
-- Each space adds at least one part to the total, and the plan only says that one more would be no
-  help if that's so in every gap.
-- The outputs that a plan holds for today's line and the new one are those of the shifts that you
-  asked for, each once.
+- With or without a warm-up, each space goes where it adds the most parts to the counted shifts, and
+  a tie goes to the gap nearest the start. So no gap is ruled out that would have been chosen.
+- Each space adds at least one part to the counted total, and the plan only says that one more would
+  be no help if that's so in every gap.
+- The outputs that a plan holds for today's line and the new one are those of the runs that you
+  asked for, each once, and each counted shift has the parts that were finished in its own seconds.
 
 **Proved of the lanes' building blocks,** in every lane:
 - The counters of output and of waiting count exactly, and the countdown to a machine's next stop
@@ -128,7 +170,7 @@ loops that put them together are only tested, and checked as they run.
 - A stock holds the parts that were added and not removed, and knows when it's empty or full,
   provided that it's never overdrawn or overfilled.
 - A machine's jobs have the times that its breakdowns give them in a plain run. A lane's packed
-  stops are those of its own shift, reach the end of it, and read back unchanged.
+  stops are those of its own run, reach the end of it, and read back unchanged.
 - The calendar gives back each entry that's booked for a later turn, once and in that turn, provided
   that the turns are taken in order.
 
@@ -137,22 +179,28 @@ That the loops meet these provisos is only tested.
 **Checked as the lanes run.** The program stops if any of these is wrong. For every layout that's
 tried:
 - Each machine's finished parts all reached the next machine or the output. That's checked on the
-  sum of up to 512 shifts, so two opposite errors could cancel out.
-- In every shift, each machine ends up either idle or due to be free.
-- One shift, drawn afresh for each layout, finishes the parts that a timetable of each part says.
-  The other shifts' seconds aren't checked, so a rare error in timing could get past.
+  sum of up to 512 runs, so two opposite errors could cancel out.
+- In every run, each machine ends up either idle or due to be free.
+- One run, drawn afresh for each layout, finishes the parts that a timetable of each part says, both
+  in its warm-up and in all. The other runs' seconds aren't checked, so a rare error in timing could
+  get past.
 
-For every shift of the two layouts that are reported in full:
+For every run of the two layouts that are reported in full, as the warm-up and each counted shift
+ends:
 - The parts add up, on the whole line and in each gap.
 - Each machine's seconds add up. The lanes count its starved and blocked seconds, and its working
   and broken ones come from the jobs that it started, so one miscounted second shows. Taking a
   starved second for a blocked one wouldn't.
-- The last layout finishes the same parts as it did when it was tried.
+
+The last layout also has to finish the same parts as it did when it was tried.
 
 **Only tested:**
 - Each SIMD lane gives exactly a plain run's results, and so does the timetable for its output.
+- A change of shift leaves the started and scrapped parts, and each machine's times, as they are in
+  one long shift.
 - The report is the same on one core.
 - A plain run moves parts as a real line would. It's compared with cases worked by hand, and with a
   model that follows each part.
 - Breakdowns come at the listed rates. The proofs take them as they're drawn.
-- Reading the file, working out each space's gain and the margins, and printing the report.
+- Reading the file and the options, working out each space's gain and the margins, and printing the
+  report.

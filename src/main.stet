@@ -26,7 +26,7 @@ data Options {
   in_a_row: ShiftsInARow = 1,  // the counted shifts in a run, which keeps its parts between them
   warm_up: WarmUpShifts = 0,  // the uncounted shifts before those, for a line that's never cleared
   seed: Int = 1,  // chooses the random breakdowns
-  plain: Bool,  // run each gap and each shift by itself: much slower, with the same report
+  plain: Bool,  // try each gap and each run by itself: much slower, with the same report
 }
   where (shifts else in_a_row) % in_a_row == 0, "--shifts must be a multiple of --in-a-row",
     (warm_up + in_a_row) * shift_length.seconds() <= longest_shift,
