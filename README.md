@@ -76,7 +76,7 @@ each shift over the runs. Here's that line with `--in-a-row 3`:
         3      34,356  268,903   230,307    38,802       34,150  230.31 ± 1.35
 
 This is also how to choose a warm-up: take the shifts that pass before the last two columns level
-off, which is one here. Look at the table for the new line too, as more storage takes longer to fill.
+off, which is one here. Look at the table for the new line too, as more storage fills more slowly.
 
 ## Describing a line
 
