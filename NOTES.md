@@ -1,7 +1,10 @@
 # Notes
 
 ## Open questions about the spec
-None.
+- What should be ordered where rounding up to one more rack would overrun the gap's floor space? The
+  ticket for `--rack` always rounds up from half a rack, but SPEC.md says that no suggestion exceeds
+  the floor space, and a rack is bolted down whole. So those spaces are ordered as stands, even
+  though they can cost more than the rack. The list doesn't mark such a row.
 
 ## Rules that must always hold
 1. No part appears or vanishes: in every counted shift, parts carried in and started equal parts
@@ -10,12 +13,15 @@ None.
 3. A change of shift changes nothing. Each shift takes over exactly what the last one left, and a
    run finishes the same parts as one shift of its whole length.
 4. A run in a SIMD lane comes out exactly as it does in a plain run.
-5. I'm never told to add a space that doesn't fit on my floor, or more spaces than I asked for.
-6. With or without a warm-up, each space goes where it adds the most counted parts, and I'm never
-   told to add one that adds nothing to them, or loses some.
+5. I'm never told to add or order a space that doesn't fit on my floor, not even a rack's spare one.
+   A plan never has more spaces than I asked for, though a rack's spare spaces don't count.
+6. With or without a warm-up, each planned space goes where it adds the most counted parts, and none
+   adds nothing to them, or loses some. A rack's spare spaces aren't simulated.
 7. Another space never lowers a run's total since it was empty. The planner relies on this to rule
    out gaps. The counted shifts alone may finish fewer, as a part can move into the warm-up.
 8. The same line, options and seed give me the same report, on any number of cores.
+9. The order covers every planned space, in that space's own gap.
+10. `--rack` only adds the order list. The rest of the report is the same with it as without it.
 
 ## Other rules that a user would notice
 - A run has the breakdowns that one shift with its number would, if it lasted the whole run.
