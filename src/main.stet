@@ -4,6 +4,7 @@ import io
 import system
 import ./line { Line }
 import ./line_file
+import ./order { RackSize }
 import ./planner
 import ./report
 import ./shift { longest_shift }
@@ -21,6 +22,7 @@ const default_runs = 1000
 data Options {
   file: cli.FileOrDash,  // a CSV file with a row for each machine, or - for standard input
   add: Size = 5,  // the most storage spaces to add
+  rack: RackSize?,  // list what to order, in racks of N spaces and stands of one
   shift_length: ShiftLength = 8h,  // how long a shift lasts, such as 8h or 450m
   shifts: ShiftCount?,  // how many shifts to count in all (enough for 1000 runs by default)
   in_a_row: ShiftsInARow = 1,  // the counted shifts in a run, which keeps its parts between them
@@ -62,7 +64,12 @@ fn main() -> u8 {
     warm_up: options.warm_up,
   }
 
-  text = report.describe(line, planner.plan(line, options.add, trial), trial)
+  plan = planner.plan(line, options.add, trial)
+  var text = report.describe(line, plan, trial)
+  if options.rack is some(rack_size) {
+    text.add(report.order_list(line, order.purchases(line, plan.steps, rack_size), rack_size))
+  }
+
   io.with_stdout(add => add(text)) catch e {
     return report_error(3, "the output is incomplete: {e}")
   }

@@ -2,6 +2,7 @@
 import unicode
 import ./estimate { Estimate }
 import ./line { Line }
+import ./order { Purchase, RackSize }
 import ./planner { Ending, Plan, Step }
 import ./shift { Tally }
 import ./results { Results, Stretch }
@@ -108,11 +109,12 @@ fn line_section(title: Str, line: Line, results: Results, trial: Trial) -> Text 
     + if trial.in_a_row > 1 { "\n" + shift_table(results.shifts) } else { "" }
 }
 
+fn gap_name(line: Line, after: Size) -> Text { "{line[after].name} and {line[after + 1].name}" }
+
 fn step_table(line: Line, steps: [Step]) -> Text {
   var rows: List<List<Text>> = [["Space", "Between", "Extra parts a shift"]]
   for at, step in steps {
-    gap = "{line[step.after].name} and {line[step.after + 1].name}"
-    rows.push(["{at + 1}", gap, show(step.gain)])
+    rows.push(["{at + 1}", gap_name(line, step.after), show(step.gain)])
   }
 
   unicode.format_table(rows, [:right, :left, :right])
@@ -150,4 +152,29 @@ pub fn describe(line: Line, plan: Plan, trial: Trial) -> Text {
     + line_section(title, plan.new_line, plan.new_results, trial)
     + "\n"
     + total_gain(plan, trial)
+}
+
+fn purchase_table(line: Line, purchases: [Purchase]) -> Text {
+  var rows: List<List<Text>> = [["Between", "Planned", "Racks", "Stands", "Spaces then"]]
+  for purchase in purchases {
+    var row: List<Text> = [gap_name(line, purchase.after)]
+    for count in [purchase.planned, purchase.racks, purchase.stands, purchase.spaces_then] {
+      row.push(count.with_commas())
+    }
+
+    rows.push(row)
+  }
+
+  unicode.format_table(rows, [:left, :right, :right, :right, :right])
+}
+
+// Returns the text that follows the report, which is empty if there's nothing to order.
+pub fn order_list(line: Line, purchases: [Purchase], rack_size: RackSize) -> Text {
+  if purchases.is_empty() { return "" }
+
+  racks = purchases.sum(purchase => purchase.racks).with_noun("rack", "racks")
+  stands = purchases.sum(purchase => purchase.stands).with_noun("stand", "stands")
+  "\nTo order, in racks of {rack_size}:\n\n"
+    + purchase_table(line, purchases)
+    + "\nIn all: {racks} and {stands}\n"
 }

@@ -1,3 +1,5 @@
+import ./line { Machine }
+
 fn shown(counts: [Int]) -> Text { show(Estimate.of_counts(counts)) }
 
 // Half of the counts are 9 above the mean and half are 9 below, so the margin is 1.96 * 9 / √81.
@@ -20,4 +22,23 @@ test "each time is shown to within a second" (totals: [u16; 4], count: u8) {
   for at, shown in mean_seconds(tally, shifts) {
     expect (shown * shifts - totals[at]).abs() < shifts
   }
+}
+
+test "numbers in the order list have commas from 1,000" {
+  line: Line = ["Saw", "Weld", "Pack"].map(name => Machine { name, cycle_seconds: 1 })
+  purchases = [
+    Purchase { after: 0, planned: 3000, racks: 1000, stands: 0, spaces_then: 60_000 },
+    Purchase { after: 1, planned: 999, racks: 333, stands: 0, spaces_then: 1000 },
+  ]
+  expect order_list(line, purchases, 3) == """
+
+    To order, in racks of 3:
+
+    Between        Planned  Racks  Stands  Spaces then
+    Saw and Weld     3,000  1,000       0       60,000
+    Weld and Pack      999    333       0        1,000
+
+    In all: 1,333 racks and 0 stands
+
+    """
 }
