@@ -39,3 +39,11 @@ long_line 30 | "$PROGRAM" - --shifts 64 --shift-length 1h > out
 expect_text 'With 5 more spaces:'
 long_line 5000 | "$PROGRAM" - --shifts 32 --shift-length 1h --add 0 > out
 expect_text m5000
+
+# An order for thousands of spaces, in the smallest racks and the largest. With the second, the last
+# rack would overrun the floor.
+printf '%s\nsaw,1,0.5,60,0,2050\npack,1,0.5,60,,\n' "$header" > long_repairs.csv
+"$PROGRAM" long_repairs.csv --add 2001 --shifts 8 --rack 2 > out
+expect_text 'saw and pack    2,001  1,001       0        2,002'
+"$PROGRAM" long_repairs.csv --add 60000 --shifts 8 --rack 100 > out
+expect_text 'saw and pack    2,050     20      50        2,050'
