@@ -40,6 +40,7 @@ randomness.
 | Option | Default | Meaning |
 |-|-|-|
 | `--add N` | 5 | The most spaces to add. It stops early if the floor is full, or no space helps. |
+| `--rack N` | | The spaces in one rack, from 2 to 100. It adds a list of what to order. |
 | `--shift-length TIME` | 8h | Such as `7.5h` or `450m`, in whole seconds up to 8760h. |
 | `--shifts N` | 1,000 runs | The counted shifts in all, up to 1000000. It has to be a multiple of `--in-a-row`. |
 | `--in-a-row N` | 1 | The counted shifts in a run, up to 1000. |
@@ -49,6 +50,27 @@ randomness.
 
 It exits with 1 for a mistake in the file, 2 for a wrong option or a file that can't be read, and 3
 if its output couldn't be written. If the reader of a pipe goes away, it ends quietly with 141.
+
+## Ordering racks and stands
+
+A *rack* has several spaces and is bolted down whole. A *stand* has one, and costs twice as much per
+space. With `--rack 4`, the report above ends with what to order for each gap that the plan adds to:
+
+    To order, in racks of 4:
+
+    Between         Planned  Racks  Stands  Spaces then
+    Press and Weld        3      1       0            5
+    Weld and Paint        2      0       2            2
+
+    In all: 1 rack and 2 stands
+
+Whole racks are filled first. If the spaces left over would fill at least half a rack, they get one
+more rack, as it costs no more, **provided that all of it fits in the gap's floor space.** Otherwise
+each gets a stand. Here, Weld and Paint only has room for 3 spaces, so it gets two stands.
+
+*Spaces then* is the gap's spaces today, plus all that are ordered. A rack's spare spaces aren't
+simulated, needn't add any output, and don't count against `--add`. The rest of the report is the
+same as without `--rack`, and if the plan adds no space, there's no list.
 
 ## Keeping parts from one shift to the next
 
@@ -149,6 +171,9 @@ loops that put them together are only tested, and checked as they run.
 - In a plain run, more spaces never lower the output since it was empty, in one gap or in several.
 - A plan never exceeds the floor space, or the number of spaces that you asked for. If it stops
   early, it finds the floor full exactly when it is.
+- An order has one row for each gap that the plan adds to, in the line's order. Each row covers the
+  spaces planned for that gap, and fits in its floor space, spare spaces and all. It follows the
+  rule for racks and stands above, and no other mix that covers those spaces and fits costs less.
 - In each counted shift, totalled over the runs, parts carried in and started equal parts finished,
   scrapped or still on the line, and each machine's seconds add up to the shift. Each shift carries
   in as many parts as the last one left, and the shifts' parts add up to the total. All that rests
@@ -199,8 +224,9 @@ The last layout also has to finish the same parts as it did when it was tried.
 - A change of shift leaves the started and scrapped parts, and each machine's times, as they are in
   one long shift.
 - The report is the same on one core.
+- `--rack` leaves the rest of the report as it is.
 - A plain run moves parts as a real line would. It's compared with cases worked by hand, and with a
   model that follows each part.
 - Breakdowns come at the listed rates. The proofs take them as they're drawn.
 - Reading the file and the options, working out each space's gain and the margins, and printing the
-  report.
+  report, including the order list and its totals.
