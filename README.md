@@ -160,33 +160,48 @@ with `--in-a-row 1000`.
 
 ## What's proved, checked and tested
 
-**That a lane comes out exactly as a plain run does isn't proved.** Its building blocks are, but the
-loops that put them together are only tested, and checked as they run.
+There are two ways to simulate. `--plain` does one *plain run* at a time. By default, up to 512 runs
+are done at once, each in a SIMD *lane*. **That a lane comes out exactly as a plain run does isn't
+proved.** Its building blocks are, but the loops that put them together are only tested, and checked
+as they run.
 
-**Proved,** of runs that finish:
-- Whenever a plain run is read, the parts started since it was empty equal those finished, scrapped
-  or still on the line, and each machine's working, starved, blocked and broken seconds add up to
-  the time so far.
-- By each change of shift, a plain run has finished the parts that one shift of that length does.
-- In a plain run, more spaces never lower the output since it was empty, in one gap or in several.
-- A plan never exceeds the floor space, or the number of spaces that you asked for. If it stops
-  early, it finds the floor full exactly when it is.
+The proofs are about the simulated line, and hold whenever the program gets as far as a report. They
+don't cover reading your file or printing the figures, which are only tested.
+
+**Proved of the plan and the order:**
+- A plan never exceeds the floor space, or the number of spaces that you asked for.
+- If it stops early, it gives a full floor as the reason when every gap is full, and only then.
 - An order has one row for each gap that the plan adds to, in the line's order. Each row covers the
-  spaces planned for that gap, and fits in its floor space, spare spaces and all. It follows the
-  rule for racks and stands above, and no other mix that covers those spaces and fits costs less.
-- In each counted shift, totalled over the runs, parts carried in and started equal parts finished,
-  scrapped or still on the line, and each machine's seconds add up to the shift. Each shift carries
-  in as many parts as the last one left, and the shifts' parts add up to the total. All that rests
-  on each reading of each run adding up, which is checked, as below.
-- Rounding a machine's four times to an average shift keeps them adding up.
+  spaces planned for that gap, and fits in its floor space, spare spaces and all.
+- Each row follows the rule for racks and stands above. No other mix that covers its spaces and fits
+  costs less.
 
-**Proved for `--plain`, and for the lanes provided that they finish the parts that plain runs do:**
-- With or without a warm-up, each space goes where it adds the most parts to the counted shifts, and
-  a tie goes to the gap nearest the start. So no gap is ruled out that would have been chosen.
-- Each space adds at least one part to the counted total, and the plan only says that one more would
-  be no help if that's so in every gap.
-- The outputs that a plan holds for today's line and the new one are those of the runs that you
-  asked for, each once, and each counted shift has the parts that were finished in its own seconds.
+**Proved of a plain run:**
+- At the end of every shift, the parts started since the line was empty equal those finished,
+  scrapped or still on the line.
+- Each machine's working, starved, blocked and broken seconds add up to the time so far. That each
+  second is counted under the right one of the four is only tested.
+- Several shifts in a row finish as many parts as one shift of their whole length.
+- With the same breakdowns, more spaces never lower the parts finished since the line was empty.
+
+**Proved of the totals over all runs.** These rest on each run's own parts and seconds adding up,
+which is checked every time, with `--plain` or without.
+- In each counted shift, parts carried in and started equal parts finished, scrapped or still on the
+  line, and each machine's seconds add up to the shift.
+- Each shift carries in as many parts as the last one left, and the shifts' parts add up to the
+  total.
+- A machine's four times still add up once they're rounded to an average shift.
+
+**Proved of the advice,** with or without a warm-up. Without `--plain`, this assumes that the lanes
+finish the parts that plain runs do. It's about the runs that were simulated, so another seed may
+give other advice.
+- Each planned space goes where it adds the most parts to the counted shifts, given the spaces
+  before it. A tie goes to the gap nearest the start. The plan as a whole may not be the best one.
+- Each planned space adds at least one part in all the counted shifts together, which may be far
+  less than one a shift.
+- The plan only says that one more space would add no output if that's so in every gap with room.
+- The finished parts, for today's line and the new one, come from every run that you asked for, each
+  taken once. A part counts in the shift in which it was finished.
 
 **Proved of the lanes' building blocks,** in every lane:
 - The counters of output and of waiting count exactly, and the countdown to a machine's next stop
@@ -201,23 +216,22 @@ loops that put them together are only tested, and checked as they run.
 
 That the loops meet these provisos is only tested.
 
-**Checked as the lanes run.** The program stops if any of these is wrong. For every layout that's
-tried:
+**Checked as the lanes run.** The program stops if any of these is wrong. For every *layout*, or
+choice of spaces, that's tried:
 - Each machine's finished parts all reached the next machine or the output. That's checked on the
   sum of up to 512 runs, so two opposite errors could cancel out.
 - In every run, each machine ends up either idle or due to be free.
-- One run, drawn afresh for each layout, finishes the parts that a timetable of each part says, both
-  in its warm-up and in all. The other runs' seconds aren't checked, so a rare error in timing could
-  get past.
+- One run, picked for each layout, is worked out again from a timetable of each part. It has to
+  finish the same parts, both in its warm-up and in all. The other runs' seconds aren't checked, so
+  a rare error in timing could get past.
 
-For every run of the two layouts that are reported in full, as the warm-up and each counted shift
-ends:
+For every run of today's line and the new one, as the warm-up and each counted shift ends:
 - The parts add up, on the whole line and in each gap.
 - Each machine's seconds add up. The lanes count its starved and blocked seconds, and its working
   and broken ones come from the jobs that it started, so one miscounted second shows. Taking a
   starved second for a blocked one wouldn't.
 
-The last layout also has to finish the same parts as it did when it was tried.
+The new line also has to finish the same parts as it did when it was tried.
 
 **Only tested:**
 - Each SIMD lane gives exactly a plain run's results, and so does the timetable for its output.
