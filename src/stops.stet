@@ -112,6 +112,9 @@ fn Stops.pass_routine_jobs(edit self) -> RoutineJobs {
   claim start.track.has_routine_jobs(start.seconds, result)
   claim identical(@place, Place { ..start, seconds: start.seconds + result * @cycle_seconds })
 
+  // Stops are slow, so a job is only one if the machine breaks in it, or the lanes' count is full.
+  claim @work_left <= @cycle_seconds or result == most_routine_jobs
+
   if @cycle_seconds > longest_routine_job { return 0 }
   jobs = min((@work_left - 1) / @cycle_seconds, most_routine_jobs)
   @work_left -= jobs * @cycle_seconds
