@@ -158,6 +158,9 @@ The second plan takes about 2.5 times as long with `--warm-up 1`, and 17 times w
 `--in-a-row 15`. `--plain` holds every shift of up to 512 runs at once, which is 1 GB for that line
 with `--in-a-row 1000`.
 
+A job of more than 256 s is timed by an alarm in its lane (src/alarms.stet). A line of such machines
+takes up to about 1.7 times as long as it does with cycles of 256 s.
+
 ## What's proved, checked and tested
 
 There are two ways to simulate. `--plain` does one *plain run* at a time. By default, up to 512 runs
@@ -213,6 +216,8 @@ give other advice.
   stops are those of its own run, reach the end of it, and read back unchanged.
 - The calendar gives back each entry that's booked for a later turn, once and in that turn, provided
   that the turns are taken in order.
+- A long job's alarm rings once, in the second that it was set for. That's provided that it was off
+  when it was set, that it's at most 60000 s ahead, and that the seconds are taken in order.
 
 That the loops meet these provisos is only tested.
 

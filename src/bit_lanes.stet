@@ -9,6 +9,7 @@
 // started in one beat is finished in a later one, so each machine can run a whole beat in its turn,
 // and its counts of parts and jobs are only updated once for it.
 import cpu/simd512
+import ./alarms { Alarms }
 import ./audit { Account, Due }
 import ./calendar { Calendar }
 import ./line { CycleSeconds, Line }
@@ -20,10 +21,14 @@ import ./rows {
 import ./script
 import ./shift { Elapsed, Outcome }
 import ./station { Batch, Counts, Second, Station, longest_beat }
-import ./stops { Stops, longest_routine_job }
+import ./stops { Stops }
 import ./timesheet { Replay, Timesheet, Work }
 
 const longest_beat_bits = 5
+
+// A longer ring of pulses wouldn't stay in the cache. A machine whose cycle doesn't fit in one is
+// *slow*, and has its routine jobs timed by alarms.
+const longest_ring = 256
 
 // A shorter list may not start on a cache line, which would double the cost of each row.
 const fewest_aligned_rows = 64
@@ -71,6 +76,12 @@ type Run<beat> {
   // second after it finishes a part. The first ring is an empty one, for the start of the line.
   pulses: List<Row>,
   ring_size: Size,
+
+  // How far ahead each machine writes a routine job's pulse. That's its cycle, unless it's a slow
+  // machine, whose pulses go a beat ahead, and are moved from there to its alarms.
+  pulse_delays: List<CycleSeconds>,
+  slow_machines: List<Size>,
+  alarms: List<Alarms>,  // One for each slow machine.
   handover: Box<Handover>,
   timesheets: List<Timesheet> = [],  // One for each machine, or none if only the output matters.
   output: Box<Total>,
@@ -80,12 +91,16 @@ type Run<beat> {
 }
 
 fn Run.new<beat>(line: Line, batch: Batch) -> Run<beat> {
-  // A machine whose jobs are all stops writes only empty rows, but they mustn't lap the ring.
-  cycle_seconds: List<CycleSeconds> = line.map(machine => {
-    if machine.cycle_seconds > longest_routine_job { beat } else { machine.cycle_seconds }
-  })
+  cycle_seconds: List<CycleSeconds> = line.map(machine => machine.cycle_seconds)
+  var pulse_delays = copy cycle_seconds, slow_machines = List<Size>()
+  for at, cycle in cycle_seconds {
+    if cycle > longest_ring {
+      pulse_delays[at] = beat
+      slow_machines.push(at)
+    }
+  }
 
-  longest = cycle_seconds.max() else beat
+  longest = pulse_delays.max() else beat
   ring_size = 1 << (longest - 1).bit_width()
   var drawn = List<Stops>()
   stations = List.filled_by(line.size, at => Station.new(line, at, batch, edit drawn))
@@ -97,6 +112,9 @@ fn Run.new<beat>(line: Line, batch: Batch) -> Run<beat> {
     drawn,
     pulses: List.filled(max((line.size + 1) * ring_size, fewest_aligned_rows), no_lanes),
     ring_size,
+    pulse_delays,
+    alarms: List.filled(slow_machines.size, Alarms.new()),
+    slow_machines,
     handover: Box.of(Handover {}),
     output: Box.of(Total.zero()),
     begin: end - batch.first.seconds,
@@ -140,7 +158,7 @@ simd fn run_beat<beat>(
   edit handover: Handover,
   at: Size,
   now: Second,
-  cycle_seconds: CycleSeconds,
+  pulse_delay: CycleSeconds,
 ) {
   require arrivals.size == beat, ring.size >= beat
 
@@ -163,8 +181,7 @@ simd fn run_beat<beat>(
     earlier = started
     started = row(k => is_free[k] & has_part[k] & has_room[k])
     handover.started[second] = started
-    ring[(now + cycle_seconds + second) & mask] =
-      row(k => started[k] & ~earlier[k] & ~stops_next[k])
+    ring[(now + pulse_delay + second) & mask] = row(k => started[k] & ~earlier[k] & ~stops_next[k])
 
     // Counting the seconds in Gray code changes just one digit for each.
     if second < beat - 1 {
@@ -212,7 +229,7 @@ inline fn Run.run_machine<beat>(edit self, at: Size, now: Second) {
     edit @handover.value,
     at,
     now,
-    @cycle_seconds[at],
+    @pulse_delays[at],
   )
 }
 
@@ -314,7 +331,7 @@ fn Run.begin_any_stop<beat>(
   next_start = part_at else return flip_if(edit @stations[at].idle, lane, 1)
   if at > 0 { _ = @stations[at].stock.update(no_lanes, only_lane(lane)) }
   if @stations[at].routine_jobs.step(only_lane(lane)) == no_lanes {
-    flip_if(edit @pulses[@pulse_index(at, next_start + @cycle_seconds[at])], lane, 1)
+    flip_if(edit @pulses[@pulse_index(at, next_start + @pulse_delays[at])], lane, 1)
   } else {
     @begin_any_stop(batch, at, lane, now, next_start)
   }
@@ -333,6 +350,22 @@ fn Run.wait_for_another_part<beat>(self, at: Size, lane: Lane, now: Second, free
   }
 
   free
+}
+
+// Sets the slow machines' alarms for the routine jobs that they started in the beat at `now`, and
+// replaces those jobs' pulses with the ones that are due in the next beat.
+simd fn Run.time_slow_machines<beat>(edit self, now: Second) {
+  simd512.enable()
+  for index, at in @slow_machines {
+    next = @pulse_index(at, now + beat)
+    edit alarms = @alarms[index]
+    has_started = words_in_use(@stations[at].took) != 0
+    if not has_started and words_in_use(alarms.due_in_lap(now + beat)) == 0 { continue }
+
+    edit pulses = @pulses[next..][..beat]
+    if has_started { alarms.set(now + @cycle_seconds[at], pulses) }
+    alarms.take_due(now + beat, edit pulses)
+  }
 }
 
 // Runs on through the beats that are over by `pause`.
@@ -357,6 +390,7 @@ simd fn Run.run_until<beat>(edit self, batch: Batch, pause: Second) {
       @begin_stops(batch, at, now)
     }
 
+    if not @slow_machines.is_empty() { @time_slow_machines(now) }
     if turn % steps_between_settling == steps_between_settling - 1 {
       for edit station in @stations { station.routine_jobs.settle() }
       @output.settle(at_most: turn + 1)
@@ -395,10 +429,16 @@ fn Run.uncounted_parts<beat>(self, at: Size) -> Row {
 fn Run.still_due<beat>(self, at: Size) -> Due {
   var due = Due.nothing()
   is_last = at == @stations.size - 1
-  for second in @end..@end + @cycle_seconds[at] {
+  for second in @end..@end + @pulse_delays[at] {
     pulses = @pulses[@pulse_index(at, second)]
     due.add_frees(pulses)
     if not (is_last and second == @end) { due.add_parts(pulses) }  // Those count as output.
+  }
+
+  if @slow_machines.find(at) is some(index) {
+    pulses = @alarms[index].pending()
+    due.add_frees(pulses)
+    due.add_parts(pulses)
   }
 
   for when in [before_freeing, before_arrival] {

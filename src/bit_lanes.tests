@@ -152,6 +152,14 @@ test "a cycle that's longer than the ring of pulses" {
   expect_same_as_plain([steady(each(2, 8, 32)), slow], shift_of(1500), 8, shifts: each(1, 15))
 }
 
+// Most of their jobs are routine, and a part that's ruined at once is replaced in the same beat.
+test "slow machines side by side" {
+  reliability = Reliability { failures_per_hour: 8.0, scrap_percent: 80.0 }
+  slow = Machine { ..steady(each(257, 288, 319), spaces: 1), reliability }
+  line: Line = [slow, steady(each(1, 8, 32), spaces: 2), slow, steady(300)]
+  expect_same_as_plain(line, shift_of(1920), 12, shifts: each(1, 6))
+}
+
 type Slip = none_at_all | extra_output | lost_from_stock | job_not_counted | never_freed
 
 test "the audit notices one slip in one lane" {

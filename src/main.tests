@@ -543,3 +543,51 @@ test "a rack that wouldn't fit on the floor is ordered as stands" with scenarios
     """
   expect_order(line, "--add 6 --shift-length 200s --shifts 60 --in-a-row 2 --warm-up 1", 6, list)
 }
+
+test "a line that mixes long and short cycles" with scenarios {
+  line = scrap_header
+    + "Turn,256,0.5,10,1,10,10\nMill,257,0.5,10,0,10,10\n"
+    + "Wash,40,1,5,0,10,100\nGrind,300,0.5,10,0,0,10\n"
+  expected = """
+    Simulated 60 shifts of 7,200s, with seed 1.
+    Each run has 0 warm-up shifts and 2 counted shifts.
+
+    Today: 19.00 ± 0.96 parts a shift
+
+    Machine   Spaces  Working  Starved  Blocked  Broken  Time lost  Scrapped
+    Turn     1 of 10   5,556s       0s   1,145s    499s      22.8%      0.07
+    Mill     0 of 10   5,304s     460s   1,001s    435s      26.3%      0.10
+    Wash     0 of 10     806s   1,863s   4,482s     49s      88.8%      0.22
+    Grind          -   5,793s     822s       0s    585s      19.5%      0.13
+
+    Parts in all shifts: 0 carried in + 1,313 started = 1,140 finished + 31 scrapped + 142 on the line
+
+    Shift  Carried in  Started  Finished  Scrapped  On the line  Parts a shift
+        1           0      685       534        22          129   17.80 ± 1.22
+        2         129      628       606         9          142   20.20 ± 1.20
+
+    Add storage in this order:
+
+    Space  Between         Extra parts a shift
+        1  Wash and Grind          0.33 ± 0.12
+        2  Mill and Wash           0.20 ± 0.11
+
+    With 2 more spaces: 19.53 ± 0.85 parts a shift
+
+    Machine   Spaces  Working  Starved  Blocked  Broken  Time lost  Scrapped
+    Turn     1 of 10   5,866s       0s     817s    517s      18.5%      0.07
+    Mill     1 of 10   5,640s     536s     550s    474s      21.7%      0.10
+    Wash     1 of 10     845s   2,849s   3,450s     56s      88.3%      0.23
+    Grind          -   5,956s     658s       0s    586s      17.3%      0.13
+
+    Parts in all shifts: 0 carried in + 1,389 started = 1,172 finished + 32 scrapped + 185 on the line
+
+    Shift  Carried in  Started  Finished  Scrapped  On the line  Parts a shift
+        1           0      724       542        23          159   18.07 ± 1.19
+        2         159      665       630         9          185   21.00 ± 1.03
+
+    Gain: 0.53 ± 0.20 parts a shift (+2.8%)
+
+    """
+  expect_report(line, "--add 2 --shift-length 7200s --shifts 60 --in-a-row 2", expected)
+}

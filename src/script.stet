@@ -3,7 +3,7 @@
 import ./line { CycleSeconds, Machine }
 import ./rows { Lane, LaneCount }
 import ./shift { Shift, ShiftNumber }
-import ./stops { RoutineJobs, Stop, Stops, Track, longest_routine_job, most_routine_jobs }
+import ./stops { RoutineJobs, Stop, Stops, Track, most_routine_jobs }
 
 // From the lowest bit, a code has one of these kinds, then `then_routine` and `free_after`. The
 // odd kinds are those that finish their part.
@@ -139,8 +139,7 @@ pub fn Script.new(machine: Machine, position: Size, first: Shift, count: LaneCou
 pub fn expected_codes(machine: Machine, first: Shift) -> F64 {
   jobs = F64(first.seconds) / F64(machine.cycle_seconds)
   breakdowns = F64(first.seconds) * machine.reliability.failures_per_hour / 3600.0
-  longest_run = if machine.cycle_seconds > longest_routine_job { 0 } else { most_routine_jobs }
-  2.0 + breakdowns + jobs / F64(longest_run + 1)
+  2.0 + breakdowns + jobs / F64(most_routine_jobs + 1)
 }
 
 pub inline fn kind_of(code: u32) -> Int { Int(code) & ((1 << kind_bits) - 1) }

@@ -10,10 +10,9 @@ import ./shift { Shift, ShiftSeconds }
 
 part proofs/stops
 
-// The lanes count routine jobs in 11 bits, and time them in a ring with a row for each second. So
-// a job that passes either limit is treated as a stop, even if nothing goes wrong in it.
+// The lanes count routine jobs in 11 bits. So the job after that many is treated as a stop, even if
+// nothing goes wrong in it.
 pub const most_routine_jobs = 2047
-pub const longest_routine_job = 256
 
 pub type RoutineJobs = Int where 0 <= it <= most_routine_jobs
 
@@ -115,7 +114,6 @@ fn Stops.pass_routine_jobs(edit self) -> RoutineJobs {
   // Stops are slow, so a job is only one if the machine breaks in it, or the lanes' count is full.
   claim @work_left <= @cycle_seconds or result == most_routine_jobs
 
-  if @cycle_seconds > longest_routine_job { return 0 }
   jobs = min((@work_left - 1) / @cycle_seconds, most_routine_jobs)
   @work_left -= jobs * @cycle_seconds
   proof run_routine_jobs(start.track, start.seconds, jobs)

@@ -21,11 +21,13 @@ test "a job isn't followed past the end of the shift" {
     == (0, Stop { finished_after: none, free_after: 12, then_routine: 0 })
 }
 
-test "a job that the lanes can't count or time is a stop" {
-  expect first_stop(steady(256))
-    == (2047, Stop { finished_after: 256, free_after: 256, then_routine: 2047 })
-  expect first_stop(steady(257))
-    == (0, Stop { finished_after: 257, free_after: 257, then_routine: 0 })
+test "a job that the lanes can't count is a stop" {
+  cycle = each(256, 257, 7200)
+  expect first_stop(steady(cycle))
+    == (2047, Stop { finished_after: cycle, free_after: cycle, then_routine: 2047 })
+
+  // That's as many as fit in the longest run.
+  expect first_stop(steady(60_000)).0 == 525
 }
 
 test "a lone machine's jobs finish when a plain run's do" (seed: Int, seconds: u8) {

@@ -51,6 +51,20 @@ for shortest in 1 2 8 32 240; do
   done
 done
 
+# Long cycles, by themselves and beside short ones, in runs that outlast the alarms' dials.
+for cycles in '257 1025 300' '1 4097 288' '511 2 2049' '319 8 319' '32 60000 33000'; do
+  for failures in 0.05 6; do
+    echo "$header" > line.csv
+    for cycle in $cycles; do
+      pick 0.017 0.017 30; repair=$picked
+      pick 0 50 100
+      echo "m$state,$cycle,$failures,$repair,0,2,$picked" >> line.csv
+    done
+    echo "last,260,$failures,0.017,,,50" >> line.csv
+    expect_same_as_plain --shifts 140 --shift-length 16h --add 1 --in-a-row 2 --warm-up 1
+  done
+done
+
 # The first 512 shifts' stops are kept, and the rest don't fit, so they're drawn in each run.
 printf '%s\nsaw,40,3600,0.017,0,1,1\npack,40,3600,0.017,,,1\n' "$header" > line.csv
 expect_same_as_plain --shifts 600 --shift-length 4h --add 1
