@@ -147,10 +147,11 @@ const weld_line = scrap_header + "Saw,8,12,0.5,0,3,100\nWeld,9,10,1,1,2,50\nPack
 const paint_line = scrap_header
   + "Saw,5,30,1,0,2,0\nPress,5,30,0.5,0,2,100\nWeld,5,60,1,0,2,100\nPaint,4,60,0.5,0,0,0\n"
 
-fn expect_report(line: Str, options: Str, expected: Str) {
+fn expect_report(line: Str, options: Str, expected: Str, warning: Str = "") {
   engine = each("", "--plain")
   with_tool(() => {
-    expect run_command("- {options} {engine}", input: line) == CommandResult { stdout: expected }
+    expect run_command("- {options} {engine}", input: line)
+      == CommandResult { stdout: expected, stderr: warning }
   })
 }
 
@@ -590,4 +591,34 @@ test "a line that mixes long and short cycles" with scenarios {
 
     """
   expect_report(line, "--add 2 --shift-length 7200s --shifts 60 --in-a-row 2", expected)
+}
+
+// These reports could mislead, and so come with a warning.
+fn few_cycles_of(name: Str) -> Text {
+  "bufferplan: warning: a run counts fewer than 50 cycles of {name}, so other shifts may differ. "
+    + "Raise --in-a-row.\n"
+}
+
+test "warns when a warm-up is followed by only a few cycles" with scenarios {
+  line = scrap_header
+    + "A,6300,0.02,30,0,3,100\nB,6940,0.05,10,0,3,50\n"
+    + "C,6940,0,0,0,3,100\nD,3500,0.05,10,0,0,50\n"
+  expected = """
+    Simulated 30 shifts of 28,800s, with seed 1.
+    Each run has 2 warm-up shifts and 1 counted shift.
+
+    Today: 4.27 ± 0.19 parts a shift
+
+    Machine  Spaces  Working  Starved  Blocked  Broken  Time lost  Scrapped
+    A        0 of 3  26,025s       0s   2,330s    445s       9.6%      0.20
+    B        0 of 3  27,324s   1,246s       0s    230s       5.1%      0.23
+    C        0 of 3  26,748s   2,052s       0s      0s       7.1%      0.00
+    D             -  13,629s  15,121s       0s     50s      52.7%      0.00
+
+    Parts in all shifts: 111 carried in + 124 started = 128 finished + 13 scrapped + 94 on the line
+
+    One more storage space would add no output, wherever it fits.
+
+    """
+  expect_report(line, "--add 1 --shifts 30 --warm-up 2", expected, warning: few_cycles_of("B"))
 }
