@@ -1,4 +1,5 @@
 // These tests run the real main on a simulated machine.
+import sim
 import server/scenarios { CommandResult, run_command, start_command }
 
 const header = "machine,cycle_seconds,failures_per_hour,repair_minutes,spaces,floor_space\n"
@@ -599,6 +600,14 @@ fn few_cycles_of(name: Str) -> Text {
     + "Raise --in-a-row.\n"
 }
 
+fn expect_warning(file: Str, shift_seconds: Int, in_a_row: Int, warm_up: Int, expected: Str) {
+  run = "--shift-length {shift_seconds}s --in-a-row {in_a_row} --warm-up {warm_up}"
+  with_tool(() => {
+    found = run_command("- {run} --shifts {2 * in_a_row}", input: file)
+    expect found.exit_code == 0 and found.stderr == expected
+  })
+}
+
 test "warns when a warm-up is followed by only a few cycles" with scenarios {
   line = scrap_header
     + "A,6300,0.02,30,0,3,100\nB,6940,0.05,10,0,3,50\n"
@@ -621,4 +630,45 @@ test "warns when a warm-up is followed by only a few cycles" with scenarios {
 
     """
   expect_report(line, "--add 1 --shifts 30 --warm-up 2", expected, warning: few_cycles_of("B"))
+}
+
+// The counted shifts are within a second each of 50 cycles, and machines often tie.
+test "warns of few cycles exactly when it should" (_draw: Int) with scenarios {
+  (in_a_row, warm_up) = (sim.one_of([1, 2, 5]), sim.one_of([1, 3, 0]))
+  cycles = List.filled_by(1 + Sim.below(4), _ => 1 + Sim.below(3))
+  shift_seconds = 50 * sim.one_of(cycles) / in_a_row + sim.one_of([-1, 0, 1])
+  var file: Text = header, expected = ""
+  for at, cycle in cycles {
+    file += "m{at},{cycle},0,,,\n"
+    is_longest = cycles[..at].all(other => other < cycle) and cycles.all(other => other <= cycle)
+    if is_longest and warm_up > 0 and in_a_row * shift_seconds / cycle < 50 {
+      expected = few_cycles_of("m{at}")
+    }
+  }
+
+  expect_warning(file, shift_seconds, in_a_row, warm_up, expected)
+}
+
+test "exactly 50 cycles get no warning, nor do long repairs after a warm-up" with scenarios {
+  line = scrap_header + "Saw,3,0,0,1,2,100\nPack,5,10,5,0,0,100\n"
+  expected = """
+    Simulated 60 shifts of 125s, with seed 1.
+    Each run has 1 warm-up shift and 2 counted shifts.
+
+    Today: 14.68 ± 3.24 parts a shift
+
+    Machine  Spaces  Working  Starved  Blocked  Broken  Time lost  Scrapped
+    Saw      1 of 2      45s       0s      80s      0s      64.3%      0.00
+    Pack          -      74s       0s       0s     51s      40.7%      0.27
+
+    Parts in all shifts: 81 carried in + 891 started = 881 finished + 16 scrapped + 75 on the line
+
+    Shift  Carried in  Started  Finished  Scrapped  On the line  Parts a shift
+        1          81      452       451         7           75   15.03 ± 3.98
+        2          75      439       430         9           75   14.33 ± 3.72
+
+    One more storage space would add no output, wherever it fits.
+
+    """
+  expect_report(line, "--add 1 --shift-length 125s --shifts 60 --in-a-row 2 --warm-up 1", expected)
 }
