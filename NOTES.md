@@ -1,10 +1,7 @@
 # Notes
 
 ## Open questions about the spec
-- What should be ordered where rounding up to one more rack would overrun the gap's floor space? The
-  ticket for `--rack` always rounds up from half a rack, but SPEC.md says that no suggestion exceeds
-  the floor space, and a rack is bolted down whole. So those spaces are ordered as stands, even
-  though they can cost more than the rack. The list doesn't mark such a row.
+None.
 
 ## Rules that must always hold
 1. No part appears or vanishes: in every counted shift, parts carried in and started equal parts
@@ -22,6 +19,8 @@
 8. The same line, options and seed give me the same report, on any number of cores.
 9. The order covers every planned space, in that space's own gap.
 10. `--rack` only adds the order list. The rest of the report is the same with it as without it.
+11. I'm warned in exactly the situations that README.md gives, and a warning never changes the report
+    or the exit code.
 
 ## Other rules that a user would notice
 - A run has the breakdowns that one shift with its number would, if it lasted the whole run.
@@ -36,6 +35,8 @@
   it, and if it's finished, it can move on while the machine is being repaired.
 - If a check on the lanes fails, the program stops with exit code 101, and gives no advice.
 - If two places for a space tie, the one nearer the start of the line gets it.
+- The order list doesn't mark stands that replace a rack that wouldn't fit.
+- There's no warning if the report couldn't be written.
 - An average shift's seconds are each within a second of the exact figure.
 - Each run's average is one observation for a margin of error. With fewer than 30, none is shown.
 - Columns may come in any order and any case. An unknown or repeated column is refused.

@@ -100,6 +100,20 @@ each shift over the runs. Here's that line with `--in-a-row 3`:
 This is also how to choose a warm-up: take the shifts that pass before the last two columns level
 off, which is one here. Look at the table for the new line too, as more storage fills more slowly.
 
+## Warnings
+
+A warning is one line on standard error, after the report, and changes neither the report nor the
+exit code. If machines tie, it names the one nearest the start.
+
+**Too few cycles.** There's a warm-up, and a run's counted shifts together last less than 50 times
+the longest cycle:
+
+    bufferplan: warning: a run counts fewer than 50 cycles of B, so other shifts may differ. Raise --in-a-row.
+
+Every run starts in step, so most of them can catch the same extra or missing part, and the margin
+doesn't show that. Raise `--in-a-row` until the counted shifts hold 50 cycles. For a cycle of two
+hours and shifts of eight, that's 13. More `--shifts` alone won't help.
+
 ## Describing a line
 
 The file has a row for each machine, in the order that parts visit them:

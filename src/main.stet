@@ -9,6 +9,7 @@ import ./planner
 import ./report
 import ./shift { longest_shift }
 import ./trial { ShiftCount, ShiftsInARow, Trial, WarmUpShifts }
+import ./warning
 
 type ShiftLength = Duration where is_shift_length(it), "must be whole seconds, from 1s to 8760h"
 
@@ -72,6 +73,10 @@ fn main() -> u8 {
 
   io.with_stdout(add => add(text)) catch e {
     return report_error(3, "the output is incomplete: {e}")
+  }
+
+  if warning.find(line, trial) is some(found) {
+    Log.line("bufferplan: warning: {system.unquoted_line(found.message(line))}")
   }
 
   0

@@ -241,7 +241,12 @@ test "a warm-up isn't counted, but its parts are carried in" with scenarios {
     One more storage space would add no output, wherever it fits.
 
     """
-  expect_report(saw_line, "--add 1 --shift-length 12s --shifts 2 --warm-up 1", expected)
+  expect_report(
+    saw_line,
+    "--add 1 --shift-length 12s --shifts 2 --warm-up 1",
+    expected,
+    warning: few_cycles_of("Pack"),
+  )
 }
 
 test "58 shifts in 29 runs have no margins" with scenarios {
@@ -289,6 +294,7 @@ test "58 shifts in 29 runs have no margins" with scenarios {
     weld_line,
     "--add 3 --shift-length 200s --shifts 58 --seed 7 --in-a-row 2 --warm-up 2",
     expected,
+    warning: few_cycles_of("Weld"),
   )
 }
 
@@ -328,7 +334,12 @@ test "plans by the counted shifts alone" with scenarios {
     Gain: 0.50 parts a shift (+7.4%)
 
     """
-  expect_report(paint_line, "--add 3 --shift-length 120s --shifts 4 --warm-up 1", expected)
+  expect_report(
+    paint_line,
+    "--add 3 --shift-length 120s --shifts 4 --warm-up 1",
+    expected,
+    warning: few_cycles_of("Saw"),
+  )
 }
 
 test "a run of one shift is reported as a shift" with scenarios {
@@ -393,13 +404,13 @@ const press_line = scrap_header
   + "Saw,8,12,0.5,0,20,100\nPress,9,20,1,1,20,50\nWeld,9,15,1,2,20,0\nPack,8,15,0.5,0,0,0\n"
 
 // Expects `--rack` to add `list` to the report, and to change nothing else.
-fn expect_order(line: Str, options: Str, rack_size: Int, list: Str) {
+fn expect_order(line: Str, options: Str, rack_size: Int, list: Str, warning: Str = "") {
   engine = each("", "--plain")
   with_tool(() => {
     without = run_command("- {options} {engine}", input: line)
-    expect without.exit_code == 0
+    expect without.exit_code == 0 and without.stderr == warning
     expect run_command("- {options} {engine} --rack {rack_size}", input: line)
-      == CommandResult { stdout: without.stdout + list }
+      == CommandResult { stdout: without.stdout + list, stderr: warning }
   })
 }
 
@@ -504,6 +515,7 @@ test "half a rack is ordered as a rack, in runs of several shifts too" with scen
     "--add 6 --shift-length 200s --shifts 60 --in-a-row 2 --warm-up 1",
     6,
     list,
+    warning: few_cycles_of("Press"),
   )
 }
 
@@ -543,7 +555,13 @@ test "a rack that wouldn't fit on the floor is ordered as stands" with scenarios
     In all: 1 rack and 3 stands
 
     """
-  expect_order(line, "--add 6 --shift-length 200s --shifts 60 --in-a-row 2 --warm-up 1", 6, list)
+  expect_order(
+    line,
+    "--add 6 --shift-length 200s --shifts 60 --in-a-row 2 --warm-up 1",
+    6,
+    list,
+    warning: few_cycles_of("Press"),
+  )
 }
 
 test "a line that mixes long and short cycles" with scenarios {
