@@ -618,6 +618,11 @@ fn few_cycles_of(name: Str) -> Text {
     + "Raise --in-a-row.\n"
 }
 
+fn long_repairs_of(name: Str) -> Text {
+  "bufferplan: warning: each run starts with {name} repaired. "
+    + "If its long repairs carry over, use --warm-up.\n"
+}
+
 fn expect_warning(file: Str, shift_seconds: Int, in_a_row: Int, warm_up: Int, expected: Str) {
   run = "--shift-length {shift_seconds}s --in-a-row {in_a_row} --warm-up {warm_up}"
   with_tool(() => {
@@ -689,4 +694,23 @@ test "exactly 50 cycles get no warning, nor do long repairs after a warm-up" wit
 
     """
   expect_report(line, "--add 1 --shift-length 125s --shifts 60 --in-a-row 2 --warm-up 1", expected)
+}
+
+test "warns when long repairs are cut short" with scenarios {
+  line = scrap_header + "A,30,0.02,720,0,0,100\nB,32,0.02,720,0,0,100\n"
+  expected = """
+    Simulated 30 shifts of 28,800s, with seed 1.
+
+    Today: 800.90 ± 84.30 parts a shift
+
+    Machine  Spaces  Working  Starved  Blocked  Broken  Time lost  Scrapped
+    A        0 of 0  24,063s       0s   3,895s    842s      16.4%      0.13
+    B             -  25,635s     870s       0s  2,295s      11.0%      0.13
+
+    Parts in all shifts: 24,086 started = 24,027 finished + 8 scrapped + 51 on the line
+
+    There's no floor space for another storage space.
+
+    """
+  expect_report(line, "--shifts 30", expected, warning: long_repairs_of("A"))
 }
