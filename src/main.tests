@@ -714,3 +714,66 @@ test "warns when long repairs are cut short" with scenarios {
     """
   expect_report(line, "--shifts 30", expected, warning: long_repairs_of("A"))
 }
+
+// The run is within a second a shift of ten repairs, and machines often tie. Repairs are drawn in
+// tenths of a minute, so that the answer is worked out exactly. In floating point, 8.3 and 16.1
+// minutes come to just over their seconds, and 4.1 to just under.
+test "warns of long repairs exactly when it should" (_draw: Int) with scenarios {
+  (in_a_row, warm_up) = (sim.one_of([1, 2, 5]), sim.one_of([0, 0, 1]))
+  repairs = List.filled_by(1 + Sim.below(4), _ => sim.one_of([1, 2, 41, 83, 161]))
+  shift_seconds = 60 * sim.one_of(repairs) / in_a_row + sim.one_of([-1, 0, 1])
+  var file: Text = header, expected = "", longest = 0
+  for at, tenths in repairs {
+    failures = sim.one_of([1.0, 0.001, 0.0])
+    file += "m{at},1,{failures},{tenths / 10}.{tenths % 10},,\n"
+    if failures > 0.0
+        and warm_up == 0
+        and tenths > longest
+        and 60 * tenths > in_a_row * shift_seconds {
+      (expected, longest) = (long_repairs_of("m{at}"), tenths)
+    }
+  }
+
+  expect_warning(file, shift_seconds, in_a_row, warm_up, expected)
+}
+
+test "a tenth of a run gets no warning, nor does a machine that never fails" with scenarios {
+  line = scrap_header + "Saw,8,12,1,0,3,100\nPack,9,0,720,0,0,100\n"
+  expected = """
+    Simulated 60 shifts of 300s, with seed 1.
+    Each run has 0 warm-up shifts and 2 counted shifts.
+
+    Today: 26.98 ± 1.72 parts a shift
+
+    Machine  Spaces  Working  Starved  Blocked  Broken  Time lost  Scrapped
+    Saw      0 of 3     224s       0s      27s     49s      25.2%      0.77
+    Pack          -     245s      55s       0s      0s      18.4%      0.00
+
+    Parts in all shifts: 0 carried in + 1,713 started = 1,619 finished + 46 scrapped + 48 on the line
+
+    Shift  Carried in  Started  Finished  Scrapped  On the line  Parts a shift
+        1           0      895       819        28           48   27.30 ± 1.87
+        2          48      818       800        18           48   26.67 ± 2.69
+
+    Add storage in this order:
+
+    Space  Between       Extra parts a shift
+        1  Saw and Pack          0.43 ± 0.11
+
+    With 1 more space: 27.42 ± 1.72 parts a shift
+
+    Machine  Spaces  Working  Starved  Blocked  Broken  Time lost  Scrapped
+    Saw      1 of 3     231s       0s      18s     51s      22.9%      0.82
+    Pack          -     249s      51s       0s      0s      17.0%      0.00
+
+    Parts in all shifts: 0 carried in + 1,767 started = 1,645 finished + 49 scrapped + 73 on the line
+
+    Shift  Carried in  Started  Finished  Scrapped  On the line  Parts a shift
+        1           0      929       832        29           68   27.73 ± 1.82
+        2          68      838       813        20           73   27.10 ± 2.71
+
+    Gain: 0.43 ± 0.11 parts a shift (+1.6%)
+
+    """
+  expect_report(line, "--add 1 --shift-length 300s --shifts 60 --in-a-row 2", expected)
+}
