@@ -74,8 +74,9 @@ same as without `--rack`, and if the plan adds no space, there's no list.
 
 ## Keeping parts from one shift to the next
 
-A *run* starts with an empty line, works its warm-up shifts, and then its counted shifts. Nothing
-happens in between, so parts and repairs stay as they are. A whole run can last up to 8760h.
+A *run* starts with an empty line and no machine broken, works its warm-up shifts, and then its
+counted shifts. Nothing happens in between, so parts and repairs stay as they are. A whole run can
+last up to 8760h.
 
 | If your line is | Use |
 |-|-|
@@ -113,6 +114,15 @@ the longest cycle:
 Every run starts in step, so most of them can catch the same extra or missing part, and the margin
 doesn't show that. Raise `--in-a-row` until the counted shifts hold 50 cycles. For a cycle of two
 hours and shifts of eight, that's 13. More `--shifts` alone won't help.
+
+**Long repairs.** There's no warm-up, and a machine that fails has an average repair of more than a
+tenth of a run, which is 48 minutes by default. It names the failing machine with the longest:
+
+    bufferplan: warning: each run starts with A repaired. If its long repairs carry over, use --warm-up.
+
+A run starts with no machine broken, so a repair that outlasts it is cut short. If you do finish
+repairs between runs, such as overnight, the report stands. If not, its output is too high, so use a
+`--warm-up` that lasts several of those repairs. That carries parts over too.
 
 ## Describing a line
 
@@ -192,6 +202,11 @@ don't cover reading your file or printing the figures, which are only tested.
   spaces planned for that gap, and fits in its floor space, spare spaces and all.
 - Each row follows the rule for racks and stands above. No other mix that covers its spaces and fits
   costs less.
+
+**Proved of the warnings:**
+- Each is chosen in just the situation that's given above, and for the right machine. Repair times
+  are compared in floating point, so that exactly a tenth of a run gets no warning is only tested.
+  So is printing them.
 
 **Proved of a plain run:**
 - At the end of every shift, the parts started since the line was empty equal those finished,

@@ -376,6 +376,7 @@ test "a run of one shift is reported as a shift" with scenarios {
     weld_line,
     "--add 1 --shift-length 300s --shifts 37 --in-a-row 1 --warm-up 0",
     expected,
+    warning: long_repairs_of("Weld"),
   )
 }
 
@@ -480,7 +481,13 @@ test "a plan that stops early is ordered as far as it goes" with scenarios {
     In all: 2 racks and 1 stand
 
     """
-  expect_order(press_line, "--add 12 --shift-length 300s --shifts 30 --seed 3", 3, list)
+  expect_order(
+    press_line,
+    "--add 12 --shift-length 300s --shifts 30 --seed 3",
+    3,
+    list,
+    warning: long_repairs_of("Press"),
+  )
 }
 
 test "less than half a rack is ordered as stands" with scenarios {
@@ -776,4 +783,12 @@ test "a tenth of a run gets no warning, nor does a machine that never fails" wit
 
     """
   expect_report(line, "--add 1 --shift-length 300s --shifts 60 --in-a-row 2", expected)
+}
+
+test "a warning is one line, whatever is in the machine's name" with scenarios {
+  file = header + "\"Big\nsaw\u{1b}[2J\",9,1,60,,\n"
+  with_tool(() => {
+    shown = run_command("- {quick} --warm-up {each(0, 1)}", input: file).stderr
+    expect shown.contains("saw") and shown.count("\n") == 1 and not shown.contains("\u{1b}")
+  })
 }

@@ -58,6 +58,12 @@ if command -v taskset > /dev/null; then
   diff all_cores out
 fi
 
+# A warning comes after the report.
+expect_exit 0 "$PROGRAM" "$example" --shift-length 10m
+expect_text err 'warning: each run starts with Paint repaired'
+"$PROGRAM" "$example" --shift-length 10m > both 2>&1
+cat out err | diff - both
+
 expect_exit 2 "$PROGRAM" missing
 expect_text err 'no such file or folder'
 
