@@ -43,6 +43,10 @@ test "skips a blank row of any length, even before the header" {
   expect parse(text) == [Machine { name: "Saw", cycle_seconds: 30 }]
 }
 
+test "skips the empty column that a comma at the end of every row makes" {
+  expect parse("{header},\nSaw,30,0,,,,") == [Machine { name: "Saw", cycle_seconds: 30 }]
+}
+
 test "the separator is the one between the columns' names" {
   text =
     each("{header}\nSaw,30,0,,,".replace(",", ",\t"), " \n{header}\nSaw,30,0,,,".replace(",", "|"))

@@ -132,6 +132,17 @@ test "a mistake in the file exits with 1, and a missing file with 2" with scenar
   })
 }
 
+test "a cell in a column with no name exits with 1" with scenarios {
+  file = header.replace("\n", ",scrap_percent,\n")
+    + "Saw,8,12,0.25,0,3,100,\nWeld,9,10,0.4,2,3,,50\nPack,8,15,0.25,,,,0\n"
+  with_tool(() => {
+    expect run_command("-", input: file) == CommandResult {
+      exit_code: 1,
+      stderr: "bufferplan: line 3: column 8 has no name, but it holds \"50\"\n",
+    }
+  })
+}
+
 test "a reader that goes away ends the tool with 141" with scenarios {
   with_tool(() => {
     process = start_command("steady.csv {quick}")
