@@ -87,6 +87,15 @@ fn any_file(rows: [List<Text>]) -> Text {
   file
 }
 
+fn any_blank() -> Text { sim.one_of(["", " ", "\u{a0}", "\u{200b}"]) }
+
+fn add_blank_columns(edit rows: List<List<Text>>, count: Int) {
+  for _ in 0..count {
+    at = Sim.below(rows[0].size + 1)
+    for edit cells in rows { cells.insert(at, any_blank()) }
+  }
+}
+
 test "a line reads back the same, however its file is laid out" (seed: Int) {
   var line = any_line()
   for edit machine in line {
@@ -97,8 +106,24 @@ test "a line reads back the same, however its file is laid out" (seed: Int) {
   var columns = Column.all.map(column => column), rng = random.new(seed)
   rng.shuffle(edit columns)
   names = columns.map(column => sim.one_of([copy column.name, column.name.upper_ascii()]))
-  rows = line.map(machine => columns.map(column => written(machine, column)))
-  expect parse(any_file([names] + rows)) == line
+  var rows = [names] + line.map(machine => columns.map(column => written(machine, column)))
+  add_blank_columns(edit rows, Sim.below(4))
+  expect parse(any_file(rows)) == line
+}
+
+test "nothing in a column with no name is dropped" (_draw: Int) {
+  line = any_line()
+  var rows = [Column.all.map(column => copy column.name)]
+    + line.map(machine => Column.all.map(column => written(machine, column)))
+  add_blank_columns(edit rows, 1 + Sim.below(3))
+  unnamed = List.filled_by(rows[0].size, at => at).filter(at => rows[0][at].is_blank())
+  (first, column, text) =
+    (1 + Sim.below(line.size), sim.one_of(unnamed), sim.one_of(["0", "-", "see note"]))
+  rows[first][column] = text
+  for edit later in rows[first + 1..] { later[sim.one_of(unnamed)] = sim.one_of(["", "7"]) }
+
+  expect refusal(rows.map(cells => cells.join(",")).join("\n"))
+    == "line {first + 1}: column {column + 1} has no name, but it holds \"{text}\""
 }
 
 test "accepts the ends of each range" {
@@ -136,6 +161,8 @@ test "refuses a file that doesn't describe a line" {
   expect refusal(" \n{header}\n,,\n\nA,1,0,0,0,0,")
     == "a row has a different number of cells than the header, on line 5"
   expect refusal("{header}\nA,1,0,0,0")
+    == "a row has a different number of cells than the header, on line 2"
+  expect refusal("{header},\nA,1,0,0,0,0")
     == "a row has a different number of cells than the header, on line 2"
   expect refusal("{header}\nA,1,0,0,3,2\nB,1,0,0,,")
     == "line 2: spaces is 3, but floor_space only has room for 2"
