@@ -21,6 +21,7 @@ None.
 10. `--rack` only adds the order list. The rest of the report is the same with it as without it.
 11. I'm warned in exactly the situations that README.md gives, and a warning never changes the report
     or the exit code.
+12. Empty columns never change the report, and nothing that I filled in is dropped unread.
 
 ## Other rules that a user would notice
 - A run has the breakdowns that one shift with its number would, if it lasted the whole run.
@@ -40,6 +41,7 @@ None.
 - An average shift's seconds are each within a second of the exact figure.
 - Each run's average is one observation for a margin of error. With fewer than 30, none is shown.
 - Columns may come in any order and any case. An unknown or repeated column is refused.
+- If several rows have mistakes, of whatever kinds, the first row's is reported.
 - A repeated machine name is refused. Case counts, but how an accent was typed doesn't.
 - A blank row is skipped, wherever it is, and so is any kind of space around a cell's text.
 - Cells may be separated by commas, semicolons, tabs or bars. Decimals are written with a point.

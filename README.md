@@ -147,6 +147,9 @@ The file has a row for each machine, in the order that parts visit them:
 
 Leave `spaces` and `floor_space` blank for the last machine.
 
+A column whose heading and cells are all blank is skipped. One with a blank heading and something in
+it is refused. Every row that isn't blank needs as many cells as the header.
+
 ## How it works
 
 A run is simulated as one long shift, and read as each of its own shifts ends. In every second, a

@@ -46,7 +46,8 @@ fn separator_of(text: Str) -> csv.Separator {
   best else panic("there are some separators")
 }
 
-// An unknown column is refused, since it may be an optional one that's misspelled.
+// An unknown column is refused, since it may be an optional one that's misspelled. One with no
+// name is checked row by row.
 fn check_header(names: [Text]) {
   for column in Column.all {
     count = names.count(name => name == column.name)
@@ -60,7 +61,9 @@ fn check_header(names: [Text]) {
   }
 
   for name in names {
-    if Column.from_name(name) is none { fail Problem { message: "unknown column \"{name}\"" } }
+    if not name.is_blank() and Column.from_name(name) is none {
+      fail Problem { message: "unknown column \"{name}\"" }
+    }
   }
 }
 
@@ -78,6 +81,15 @@ fn problem_in(row: Row, message: Str) -> Problem {
 
 fn bad_cell(row: Row, column: Column) -> Problem {
   problem_in(row, "{column.name} must be {column.expected}, but it's \"{cell(row, column)}\"")
+}
+
+// A column with no name isn't read, so it has to be empty.
+fn check_unnamed_cells(row: Row) {
+  for at, text in row.cells {
+    if row.header[at].is_blank() and not text.is_blank() {
+      fail problem_in(row, "column {at + 1} has no name, but it holds \"{unicode.trim(text)}\"")
+    }
+  }
 }
 
 fn whole_number(row: Row, column: Column, if_blank: Int? = none) -> Int {
@@ -137,6 +149,7 @@ fn read_machines(text: Str) -> List<Machine> {
     }
 
     row = Row { line: reader.line, header, cells: reader.row }
+    check_unnamed_cells(row)
     machine = read_machine(row)
     if not names.add(unicode.nfc(machine.name)) {
       fail problem_in(row, "another machine is already named \"{machine.name}\"")
