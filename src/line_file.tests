@@ -54,13 +54,14 @@ test "the separator is the one between the columns' names" {
 }
 
 fn written(machine: Machine, column: Column) -> Text {
+  zeros = sim.one_of(["", ".0", ".00"])
   match column {
     :machine => machine.name
-    :cycle_seconds => "{machine.cycle_seconds}"
+    :cycle_seconds => "{machine.cycle_seconds}{zeros}"
     :failures_per_hour => "{machine.reliability.failures_per_hour}"
     :repair_minutes => "{machine.reliability.mean_repair_seconds / 60.0}"
-    :spaces => "{machine.spaces}"
-    :floor_space => "{machine.floor_space}"
+    :spaces => "{machine.spaces}{zeros}"
+    :floor_space => "{machine.floor_space}{zeros}"
     :scrap_percent => "{machine.reliability.scrap_percent}"
   }
 }
@@ -149,6 +150,25 @@ test "names the line and the column of a bad cell" {
     ("A,30,1,2,0,0,101", "scrap_percent"),
   )
   expect refusal("{header},scrap_percent\n{row}").starts_with("line 2: {column} must be ")
+}
+
+test "a whole number can end in .0 or .00, and in nothing else" {
+  digits = each("2", "", "-1", "60001", "2.5", "2e0")
+  ending = each("", ".0", ".00", ".", ".000", ".0000", ".5", ".01", ".10", ".0.0", ".0.00", " .0")
+  text = digits + ending
+  if text == "" { return }
+
+  (row, column) = each(
+    ("A,{text},0,,2,2", "cycle_seconds"),
+    ("A,2,0,,{text},2", "spaces"),
+    ("A,2,0,,2,{text}", "floor_space"),
+  )
+  file = "{header}\n{row}\nB,1,0,,,"
+  if text is "2" | "2.0" | "2.00" {
+    expect parse(file)[0] == Machine { name: "A", cycle_seconds: 2, spaces: 2, floor_space: 2 }
+  } else {
+    expect refusal(file).starts_with("line 2: {column} must be a whole number")
+  }
 }
 
 test "refuses a file that doesn't describe a line" {

@@ -101,6 +101,7 @@ test "an option that's out of range exits with 2" with scenarios {
     ("--shift-length", "8761h"),
     ("--shift-length", "8"),
     ("--add", "-1"),
+    ("--add", "2.0"),
     ("--shifts", "0"),
     ("--shifts", "1000001"),
     ("--in-a-row", "0"),
