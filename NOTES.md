@@ -21,7 +21,7 @@ None.
 10. `--rack` only adds the order list. The rest of the report is the same with it as without it.
 11. I'm warned in exactly the situations that README.md gives, and a warning never changes the report
     or the exit code.
-12. Empty columns never change the report, and nothing that I filled in is dropped unread.
+12. Empty columns and `.0` never change the report, and nothing that I filled in is dropped unread.
 
 ## Other rules that a user would notice
 - A run has the breakdowns that one shift with its number would, if it lasted the whole run.

@@ -145,7 +145,8 @@ The file has a row for each machine, in the order that parts visit them:
 | `floor_space` | The most spaces that fit after it, counting today's, up to 60000. Blank means 0. |
 | `scrap_percent` | The share of its breakdowns that ruin the part. If it's blank or left out, it's 100. |
 
-Leave `spaces` and `floor_space` blank for the last machine.
+Leave `spaces` and `floor_space` blank for the last machine. They and `cycle_seconds` may end in
+`.0` or `.00`. `1.000` is refused, as it may mean a thousand.
 
 A column whose heading and cells are all blank is skipped. One with a blank heading and something in
 it is refused. Every row that isn't blank needs as many cells as the header.

@@ -92,9 +92,11 @@ fn check_unnamed_cells(row: Row) {
   }
 }
 
+// It may end in .0 or .00. Three zeros are refused, as 1.000 may mean a thousand.
 fn whole_number(row: Row, column: Column, if_blank: Int? = none) -> Int {
   text = cell(row, column)
-  (if text.is_empty() { if_blank } else { text.to_int() }) else fail bad_cell(row, column)
+  digits = text.strip_suffix(".00") else text.trim_suffix(".0")
+  (if text.is_empty() { if_blank } else { digits.to_int() }) else fail bad_cell(row, column)
 }
 
 fn number(row: Row, column: Column, if_blank: F64? = none) -> F64 {
