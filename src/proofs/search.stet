@@ -21,6 +21,8 @@ proof fn run_bounds_gap(run: Run, trial: Trial, line: [Machine], gap: Size, now:
   claim if run.gaps.size == 1 { run.total == total_with_space(trial, line, gap) }
 
   (single, group) = (with_space(line, gap), with_spaces(line, run.gaps))
+
+  // Each layout counts its parts since the line was empty, less those of its warm-up.
   counted_total(trial, single)
   counted_total(trial, group)
   model.group_is_as_roomy(line, run.gaps, gap)
