@@ -187,7 +187,7 @@ The second plan takes about 2.5 times as long with `--warm-up 1`, and 17 times w
 with `--in-a-row 1000`.
 
 A job of more than 256 s is timed by an alarm in its lane (src/alarms.stet). A line of such machines
-takes up to about 1.7 times as long as it does with cycles of 256 s.
+takes up to about 1.5 times as long as it does with cycles of 256 s.
 
 ## What's proved, checked and tested
 
@@ -249,8 +249,8 @@ give other advice.
   stops are those of its own run, reach the end of it, and read back unchanged.
 - The calendar gives back each entry that's booked for a later turn, once and in that turn, provided
   that the turns are taken in order.
-- A long job's alarm rings once, in the second that it was set for. That's provided that it was off
-  when it was set, that it's at most 60000 s ahead, and that the seconds are taken in order.
+- A long job's alarm rings in the turn that it was set for, and not before, provided that it was off
+  and is set no further ahead than the longest cycle. The second within that turn is only tested.
 
 That the loops meet these provisos is only tested.
 

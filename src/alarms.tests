@@ -1,22 +1,20 @@
 import ./rows { first_lanes, only_lane }
 
-// One lane starts a job in each second of a beat. The dials come round before the later jobs end.
-test "each alarm rings once, a cycle after its job started" {
-  beat = each(1, 8, 32)
-  cycle = each(257, 1024, 60_000)
+// Each lane's alarm is a turn after the last one's. From the later start, the dials come round.
+test "each alarm rings once, in its turn" {
+  delay = each(257, 1024, 60_000)
   start = each(0, 65_504)
-  var alarms = Alarms.new(), pulses = List.filled_by(beat, lane => only_lane(lane))
-  alarms.set(start + cycle, pulses)
-  expect alarms.pending() == first_lanes(beat)
+  var alarms = Alarms.new()
+  for lane in 0..40 { alarms.toggle(start + delay + lane, only_lane(lane)) }
+  expect alarms.pending() == first_lanes(40)
 
   var rung = List<(Int, Row)>()
-  for now in start + beat..start + cycle + 100 by beat {
-    alarms.take_due(now, edit pulses)
-    for second, pulse in pulses {
-      if pulse != no_lanes { rung.push((now + second, pulse)) }
-    }
+  for now in start..start + delay + 100 {
+    lanes = alarms.ringing(now)
+    alarms.toggle(now, lanes)
+    if lanes != no_lanes { rung.push((now, lanes)) }
   }
 
-  expect rung == List.filled_by(beat, lane => (start + lane + cycle, only_lane(lane)))
+  expect rung == List.filled_by(40, lane => (start + delay + lane, only_lane(lane)))
   expect alarms == Alarms.new()
 }

@@ -66,6 +66,45 @@ inline fn entry<beat>(lane: Lane, second: Int, when: FlipTime) -> u16 {
   u16(((when << 15) | ((second & (beat - 1)) << 9)) | lane)
 }
 
+// A slow machine's pulses, while they're out of its ring.
+type Held {
+  alarms: Alarms = Alarms.new(),  // The turn in which each goes back.
+  second_digits: [Row; longest_beat_bits] = [no_lanes; longest_beat_bits],  // Its second in a beat.
+}
+
+// Replaces a beat of pulses, from second `first`, with the held ones of `due`. Returns the lanes
+// whose pulses it took.
+inline fn Held.swap_pulses<beat>(edit self, edit ring: [Row], first: Int, due: Row) -> Row {
+  require ring.size >= beat
+
+  digits = @second_digits
+  var taken = no_lanes, new_digits = [no_lanes; longest_beat_bits]
+  for second in 0..beat {
+    edit slot = ring[(first + second) & (ring.size - 1)]
+    pulse = slot
+    taken = row(k => taken[k] | pulse[k])
+    var returning = due
+    for place in 0..longest_beat_bits {
+      if (second >> place) & 1 == 1 {
+        new_digits[place] = row(k => new_digits[place][k] | pulse[k])
+        returning = row(k => returning[k] & digits[place][k])
+      } else if 1 << place < beat {
+        returning = row(k => returning[k] & ~digits[place][k])
+      }
+    }
+
+    slot = returning
+  }
+
+  for place in 0..longest_beat_bits {
+    if 1 << place < beat {
+      @second_digits[place] = row(k => (digits[place][k] & ~taken[k]) | new_digits[place][k])
+    }
+  }
+
+  taken
+}
+
 type Run<beat> {
   stations: List<Station>,
   cycle_seconds: List<CycleSeconds>,
@@ -78,10 +117,10 @@ type Run<beat> {
   ring_size: Size,
 
   // How far ahead each machine writes a routine job's pulse. That's its cycle, unless it's a slow
-  // machine, whose pulses go a beat ahead, and are moved from there to its alarms.
+  // machine, whose pulses are held for a whole number of beats, and this is the remainder.
   pulse_delays: List<CycleSeconds>,
   slow_machines: List<Size>,
-  alarms: List<Alarms>,  // One for each slow machine.
+  held: List<Held>,  // One for each slow machine.
   handover: Box<Handover>,
   timesheets: List<Timesheet> = [],  // One for each machine, or none if only the output matters.
   output: Box<Total>,
@@ -95,7 +134,7 @@ fn Run.new<beat>(line: Line, batch: Batch) -> Run<beat> {
   var pulse_delays = copy cycle_seconds, slow_machines = List<Size>()
   for at, cycle in cycle_seconds {
     if cycle > longest_ring {
-      pulse_delays[at] = beat
+      pulse_delays[at] = beat + cycle % beat
       slow_machines.push(at)
     }
   }
@@ -113,7 +152,7 @@ fn Run.new<beat>(line: Line, batch: Batch) -> Run<beat> {
     pulses: List.filled(max((line.size + 1) * ring_size, fewest_aligned_rows), no_lanes),
     ring_size,
     pulse_delays,
-    alarms: List.filled(slow_machines.size, Alarms.new()),
+    held: List.filled(slow_machines.size, Held {}),
     slow_machines,
     handover: Box.of(Handover {}),
     output: Box.of(Total.zero()),
@@ -352,19 +391,20 @@ fn Run.wait_for_another_part<beat>(self, at: Size, lane: Lane, now: Second, free
   free
 }
 
-// Sets the slow machines' alarms for the routine jobs that they started in the beat at `now`, and
-// replaces those jobs' pulses with the ones that are due in the next beat.
-simd fn Run.time_slow_machines<beat>(edit self, now: Second) {
+// Takes the pulses that each slow machine has just written out of its ring, and puts back those
+// that have been held for the rest of its cycle.
+simd fn Run.hold_slow_pulses<beat>(edit self, now: Second) {
   simd512.enable()
   for index, at in @slow_machines {
-    next = @pulse_index(at, now + beat)
-    edit alarms = @alarms[index]
-    has_started = words_in_use(@stations[at].took) != 0
-    if not has_started and words_in_use(alarms.due_in_lap(now + beat)) == 0 { continue }
+    due = @held[index].alarms.ringing(now / beat)
+    if words_in_use(row(k => due[k] | @stations[at].took[k])) == 0 { continue }
 
-    edit pulses = @pulses[next..][..beat]
-    if has_started { alarms.set(now + @cycle_seconds[at], pulses) }
-    alarms.take_due(now + beat, edit pulses)
+    own = @pulse_index(at, 0)
+    delay = @pulse_delays[at]
+    edit held = @held[index]
+    taken = held.swap_pulses<beat>(edit @pulses[own..][..@ring_size], now + delay, due)
+    held.alarms.toggle(now / beat, due)
+    held.alarms.toggle((now + @cycle_seconds[at] - delay) / beat, taken)
   }
 }
 
@@ -390,7 +430,7 @@ simd fn Run.run_until<beat>(edit self, batch: Batch, pause: Second) {
       @begin_stops(batch, at, now)
     }
 
-    if not @slow_machines.is_empty() { @time_slow_machines(now) }
+    if not @slow_machines.is_empty() { @hold_slow_pulses(now) }
     if turn % steps_between_settling == steps_between_settling - 1 {
       for edit station in @stations { station.routine_jobs.settle() }
       @output.settle(at_most: turn + 1)
@@ -436,7 +476,7 @@ fn Run.still_due<beat>(self, at: Size) -> Due {
   }
 
   if @slow_machines.find(at) is some(index) {
-    pulses = @alarms[index].pending()
+    pulses = @held[index].alarms.pending()
     due.add_frees(pulses)
     due.add_parts(pulses)
   }
