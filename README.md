@@ -276,6 +276,8 @@ The new line also has to finish the same parts as it did when it was tried.
 - A change of shift leaves the started and scrapped parts, and each machine's times, as they are in
   one long shift.
 - The report is the same on one core.
+- Long cycles take at most twice as long to plan as those of 256 s.
+- Empty columns and `.0` leave the line that's read as it is.
 - `--rack` leaves the rest of the report as it is.
 - A plain run moves parts as a real line would. It's compared with cases worked by hand, and with a
   model that follows each part.

@@ -96,3 +96,6 @@ above only goes from 0.3 s to 1.8 s.
    line that's cleared after every shift, they make 804 ± 13 parts a shift. If their repairs carry
    over (`--warm-up 10`), it's 596 ± 23. That suits a plant that repairs overnight, but not one that
    works around the clock. README.md only says that a run starts empty.
+
+### Since then
+The bug is mended, and the program warns of gaps 4 and 5. The owner decided to leave gap 2 as it is.
