@@ -1,15 +1,15 @@
-// Checks a run of the lanes that only counts output.
+// Checks the parts of a batch of runs, when the lanes only count their output.
 //
 // The scalar code knows how many jobs it has handed each machine, and which of them ruin their
 // parts. The vector code knows what's in each stock, and what has left the line. Comparing the two
-// once, after the run, costs almost nothing.
+// once, at the end, costs almost nothing.
 import ./rows { LaneCount, Row, count_lanes, first_lanes, no_lanes, row }
 import ./station { Station }
 
-// What a machine's jobs are still to bring about when the run ends.
+// What a machine's jobs are still to bring about when the runs end.
 pub type Due {
   parts: Int = 0,
-  frees: Row = no_lanes,  // Two in one lane cancel out, as they do in the run.
+  frees: Row = no_lanes,  // Two in one lane cancel out, as they do in the simulation.
 }
 
 pub fn Due.nothing() -> Due { Due {} }

@@ -105,7 +105,8 @@ inline fn Held.swap_pulses<beat>(edit self, edit ring: [Row], first: Int, due: R
   taken
 }
 
-type Run<beat> {
+// A batch of runs on one layout.
+type Simulation<beat> {
   stations: List<Station>,
   cycle_seconds: List<CycleSeconds>,
   calendars: List<Calendar>,  // What to flip before each machine's turn, and then the output's.
@@ -129,7 +130,7 @@ type Run<beat> {
   pause: Second = 0,  // Where it's running to, or has got to.
 }
 
-fn Run.new<beat>(line: Line, batch: Batch) -> Run<beat> {
+fn Simulation.new<beat>(line: Line, batch: Batch) -> Simulation<beat> {
   cycle_seconds: List<CycleSeconds> = line.map(machine => machine.cycle_seconds)
   var pulse_delays = copy cycle_seconds, slow_machines = List<Size>()
   for at, cycle in cycle_seconds {
@@ -144,7 +145,7 @@ fn Run.new<beat>(line: Line, batch: Batch) -> Run<beat> {
   var drawn = List<Stops>()
   stations = List.filled_by(line.size, at => Station.new(line, at, batch, edit drawn))
   end = batch.first.seconds.round_up(beat)
-  var run = Run<beat> {
+  var simulation = Simulation<beat> {
     stations,
     cycle_seconds,
     calendars: List.filled(line.size + 1, Calendar.new()),
@@ -162,18 +163,18 @@ fn Run.new<beat>(line: Line, batch: Batch) -> Run<beat> {
 
   // The first machine is freed as the shift begins, in the lanes that are in use.
   for lane in 0..batch.count {
-    run.calendars[0].book(-1, 0, entry<beat>(lane, run.begin, before_freeing))
+    simulation.calendars[0].book(-1, 0, entry<beat>(lane, simulation.begin, before_freeing))
   }
 
-  run
+  simulation
 }
 
-inline fn Run.pulse_index<beat>(self, at: Int, second: Int) -> Int {
+inline fn Simulation.pulse_index<beat>(self, at: Int, second: Int) -> Int {
   (at + 1) * @ring_size + (second & (@ring_size - 1))
 }
 
 // Writes the ends of stops into the pulses that a machine reads in the beat that starts at `now`.
-inline fn Run.end_stops<beat>(edit self, at: Size, now: Second) {
+inline fn Simulation.end_stops<beat>(edit self, at: Size, now: Second) {
   own = @pulse_index(at, now)
   @calendars[at].take_due(now / beat, due => {
     second = (Int(due) >> 9) & (beat - 1)
@@ -246,7 +247,11 @@ simd fn run_beat<beat>(
 
 // Returns the lanes where a machine is free in each second of a beat, and those where it has no
 // room, which is only known until it has run the beat.
-inline fn Run.free_and_blocked<beat>(self, at: Size, now: Second) -> ([Row; beat], [Row; beat]) {
+inline fn Simulation.free_and_blocked<beat>(
+  self,
+  at: Size,
+  now: Second,
+) -> ([Row; beat], [Row; beat]) {
   var free = [no_lanes; beat], no_room = [no_lanes; beat], is_free = @stations[at].idle
   for second in 0..beat {
     pulse = @pulses[@pulse_index(at, now + second)]
@@ -258,7 +263,7 @@ inline fn Run.free_and_blocked<beat>(self, at: Size, now: Second) -> ([Row; beat
   (free, no_room)
 }
 
-inline fn Run.run_machine<beat>(edit self, at: Size, now: Second) {
+inline fn Simulation.run_machine<beat>(edit self, at: Size, now: Second) {
   own = @pulse_index(at, 0)
   from = @pulse_index(at - 1, now)
   run_beat<beat>(
@@ -273,7 +278,7 @@ inline fn Run.run_machine<beat>(edit self, at: Size, now: Second) {
 }
 
 // Runs a machine through a beat, and notes when it waits and when it starts.
-simd fn Run.run_timed_machine<beat>(edit self, at: Size, now: Second) {
+simd fn Simulation.run_timed_machine<beat>(edit self, at: Size, now: Second) {
   simd512.enable()
   (free, no_room) = @free_and_blocked(at, now)
   @run_machine(at, now)
@@ -303,7 +308,7 @@ simd fn Run.run_timed_machine<beat>(edit self, at: Size, now: Second) {
 }
 
 // Books the ends of the stops that a machine has just started.
-simd fn Run.begin_stops<beat>(edit self, batch: Batch, at: Size, now: Second) {
+simd fn Simulation.begin_stops<beat>(edit self, batch: Batch, at: Size, now: Second) {
   simd512.enable()
   codes = batch.codes(at)
   var awkward = List<(Lane, Int)>()
@@ -333,14 +338,21 @@ simd fn Run.begin_stops<beat>(edit self, batch: Batch, at: Size, now: Second) {
   for (lane, second) in awkward { @begin_any_stop(batch, at, lane, now, now + second) }
 }
 
-fn Run.book<beat>(edit self, at: Size, lane: Lane, now: Second, second: Int, when: FlipTime) {
+fn Simulation.book<beat>(
+  edit self,
+  at: Size,
+  lane: Lane,
+  now: Second,
+  second: Int,
+  when: FlipTime,
+) {
   @calendars[at + when].book(now / beat, second / beat, entry<beat>(lane, second, when))
 }
 
 // Handles a stop of any kind. One that ruins its part can be over within the beat, and then the
 // machine may start again. That's in time for its neighbors: the one before it was already
 // unblocked by the first start, and the new job can't finish in this beat.
-fn Run.begin_any_stop<beat>(
+fn Simulation.begin_any_stop<beat>(
   edit self,
   batch: Batch,
   at: Size,
@@ -378,7 +390,13 @@ fn Run.begin_any_stop<beat>(
 
 // Returns the first second of this beat, from `free` on, when there's a part for a machine that has
 // already taken one in it.
-fn Run.wait_for_another_part<beat>(self, at: Size, lane: Lane, now: Second, free: Int) -> Int? {
+fn Simulation.wait_for_another_part<beat>(
+  self,
+  at: Size,
+  lane: Lane,
+  now: Second,
+  free: Int,
+) -> Int? {
   if at == 0 { return free }
   untaken = @stations[at].stock.in_lane(lane) - 1
   if untaken == 0 { return none }
@@ -393,7 +411,7 @@ fn Run.wait_for_another_part<beat>(self, at: Size, lane: Lane, now: Second, free
 
 // Takes the pulses that each slow machine has just written out of its ring, and puts back those
 // that have been held for the rest of its cycle.
-simd fn Run.hold_slow_pulses<beat>(edit self, now: Second) {
+simd fn Simulation.hold_slow_pulses<beat>(edit self, now: Second) {
   simd512.enable()
   for index, at in @slow_machines {
     due = @held[index].alarms.ringing(now / beat)
@@ -409,7 +427,7 @@ simd fn Run.hold_slow_pulses<beat>(edit self, now: Second) {
 }
 
 // Runs on through the beats that are over by `pause`.
-simd fn Run.run_until<beat>(edit self, batch: Batch, pause: Second) {
+simd fn Simulation.run_until<beat>(edit self, batch: Batch, pause: Second) {
   require @pause <= pause
 
   simd512.enable()
@@ -439,7 +457,7 @@ simd fn Run.run_until<beat>(edit self, batch: Batch, pause: Second) {
 }
 
 // Runs the beats that are left, and counts the parts that are finished in the very last second.
-fn Run.run_shifts<beat>(edit self, batch: Batch) {
+fn Simulation.run_to_end<beat>(edit self, batch: Batch) {
   @run_until(batch, @end)
   @end_stops(@stations.size, @end)
   @output.add(@pulses[@pulse_index(@stations.size - 1, @end)])
@@ -447,7 +465,7 @@ fn Run.run_shifts<beat>(edit self, batch: Batch) {
 
 // Returns the lanes where a machine has finished a part by the pause that hasn't been counted yet,
 // as it arrives in the beat that's still to be run.
-fn Run.uncounted_parts<beat>(self, at: Size) -> Row {
+fn Simulation.uncounted_parts<beat>(self, at: Size) -> Row {
   turn = @pause / beat
   var parts = no_lanes
   for second in turn * beat..=@pause {
@@ -465,8 +483,8 @@ fn Run.uncounted_parts<beat>(self, at: Size) -> Row {
   parts
 }
 
-// What a machine's jobs were still to bring about when the run ended.
-fn Run.still_due<beat>(self, at: Size) -> Due {
+// What a machine's jobs were still to bring about when the runs ended.
+fn Simulation.still_due<beat>(self, at: Size) -> Due {
   var due = Due.nothing()
   is_last = at == @stations.size - 1
   for second in @end..@end + @pulse_delays[at] {
@@ -492,23 +510,25 @@ fn Run.still_due<beat>(self, at: Size) -> Due {
   due
 }
 
-// Returns how many parts each shift finished, or none if the run fails its audit.
-fn Run.audited_outputs<beat>(self, count: LaneCount) -> List<Int>? {
+// Returns how many parts each run finished, or none if the audit fails.
+fn Simulation.audited_outputs<beat>(self, count: LaneCount) -> List<Int>? {
   counted = List.filled_by(count, lane => @output.in_lane(lane))
   accounts = List.filled_by(@stations.size, at => Account.of(@stations[at], @still_due(at), count))
   if audit.is_balanced(accounts, counted) { counted } else { none }
 }
 
 fn outputs_in_beats<beat>(line: Line, batch: Batch, warm_up_seconds: Elapsed) -> Counts {
-  var run = Run.new<beat>(line, batch), warm_up = List.filled(batch.count, 0)
+  var simulation = Simulation.new<beat>(line, batch), warm_up = List.filled(batch.count, 0)
   if warm_up_seconds > 0 {
-    run.run_until(batch, run.begin + warm_up_seconds)
-    uncounted = run.uncounted_parts(line.size - 1)
-    for lane, edit parts in warm_up { parts = run.output.in_lane(lane) + bit_of(uncounted, lane) }
+    simulation.run_until(batch, simulation.begin + warm_up_seconds)
+    uncounted = simulation.uncounted_parts(line.size - 1)
+    for lane, edit parts in warm_up {
+      parts = simulation.output.in_lane(lane) + bit_of(uncounted, lane)
+    }
   }
 
-  run.run_shifts(batch)
-  whole = run.audited_outputs(batch.count) else panic("a tried layout's parts don't add up")
+  simulation.run_to_end(batch)
+  whole = simulation.audited_outputs(batch.count) else panic("a tried layout's parts don't add up")
   Counts { warm_up, whole }
 }
 
@@ -528,7 +548,7 @@ pub fn outputs(line: Line, batch: Batch, warm_up_seconds: Elapsed) -> Counts {
 
 // Returns the parts after a machine at the pause, in one lane. It counts a finished one that's
 // still in the machine.
-fn Run.parts_after<beat>(self, at: Size, lane: Lane, uncounted: [Row]) -> Int {
+fn Simulation.parts_after<beat>(self, at: Size, lane: Lane, uncounted: [Row]) -> Int {
   bit_of(uncounted[at], lane)
     + if @stations.get(at + 1) is some(next) {
       next.stock.in_lane(lane) - bit_of(next.took, lane)
@@ -538,7 +558,7 @@ fn Run.parts_after<beat>(self, at: Size, lane: Lane, uncounted: [Row]) -> Int {
 }
 
 // What has come of a lane by the pause, given each machine's work.
-fn Run.reading<beat>(self, lane: Lane, work: [Work], uncounted: [Row]) -> Outcome {
+fn Simulation.reading<beat>(self, lane: Lane, work: [Work], uncounted: [Row]) -> Outcome {
   var on_line = work.count(one => one.has_unfinished_part()), finished = 0
   for at, one in work {
     parts = @parts_after(at, lane, uncounted)
@@ -551,31 +571,32 @@ fn Run.reading<beat>(self, lane: Lane, work: [Work], uncounted: [Row]) -> Outcom
 }
 
 fn readings_in_beats<beat>(line: Line, batch: Batch, times: [Elapsed], add: fn(Size, Outcome)) {
-  var run = Run.new<beat>(line, batch)
-  run.timesheets = List.filled(line.size, Timesheet.new())
+  var simulation = Simulation.new<beat>(line, batch)
+  simulation.timesheets = List.filled(line.size, Timesheet.new())
 
   // All but the first machine get counted as starved before the shift begins.
-  for edit sheet in run.timesheets[1..] {
-    for lane in 0..batch.count { sheet.correct_starved(lane, -run.begin) }
+  for edit sheet in simulation.timesheets[1..] {
+    for lane in 0..batch.count { sheet.correct_starved(lane, -simulation.begin) }
   }
 
-  // Replays take more memory than the run itself, so they're only kept if there's a later reading.
+  // Replays take more memory than the simulation itself, so they're only kept if there's a later
+  // reading.
   var kept = List.filled_by(if times.size > 1 { batch.count } else { 0 }, lane => {
     List.filled_by(line.size, at => Replay.new(line[at], at, batch.shift(lane)))
   })
 
   for index, time in times {
-    run.run_until(batch, run.begin + time)
-    uncounted = List.filled_by(line.size, at => run.uncounted_parts(at))
+    simulation.run_until(batch, simulation.begin + time)
+    uncounted = List.filled_by(line.size, at => simulation.uncounted_parts(at))
     for lane in 0..batch.count {
       work = List.filled_by(line.size, at => if kept.is_empty() {
         var replay = Replay.new(line[at], at, batch.shift(lane))
-        run.timesheets[at].work(lane, edit replay, run.pause)
+        simulation.timesheets[at].work(lane, edit replay, simulation.pause)
       } else {
-        run.timesheets[at].work(lane, edit kept[lane][at], run.pause)
+        simulation.timesheets[at].work(lane, edit kept[lane][at], simulation.pause)
       })
 
-      add(index, run.reading(lane, work, uncounted))
+      add(index, simulation.reading(lane, work, uncounted))
     }
   }
 }

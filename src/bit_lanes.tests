@@ -181,15 +181,15 @@ test "the audit notices one slip in one lane" {
   slip = each(Slip.all)
   line: Line = [steady(2, spaces: 5), fragile(2, scrap_percent: 50.0), steady(90), steady(2)]
   batch = Batch { first: shift_of(60), count: 70, scripts: [] }
-  var run = Run.new<2>(line, batch)
-  run.run_shifts(batch)
+  var simulation = Simulation.new<2>(line, batch)
+  simulation.run_to_end(batch)
   match slip {
     :none_at_all => {}
-    :extra_output => run.output.add(only_lane(66))
-    :lost_from_stock => _ = run.stations[1].stock.update(no_lanes, only_lane(66))
-    :job_not_counted => _ = run.stations[2].routine_jobs.step(only_lane(66))
-    :never_freed => flip_if(edit run.stations[3].idle, 66, 1)
+    :extra_output => simulation.output.add(only_lane(66))
+    :lost_from_stock => _ = simulation.stations[1].stock.update(no_lanes, only_lane(66))
+    :job_not_counted => _ = simulation.stations[2].routine_jobs.step(only_lane(66))
+    :never_freed => flip_if(edit simulation.stations[3].idle, 66, 1)
   }
 
-  expect (run.audited_outputs(batch.count) is none) == (slip is not :none_at_all)
+  expect (simulation.audited_outputs(batch.count) is none) == (slip is not :none_at_all)
 }

@@ -1,4 +1,4 @@
-// Each turn books a run of entries, which may overflow a page or be beyond the last one.
+// Each turn books several entries, which may overflow a page or be beyond the last one.
 test "each entry comes out once, in its turn" (bookings: List<(u8, u8)>) {
   var calendar = Calendar.new(), next_entry: u16 = 0
   var expected = List.filled(bookings.size + 256, List<u16>())

@@ -75,7 +75,7 @@ test "another space never lowers a shift's output" (seed: Int) {
   expect run_shift(roomier, shift).finished >= run_shift(line, shift).finished
 }
 
-// The search relies on this, to rule out several gaps with one run.
+// The search relies on this, to rule out several gaps with one layout.
 test "more spaces never lower a shift's output on a longer line" (seed: Int) {
   line = any_line_from(sim.one_of([1, 2, 8]))
   shift = Shift { seconds: 300, seed, number: 0 }

@@ -227,7 +227,9 @@ pub fn plan(line: Line, wanted: Size, trial: Trial) -> Plan {
   }
 
   new_results = if steps.is_empty() { copy today } else { workload.results(new_line) }
-  if new_results.outputs() != search.outputs { panic("two runs of the same layout disagree") }
+  if new_results.outputs() != search.outputs {
+    panic("two simulations of the same layout disagree")
+  }
 
   Plan { today, steps, ending, new_line, new_results }
 }

@@ -45,14 +45,15 @@ type QuickStation<ring> {
 // One of the things that a stop brings about.
 type StopEnd { second: Int, at: Size, ending: Ending, lane: Lane }
 
-type Run<beat, ring> {
+// A batch of runs on one layout.
+type Simulation<beat, ring> {
   stations: List<QuickStation<ring>>,
   distant: List<StopEnd> = [],  // Those that are still beyond the horizon.
   drawn: List<Stops>,
   pause: Second = 0,  // Where it's running to, or has got to.
 }
 
-fn Run.new<beat, ring>(line: Line, batch: Batch) -> Run<beat, ring> {
+fn Simulation.new<beat, ring>(line: Line, batch: Batch) -> Simulation<beat, ring> {
   var drawn = List<Stops>(), stations = List<QuickStation<ring>>()
   stations.reserve(line.size)
   for at, machine in line {
@@ -62,10 +63,10 @@ fn Run.new<beat, ring>(line: Line, batch: Batch) -> Run<beat, ring> {
     })
   }
 
-  Run<beat, ring> { stations, drawn }
+  Simulation<beat, ring> { stations, drawn }
 }
 
-fn Run.book<beat, ring>(edit self, now: Second, end: StopEnd) {
+fn Simulation.book<beat, ring>(edit self, now: Second, end: StopEnd) {
   if end.second < now + horizon {
     flip_if(edit @stations[end.at].stop_ends[end.second % horizon][end.ending], end.lane, 1)
   } else {
@@ -73,7 +74,7 @@ fn Run.book<beat, ring>(edit self, now: Second, end: StopEnd) {
   }
 }
 
-fn Run.begin_any_stop<beat, ring>(
+fn Simulation.begin_any_stop<beat, ring>(
   edit self,
   batch: Batch,
   at: Size,
@@ -140,7 +141,7 @@ inline fn QuickStation.run_beat<ring, beat>(
 
 // Books the ends of the stops that have just started. `busy_words` has a byte for each machine from
 // `first` on, with a bit for each word of its `stopping` that isn't zero.
-inline fn Run.begin_stops<beat, ring>(
+inline fn Simulation.begin_stops<beat, ring>(
   edit self,
   batch: Batch,
   first: Size,
@@ -179,7 +180,12 @@ inline fn any_in_beat<beat>(pulses: [Row; beat]) -> Row {
 }
 
 // Runs on through the beats that are over by `pause`.
-simd fn Run.run_until<beat, ring>(edit self, batch: Batch, pause: Second, edit output: Total) {
+simd fn Simulation.run_until<beat, ring>(
+  edit self,
+  batch: Batch,
+  pause: Second,
+  edit output: Total,
+) {
   require 1 <= @stations.size <= most_machines
 
   simd512.enable()
@@ -224,7 +230,7 @@ simd fn Run.run_until<beat, ring>(edit self, batch: Batch, pause: Second, edit o
 }
 
 // Runs the beats that are left, and counts the parts that are finished in the very last second.
-fn Run.run_shifts<beat, ring>(edit self, batch: Batch, end: Second, edit output: Total) {
+fn Simulation.run_to_end<beat, ring>(edit self, batch: Batch, end: Second, edit output: Total) {
   @run_until(batch, end, edit output)
   (leaving, _) = @stations[@stations.size - 1].take_ends<1>(end)
   output.add(leaving[0])
@@ -232,7 +238,7 @@ fn Run.run_shifts<beat, ring>(edit self, batch: Batch, end: Second, edit output:
 
 // Returns the lanes where the line has finished a part by the pause that hasn't been counted yet,
 // as it leaves in the beat that's still to be run.
-fn Run.uncounted_output<beat, ring>(self) -> Row {
+fn Simulation.uncounted_output<beat, ring>(self) -> Row {
   machine = @stations[@stations.size - 1]
   var parts = no_lanes
   for second in @pause / beat * beat..=@pause {
@@ -244,12 +250,12 @@ fn Run.uncounted_output<beat, ring>(self) -> Row {
   parts
 }
 
-fn Run.book_distant<beat, ring>(edit self, now: Second) {
+fn Simulation.book_distant<beat, ring>(edit self, now: Second) {
   for end in replace(edit @distant, []) { @book(now, end) }
 }
 
-// What a machine's jobs were still to bring about when the run ended.
-fn Run.still_due<beat, ring>(self, at: Size, end: Second) -> Due {
+// What a machine's jobs were still to bring about when the runs ended.
+fn Simulation.still_due<beat, ring>(self, at: Size, end: Second) -> Due {
   var due = Due.nothing()
   machine = @stations[at]
   is_last = at == @stations.size - 1
@@ -276,8 +282,8 @@ fn Run.still_due<beat, ring>(self, at: Size, end: Second) -> Due {
   due
 }
 
-// Returns how many parts each shift finished, or none if the run fails its audit.
-fn Run.audited_outputs<beat, ring>(
+// Returns how many parts each run finished, or none if the audit fails.
+fn Simulation.audited_outputs<beat, ring>(
   self,
   count: LaneCount,
   end: Second,
@@ -292,22 +298,22 @@ fn Run.audited_outputs<beat, ring>(
 }
 
 fn outputs_in_beats<beat, ring>(line: Line, batch: Batch, warm_up_seconds: Elapsed) -> Counts {
-  var run = Run.new<beat, ring>(line, batch), output = Total.zero()
+  var simulation = Simulation.new<beat, ring>(line, batch), output = Total.zero()
   end = batch.first.seconds.round_up(beat)
   begin = end - batch.first.seconds
   for lane in 0..batch.count {
-    run.book(0, StopEnd { second: begin, at: 0, ending: frees, lane })
+    simulation.book(0, StopEnd { second: begin, at: 0, ending: frees, lane })
   }
 
   var warm_up = List.filled(batch.count, 0)
   if warm_up_seconds > 0 {
-    run.run_until(batch, begin + warm_up_seconds, edit output)
-    uncounted = run.uncounted_output()
+    simulation.run_until(batch, begin + warm_up_seconds, edit output)
+    uncounted = simulation.uncounted_output()
     for lane, edit parts in warm_up { parts = output.in_lane(lane) + bit_of(uncounted, lane) }
   }
 
-  run.run_shifts(batch, end, edit output)
-  whole = run.audited_outputs(batch.count, end, output) else {
+  simulation.run_to_end(batch, end, edit output)
+  whole = simulation.audited_outputs(batch.count, end, output) else {
     panic("a tried layout's parts don't add up")
   }
 

@@ -1,10 +1,10 @@
-// Finds the gap where one more space adds the most output, without running every gap by itself.
+// Finds the gap where one more space adds the most output, without trying every gap by itself.
 //
 // Another space never delays a part, so it never lowers the output since the line was empty, or
 // that of the warm-up. So a gap adds no more to the counted shifts than a group that has it adds
 // since the line was empty. If that's less than the best single space adds, no gap of the group is
-// the best, and trying it has ruled them all out. Guesses decide which gaps are run together. A bad
-// guess only costs time.
+// the best, and trying it has ruled them all out. Guesses decide which gaps are tried together. A
+// bad guess only costs time.
 import ./line { Line, Machine }
 import ./model { with_space, with_spaces }
 import ./results { Outputs }
@@ -13,7 +13,7 @@ import ./trial { Trial, Workload, counted_total, room_never_lowers_total }
 part proofs/search
 
 // The line with one more space in each of `gaps`. A gap is named by the machine that it follows.
-type Run {
+type TriedLayout {
   gaps: List<Size>,
   outputs: Outputs,
   total: Int,  // The counted parts with its gap, or the most that one of its gaps could give.
@@ -25,15 +25,15 @@ fn counted_limit(gaps: [Size], outputs: Outputs, now: Outputs) -> Int {
   if gaps.size == 1 { outputs.counted.sum() } else { outputs.since_empty() - now.warm_up }
 }
 
-spec fn are_right(runs: [Run], trial: Trial, line: [Machine]) -> Bool {
-  every run in runs { trial.gives(with_spaces(line, run.gaps), run.outputs) }
+spec fn are_right(tried: [TriedLayout], trial: Trial, line: [Machine]) -> Bool {
+  every layout in tried { trial.gives(with_spaces(line, layout.gaps), layout.outputs) }
 }
 
-spec fn have_limits(runs: [Run], now: Outputs) -> Bool {
-  every run in runs {
-    run.total
-      == run.outputs.counted.sum()
-        + if run.gaps.size == 1 { 0 } else { run.outputs.warm_up - now.warm_up }
+spec fn have_limits(tried: [TriedLayout], now: Outputs) -> Bool {
+  every layout in tried {
+    layout.total
+      == layout.outputs.counted.sum()
+        + if layout.gaps.size == 1 { 0 } else { layout.outputs.warm_up - now.warm_up }
   }
 }
 
@@ -41,7 +41,7 @@ pub type Search {
   pub readonly workload: read Workload,
   pub readonly outputs: Outputs,  // With the spaces that have been added so far.
   guessed_gains: List<F64?>,      // For each gap, since the line was empty.
-  runs: List<Run> = [],           // Of the current layout.
+  tried: List<TriedLayout> = [],  // Each adds to those spaces.
 }
 
 pub fn Search.new(workload: Workload, line: Line, take outputs: Outputs) -> Search {
@@ -79,68 +79,69 @@ fn Search.group(self, gaps: [Size]) -> List<List<Size>> {
   groups
 }
 
-fn Search.run_each(self, line: Line, groups: [List<Size>]) -> List<Run> {
-  claim result.size == groups.size and every at, run in result { run.gaps == groups[at] }
+fn Search.try_each(self, line: Line, groups: [List<Size>]) -> List<TriedLayout> {
+  claim result.size == groups.size and every at, layout in result { layout.gaps == groups[at] }
   claim have_limits(result, @outputs)
   claim if @workload.counts_right(line) { are_right(result, @workload.trial, line) }
 
-  var runs = List<Run>()
+  var tried = List<TriedLayout>()
   for at, outputs in take @workload.outputs_with_spaces(line, groups) {
-    runs.push(Run {
+    tried.push(TriedLayout {
       gaps: groups[at],
       total: counted_limit(groups[at], outputs, @outputs),
       outputs,
     })
   }
 
-  runs
+  tried
 }
 
 // A group with a total below this can't have a gap that's the best, and that adds anything.
-fn total_to_beat(runs: [Run], now: Int) -> Int {
-  claim result == now + 1 or any run in runs { run.gaps.size == 1 and run.total == result }
+fn total_to_beat(tried: [TriedLayout], now: Int) -> Int {
+  claim result == now + 1
+    or any layout in tried { layout.gaps.size == 1 and layout.total == result }
 
   var to_beat = now + 1
-  for run in runs {
-    if run.gaps.size == 1 { to_beat = max(to_beat, run.total) }
+  for layout in tried {
+    if layout.gaps.size == 1 { to_beat = max(to_beat, layout.total) }
   }
 
   to_beat
 }
 
-// Lists the gaps that have to be run again, each by itself.
-fn doubtful_gaps(runs: [Run], to_beat: Int) -> List<List<Size>> {
+// Lists the gaps that have to be tried again, each by itself.
+fn doubtful_gaps(tried: [TriedLayout], to_beat: Int) -> List<List<Size>> {
   claim every group in result { group.size == 1 }
-  claim every run in runs {
-    if run.gaps.size > 1 and run.total >= to_beat {
-      every gap in run.gaps {
+  claim every layout in tried {
+    if layout.gaps.size > 1 and layout.total >= to_beat {
+      every gap in layout.gaps {
         any group in result { group[0] == gap }
       }
     }
   }
 
   var doubtful = List<List<Size>>()
-  for run in runs {
-    if run.gaps.size > 1 and run.total >= to_beat {
-      for gap in run.gaps { doubtful.push([gap]) }
+  for layout in tried {
+    if layout.gaps.size > 1 and layout.total >= to_beat {
+      for gap in layout.gaps { doubtful.push([gap]) }
     }
   }
 
   doubtful
 }
 
-// A gap that was run by itself after its group gets its total from the later run.
-fn latest_total(runs: [Run], gap: Size) -> Int {
-  latest = runs.find_last_where(run => run.gaps.has(gap)) else panic("every gap is run")
-  runs[latest].total
+// A gap that was tried by itself after its group gets its total from the later layout.
+fn latest_total(tried: [TriedLayout], gap: Size) -> Int {
+  latest = tried.find_last_where(layout => layout.gaps.has(gap)) else panic("every gap is tried")
+  tried[latest].total
 }
 
-// Shares out each run's gain among its gaps.
-fn revise_guesses(edit guesses: [F64?], runs: [Run], now: Int) {
-  for run in runs {
-    gain = run.outputs.since_empty() - now
-    guessed = run.gaps.sum(gap => 1.0 + (guesses[gap] else 0.0))
-    for gap in run.gaps {
+// Shares out each layout's gain among its gaps.
+fn revise_guesses(edit guesses: [F64?], tried: [TriedLayout], now: Int) {
+  for layout in tried {
+    gain = layout.outputs.since_empty() - now
+    guessed = layout.gaps.sum(gap => 1.0 + (guesses[gap] else 0.0))
+    for gap in layout.gaps {
       share = (1.0 + (guesses[gap] else 0.0)) / guessed
       guesses[gap] = share * F64(gain)
     }
@@ -169,7 +170,7 @@ pub spec fn is_safe_total(
 }
 
 pub spec fn Search.has_tried(self, line: [Machine]) -> Bool {
-  are_right(@runs, @workload.trial, line)
+  are_right(@tried, @workload.trial, line)
 }
 
 // Returns the counted output with one more space in each of `gaps`, which all have room for it.
@@ -184,17 +185,17 @@ pub fn Search.try_gaps(edit self, line: Line, gaps: [Size]) -> List<Int> {
   }
 
   now = @outputs.counted.sum()
-  var runs = @run_each(line, @group(gaps))
-  to_beat = total_to_beat(runs, now)
-  runs.append(@run_each(line, doubtful_gaps(runs, to_beat)))
-  prove is_settled(runs, to_beat)
+  var tried = @try_each(line, @group(gaps))
+  to_beat = total_to_beat(tried, now)
+  tried.append(@try_each(line, doubtful_gaps(tried, to_beat)))
+  prove is_settled(tried, to_beat)
   proof if @workload.counts_right(line) and @workload.trial.gives(line, @outputs) {
-    latest_totals_are_safe(runs, @workload.trial, line, gaps, to_beat, @outputs)
+    latest_totals_are_safe(tried, @workload.trial, line, gaps, to_beat, @outputs)
   }
 
-  revise_guesses(edit @guessed_gains, runs, @outputs.since_empty())
-  @runs = runs
-  gaps.map(gap => latest_total(@runs, gap))
+  revise_guesses(edit @guessed_gains, tried, @outputs.since_empty())
+  @tried = tried
+  gaps.map(gap => latest_total(@tried, gap))
 }
 
 // Adds a space in the gap that `try_gaps` found best.
@@ -204,6 +205,7 @@ pub fn Search.add_space(edit self, gap: Size) {
     if (old self).has_tried(line) { @workload.trial.gives(with_space(line, gap), @outputs) }
   }
 
-  best = @runs.first_where(run => run.gaps == [gap]) else panic("the best gap is run by itself")
+  best =
+    @tried.first_where(layout => layout.gaps == [gap]) else panic("the best gap is tried by itself")
   @outputs = best.outputs
 }

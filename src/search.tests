@@ -44,7 +44,7 @@ test "a group that loses counted parts doesn't rule out its gaps" {
   expect search.try_gaps(line, gaps) == [6, 4, 7]
 }
 
-test "gaps with small gains share a run" {
+test "gaps with small gains share a layout" {
   line = List.filled(6, samples.steady(1))
   workload = Trial { shift_seconds: 1, runs: 1, seed: 1 }.prepare(line)
   var search = Search.new(workload, line, Outputs { counted: [0], warm_up: 0 })

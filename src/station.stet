@@ -9,7 +9,7 @@ import ./stops { RoutineJobs, Stop, Stops }
 pub data Batch {
   first: Shift,
   count: LaneCount,
-  scripts: List<Script>,  // One for each machine. With none, each run draws its stops as it goes.
+  scripts: List<Script>,  // One for each machine. With none, stops are drawn as they come.
 }
 
 pub fn Batch.shift(self, lane: Lane) -> Shift { Shift { ..@first, number: @first.number + lane } }
@@ -51,8 +51,8 @@ pub data Station {
   bookmarks: [Bookmark; lanes] = [Bookmark {}; lanes],
 }
 
-// The first machine isn't free yet, so that the run can choose when it starts, and in which lanes.
-// If the batch has no scripts, this adds the source of each lane's stops to `drawn`.
+// The first machine isn't free yet, so that the caller can choose when it starts, and in which
+// lanes. If the batch has no scripts, this adds the source of each lane's stops to `drawn`.
 pub fn Station.new(line: Line, at: Size, batch: Batch, edit drawn: List<Stops>) -> Station {
   var station = Station {
     stock: Stock.new(if at == 0 { 0 } else { u16(line[at - 1].spaces + 1) }),

@@ -74,7 +74,7 @@ pub fn Replay.new(machine: Machine, position: Size, shift: Shift) -> Replay {
 }
 
 // Does some more jobs, or as much of them as fits in `seconds`.
-fn Replay.run(edit self, jobs: Int, seconds: Int) {
+fn Replay.do_jobs(edit self, jobs: Int, seconds: Int) {
   edit work = @work
   var jobs_left = jobs, seconds_left = seconds
   while jobs_left > 0 and seconds_left > 0 {
@@ -110,9 +110,9 @@ pub fn Timesheet.work(self, lane: Lane, edit replay: Replay, now: Int) -> Work {
   starved = @starved.in_lane(lane) + @starved_corrections[lane]
   blocked = @blocked.in_lane(lane)
   jobs = @jobs.in_lane(lane) + @extra_jobs[lane]
-  replay.run(jobs - 1 - replay.work.started(), now)
+  replay.do_jobs(jobs - 1 - replay.work.started(), now)
 
   var latest = copy replay
-  latest.run(min(jobs, 1), now - @last_starts[lane])
+  latest.do_jobs(min(jobs, 1), now - @last_starts[lane])
   Work { ..latest.work, tally: Tally { ..latest.work.tally, starved, blocked } }
 }

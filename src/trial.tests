@@ -5,7 +5,7 @@ import ./line { Machine, Reliability }
 import ./shift { Outcome, Tally }
 import ./samples { any_line, fragile, shift_of, steady }
 
-fn Trial.run(self, line: Line) -> Stretch { @prepare(line).results(line).counted }
+fn Trial.counted(self, line: Line) -> Stretch { @prepare(line).results(line).counted }
 
 test "the results are those of each shift, in order" (seed: Int, count: u8, engine: Engine) {
   line = any_line()
@@ -21,7 +21,7 @@ test "the results are those of each shift, in order" (seed: Int, count: u8, engi
     scrapped: outcomes.sum(o => o.tallies[at].scrapped),
   })
 
-  found = trial.run(line)
+  found = trial.counted(line)
   expect found.seconds == 20 and found.finished_by_run == outcomes.map(o => o.finished)
   expect found.total == Outcome {
     started: outcomes.sum(o => o.started),
@@ -50,13 +50,13 @@ test "a change of shift changes nothing" (seed: Int, engine: Engine) {
   var before = if trial.warm_up == 0 {
     Stretch.at_start(line, 3)
   } else {
-    Trial { shift_seconds: trial.warm_up * shift_seconds, runs: 3, seed }.run(line)
+    Trial { shift_seconds: trial.warm_up * shift_seconds, runs: 3, seed }.counted(line)
   }
 
   expect found.warm_up == before
   for at, shift in found.shifts {
     after =
-      Trial { shift_seconds: (trial.warm_up + at + 1) * shift_seconds, runs: 3, seed }.run(line)
+      Trial { shift_seconds: (trial.warm_up + at + 1) * shift_seconds, runs: 3, seed }.counted(line)
     expect shift.seconds == shift_seconds and shift.carried_in == before.total.on_line
     expect shift.total.on_line == after.total.on_line
     expect shift.finished_by_run
@@ -82,7 +82,7 @@ test "a lost part or second is noticed" {
 test "a lone machine's downtime is what theory says" {
   reliability = Reliability { failures_per_hour: 120.0, mean_repair_seconds: 10.0 }
   trial = Trial { shift_seconds: 4000, runs: 32, seed: 1 }
-  results = trial.run([Machine { name: "saw", cycle_seconds: 5, reliability }])
+  results = trial.counted([Machine { name: "saw", cycle_seconds: 5, reliability }])
   expect (results.total.tallies[0].broken - 32_000).abs() < 2300  // Four standard errors.
 }
 
