@@ -1,7 +1,7 @@
-// Simulates up to 512 shifts side by side, one in each 1-bit SIMD lane, with the same results as
-// plain.stet. Each may be a whole run of shifts, which the lanes pause in to be read.
+// Simulates up to 512 runs side by side, one in each 1-bit SIMD lane, with the same results as
+// plain.stet. The lanes can pause partway, to be read.
 //
-// Vector code goes through the shift second by second, and starts a job in each lane where the
+// Vector code goes through the runs second by second, and starts a job in each lane where the
 // machine is free, has a part waiting and has room for its last one. It times routine jobs by
 // itself. Scalar code steps in when a lane starts a stop, and books the stop's end in a calendar.
 //
@@ -19,7 +19,7 @@ import ./rows {
   no_lanes, only_lane, row, steps_between_settling, words_in_use,
 }
 import ./script
-import ./shift { Elapsed, Outcome }
+import ./run { Elapsed, Outcome }
 import ./station { Batch, Counts, Second, Station, longest_beat }
 import ./stops { Stops }
 import ./timesheet { Replay, Timesheet, Work }
@@ -161,7 +161,7 @@ fn Simulation.new<beat>(line: Line, batch: Batch) -> Simulation<beat> {
     end,
   }
 
-  // The first machine is freed as the shift begins, in the lanes that are in use.
+  // The first machine is freed as the runs begin, in the lanes that are in use.
   for lane in 0..batch.count {
     simulation.calendars[0].book(-1, 0, entry<beat>(lane, simulation.begin, before_freeing))
   }
@@ -574,7 +574,7 @@ fn readings_in_beats<beat>(line: Line, batch: Batch, times: [Elapsed], add: fn(S
   var simulation = Simulation.new<beat>(line, batch)
   simulation.timesheets = List.filled(line.size, Timesheet.new())
 
-  // All but the first machine get counted as starved before the shift begins.
+  // All but the first machine get counted as starved before the runs begin.
   for edit sheet in simulation.timesheets[1..] {
     for lane in 0..batch.count { sheet.correct_starved(lane, -simulation.begin) }
   }
@@ -582,7 +582,7 @@ fn readings_in_beats<beat>(line: Line, batch: Batch, times: [Elapsed], add: fn(S
   // Replays take more memory than the simulation itself, so they're only kept if there's a later
   // reading.
   var kept = List.filled_by(if times.size > 1 { batch.count } else { 0 }, lane => {
-    List.filled_by(line.size, at => Replay.new(line[at], at, batch.shift(lane)))
+    List.filled_by(line.size, at => Replay.new(line[at], at, batch.run(lane)))
   })
 
   for index, time in times {
@@ -590,7 +590,7 @@ fn readings_in_beats<beat>(line: Line, batch: Batch, times: [Elapsed], add: fn(S
     uncounted = List.filled_by(line.size, at => simulation.uncounted_parts(at))
     for lane in 0..batch.count {
       work = List.filled_by(line.size, at => if kept.is_empty() {
-        var replay = Replay.new(line[at], at, batch.shift(lane))
+        var replay = Replay.new(line[at], at, batch.run(lane))
         simulation.timesheets[at].work(lane, edit replay, simulation.pause)
       } else {
         simulation.timesheets[at].work(lane, edit kept[lane][at], simulation.pause)

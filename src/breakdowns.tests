@@ -5,7 +5,7 @@ fn draws(
   number: Int = 0,
   seed: Int = 1,
 ) -> List<Breakdown> {
-  var breakdowns = Breakdowns.new(reliability, position, Shift { seconds: 1, seed, number })
+  var breakdowns = Breakdowns.new(reliability, position, Run { seconds: 1, seed, number })
   var drawn = List<Breakdown>()
   for _ in 0..count { drawn.push(breakdowns.next()) }
   drawn
@@ -40,7 +40,7 @@ test "the ends of each range" {
     .all(b => b == Breakdown { work_seconds: endless, repair_seconds: endless, ruins_part: false })
 }
 
-test "each seed, shift and machine has luck of its own" {
+test "each seed, run and machine has luck of its own" {
   all = [
     draws(typical, 5),
     draws(typical, 5, position: 1),

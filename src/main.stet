@@ -7,14 +7,14 @@ import ./line_file
 import ./order { RackSize }
 import ./planner
 import ./report
-import ./shift { longest_shift }
+import ./run as shift { longest_run }
 import ./trial { ShiftCount, ShiftsInARow, Trial, WarmUpShifts }
 import ./warning
 
 type ShiftLength = Duration where is_shift_length(it), "must be whole seconds, from 1s to 8760h"
 
 fn is_shift_length(length: Duration) -> Bool {
-  1 <= length.seconds() <= longest_shift and length == Duration.from_seconds(length.seconds())
+  1 <= length.seconds() <= longest_run and length == Duration.from_seconds(length.seconds())
 }
 
 const default_runs = 1000
@@ -32,7 +32,7 @@ data Options {
   plain: Bool,  // try each gap and each run by itself: much slower, with the same report
 }
   where (shifts else in_a_row) % in_a_row == 0, "--shifts must be a multiple of --in-a-row",
-    (warm_up + in_a_row) * shift_length.seconds() <= longest_shift,
+    (warm_up + in_a_row) * shift_length.seconds() <= longest_run,
     "a run, with its warm-up, can't last longer than 8760h"
 
 Options is cli.Cli { file as "FILE" }

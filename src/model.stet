@@ -1,10 +1,10 @@
-// A shift in the terms that proofs use. None of this is built into the program.
+// A run in the terms that proofs use. None of this is built into the program.
 //
 // A machine is *busy* when it's working or broken. Its breakdowns are timed by its own work, so how
 // far it has got depends only on how long it has been busy. The rest of the line just decides when.
 import ./breakdowns { Breakdown, Breakdowns }
 import ./line { Machine }
-import ./shift { Shift }
+import ./run { Run }
 
 part proofs/model
 
@@ -56,7 +56,7 @@ pub spec fn progress(cycle_seconds: Int, luck: Breakdowns, busy_seconds: Int) ->
   }
 }
 
-// A machine in one shift, and the storage after it.
+// A machine in one run, and the storage after it.
 pub spec data Stage { cycle_seconds: Int, luck: Breakdowns, spaces: Int }
 
 pub spec fn Stage.after(self, busy_seconds: Int) -> Progress {
@@ -88,25 +88,25 @@ pub spec fn progress_by(stages: [Stage], at: Int, seconds: Int) -> Progress {
   stages[at].after(busy_seconds(stages, at, seconds))
 }
 
-pub spec fn stages_of(line: [Machine], shift: Shift) -> [Stage] {
+pub spec fn stages_of(line: [Machine], run: Run) -> [Stage] {
   require line.size <= Size.max_items()
   claim result.size == line.size
 
   range_list(0, line.size).map(at => Stage {
     cycle_seconds: line[at].cycle_seconds,
-    luck: Breakdowns.new(line[at].reliability, at, shift),
+    luck: Breakdowns.new(line[at].reliability, at, run),
     spaces: line[at].spaces,
   })
 }
 
-// How many parts the line finishes in the first `seconds`, however long the shift is.
-pub spec fn output(line: [Machine], shift: Shift, seconds: Int) -> Int {
+// How many parts the line finishes in the first `seconds`, however long the run is.
+pub spec fn output(line: [Machine], run: Run, seconds: Int) -> Int {
   opaque
 
   claim if seconds == 0 { result == 0 }
 
   if line.size == 0 or line.size > Size.max_items() { return 0 }  // No real line is like that.
-  progress_by(stages_of(line, shift), line.size - 1, seconds).finished
+  progress_by(stages_of(line, run), line.size - 1, seconds).finished
 }
 
 // It's the same line, with at least as many spaces in each gap.

@@ -1,15 +1,15 @@
-// One shift, simulated in the slow and obvious way. This defines how a line behaves.
+// One run, simulated in the slow and obvious way. This defines how a line behaves.
 import ./breakdowns { Breakdown, Breakdowns }
 import ./line { Line, Machine }
 import ./model { Progress, Stage, busy_seconds, progress_by, stages_of }
-import ./shift { Elapsed, Outcome, Shift, Tally }
+import ./run as run { Elapsed, Outcome, Run, Tally }
 
 part proofs/plain
 
 // What a machine is holding.
 type Part = absent | needs_seconds(Int) | finished
 
-// A machine and the storage after it, partway through a shift.
+// A machine and the storage after it, partway through a run.
 type Station {
   part: Part = :absent,
   stored: Size = 0,
@@ -89,7 +89,7 @@ inline fn Station.spend_second(edit self) {
   }
 }
 
-// The whole line, partway through a shift.
+// The whole line, partway through a run.
 type Floor { stations: List<Station>, started: Int = 0, finished: Int = 0 }
 
 spec fn Floor.is_after(self, stages: [Stage], seconds: Int) -> Bool {
@@ -98,12 +98,12 @@ spec fn Floor.is_after(self, stages: [Stage], seconds: Int) -> Bool {
     and follow_model(@stations, stages, seconds, stages.size, @finished)
 }
 
-fn Floor.new(line: Line, shift: Shift) -> Floor {
-  spec stages = stages_of(line, shift)
+fn Floor.new(line: Line, run: Run) -> Floor {
+  spec stages = stages_of(line, run)
   claim result.is_after(stages, 0)
 
   stations =
-    List.filled_by(line.size, at => Station.new(Breakdowns.new(line[at].reliability, at, shift)))
+    List.filled_by(line.size, at => Station.new(Breakdowns.new(line[at].reliability, at, run)))
   prove every at in 0..line.size { identical(progress_by(stages, at, 0), stages[at].after(0)) }
   prove every at in 0..line.size { stations[at].follows(stages, at, 0, 0) }
   Floor { stations }
@@ -124,8 +124,8 @@ fn Floor.reading(self) -> Outcome {
 }
 
 // Works the seconds in `from..until`.
-fn Floor.work(edit self, line: Line, shift: Shift, from: Elapsed, until: Elapsed) {
-  spec stages = stages_of(line, shift)
+fn Floor.work(edit self, line: Line, run: Run, from: Elapsed, until: Elapsed) {
+  spec stages = stages_of(line, run)
   require from <= until, @stations.size == line.size
   proved require @is_after(stages, from)
   claim @is_after(stages, until)
@@ -175,56 +175,56 @@ fn Floor.work(edit self, line: Line, shift: Shift, from: Elapsed, until: Elapsed
   }
 }
 
-// Returns what has come of the shift by each of `times`.
-pub fn readings(line: Line, shift: Shift, times: [Elapsed]) -> List<Outcome> {
+// Returns what has come of the run by each of `times`.
+pub fn readings(line: Line, run: Run, times: [Elapsed]) -> List<Outcome> {
   claim result.size == times.size
-  claim every at, reading in result { is_true_reading(reading, line, shift, times[at]) }
+  claim every at, reading in result { is_true_reading(reading, line, run, times[at]) }
 
-  var floor = Floor.new(line, shift), elapsed = 0, taken = List<Outcome>()
+  var floor = Floor.new(line, run), elapsed = 0, taken = List<Outcome>()
   for done, time in times {
-    invariant floor.is_after(stages_of(line, shift), elapsed) and taken.size == done
-    invariant every at, reading in taken { is_true_reading(reading, line, shift, times[at]) }
+    invariant floor.is_after(stages_of(line, run), elapsed) and taken.size == done
+    invariant every at, reading in taken { is_true_reading(reading, line, run, times[at]) }
 
-    floor.work(line, shift, elapsed, time)
+    floor.work(line, run, elapsed, time)
     elapsed = time
-    prove floor.finished == model.output(line, shift, time)
+    prove floor.finished == model.output(line, run, time)
     taken.push(floor.reading())
   }
 
   taken
 }
 
-spec fn is_true_reading(reading: Outcome, line: [Machine], shift: Shift, seconds: Int) -> Bool {
+spec fn is_true_reading(reading: Outcome, line: [Machine], run: Run, seconds: Int) -> Bool {
   // No part appears or vanishes.
   reading.started == reading.finished + reading.tallies.sum(t => t.scrapped) + reading.on_line
     // Each machine's seconds add up to the time so far.
     and reading.tallies.size == line.size
     and (every t in reading.tallies { t.working + t.starved + t.blocked + t.broken == seconds })
     // It has finished the parts that the model does.
-    and reading.finished == model.output(line, shift, seconds)
+    and reading.finished == model.output(line, run, seconds)
 }
 
-pub fn run_shift(line: Line, shift: Shift) -> Outcome {
-  claim is_true_reading(result, line, shift, shift.seconds)
+pub fn outcome_of(line: Line, run: Run) -> Outcome {
+  claim is_true_reading(result, line, run, run.seconds)
 
-  readings(line, shift, [shift.seconds])[0]
+  readings(line, run, [run.seconds])[0]
 }
 
-// More spaces, in any number of gaps, never lower a shift's output.
-pub proof fn more_spaces_never_lower_output(tight: Line, roomy: Line, shift: Shift) {
+// More spaces, in any number of gaps, never lower a run's output.
+pub proof fn more_spaces_never_lower_output(tight: Line, roomy: Line, run: Run) {
   require model.is_as_roomy(roomy, tight)
-  claim run_shift(tight, shift).finished <= run_shift(roomy, shift).finished
+  claim outcome_of(tight, run).finished <= outcome_of(roomy, run).finished
 
-  model.room_never_lowers_output(tight, roomy, shift, shift.seconds)
+  model.room_never_lowers_output(tight, roomy, run, run.seconds)
 }
 
-// A change of shift changes nothing: by each one, a run has finished the parts that a single shift
-// of that length does.
-pub proof fn readings_change_nothing(line: Line, run: Shift, times: [Elapsed], at: Size) {
+// A change of shift changes nothing: by each reading, a run has finished the parts that it would if
+// it ended there.
+pub proof fn readings_change_nothing(line: Line, run: Run, times: [Elapsed], at: Size) {
   require at < times.size, times[at] > 0
 
-  spec single = Shift { ..run, seconds: times[at] }
+  spec cut_short = Run { ..run, seconds: times[at] }
   claim if readings(line, run, times) returns taken {
-    if run_shift(line, single) returns outcome { taken[at].finished == outcome.finished }
+    if outcome_of(line, cut_short) returns outcome { taken[at].finished == outcome.finished }
   }
 }

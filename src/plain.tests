@@ -1,8 +1,8 @@
 import sim
-import ./samples { any_line, any_line_from, fragile, shift_of, steady }
+import ./samples { any_line, any_line_from, fragile, run_of, steady }
 
 test "a balanced line loses time only while it fills" {
-  expect run_shift([steady(10), steady(10)], shift_of(100)) == Outcome {
+  expect outcome_of([steady(10), steady(10)], run_of(100)) == Outcome {
     started: 10,
     finished: 9,
     on_line: 1,
@@ -13,7 +13,7 @@ test "a balanced line loses time only while it fills" {
 // The first machine works in seconds 1 to 8, by which time it has one part in the second machine,
 // two in storage and one in hand. Then it makes one more each time that a part is taken.
 test "a slow machine blocks the one before it, and starves the one after it" {
-  expect run_shift([steady(2, spaces: 2), steady(10), steady(1)], shift_of(30)) == Outcome {
+  expect outcome_of([steady(2, spaces: 2), steady(10), steady(1)], run_of(30)) == Outcome {
     started: 6,
     finished: 2,
     on_line: 4,
@@ -26,7 +26,7 @@ test "a slow machine blocks the one before it, and starves the one after it" {
 }
 
 test "a breakdown ruins the part, even in its last second" {
-  expect run_shift([fragile(each(1, 3), scrap_percent: 100.0)], shift_of(12)) == Outcome {
+  expect outcome_of([fragile(each(1, 3), scrap_percent: 100.0)], run_of(12)) == Outcome {
     started: 6,
     finished: 0,
     on_line: 0,
@@ -35,21 +35,21 @@ test "a breakdown ruins the part, even in its last second" {
 }
 
 test "work on a part that survives a breakdown carries on after the repair" {
-  expect run_shift([fragile(3, scrap_percent: 0.0)], shift_of(14))
+  expect outcome_of([fragile(3, scrap_percent: 0.0)], run_of(14))
     == Outcome { started: 3, finished: 2, on_line: 1, tallies: [Tally { working: 7, broken: 7 }] }
 }
 
-test "a reading is what a shift of that length would give" (seed: Int, length: u8, count: u8) {
+test "a reading is what a run of that length would give" (seed: Int, length: u8, count: u8) {
   line = any_line()
   times: List<Elapsed> = List.filled_by(1 + count % 5, at => (at + 1) * (1 + length % 40))
-  run = Shift { seconds: times[times.size - 1], seed, number: sim.one_of([0, 700]) }
+  run = Run { seconds: times[times.size - 1], seed, number: sim.one_of([0, 700]) }
   expect readings(line, run, times)
-    == times.map(seconds => run_shift(line, Shift { ..run, seconds }))
+    == times.map(seconds => outcome_of(line, Run { ..run, seconds }))
 }
 
 // The first part is finished in second 5, and the repair that follows takes second 6.
 test "a half-made part and an unfinished repair outlast a reading" {
-  expect readings([fragile(3, scrap_percent: 0.0)], shift_of(6), [1, 5, 6]) == [
+  expect readings([fragile(3, scrap_percent: 0.0)], run_of(6), [1, 5, 6]) == [
     Outcome { started: 1, finished: 0, on_line: 1, tallies: [Tally { working: 1 }] },
     Outcome { started: 1, finished: 1, on_line: 0, tallies: [Tally { working: 3, broken: 2 }] },
     Outcome { started: 1, finished: 1, on_line: 0, tallies: [Tally { working: 3, broken: 3 }] },
@@ -58,34 +58,34 @@ test "a half-made part and an unfinished repair outlast a reading" {
 
 test "the line never holds more than fits, or outruns a machine" (seed: Int, seconds: u8) {
   line = any_line()
-  outcome = run_shift(line, Shift { seconds: 1 + Int(seconds), seed, number: 0 })
+  outcome = outcome_of(line, Run { seconds: 1 + Int(seconds), seed, number: 0 })
   expect 0 <= outcome.on_line <= line.sum(machine => 1 + Int(machine.spaces))
   for at, machine in line {
     expect outcome.finished * machine.cycle_seconds <= outcome.tallies[at].working
   }
 }
 
-test "another space never lowers a shift's output" (seed: Int) {
+test "another space never lowers a run's output" (seed: Int) {
   line = any_line()
-  shift = Shift { seconds: 200, seed, number: 0 }
+  run = Run { seconds: 200, seed, number: 0 }
   at = Sim.below(line.size)
   var roomier = copy line
   roomier[at].floor_space += 1
   roomier[at].spaces += 1
-  expect run_shift(roomier, shift).finished >= run_shift(line, shift).finished
+  expect outcome_of(roomier, run).finished >= outcome_of(line, run).finished
 }
 
 // The search relies on this, to rule out several gaps with one layout.
-test "more spaces never lower a shift's output on a longer line" (seed: Int) {
+test "more spaces never lower a run's output on a longer line" (seed: Int) {
   line = any_line_from(sim.one_of([1, 2, 8]))
-  shift = Shift { seconds: 300, seed, number: 0 }
+  run = Run { seconds: 300, seed, number: 0 }
   var roomier = copy line
   for edit machine in roomier {
     machine.floor_space += 1
     machine.spaces += Sim.below(2)
   }
 
-  expect run_shift(roomier, shift).finished >= run_shift(line, shift).finished
+  expect outcome_of(roomier, run).finished >= outcome_of(line, run).finished
 }
 
 // A model that follows each part down the line and works out its times, with no ticking clock.
@@ -121,15 +121,15 @@ fn Timetable.work_on_part(edit self, start: Int, cycle_seconds: Int) -> Int? {
   finished_at
 }
 
-fn started_and_finished(line: Line, shift: Shift) -> (Int, Int) {
+fn started_and_finished(line: Line, run: Run) -> (Int, Int) {
   var tables = List.filled_by(line.size, at => {
-    var breakdowns = Breakdowns.new(line[at].reliability, at, shift)
+    var breakdowns = Breakdowns.new(line[at].reliability, at, run)
     next = breakdowns.next()
     Timetable { breakdowns, next }
   })
 
   var finished = 0
-  while tables[0].free_at < shift.seconds {
+  while tables[0].free_at < run.seconds {
     var arrival: Int? = 0
     for at, machine in line {
       arrived = arrival else break
@@ -146,15 +146,15 @@ fn started_and_finished(line: Line, shift: Shift) -> (Int, Int) {
       arrival = tables[at].work_on_part(start, machine.cycle_seconds)
     }
 
-    if arrival is some(time) and time <= shift.seconds { finished += 1 }
+    if arrival is some(time) and time <= run.seconds { finished += 1 }
   }
 
-  (tables[0].start_times.count(time => time < shift.seconds), finished)
+  (tables[0].start_times.count(time => time < run.seconds), finished)
 }
 
 test "agrees with a timetable of each part" (seed: Int, seconds: u8) {
   line = any_line()
-  shift = Shift { seconds: 1 + Int(seconds), seed, number: 0 }
-  outcome = run_shift(line, shift)
-  expect (outcome.started, outcome.finished) == started_and_finished(line, shift)
+  run = Run { seconds: 1 + Int(seconds), seed, number: 0 }
+  outcome = outcome_of(line, run)
+  expect (outcome.started, outcome.finished) == started_and_finished(line, run)
 }

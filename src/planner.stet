@@ -123,7 +123,7 @@ fn choose_gap(edit search: Search, line: Line, gaps: [Size]) -> Size? {
   gaps[best]
 }
 
-// Adds up to `wanted` spaces. Every layout is tried on the same shifts, with the same breakdowns.
+// Adds up to `wanted` spaces. Every layout is tried on the same runs, with the same breakdowns.
 pub fn plan(line: Line, wanted: Size, trial: Trial) -> Plan {
   // It suggests no more spaces than were asked for, and only between two machines.
   claim result.steps.size <= wanted

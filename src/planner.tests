@@ -2,14 +2,14 @@ import sim
 import ./line { Machine, Reliability }
 import ./plain
 import ./samples { any_line, any_line_from, jamming, steady }
-import ./shift { Shift }
+import ./run { Run }
 
-// A run's counted parts are those of one shift of its whole length, less those of its warm-up.
+// A run's counted parts are those of its whole length, less those of its warm-up.
 fn plain_output(line: Line, trial: Trial) -> List<Int> {
   List.filled_by(trial.runs, number => {
     finished = [trial.warm_up, trial.warm_up + trial.in_a_row].map(shifts => {
       if shifts == 0 { return 0 }
-      plain.run_shift(line, Shift {
+      plain.outcome_of(line, Run {
         seconds: shifts * trial.shift_seconds,
         seed: trial.seed,
         number,

@@ -11,7 +11,7 @@ import ./rows {
   steps_between_settling, words_in_use,
 }
 import ./script
-import ./shift { Elapsed }
+import ./run { Elapsed }
 import ./station { Batch, Counts, Second, Station }
 import ./stops { Stops }
 

@@ -1,12 +1,12 @@
 // bit_lanes.tests compares these lanes with plain runs.
-import ./samples { fragile, shift_of, steady }
+import ./samples { fragile, run_of, steady }
 
 type Slip = none_at_all | extra_output | extra_delivery | distant_delivery | extra_freeing
 
 test "the audit notices one slip in one lane" {
   slip = each(Slip.all)
   line: Line = [steady(2, spaces: 5), fragile(2, scrap_percent: 50.0), steady(9)]
-  batch = Batch { first: shift_of(60), count: 70, scripts: [] }
+  batch = Batch { first: run_of(60), count: 70, scripts: [] }
   var simulation = Simulation.new<2, longest_cycle>(line, batch), output = Total.zero()
   for lane in 0..batch.count {
     simulation.book(0, StopEnd { second: 0, at: 0, ending: frees, lane })
@@ -29,7 +29,7 @@ test "the audit notices one slip in one lane" {
 // Each lane is first freed a second later than the one before.
 test "a stop ends on time at any distance from the horizon" {
   first_free = each(horizon - 256, horizon + 256)
-  batch = Batch { first: shift_of(1300), count: rows.lanes, scripts: [] }
+  batch = Batch { first: run_of(1300), count: rows.lanes, scripts: [] }
   var simulation = Simulation.new<1, longest_cycle>([steady(1)], batch), output = Total.zero()
   for lane in 0..batch.count {
     simulation.book(0, StopEnd { second: first_free + lane, at: 0, ending: frees, lane })

@@ -4,7 +4,7 @@ import ./estimate { Estimate }
 import ./line { Line }
 import ./order { Purchase, RackSize }
 import ./planner { Ending, Plan, Step }
-import ./shift { Tally }
+import ./run { Tally }
 import ./results { Results, Stretch }
 import ./trial { ShiftCount, Trial }
 

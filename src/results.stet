@@ -1,6 +1,6 @@
 // Adds up what came of many runs.
 import ./line { Line }
-import ./shift { Elapsed, Outcome, Tally }
+import ./run as shift { Elapsed, Outcome, Tally }
 
 // What came of the same stretch of time in some runs. These rules hold whichever engine ran them,
 // as each run is checked.
@@ -33,7 +33,7 @@ pub fn Stretch.at_start(line: Line, runs: Size) -> Stretch {
 pub fn Stretch.add_run(edit self, outcome: Outcome) {
   claim @seconds == old @seconds and @finished_by_run == old @finished_by_run + [outcome.finished]
 
-  if not outcome.adds_up(@seconds) { panic("a shift's parts or seconds don't add up") }
+  if not outcome.adds_up(@seconds) { panic("a run's parts or seconds don't add up") }
   @total.add(outcome)
   @finished_by_run.push(outcome.finished)
 }

@@ -1,8 +1,8 @@
 import ./plain
-import ./samples { fragile, shift_of, steady }
+import ./samples { fragile, run_of, steady }
 
 fn results_of(line: Line, times: [Elapsed]) -> Results {
-  readings = plain.readings(line, shift_of(times[times.size - 1]), times)
+  readings = plain.readings(line, run_of(times[times.size - 1]), times)
   Results.new(List.filled_by(times.size, at => {
     var reading = Stretch.empty(line, times[at])
     reading.add_run(readings[at])

@@ -158,7 +158,7 @@ inline fn decrement(edit digits: [Row], ones: Row) -> Row {
 const low_bits = 3
 pub const steps_between_settling = 1 << low_bits
 
-// Counts up to 2^25 - 1 in each lane, which is more than the seconds in the longest shift.
+// Counts up to 2^25 - 1 in each lane, which is more than the seconds in the longest run.
 pub type Total {
   low: [Row; low_bits] = [no_lanes; low_bits],
   carries: Row = no_lanes,

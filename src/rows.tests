@@ -1,4 +1,4 @@
-import ./shift { longest_shift }
+import ./run { longest_run }
 
 const watched: [Lane; 4] = [0, 63, 64, 511]
 
@@ -28,11 +28,11 @@ test "a total counts each lane's ones" (choices: List<u8>) {
   }
 }
 
-test "a total has room for the longest shift" {
+test "a total has room for the longest run" {
   var total = Total.zero()
   total.high[..21].fill(all_lanes)
   for _ in 0..8 { total.add(all_lanes) }
-  total.settle(at_most: longest_shift)
+  total.settle(at_most: longest_run)
   expect total.in_lane(7) == 1 << 24
 }
 

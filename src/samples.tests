@@ -1,9 +1,9 @@
-// Lines and shifts for the other tests.
+// Lines and runs for the other tests.
 import sim
 import ./line { Line, Machine, Reliability }
-import ./shift { Shift, ShiftSeconds }
+import ./run { Run, RunSeconds }
 
-pub fn shift_of(seconds: ShiftSeconds) -> Shift { Shift { seconds, seed: 1, number: 0 } }
+pub fn run_of(seconds: RunSeconds) -> Run { Run { seconds, seed: 1, number: 0 } }
 
 // A machine that never fails.
 pub fn steady(cycle_seconds: Int, spaces: Int = 0) -> Machine {

@@ -1,8 +1,8 @@
-// One machine's stops in a batch of shifts. They're drawn once, and packed into 32 bits each, so
+// One machine's stops in a batch of runs. They're drawn once, and packed into 32 bits each, so
 // that every layout of the line can be run from the same list.
 import ./line { CycleSeconds, Machine }
 import ./rows { Lane, LaneCount }
-import ./shift { Shift, ShiftNumber }
+import ./run { Run, RunNumber }
 import ./stops { RoutineJobs, Stop, Stops, Track, most_routine_jobs }
 
 // From the lowest bit, a code has one of these kinds, then `then_routine` and `free_after`. The
@@ -70,7 +70,7 @@ spec fn span_of(stops: [Stop], track: Track) -> Int {
   stops.sum(stop => stop.span(track.cycle_seconds))
 }
 
-// These are the model's jobs from the start of the shift, in order.
+// These are the model's jobs from the start of the run, in order.
 spec fn follow(stops: [Stop], track: Track) -> Bool {
   stops.size > 0
     and stops[0].free_after == 0
@@ -78,27 +78,27 @@ spec fn follow(stops: [Stop], track: Track) -> Bool {
     and every at in 1..stops.size { track.has_stop(span_of(stops[..at], track), stops[at]) }
 }
 
-spec fn fill_shift(stops: [Stop], track: Track) -> Bool {
+spec fn fill_run(stops: [Stop], track: Track) -> Bool {
   opaque
 
-  follow(stops, track) and span_of(stops, track) >= track.shift_seconds
+  follow(stops, track) and span_of(stops, track) >= track.run_seconds
 }
 
 // Lists every stop that the machine could reach, which it would if it never had to wait.
-fn Script.add_lane(edit self, machine: Machine, position: Size, shift: Shift) {
-  spec track = Track.of(machine, position, shift)
+fn Script.add_lane(edit self, machine: Machine, position: Size, run: Run) {
+  spec track = Track.of(machine, position, run)
   spec first = old @stops.size
-  claim (old @stops).is_prefix_of(@stops) and fill_shift(@stops[first..], track)
+  claim (old @stops).is_prefix_of(@stops) and fill_run(@stops[first..], track)
   claim @lane_starts.size == old @lane_starts.size + 1
     and (old @lane_starts).is_prefix_of(@lane_starts)
     and @lane_starts[old @lane_starts.size] == first
 
-  (start, routine) = Stops.start(machine, position, shift)
+  (start, routine) = Stops.start(machine, position, run)
   @lane_starts.push(u32(@codes.size))
   @add(Stop { finished_after: none, free_after: 0, then_routine: routine })
 
   var stops = copy start, earliest_start = routine * machine.cycle_seconds
-  while earliest_start < shift.seconds {
+  while earliest_start < run.seconds {
     // The earlier lanes are left alone, and this one has the model's jobs so far.
     invariant (old @stops).is_prefix_of(@stops) and follow(@stops[first..], track)
     invariant identical(stops.place.track, track) and stops.place.seconds == earliest_start
@@ -110,16 +110,16 @@ fn Script.add_lane(edit self, machine: Machine, position: Size, shift: Shift) {
   }
 }
 
-spec fn Script.has_lane(self, lane: Lane, machine: Machine, position: Size, first: Shift) -> Bool {
-  number = ShiftNumber.of(first.number + lane) else return false
-  track = Track.of(machine, position, Shift { ..first, number })
+spec fn Script.has_lane(self, lane: Lane, machine: Machine, position: Size, first: Run) -> Bool {
+  number = RunNumber.of(first.number + lane) else return false
+  track = Track.of(machine, position, Run { ..first, number })
   start = @lane_starts.get(lane) else return false
   end = if @lane_starts.get(lane + 1) is some(next) { Int(next) } else { @stops.size }
-  start <= end <= @stops.size and fill_shift(@stops[start..end], track)
+  start <= end <= @stops.size and fill_run(@stops[start..end], track)
 }
 
-pub fn Script.new(machine: Machine, position: Size, first: Shift, count: LaneCount) -> Script {
-  // Each lane has its own shift's stops, with a plain run's times, and enough to fill the shift.
+pub fn Script.new(machine: Machine, position: Size, first: Run, count: LaneCount) -> Script {
+  // Each lane has its own run's stops, with a plain run's times, and enough to fill the run.
   claim every lane in 0..count { result.has_lane(lane, machine, position, first) }
 
   // The quick lanes unpack a code with the machine's own cycle time.
@@ -129,14 +129,14 @@ pub fn Script.new(machine: Machine, position: Size, first: Shift, count: LaneCou
   for lane in 0..count {
     invariant script.lane_starts.size == lane
 
-    script.add_lane(machine, position, Shift { ..first, number: first.number + lane })
+    script.add_lane(machine, position, Run { ..first, number: first.number + lane })
   }
 
   script
 }
 
-// Roughly how many codes a machine needs for each shift.
-pub fn expected_codes(machine: Machine, first: Shift) -> F64 {
+// Roughly how many codes a machine needs for each run.
+pub fn expected_codes(machine: Machine, first: Run) -> F64 {
   jobs = F64(first.seconds) / F64(machine.cycle_seconds)
   breakdowns = F64(first.seconds) * machine.reliability.failures_per_hour / 3600.0
   2.0 + breakdowns + jobs / F64(most_routine_jobs + 1)

@@ -2,17 +2,17 @@
 import ./line { Line }
 import ./rows { BitIndex, Countdown, Lane, LaneCount, Row, Stock, Word, all_lanes, lanes, no_lanes }
 import ./script { Script }
-import ./shift { Shift, longest_shift }
+import ./run { Run, longest_run }
 import ./stops { RoutineJobs, Stop, Stops }
 
-// Shifts that run together: `first`, and those that follow it.
+// Runs that are simulated together: `first`, and those that follow it.
 pub data Batch {
-  first: Shift,
+  first: Run,
   count: LaneCount,
   scripts: List<Script>,  // One for each machine. With none, stops are drawn as they come.
 }
 
-pub fn Batch.shift(self, lane: Lane) -> Shift { Shift { ..@first, number: @first.number + lane } }
+pub fn Batch.run(self, lane: Lane) -> Run { Run { ..@first, number: @first.number + lane } }
 
 // It's empty if the batch has no scripts.
 pub inline fn Batch.codes(self, at: Size) -> [u32] {
@@ -24,8 +24,8 @@ pub data Counts { warm_up: List<Int>, whole: List<Int> }
 
 pub const longest_beat = 32
 
-// A run's clock starts at whatever time makes the shift end with a whole beat.
-pub type Second = Int where 0 <= it <= longest_shift + longest_beat
+// The lanes' clock starts at whatever time makes the runs end with a whole beat.
+pub type Second = Int where 0 <= it <= longest_run + longest_beat
 
 // Where a lane is in its script. The next stop's code is fetched early, to hide the wait for
 // memory.
@@ -70,7 +70,7 @@ pub fn Station.new(line: Line, at: Size, batch: Batch, edit drawn: List<Stops>) 
         listed.codes,
       )
     } else {
-      (stops, routine) = Stops.start(line[at], at, batch.shift(lane))
+      (stops, routine) = Stops.start(line[at], at, batch.run(lane))
       station.pass_stop(lane / 64, lane % 64, routine, [])
       drawn.push(stops)
     }

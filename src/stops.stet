@@ -6,7 +6,7 @@
 import ./breakdowns { Breakdown, Breakdowns }
 import ./line { CycleSeconds, Machine }
 import ./model { Progress, progress }
-import ./shift { Shift, ShiftSeconds }
+import ./run { Run, RunSeconds }
 
 part proofs/stops
 
@@ -18,26 +18,26 @@ pub type RoutineJobs = Int where 0 <= it <= most_routine_jobs
 
 // Its times are in seconds from the start of the job.
 pub data Stop {
-  finished_after: Int?,  // It's none if the part is ruined, or the job outlasts the shift.
+  finished_after: Int?,  // It's none if the part is ruined, or the job outlasts the run.
   free_after: Int,
   then_routine: RoutineJobs,  // How many jobs come before the next stop.
 }
 
-// One machine in one shift. Its times are in busy seconds, as the model's are.
-pub spec data Track { cycle_seconds: Int, luck: Breakdowns, shift_seconds: Int }
+// One machine in one run. Its times are in busy seconds, as the model's are.
+pub spec data Track { cycle_seconds: Int, luck: Breakdowns, run_seconds: Int }
 
-pub spec fn Track.of(machine: Machine, position: Size, shift: Shift) -> Track {
-  luck = Breakdowns.new(machine.reliability, position, shift)
-  Track { cycle_seconds: machine.cycle_seconds, luck, shift_seconds: shift.seconds }
+pub spec fn Track.of(machine: Machine, position: Size, run: Run) -> Track {
+  luck = Breakdowns.new(machine.reliability, position, run)
+  Track { cycle_seconds: machine.cycle_seconds, luck, run_seconds: run.seconds }
 }
 
 spec fn Track.at(self, seconds: Int) -> Progress { progress(@cycle_seconds, @luck, seconds) }
 
-// In the model, the job that begins at `start` has these times, as far as the shift goes. It takes
+// In the model, the job that begins at `start` has these times, as far as the run goes. It takes
 // some time, and if it finishes a part, it does so within that time.
 pub spec fn Track.has_job(self, start: Int, finished_after: Int?, free_after: Int) -> Bool {
   0 < (finished_after else free_after) <= free_after
-    and every second in start + 1..=min(start + free_after, @shift_seconds) {
+    and every second in start + 1..=min(start + free_after, @run_seconds) {
       is_finished = finished_after is some(delay) and second >= start + delay
       @at(second).started == @at(start).started + 1
         and @at(second).finished == @at(start).finished + Int(is_finished)
@@ -67,35 +67,34 @@ pub spec fn Stop.span(self, cycle_seconds: Int) -> Int {
 // Where the model is when the next stop begins.
 pub spec data Place { track: Track, seconds: Int }
 
-// One machine's stops in one shift, in order.
+// One machine's stops in one run, in order.
 pub type Stops {
   cycle_seconds: CycleSeconds,
-  shift_seconds: ShiftSeconds,
+  run_seconds: RunSeconds,
   breakdowns: Breakdowns,
   breakdown: Breakdown,  // The next one.
   work_left: Int,        // Until that breakdown.
   pub readonly place: ProofOnly<Place>,
 }
-  // It agrees with the model on what's to come, unless the shift is over.
-  claim @place.track.cycle_seconds == @cycle_seconds
-    and @place.track.shift_seconds == @shift_seconds
+  // It agrees with the model on what's to come, unless the run is over.
+  claim @place.track.cycle_seconds == @cycle_seconds and @place.track.run_seconds == @run_seconds
   claim @place.seconds >= 0 and @work_left > 0
-  claim @place.seconds > @shift_seconds
+  claim @place.seconds > @run_seconds
     or (@place.track.at(@place.seconds).is_free()
       and awaits(@place.track.at(@place.seconds), @breakdown, @breakdowns, @work_left))
 
 // Also returns how many jobs come before the first stop. `position` is the machine's place in the
 // line.
-pub fn Stops.start(machine: Machine, position: Size, shift: Shift) -> (Stops, RoutineJobs) {
-  spec track = Track.of(machine, position, shift)
+pub fn Stops.start(machine: Machine, position: Size, run: Run) -> (Stops, RoutineJobs) {
+  spec track = Track.of(machine, position, run)
   claim track.has_routine_jobs(0, result.1)
   claim identical(result.0.place, Place { track, seconds: result.1 * machine.cycle_seconds })
 
-  var breakdowns = Breakdowns.new(machine.reliability, position, shift)
+  var breakdowns = Breakdowns.new(machine.reliability, position, run)
   breakdown = breakdowns.next()
   var stops = Stops {
     cycle_seconds: machine.cycle_seconds,
-    shift_seconds: shift.seconds,
+    run_seconds: run.seconds,
     breakdowns,
     breakdown,
     work_left: breakdown.work_seconds,
@@ -130,10 +129,10 @@ pub fn Stops.next(edit self) -> Stop {
   })
 
   var needed: Int = @cycle_seconds, elapsed = 0, finished_after: Int? = none
-  while needed > 0 and elapsed <= @shift_seconds {
+  while needed > 0 and elapsed <= @run_seconds {
     invariant 0 <= needed <= @cycle_seconds and elapsed >= 0 and @work_left > 0
     invariant if finished_after is some(delay) { 0 < delay <= elapsed } else { needed > 0 }
-    invariant start.seconds > @shift_seconds
+    invariant start.seconds > @run_seconds
       or (start.track.is_partway(start.seconds, elapsed, needed, finished_after)
         and awaits(start.track.at(start.seconds + elapsed), @breakdown, @breakdowns, @work_left))
 

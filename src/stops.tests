@@ -1,8 +1,8 @@
 import ./plain
-import ./samples { any_line, fragile, shift_of, steady }
+import ./samples { any_line, fragile, run_of, steady }
 
-fn first_stop(machine: Machine, seconds: ShiftSeconds = 100) -> (RoutineJobs, Stop) {
-  (stops, routine) = Stops.start(machine, 0, shift_of(seconds))
+fn first_stop(machine: Machine, seconds: RunSeconds = 100) -> (RoutineJobs, Stop) {
+  (stops, routine) = Stops.start(machine, 0, run_of(seconds))
   var rest = copy stops
   (routine, rest.next())
 }
@@ -16,7 +16,7 @@ test "a breakdown ruins the part, or delays it" {
     == (0, Stop { finished_after: 5, free_after: 6, then_routine: 0 })
 }
 
-test "a job isn't followed past the end of the shift" {
+test "a job isn't followed past the end of the run" {
   expect first_stop(fragile(60_000, scrap_percent: 0.0), seconds: 10)
     == (0, Stop { finished_after: none, free_after: 12, then_routine: 0 })
 }
@@ -32,11 +32,11 @@ test "a job that the lanes can't count is a stop" {
 
 test "a lone machine's jobs finish when a plain run's do" (seed: Int, seconds: u8) {
   machine = any_line()[0]
-  shift = Shift { seconds: 1 + Int(seconds), seed, number: 0 }
-  (start, first_routine) = Stops.start(machine, 0, shift)
+  run = Run { seconds: 1 + Int(seconds), seed, number: 0 }
+  (start, first_routine) = Stops.start(machine, 0, run)
   var stops = copy start, routine = first_routine, now = 0, finish_times = List<Int>()
-  while now < shift.seconds {
-    for _ in 0..min(routine, shift.seconds) {
+  while now < run.seconds {
+    for _ in 0..min(routine, run.seconds) {
       now += machine.cycle_seconds
       finish_times.push(now)
     }
@@ -47,6 +47,6 @@ test "a lone machine's jobs finish when a plain run's do" (seed: Int, seconds: u
     routine = stop.then_routine
   }
 
-  expect finish_times.count(time => time <= shift.seconds)
-    == plain.run_shift([machine], shift).finished
+  expect finish_times.count(time => time <= run.seconds)
+    == plain.outcome_of([machine], run).finished
 }

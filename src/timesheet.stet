@@ -2,12 +2,12 @@
 //
 // The lanes count the seconds in which it waits, and the jobs that it starts. Its breakdowns alone
 // decide how long those jobs take, so its working and broken seconds are found by going through the
-// breakdowns again. Neither count uses the other, so they only add up to the shift if both are
-// right.
+// breakdowns again. Neither count uses the other, so they only add up to the time so far if
+// both are right.
 import ./breakdowns { Breakdown, Breakdowns }
 import ./line { CycleSeconds, Machine }
 import ./rows { Lane, Row, Total, lanes, steps_between_settling }
-import ./shift { Shift, Tally }
+import ./run { Run, Tally }
 
 pub type Timesheet {
   starved: Total = Total.zero(),
@@ -46,7 +46,7 @@ pub fn Timesheet.add_extra_job(edit self, lane: Lane) { @extra_jobs[lane] += 1 }
 // note.
 pub fn Timesheet.note_start(edit self, lane: Lane, second: Int) { @last_starts[lane] = i32(second) }
 
-// What a machine did in a shift.
+// What a machine did in a run.
 pub data Work { tally: Tally, finished: Int = 0, seconds_on_part: Int = 0 }
 
 pub fn Work.has_unfinished_part(self) -> Bool { @seconds_on_part > 0 }
@@ -62,8 +62,8 @@ pub type Replay {
 }
 
 // `position` is the machine's place in the line.
-pub fn Replay.new(machine: Machine, position: Size, shift: Shift) -> Replay {
-  var breakdowns = Breakdowns.new(machine.reliability, position, shift)
+pub fn Replay.new(machine: Machine, position: Size, run: Run) -> Replay {
+  var breakdowns = Breakdowns.new(machine.reliability, position, run)
   breakdown = breakdowns.next()
   Replay {
     cycle_seconds: machine.cycle_seconds,

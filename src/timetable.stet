@@ -1,10 +1,10 @@
-// Works out a shift's output by following each part down the line, with no ticking clock.
+// Works out a run's output by following each part down the line, with no ticking clock.
 //
 // It's a second opinion on the lanes, and shares nothing with them but the breakdowns. It's quick
 // enough to give one on every layout that's tried, which a plain run isn't.
 import ./breakdowns { Breakdown, Breakdowns }
 import ./line { CycleSeconds, Line, Machine }
-import ./shift { Shift }
+import ./run { Run }
 
 type Timetable {
   cycle_seconds: CycleSeconds,
@@ -18,15 +18,15 @@ type Timetable {
   oldest: Size = 0,
 }
 
-fn Timetable.new(machine: Machine, position: Size, shift: Shift) -> Timetable {
-  var breakdowns = Breakdowns.new(machine.reliability, position, shift)
+fn Timetable.new(machine: Machine, position: Size, run: Run) -> Timetable {
+  var breakdowns = Breakdowns.new(machine.reliability, position, run)
   breakdown = breakdowns.next()
   Timetable {
     cycle_seconds: machine.cycle_seconds,
     breakdowns,
     breakdown,
     work_left: breakdown.work_seconds,
-    taken_at: List.filled(min(machine.spaces, shift.seconds / machine.cycle_seconds) + 1, 0),
+    taken_at: List.filled(min(machine.spaces, run.seconds / machine.cycle_seconds) + 1, 0),
   }
 }
 
@@ -57,15 +57,15 @@ inline fn Timetable.hand_over(edit self, time: Int) {
   @ready_at = max(@ready_at, @taken_at[@oldest])
 }
 
-// Returns how many parts the shift finishes.
-pub fn output(line: Line, shift: Shift) -> Int {
-  var tables = List.filled_by(line.size, at => Timetable.new(line[at], at, shift)), finished = 0
-  while tables[0].ready_at < shift.seconds {
+// Returns how many parts the run finishes.
+pub fn output(line: Line, run: Run) -> Int {
+  var tables = List.filled_by(line.size, at => Timetable.new(line[at], at, run)), finished = 0
+  while tables[0].ready_at < run.seconds {
     var arrival: Int? = 0
     for at in 0..tables.size {
       start = max(arrival else break, tables[at].ready_at)
       if at > 0 { tables[at - 1].hand_over(start) }
-      arrival = tables[at].work_on_part(start, shift.seconds)
+      arrival = tables[at].work_on_part(start, run.seconds)
     }
 
     if arrival is not none { finished += 1 }

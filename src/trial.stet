@@ -8,10 +8,14 @@ import ./plain
 import ./results { Outputs, Results, Stretch }
 import ./rows
 import ./script { Script, expected_codes }
-import ./shift { Elapsed, Shift, ShiftNumber, ShiftSeconds, longest_shift, most_shifts }
+import ./run as shift { Elapsed, Run, RunNumber, RunSeconds, longest_run, most_runs }
 import ./station { Batch, Counts }
 import ./timetable
 
+const most_shifts = most_runs  // A run may count just one.
+
+pub type RunCount = Int where 1 <= it <= most_runs
+pub type ShiftSeconds = Int where 1 <= it <= longest_run
 pub type ShiftCount = Int where 1 <= it <= most_shifts
 pub type ShiftsInARow = Int where 1 <= it <= 1000
 pub type WarmUpShifts = Int where 0 <= it <= 1000
@@ -23,21 +27,20 @@ pub type Engine = simd_lanes | plain_runs
 // counted.
 pub data Trial {
   shift_seconds: ShiftSeconds,
-  runs: ShiftCount,
+  runs: RunCount,
   seed: Int,
   engine: Engine = :simd_lanes,
   in_a_row: ShiftsInARow = 1,
   warm_up: WarmUpShifts = 0,
-} where runs * in_a_row <= most_shifts and (warm_up + in_a_row) * shift_seconds <= longest_shift
+} where runs * in_a_row <= most_shifts and (warm_up + in_a_row) * shift_seconds <= longest_run
 
 pub fn Trial.shifts(self) -> ShiftCount { @runs * @in_a_row }
 pub fn Trial.warm_up_seconds(self) -> Elapsed { @warm_up * @shift_seconds }
-pub fn Trial.run_seconds(self) -> ShiftSeconds { (@warm_up + @in_a_row) * @shift_seconds }
+pub fn Trial.run_seconds(self) -> RunSeconds { (@warm_up + @in_a_row) * @shift_seconds }
 pub fn Trial.keeps_parts(self) -> Bool { @run_seconds() > @shift_seconds }
 
-// A run, as one long shift.
-fn Trial.whole_run(self, number: ShiftNumber) -> Shift {
-  Shift { seconds: @run_seconds(), seed: @seed, number }
+fn Trial.run(self, number: RunNumber) -> Run {
+  Run { seconds: @run_seconds(), seed: @seed, number }
 }
 
 // When the warm-up ends, if there is one, and then each counted shift.
@@ -51,9 +54,7 @@ fn Trial.shift_ends(self) -> List<Elapsed> {
 pub spec fn Trial.finished_by(self, line: [Machine], seconds: Int) -> [Int] {
   claim result.size == @runs
 
-  range_list(0, @runs).map(number => {
-    model.output(line, Shift { seconds: @shift_seconds, seed: @seed, number }, seconds)
-  })
+  range_list(0, @runs).map(number => model.output(line, @run(number), seconds))
 }
 
 // How many it finishes in its counted shifts.
@@ -99,12 +100,7 @@ pub proof fn room_never_lowers_total(
   prove every number in 0..trial.runs {
     trial.finished_by(tight, seconds)[number] <= trial.finished_by(roomy, seconds)[number]
   } by {
-    model.room_never_lowers_output(
-      tight,
-      roomy,
-      Shift { seconds: trial.shift_seconds, seed: trial.seed, number },
-      seconds,
-    )
+    model.room_never_lowers_output(tight, roomy, trial.run(number), seconds)
   }
 }
 
@@ -180,10 +176,10 @@ const most_codes = 16_000_000.0
 pub fn Trial.prepare(self, line: Line) -> Workload {
   claim result.trial == self
 
-  start = @whole_run(0)
+  start = @run(0)
   codes_per_run = line.sum(machine => expected_codes(machine, start))
   batches = parallel.filled_by(@runs.ceil_div(rows.lanes), batch => {
-    first = Shift { ..start, number: batch * rows.lanes }
+    first = Run { ..start, number: batch * rows.lanes }
     count = min(rows.lanes, @runs - first.number)
     fits = codes_per_run * F64(first.number + count) <= most_codes
     scripted = if fits and @engine is :simd_lanes { line.size } else { 0 }
@@ -198,17 +194,17 @@ pub fn Trial.prepare(self, line: Line) -> Workload {
 // their parts, and this their timing. Each layout draws its run, so that no lane's faults stay
 // hidden.
 fn Trial.passes_spot_check(self, line: Line, batch: Batch, counts: Counts) -> Bool {
-  var layout = 0
-  for at, machine in line { layout += (at + 1) * machine.spaces }
-  var rng = random.new(layout)
+  var layout_seed = 0
+  for at, machine in line { layout_seed += (at + 1) * machine.spaces }
+  var rng = random.new(layout_seed)
   lane = rng.below(@runs) - batch.first.number
   if lane < 0 or lane >= batch.count { return true }
 
-  run = batch.shift(lane)
+  run = batch.run(lane)
   in_warm_up = if @warm_up == 0 {
     0
   } else {
-    timetable.output(line, Shift { ..run, seconds: @warm_up_seconds() })
+    timetable.output(line, Run { ..run, seconds: @warm_up_seconds() })
   }
 
   counts.warm_up[lane] == in_warm_up and counts.whole[lane] == timetable.output(line, run)
@@ -226,8 +222,7 @@ fn Workload.batch_counts(self, line: Line, at: Size) -> Counts {
     }
     :plain_runs => {
       times: [Elapsed; 2] = [@trial.warm_up_seconds(), @trial.run_seconds()]
-      by_run =
-        parallel.filled_by(batch.count, lane => plain.readings(line, batch.shift(lane), times))
+      by_run = parallel.filled_by(batch.count, lane => plain.readings(line, batch.run(lane), times))
       Counts {
         warm_up: by_run.map(run => run[0].finished),
         whole: by_run.map(run => run[1].finished),
@@ -261,8 +256,8 @@ pub fn Workload.outputs_with_spaces(self, line: Line, layouts: [List<Size>]) -> 
 
   // One flat loop shares out the work more evenly than two nested ones.
   batches = @batches.size
-  by_batch = parallel.filled_by(layouts.size * batches, job => {
-    @batch_outputs(with_spaces(line, layouts[job / batches]), job % batches)
+  by_batch = parallel.filled_by(layouts.size * batches, index => {
+    @batch_outputs(with_spaces(line, layouts[index / batches]), index % batches)
   })
 
   // Each layout's batches lie side by side.
@@ -314,14 +309,14 @@ fn Workload.batch_readings(self, line: Line, at: Size) -> List<Stretch> {
   if @trial.engine is :simd_lanes { return @lane_readings(line, batch) }
 
   times = @trial.shift_ends()
-  by_run = parallel.filled_by(batch.count, lane => plain.readings(line, batch.shift(lane), times))
+  by_run = parallel.filled_by(batch.count, lane => plain.readings(line, batch.run(lane), times))
   List.filled_by(
     times.size,
     index => Stretch.of_runs(line, times[index], by_run.map(run => run[index])),
   )
 }
 
-// How many batches are run at a time, for the cores to share.
+// How many batches are simulated at a time, for the cores to share.
 const batches_at_once = 64
 
 // Accounts for every part and every second, which takes several times as long as `outputs`.

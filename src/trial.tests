@@ -2,16 +2,16 @@ import runtime
 import sim
 import tasks
 import ./line { Machine, Reliability }
-import ./shift { Outcome, Tally }
-import ./samples { any_line, fragile, shift_of, steady }
+import ./run as shift { Outcome, Tally }
+import ./samples { any_line, fragile, run_of, steady }
 
 fn Trial.counted(self, line: Line) -> Stretch { @prepare(line).results(line).counted }
 
-test "the results are those of each shift, in order" (seed: Int, count: u8, engine: Engine) {
+test "the results are those of each run, in order" (seed: Int, count: u8, engine: Engine) {
   line = any_line()
   trial = Trial { shift_seconds: 20, runs: 1 + Int(count) % 70, seed, engine }
   outcomes =
-    List.filled_by(trial.runs, number => plain.run_shift(line, Shift { seconds: 20, seed, number }))
+    List.filled_by(trial.runs, number => plain.outcome_of(line, Run { seconds: 20, seed, number }))
 
   tallies = List.filled_by(line.size, at => Tally {
     working: outcomes.sum(o => o.tallies[at].working),
@@ -31,7 +31,7 @@ test "the results are those of each shift, in order" (seed: Int, count: u8, engi
   }
 }
 
-// Each shift is checked against single shifts that last until its start and until its end.
+// Each shift is checked against runs of one shift that last until its start and until its end.
 test "a change of shift changes nothing" (seed: Int, engine: Engine) {
   line = any_line()
   shift_seconds = 1 + Sim.below(20)
@@ -72,7 +72,7 @@ test "a change of shift changes nothing" (seed: Int, engine: Engine) {
 }
 
 test "a lost part or second is noticed" {
-  right = plain.run_shift([steady(3), steady(4)], shift_of(20))
+  right = plain.outcome_of([steady(3), steady(4)], run_of(20))
   expect right.adds_up(20)
   expect not right.adds_up(21)
   expect not Outcome { ..right, finished: right.finished - 1 }.adds_up(20)
@@ -86,17 +86,17 @@ test "a lone machine's downtime is what theory says" {
   expect (results.total.tallies[0].broken - 32_000).abs() < 2300  // Four standard errors.
 }
 
-test "the most shifts that are allowed" {
+test "the most runs that are allowed" {
   set_time_limit(120s)
-  trial = Trial { shift_seconds: 3, runs: most_shifts, seed: 1 }
+  trial = Trial { shift_seconds: 3, runs: most_runs, seed: 1 }
   line: Line = [steady(1)]
   batches = trial.prepare(line).batches
-  expect batches.sum(batch => Int(batch.count)) == most_shifts
+  expect batches.sum(batch => Int(batch.count)) == most_runs
   expect bit_lanes.outputs(line, batches[batches.size - 1], 0).whole
-    == List.filled(most_shifts % rows.lanes, 3)
+    == List.filled(most_runs % rows.lanes, 3)
 }
 
-test "shifts in several batches" {
+test "runs in several batches" {
   line: Line = [fragile(2, scrap_percent: 30.0), steady(3)]
   (in_a_row, warm_up) = each((1, 0), (2, 1))
   trial = Trial { shift_seconds: 20, runs: 1030, seed: 1, in_a_row, warm_up }
@@ -108,7 +108,7 @@ test "shifts in several batches" {
 test "the spot check reaches every lane of every batch, in the warm-up and at the end" {
   warm_up = each(0, 1)
   trial = Trial { shift_seconds: 10 / (1 + warm_up), runs: 4, seed: 1, warm_up }
-  batch = Batch { first: Shift { ..shift_of(10), number: each(0, 2) }, count: 2, scripts: [] }
+  batch = Batch { first: Run { ..run_of(10), number: each(0, 2) }, count: 2, scripts: [] }
   layouts: List<Line> = List.filled_by(40, spaces => [steady(2, spaces), steady(2)])
   var counts = Counts { warm_up: [warm_up, warm_up], whole: [4, 4] }
   expect layouts.all(line => trial.passes_spot_check(line, batch, counts))
@@ -133,9 +133,9 @@ test "lanes that run to the wrong times stop the program" {
   expect panic_in(() => _ = workload.results(line)).contains("don't match its parts")
 }
 
-test "a shift that doesn't add up stops the program" {
+test "a run that doesn't add up stops the program" {
   line: Line = [steady(3), steady(4)]
-  var outcome = plain.run_shift(line, shift_of(20))
+  var outcome = plain.outcome_of(line, run_of(20))
   if each(true, false) { outcome.on_line += 1 } else { outcome.tallies[1].starved += 1 }
   expect panic_in(() => {
     var results = Stretch.empty(line, 20)

@@ -65,6 +65,6 @@ for cycles in '257 1025 300' '1 4097 288' '511 2 2049' '319 8 319' '32 60000 330
   done
 done
 
-# The first 512 shifts' stops are kept, and the rest don't fit, so they're drawn in each run.
+# The first 512 runs' stops are kept, and the rest don't fit, so they're drawn for each layout.
 printf '%s\nsaw,40,3600,0.017,0,1,1\npack,40,3600,0.017,,,1\n' "$header" > line.csv
 expect_same_as_plain --shifts 600 --shift-length 4h --add 1

@@ -46,17 +46,12 @@ proof fn room_keeps_busy(tight: [Stage], roomy: [Stage], at: Int, seconds: Int) 
   }
 }
 
-pub proof fn room_never_lowers_output(
-  tight: [Machine],
-  roomy: [Machine],
-  shift: Shift,
-  seconds: Int,
-) {
+pub proof fn room_never_lowers_output(tight: [Machine], roomy: [Machine], run: Run, seconds: Int) {
   require is_as_roomy(roomy, tight)
-  claim output(tight, shift, seconds) <= output(roomy, shift, seconds)
+  claim output(tight, run, seconds) <= output(roomy, run, seconds)
 
   if 0 < tight.size <= Size.max_items() {
-    (before, after, last) = (stages_of(tight, shift), stages_of(roomy, shift), tight.size - 1)
+    (before, after, last) = (stages_of(tight, run), stages_of(roomy, run), tight.size - 1)
     room_keeps_busy(before, after, last, seconds)
     progress_is_kept(
       before[last],

@@ -100,11 +100,11 @@ proof fn run_routine_jobs(track: Track, start: Int, jobs: Int) {
   spec worked = jobs * track.cycle_seconds
 
   require start >= 0, jobs >= 0, track.cycle_seconds > 0
-  require start > track.shift_seconds or (first.is_free() and worked < work_until_breakdown(first))
+  require start > track.run_seconds or (first.is_free() and worked < work_until_breakdown(first))
   decreases jobs
 
   claim track.has_routine_jobs(start, jobs)
-  claim start > track.shift_seconds
+  claim start > track.run_seconds
     or (track.at(start + worked).is_free()
       and awaits(
         track.at(start + worked),

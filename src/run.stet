@@ -1,18 +1,19 @@
-// Which shift to simulate, and what came of it.
+// Which run to simulate, and what came of it. A run starts with an empty line, and nothing happens
+// between its shifts, so the code that simulates one needn't know of them. It just takes a
+// *reading*, of what has come of the run so far, at each time that it's given.
 
-// With these limits, a total over all shifts is far from overflowing.
-pub const longest_shift = 365 * 24 * 3600
-pub const most_shifts = 1_000_000
+// With these limits, a total over all runs is far from overflowing.
+pub const longest_run = 365 * 24 * 3600
+pub const most_runs = 1_000_000
 
-pub type ShiftSeconds = Int where 1 <= it <= longest_shift
-pub type ShiftNumber = Int where 0 <= it < most_shifts
+pub type RunSeconds = Int where 1 <= it <= longest_run
+pub type RunNumber = Int where 0 <= it < most_runs
 
-// How far into a shift, or a run of them, something happens.
-pub type Elapsed = Int where 0 <= it <= longest_shift
+// How far into a run something happens.
+pub type Elapsed = Int where 0 <= it <= longest_run
 
-// The seed and the number choose the shift's breakdowns. Nothing happens between the shifts of a
-// run, so a run is simulated as one long shift, and a *reading* is taken as each of its own ends.
-pub data Shift { seconds: ShiftSeconds, seed: Int, number: ShiftNumber }
+// The seed and the number choose the run's breakdowns.
+pub data Run { seconds: RunSeconds, seed: Int, number: RunNumber }
 
 // How one machine spent its seconds, and how many parts its breakdowns ruined.
 pub data Tally {
@@ -43,7 +44,7 @@ pub fn Outcome.adds_up(self, seconds: Int) -> Bool {
     and @tallies.all(tally => tally.seconds() == seconds)
 }
 
-// Adds in another shift of the same line.
+// Adds in another run of the same line.
 pub fn Outcome.add(edit self, other: Outcome) {
   require @tallies.size == other.tallies.size
   claim @started == old @started + other.started
