@@ -1,6 +1,7 @@
 // A production line is a list of machines, in the order that parts visit them.
 
-// Cycle times and part counts have to fit in 16-bit SIMD lanes.
+// README.md gives these limits. A cycle has to end before the dials of alarms.stet come round, and
+// a gap's parts have to fit in a Stock of rows.stet.
 pub type CycleSeconds = Int where 1 <= it <= 60_000
 pub type Spaces = Int where 0 <= it <= 60_000
 

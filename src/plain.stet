@@ -10,7 +10,7 @@ part proofs/plain
 type Part = absent | needs_seconds(Int) | finished
 
 // A machine and the storage after it, partway through a run.
-type Station {
+type MachineState {
   part: Part = :absent,
   stored: Size = 0,
   breakdowns: Breakdowns,
@@ -20,25 +20,25 @@ type Station {
   tally: Tally = Tally {},
 }
 
-fn Station.new(take breakdowns: Breakdowns) -> Station {
+fn MachineState.new(take breakdowns: Breakdowns) -> MachineState {
   next_breakdown = breakdowns.next()
-  Station { breakdowns, next_breakdown }
+  MachineState { breakdowns, next_breakdown }
 }
 
-fn Station.parts_held(self) -> Int {
+fn MachineState.parts_held(self) -> Int {
   @stored + if @part is :absent { 0 } else { 1 }
 }
 
-spec fn Station.parts_accounted_for(self) -> Int {
+spec fn MachineState.parts_accounted_for(self) -> Int {
   @stored + (if @part is :absent { 0 } else { 1 }) + @tally.scrapped
 }
 
-spec fn Station.seconds_spent(self) -> Int {
+spec fn MachineState.seconds_spent(self) -> Int {
   @tally.working + @tally.starved + @tally.blocked + @tally.broken
 }
 
 // Gives up a finished part, if there is one. Even a broken machine can be unloaded.
-fn Station.hand_over(edit self) -> Bool {
+fn MachineState.hand_over(edit self) -> Bool {
   if @stored > 0 {
     @stored -= 1
   } else if @part is :finished {
@@ -50,16 +50,16 @@ fn Station.hand_over(edit self) -> Bool {
   true
 }
 
-fn Station.store_finished_part(edit self, machine: Machine) {
+fn MachineState.store_finished_part(edit self, machine: Machine) {
   if @part is :finished and @stored < machine.spaces {
     @part = :absent
     @stored += 1
   }
 }
 
-fn Station.wants_part(self) -> Bool { @part is :absent and @repair_left == 0 }
+fn MachineState.wants_part(self) -> Bool { @part is :absent and @repair_left == 0 }
 
-fn Station.break_down(edit self) {
+fn MachineState.break_down(edit self) {
   if @next_breakdown.ruins_part and @part is not :absent {
     @part = :absent
     @tally.scrapped += 1
@@ -70,7 +70,7 @@ fn Station.break_down(edit self) {
   @next_breakdown = @breakdowns.next()
 }
 
-inline fn Station.spend_second(edit self) {
+inline fn MachineState.spend_second(edit self) {
   if @repair_left > 0 {
     @tally.broken += 1
     @repair_left -= 1
@@ -90,88 +90,88 @@ inline fn Station.spend_second(edit self) {
 }
 
 // The whole line, partway through a run.
-type Floor { stations: List<Station>, started: Int = 0, finished: Int = 0 }
+type Floor { states: List<MachineState>, started: Int = 0, finished: Int = 0 }
 
 spec fn Floor.is_after(self, stages: [Stage], seconds: Int) -> Bool {
-  @started == @finished + @stations.sum(station => station.parts_accounted_for())
-    and (every station in @stations { station.seconds_spent() == seconds })
-    and follow_model(@stations, stages, seconds, stages.size, @finished)
+  @started == @finished + @states.sum(state => state.parts_accounted_for())
+    and (every state in @states { state.seconds_spent() == seconds })
+    and follow_model(@states, stages, seconds, stages.size, @finished)
 }
 
 fn Floor.new(line: Line, run: Run) -> Floor {
   spec stages = stages_of(line, run)
   claim result.is_after(stages, 0)
 
-  stations =
-    List.filled_by(line.size, at => Station.new(Breakdowns.new(line[at].reliability, at, run)))
+  states =
+    List.filled_by(line.size, at => MachineState.new(Breakdowns.new(line[at].reliability, at, run)))
   prove every at in 0..line.size { identical(progress_by(stages, at, 0), stages[at].after(0)) }
-  prove every at in 0..line.size { stations[at].follows(stages, at, 0, 0) }
-  Floor { stations }
+  prove every at in 0..line.size { states[at].follows(stages, at, 0, 0) }
+  Floor { states }
 }
 
 fn Floor.reading(self) -> Outcome {
   claim result.started == @started and result.finished == @finished
-  claim result.tallies == @stations.map(station => station.tally)
+  claim result.tallies == @states.map(state => state.tally)
   claim result.on_line + result.tallies.sum(t => t.scrapped)
-    == @stations.sum(station => station.parts_accounted_for())
+    == @states.sum(state => state.parts_accounted_for())
 
   Outcome {
     started: @started,
     finished: @finished,
-    on_line: @stations.sum(station => station.parts_held()),
-    tallies: @stations.map(station => station.tally),
+    on_line: @states.sum(state => state.parts_held()),
+    tallies: @states.map(state => state.tally),
   }
 }
 
 // Works the seconds in `from..until`.
 fn Floor.work(edit self, line: Line, run: Run, from: Elapsed, until: Elapsed) {
   spec stages = stages_of(line, run)
-  require from <= until, @stations.size == line.size
+  require from <= until, @states.size == line.size
   proved require @is_after(stages, from)
   claim @is_after(stages, until)
 
-  edit stations = @stations
+  edit states = @states
   for second in from..until {
-    invariant @started == @finished + stations.sum(station => station.parts_accounted_for())
+    invariant @started == @finished + states.sum(state => state.parts_accounted_for())
 
     // Every machine has counted each second so far exactly once.
-    invariant every station in stations { station.seconds_spent() == second }
+    invariant every state in states { state.seconds_spent() == second }
 
-    invariant follow_model(stations, stages, second, line.size, @finished)
+    invariant follow_model(states, stages, second, line.size, @finished)
 
     // Going backward lets a machine use room that the next one makes in the same second, and keeps
     // a part from being worked on twice in one second.
     for at in reverse 0..line.size {
-      invariant @started == @finished + stations.sum(station => station.parts_accounted_for())
-      invariant every i, station in stations {
-        station.seconds_spent() == if i < at { second } else { second + 1 }
+      invariant @started == @finished + states.sum(state => state.parts_accounted_for())
+      invariant every i, state in states {
+        state.seconds_spent() == if i < at { second } else { second + 1 }
       }
 
-      invariant follow_model(stations, stages, second, at, @finished)
+      invariant follow_model(states, stages, second, at, @finished)
 
-      spec before = stations
+      spec before = states
       proof turn_in_model(before, stages, second, at, @finished)
 
       // A machine that's partway through a part has nothing to store or start, so it takes a
       // shortcut.
-      if stations[at].part is :needs_seconds(_) {
-        stations[at].spend_second()
+      if states[at].part is :needs_seconds(_) {
+        states[at].spend_second()
       } else {
-        stations[at].store_finished_part(line[at])
+        states[at].store_finished_part(line[at])
 
         // The first machine never runs out of material.
-        if stations[at].wants_part() and (at == 0 or stations[at - 1].hand_over()) {
-          stations[at].part = :needs_seconds(line[at].cycle_seconds)
+        if states[at].wants_part() and (at == 0 or states[at - 1].hand_over()) {
+          states[at].part = :needs_seconds(line[at].cycle_seconds)
           if at == 0 { @started += 1 }
         }
 
-        stations[at].spend_second()
+        states[at].spend_second()
       }
 
-      proof turn_is_taken(before, stations, stages, second, at, @finished)
+      proof turn_is_taken(before, states, stages, second, at, @finished)
     }
 
-    if stations[line.size - 1].hand_over() { @finished += 1 }
+    if states[line.size - 1].hand_over() { @finished += 1 }
   }
 }
 

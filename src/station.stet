@@ -38,8 +38,9 @@ pub data Ledger {
   padding: [Int; rows.words - 2] = [0; rows.words - 2],
 }
 
-// A machine and the storage before it, in every lane. Its size is a whole number of rows, which
-// keeps each row in one cache line.
+// A machine and the stock that it takes parts from, in every lane. That's the storage which the
+// line lists for the machine before. Its size is a whole number of rows, which keeps each row in
+// one cache line.
 pub data Station {
   // The parts that the machine before has finished by the end of the latest beat, less those that
   // this one took in earlier beats. The last one to fit is still in that machine, and blocks it.

@@ -2,7 +2,7 @@
 part of plain
 
 // The machine has got as far as the model says.
-spec fn Station.has_made(self, progress: Progress) -> Bool {
+spec fn MachineState.has_made(self, progress: Progress) -> Bool {
   @repair_left == progress.repair_left
     and @worked_since_repair == progress.worked_since_repair
     and @next_breakdown == progress.next_breakdown
@@ -14,12 +14,12 @@ spec fn Station.has_made(self, progress: Progress) -> Bool {
     }
 }
 
-spec fn Station.finished_parts(self) -> Int {
+spec fn MachineState.finished_parts(self) -> Int {
   @stored + if @part is :finished { 1 } else { 0 }
 }
 
-// A station after `seconds`, when the next machine has taken `taken` of its parts.
-spec fn Station.follows(self, stages: [Stage], at: Int, seconds: Int, taken: Int) -> Bool {
+// The state after `seconds`, when the next machine has taken `taken` of its parts.
+spec fn MachineState.follows(self, stages: [Stage], at: Int, seconds: Int, taken: Int) -> Bool {
   0 <= at < stages.size
     and @has_made(progress_by(stages, at, seconds))
     and @finished_parts() == progress_by(stages, at, seconds).finished - taken
@@ -28,7 +28,7 @@ spec fn Station.follows(self, stages: [Stage], at: Int, seconds: Int, taken: Int
 
 // Partway through a second. The machines from `done` on have had their turn in it.
 spec fn follow_model(
-  stations: [Station],
+  states: [MachineState],
   stages: [Stage],
   second: Int,
   done: Int,
@@ -36,48 +36,52 @@ spec fn follow_model(
 ) -> Bool {
   last = stages.size - 1
   last >= 0
-    and stations.size == stages.size
+    and states.size == stages.size
     and (every at in 0..last {
       taken = progress_by(stages, at + 1, clock(at + 1, second, done)).started
-      stations[at].follows(stages, at, clock(at, second, done), taken)
+      states[at].follows(stages, at, clock(at, second, done), taken)
     })
-    and stations[last].follows(stages, last, clock(last, second, done), finished)
-    and stations[last].finished_parts() <= clock(last, second, done) - second
+    and states[last].follows(stages, last, clock(last, second, done), finished)
+    and states[last].finished_parts() <= clock(last, second, done) - second
 }
 
 spec fn clock(at: Int, second: Int, done: Int) -> Int {
   if at < done { second } else { second + 1 }
 }
 
-spec fn can_start(stations: [Station], stages: [Stage], at: Int) -> Bool {
-  require 0 <= at < stations.size, at < stages.size
+spec fn can_start(states: [MachineState], stages: [Stage], at: Int) -> Bool {
+  require 0 <= at < states.size, at < stages.size
 
-  stations[at].part is not :needs_seconds(_)
-    and stations[at].repair_left == 0
-    and stations[at].finished_parts() <= stages[at].spaces
-    and (at == 0 or stations[at - 1].finished_parts() > 0)
+  states[at].part is not :needs_seconds(_)
+    and states[at].repair_left == 0
+    and states[at].finished_parts() <= stages[at].spaces
+    and (at == 0 or states[at - 1].finished_parts() > 0)
 }
 
-// What the model does in a machine's turn, in terms of the stations before it.
-proof fn turn_in_model(stations: [Station], stages: [Stage], second: Int, at: Int, finished: Int) {
+// What the model does in a machine's turn, in terms of the states before that turn.
+proof fn turn_in_model(
+  states: [MachineState],
+  stages: [Stage],
+  second: Int,
+  at: Int,
+  finished: Int,
+) {
   require 0 <= at < stages.size, second >= 0, stages[at].spaces >= 0
-  require follow_model(stations, stages, second, at + 1, finished)
+  require follow_model(states, stages, second, at + 1, finished)
 
   spec own = progress_by(stages, at, second)
   spec next = progress_by(stages, at, second + 1)
-  spec is_busy = can_start(stations, stages, at) or not own.is_free()
-  claim stations[at].has_made(own) and stations[at].stored <= stages[at].spaces
-  claim if at > 0 {
-    stations[at - 1].follows(stages, at - 1, second, own.started)
-  }
+  spec is_busy = can_start(states, stages, at) or not own.is_free()
+  claim states[at].has_made(own) and states[at].stored <= stages[at].spaces
+  claim if at > 0 { states[at - 1].follows(stages, at - 1, second, own.started) }
 
   claim identical(next, if is_busy { own.after_busy_second(stages[at].cycle_seconds) } else { own })
-  claim next.started == own.started + if can_start(stations, stages, at) { 1 } else { 0 }
+  claim next.started == own.started + if can_start(states, stages, at) { 1 } else { 0 }
 }
 
 proof fn turn_is_taken(
-  before: [Station],
-  after: [Station],
+  before: [MachineState],
+  after: [MachineState],
   stages: [Stage],
   second: Int,
   at: Int,
