@@ -12,11 +12,12 @@ import cpu/simd512
 import ./alarms { Alarms }
 import ./audit { Account, Due }
 import ./calendar { Calendar }
+import ./flip { FlipTime, before_arrival, before_freeing }
 import ./line { CycleSeconds, Line }
 import ./quick_lanes
 import ./rows {
-  BitIndex, Lane, LaneCount, Row, Total, Word, all_lanes, bit_of, each_bit, flip_if, lanes,
-  no_lanes, only_lane, row, steps_between_settling, words_in_use,
+  BitIndex, Lane, LaneCount, Row, Total, Word, all_lanes, bit_of, each_bit, flip_if, no_lanes,
+  only_lane, row, steps_between_settling, words_in_use,
 }
 import ./script
 import ./run { Elapsed, Outcome }
@@ -53,17 +54,6 @@ inline fn Handover.start_second<beat>(self, word: Word, bit: BitIndex) -> Int {
   }
 
   second
-}
-
-// A machine's pulses are read twice: by the next machine, as parts that arrive, and then by itself,
-// as the times when it's free. A stop flips a pulse before one reading or the other.
-type FlipTime = Int where 0 <= it <= 1
-const before_arrival = 1
-const before_freeing = 0
-
-// A calendar entry has a lane, then a second in the beat, and then when to flip its pulse.
-inline fn entry<beat>(lane: Lane, second: Int, when: FlipTime) -> u16 {
-  u16(((when << 15) | ((second & (beat - 1)) << 9)) | lane)
 }
 
 // A slow machine's pulses, while they're out of its ring.
@@ -163,7 +153,7 @@ fn Simulation.new<beat>(line: Line, batch: Batch) -> Simulation<beat> {
 
   // The first machine is freed as the runs begin, in the lanes that are in use.
   for lane in 0..batch.count {
-    simulation.calendars[0].book(-1, 0, entry<beat>(lane, simulation.begin, before_freeing))
+    simulation.calendars[0].book(-1, 0, flip.pack<beat>(lane, simulation.begin, before_freeing))
   }
 
   simulation
@@ -176,9 +166,9 @@ inline fn Simulation.pulse_index<beat>(self, at: Int, second: Int) -> Int {
 // Writes the ends of stops into the pulses that a machine reads in the beat that starts at `now`.
 inline fn Simulation.end_stops<beat>(edit self, at: Size, now: Second) {
   own = @pulse_index(at, now)
-  @calendars[at].take_due(now / beat, due => {
-    second = (Int(due) >> 9) & (beat - 1)
-    flip_if(edit @pulses[own + second - (Int(due) >> 15) * @ring_size], Int(due) & (lanes - 1), 1)
+  @calendars[at].take_due(now / beat, entry => {
+    due = flip.unpack<beat>(entry)
+    flip_if(edit @pulses[own + due.second - due.when * @ring_size], due.lane, 1)
   })
 }
 
@@ -329,7 +319,7 @@ simd fn Simulation.begin_stops<beat>(edit self, batch: Batch, at: Size, now: Sec
     if (kind == script.finishes_when_free or kind == script.never_finishes) and free >= beat {
       station.pass_packed_stop(word, bit, code, codes)
       when = if script.parts_finished(code) == 1 { before_arrival } else { before_freeing }
-      calendars[when].book(now / beat, (now + free) / beat, entry<beat>(lane, free, when))
+      calendars[when].book(now / beat, (now + free) / beat, flip.pack<beat>(lane, free, when))
     } else {
       awkward.push((lane, second))
     }
@@ -346,7 +336,7 @@ fn Simulation.book<beat>(
   second: Int,
   when: FlipTime,
 ) {
-  @calendars[at + when].book(now / beat, second / beat, entry<beat>(lane, second, when))
+  @calendars[at + when].book(now / beat, second / beat, flip.pack<beat>(lane, second, when))
 }
 
 // Handles a stop of any kind. One that ruins its part can be over within the beat, and then the
@@ -473,10 +463,10 @@ fn Simulation.uncounted_parts<beat>(self, at: Size) -> Row {
   }
 
   var calendar = copy @calendars[at + 1]
-  calendar.take_due(turn, due => {
-    second = turn * beat + ((Int(due) >> 9) & (beat - 1))
-    if Int(due) >> 15 == before_arrival and second <= @pause {
-      flip_if(edit parts, Int(due) & (lanes - 1), 1)
+  calendar.take_due(turn, entry => {
+    due = flip.unpack<beat>(entry)
+    if due.when == before_arrival and turn * beat + due.second <= @pause {
+      flip_if(edit parts, due.lane, 1)
     }
   })
 
@@ -500,8 +490,11 @@ fn Simulation.still_due<beat>(self, at: Size) -> Due {
   }
 
   for when in [before_freeing, before_arrival] {
-    @calendars[at + when].each_entry(booked => if Int(booked) >> 15 == when {
-      pulse = only_lane(Int(booked) & (lanes - 1))
+    @calendars[at + when].each_entry(entry => {
+      booked = flip.unpack<beat>(entry)
+      if booked.when != when { return }
+
+      pulse = only_lane(booked.lane)
       due.add_frees(pulse)
       if when == before_arrival { due.add_parts(pulse) }
     })

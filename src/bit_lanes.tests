@@ -34,7 +34,11 @@ fn expect_same_as_plain(
 }
 
 test "each lane comes out exactly as a plain run does" (seed: Int, seconds: u8, is_scripted: Bool) {
-  first = Run { seconds: 1 + Int(seconds), seed, number: sim.one_of([0, 512, most_runs - lanes]) }
+  first = Run {
+    seconds: 1 + Int(seconds),
+    seed,
+    number: sim.one_of([0, 512, most_runs - rows.lanes]),
+  }
 
   expect_same_as_plain(any_line(), first, sim.one_of([9, 1, 70]), is_scripted)
 }
@@ -117,7 +121,7 @@ test "a line of two-second cycles, with repairs that pass the horizon" {
 test "machines that break every second" {
   scrap_percent = each(0.0, 50.0, 100.0)
   line: Line = [steady(1, spaces: 2), fragile(each(1, 2), scrap_percent), fragile(1, scrap_percent)]
-  expect_same_as_plain(line, run_of(40), lanes, shifts: each(1, 4))
+  expect_same_as_plain(line, run_of(40), rows.lanes, shifts: each(1, 4))
 }
 
 // The first machine fills the largest storage. The second has the longest cycle, and in many lanes
