@@ -9,11 +9,11 @@
 // started in one beat is finished in a later one, so each machine can run a whole beat in its turn,
 // and its counts of parts and jobs are only updated once for it.
 import cpu/simd512
-import ./alarms { Alarms }
 import ./audit { Account, Due }
 import ./calendar { Calendar }
 import ./flip { FlipTime, before_arrival, before_freeing }
 import ./line { CycleSeconds, Line }
+import ./pulses { Pulses }
 import ./quick_lanes
 import ./rows {
   BitIndex, Lane, LaneCount, Row, Total, Word, all_lanes, bit_of, each_bit, flip_if, no_lanes,
@@ -21,18 +21,9 @@ import ./rows {
 }
 import ./script
 import ./run { Elapsed, Outcome }
-import ./station { Batch, Counts, Second, Station, longest_beat }
+import ./station { Batch, Counts, Second, Station, longest_beat, longest_beat_bits }
 import ./stops { Stops }
 import ./timesheet { Replay, Timesheet, Work }
-
-const longest_beat_bits = 5
-
-// A longer ring of pulses wouldn't stay in the cache. A machine whose cycle doesn't fit in one is
-// *slow*, and has its routine jobs timed by alarms.
-const longest_ring = 256
-
-// A shorter list may not start on a cache line, which would double the cost of each row.
-const fewest_aligned_rows = 64
 
 // What one machine's turn passes on to the next, or to the scalar code.
 type Handover {
@@ -56,62 +47,13 @@ inline fn Handover.start_second<beat>(self, word: Word, bit: BitIndex) -> Int {
   second
 }
 
-// A slow machine's pulses, while they're out of its ring.
-type Held {
-  alarms: Alarms = Alarms.new(),  // The turn in which each goes back.
-  second_digits: [Row; longest_beat_bits] = [no_lanes; longest_beat_bits],  // Its second in a beat.
-}
-
-// Replaces a beat of pulses, from second `first`, with the held ones of `due`. Returns the lanes
-// whose pulses it took.
-inline fn Held.swap_pulses<beat>(edit self, edit ring: [Row], first: Int, due: Row) -> Row {
-  require ring.size >= beat
-
-  digits = @second_digits
-  var taken = no_lanes, new_digits = [no_lanes; longest_beat_bits]
-  for second in 0..beat {
-    edit slot = ring[(first + second) & (ring.size - 1)]
-    pulse = slot
-    taken = row(k => taken[k] | pulse[k])
-    var returning = due
-    for place in 0..longest_beat_bits {
-      if (second >> place) & 1 == 1 {
-        new_digits[place] = row(k => new_digits[place][k] | pulse[k])
-        returning = row(k => returning[k] & digits[place][k])
-      } else if 1 << place < beat {
-        returning = row(k => returning[k] & ~digits[place][k])
-      }
-    }
-
-    slot = returning
-  }
-
-  for place in 0..longest_beat_bits {
-    if 1 << place < beat {
-      @second_digits[place] = row(k => (digits[place][k] & ~taken[k]) | new_digits[place][k])
-    }
-  }
-
-  taken
-}
-
 // A batch of runs on one layout.
 type Simulation<beat> {
   stations: List<Station>,
   cycle_seconds: List<CycleSeconds>,
   calendars: List<Calendar>,  // What to flip before each machine's turn, and then the output's.
   drawn: List<Stops>,         // For each machine and lane, if the batch has no scripts.
-
-  // Each machine has a ring of rows, with one for each second. A lane has a pulse there in the
-  // second after it finishes a part. The first ring is an empty one, for the start of the line.
-  pulses: List<Row>,
-  ring_size: Size,
-
-  // How far ahead each machine writes a routine job's pulse. That's its cycle, unless it's a slow
-  // machine, whose pulses are held for a whole number of beats, and this is the remainder.
-  pulse_delays: List<CycleSeconds>,
-  slow_machines: List<Size>,
-  held: List<Held>,  // One for each slow machine.
+  pulses: Pulses<beat>,
   handover: Box<Handover>,
   timesheets: List<Timesheet> = [],  // One for each machine, or none if only the output matters.
   output: Box<Total>,
@@ -121,30 +63,15 @@ type Simulation<beat> {
 }
 
 fn Simulation.new<beat>(line: Line, batch: Batch) -> Simulation<beat> {
-  cycle_seconds: List<CycleSeconds> = line.map(machine => machine.cycle_seconds)
-  var pulse_delays = copy cycle_seconds, slow_machines = List<Size>()
-  for at, cycle in cycle_seconds {
-    if cycle > longest_ring {
-      pulse_delays[at] = beat + cycle % beat
-      slow_machines.push(at)
-    }
-  }
-
-  longest = pulse_delays.max() else beat
-  ring_size = 1 << (longest - 1).bit_width()
   var drawn = List<Stops>()
   stations = List.filled_by(line.size, at => Station.new(line, at, batch, edit drawn))
   end = batch.first.seconds.round_up(beat)
   var simulation = Simulation<beat> {
     stations,
-    cycle_seconds,
+    cycle_seconds: line.map(machine => machine.cycle_seconds),
     calendars: List.filled(line.size + 1, Calendar.new()),
     drawn,
-    pulses: List.filled(max((line.size + 1) * ring_size, fewest_aligned_rows), no_lanes),
-    ring_size,
-    pulse_delays,
-    held: List.filled(slow_machines.size, Held {}),
-    slow_machines,
+    pulses: Pulses.new<beat>(line),
     handover: Box.of(Handover {}),
     output: Box.of(Total.zero()),
     begin: end - batch.first.seconds,
@@ -159,25 +86,9 @@ fn Simulation.new<beat>(line: Line, batch: Batch) -> Simulation<beat> {
   simulation
 }
 
-inline fn Simulation.pulse_index<beat>(self, at: Int, second: Int) -> Int {
-  (at + 1) * @ring_size + (second & (@ring_size - 1))
-}
-
 // Writes the ends of stops into the pulses that a machine reads in the beat that starts at `now`.
 inline fn Simulation.end_stops<beat>(edit self, at: Size, now: Second) {
-  own = @pulse_index(at, now)
-  @calendars[at].take_due(now / beat, entry => {
-    due = flip.unpack<beat>(entry)
-    flip_if(edit @pulses[own + due.second - due.when * @ring_size], due.lane, 1)
-  })
-}
-
-inline fn any_in_beat<beat>(pulses: [Row]) -> Row {
-  require pulses.size == beat
-
-  var any = pulses[0]
-  for second in 1..beat { any = row(k => any[k] | pulses[second][k]) }
-  any
+  @calendars[at].take_due(now / beat, entry => @pulses.apply(at, now, flip.unpack<beat>(entry)))
 }
 
 // Runs one machine through the seconds of a beat, after the next machine has run them.
@@ -244,7 +155,7 @@ inline fn Simulation.free_and_blocked<beat>(
 ) -> ([Row; beat], [Row; beat]) {
   var free = [no_lanes; beat], no_room = [no_lanes; beat], is_free = @stations[at].idle
   for second in 0..beat {
-    pulse = @pulses[@pulse_index(at, now + second)]
+    pulse = @pulses.in_second(at, now + second)
     is_free = row(k => is_free[k] | pulse[k])
     free[second] = is_free
     no_room[second] = row(k => @handover.is_blocked[k] & ~@handover.started[second][k])
@@ -254,17 +165,9 @@ inline fn Simulation.free_and_blocked<beat>(
 }
 
 inline fn Simulation.run_machine<beat>(edit self, at: Size, now: Second) {
-  own = @pulse_index(at, 0)
-  from = @pulse_index(at - 1, now)
-  run_beat<beat>(
-    edit @stations[at],
-    edit @pulses[own..][..@ring_size],
-    @pulses[..own][from..from + beat],
-    edit @handover.value,
-    at,
-    now,
-    @pulse_delays[at],
-  )
+  @pulses.lend_ring(at, now, (edit ring, arrivals, delay) => {
+    run_beat<beat>(edit @stations[at], edit ring, arrivals, edit @handover.value, at, now, delay)
+  })
 }
 
 // Runs a machine through a beat, and notes when it waits and when it starts.
@@ -372,7 +275,7 @@ fn Simulation.begin_any_stop<beat>(
   next_start = part_at else return flip_if(edit @stations[at].idle, lane, 1)
   if at > 0 { _ = @stations[at].stock.update(no_lanes, only_lane(lane)) }
   if @stations[at].routine_jobs.step(only_lane(lane)) == no_lanes {
-    flip_if(edit @pulses[@pulse_index(at, next_start + @pulse_delays[at])], lane, 1)
+    @pulses.add_routine_job(at, lane, next_start)
   } else {
     @begin_any_stop(batch, at, lane, now, next_start)
   }
@@ -392,28 +295,11 @@ fn Simulation.wait_for_another_part<beat>(
   if untaken == 0 { return none }
   if untaken == 1 {
     for second in free..now + beat {
-      if bit_of(@pulses[@pulse_index(at - 1, second)], lane) == 1 { return second }
+      if bit_of(@pulses.in_second(at - 1, second), lane) == 1 { return second }
     }
   }
 
   free
-}
-
-// Takes the pulses that each slow machine has just written out of its ring, and puts back those
-// that have been held for the rest of its cycle.
-simd fn Simulation.hold_slow_pulses<beat>(edit self, now: Second) {
-  simd512.enable()
-  for index, at in @slow_machines {
-    due = @held[index].alarms.ringing(now / beat)
-    if words_in_use(row(k => due[k] | @stations[at].took[k])) == 0 { continue }
-
-    own = @pulse_index(at, 0)
-    delay = @pulse_delays[at]
-    edit held = @held[index]
-    taken = held.swap_pulses<beat>(edit @pulses[own..][..@ring_size], now + delay, due)
-    held.alarms.toggle(now / beat, due)
-    held.alarms.toggle((now + @cycle_seconds[at] - delay) / beat, taken)
-  }
 }
 
 // Runs on through the beats that are over by `pause`.
@@ -427,8 +313,7 @@ simd fn Simulation.run_until<beat>(edit self, batch: Batch, pause: Second) {
   for turn in first_turn..pause / beat {
     now = turn * beat
     @end_stops(last + 1, now)
-    leaving = @pulse_index(last, now)
-    @output.add(any_in_beat<beat>(@pulses[leaving..leaving + beat]))
+    @output.add(@pulses.in_beat(last, now))
 
     // Going backward lets a machine use room that the next one makes in the same second.
     @handover.is_blocked = no_lanes
@@ -438,7 +323,7 @@ simd fn Simulation.run_until<beat>(edit self, batch: Batch, pause: Second) {
       @begin_stops(batch, at, now)
     }
 
-    if not @slow_machines.is_empty() { @hold_slow_pulses(now) }
+    @pulses.end_beat(now, @stations)
     if turn % steps_between_settling == steps_between_settling - 1 {
       for edit station in @stations { station.routine_jobs.settle() }
       @output.settle(at_most: turn + 1)
@@ -450,7 +335,7 @@ simd fn Simulation.run_until<beat>(edit self, batch: Batch, pause: Second) {
 fn Simulation.run_to_end<beat>(edit self, batch: Batch) {
   @run_until(batch, @end)
   @end_stops(@stations.size, @end)
-  @output.add(@pulses[@pulse_index(@stations.size - 1, @end)])
+  @output.add(@pulses.in_second(@stations.size - 1, @end))
 }
 
 // Returns the lanes where a machine has finished a part by the pause that hasn't been counted yet,
@@ -459,7 +344,8 @@ fn Simulation.uncounted_parts<beat>(self, at: Size) -> Row {
   turn = @pause / beat
   var parts = no_lanes
   for second in turn * beat..=@pause {
-    parts = row(k => parts[k] | @pulses[@pulse_index(at, second)][k])
+    pulses = @pulses.in_second(at, second)
+    parts = row(k => parts[k] | pulses[k])
   }
 
   var calendar = copy @calendars[at + 1]
@@ -476,18 +362,13 @@ fn Simulation.uncounted_parts<beat>(self, at: Size) -> Row {
 // What a machine's jobs were still to bring about when the runs ended.
 fn Simulation.still_due<beat>(self, at: Size) -> Due {
   var due = Due.nothing()
-  is_last = at == @stations.size - 1
-  for second in @end..@end + @pulse_delays[at] {
-    pulses = @pulses[@pulse_index(at, second)]
-    due.add_frees(pulses)
-    if not (is_last and second == @end) { due.add_parts(pulses) }  // Those count as output.
-  }
-
-  if @slow_machines.find(at) is some(index) {
-    pulses = @held[index].alarms.pending()
-    due.add_frees(pulses)
-    due.add_parts(pulses)
-  }
+  at_end = @pulses.in_second(at, @end)
+  due.add_frees(at_end)
+  if at < @stations.size - 1 { due.add_parts(at_end) }  // The last machine's count as output.
+  @pulses.each_after(at, @end, later => {
+    due.add_frees(later)
+    due.add_parts(later)
+  })
 
   for when in [before_freeing, before_arrival] {
     @calendars[at + when].each_entry(entry => {

@@ -160,21 +160,6 @@ test "slow machines side by side" {
   expect_same_as_plain(line, run_of(1920), 12, shifts: each(1, 6))
 }
 
-// Each lane's next pulse comes in as its last one goes back.
-test "a held pulse goes back in its own second of a beat" {
-  first = each(0, 7, 63)
-  var held = Held {}, ring = List.filled(64, no_lanes), due = no_lanes
-  var expected = List.filled(32, no_lanes)
-  for step in [1, 31, 5] {
-    pulses = List.filled_by(32, second => only_lane(second * step % 32))
-    for second, pulse in pulses { ring[(first + second) % 64] = pulse }
-    due = held.swap_pulses<32>(edit ring, first, due)
-    expect due == rows.first_lanes(32)
-    expect List.filled_by(32, second => ring[(first + second) % 64]) == expected
-    expected = pulses
-  }
-}
-
 type Slip = none_at_all | extra_output | lost_from_stock | job_not_counted | never_freed
 
 test "the audit notices one slip in one lane" {

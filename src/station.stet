@@ -22,7 +22,8 @@ pub inline fn Batch.codes(self, at: Size) -> [u32] {
 // How many parts each lane has finished by the end of its warm-up, and by the end of its run.
 pub data Counts { warm_up: List<Int>, whole: List<Int> }
 
-pub const longest_beat = 32
+pub const longest_beat_bits = 5
+pub const longest_beat = 1 << longest_beat_bits
 
 // The lanes' clock starts at whatever time makes the runs end with a whole beat.
 pub type Second = Int where 0 <= it <= longest_run + longest_beat
