@@ -11,6 +11,7 @@
 import cpu/simd512
 import ./audit { Account, Due }
 import ./calendar { Calendar }
+import ./counting { Counter, Counts }
 import ./flip { FlipTime, before_arrival, before_freeing }
 import ./line { CycleSeconds, Line }
 import ./pulses { Pulses }
@@ -21,7 +22,7 @@ import ./rows {
 }
 import ./script
 import ./run { Elapsed, Outcome }
-import ./station { Batch, Counts, Second, Station, longest_beat, longest_beat_bits }
+import ./station { Batch, Second, Station, longest_beat, longest_beat_bits }
 import ./stops { Stops }
 import ./timesheet { Replay, Timesheet, Work }
 
@@ -65,7 +66,7 @@ type Simulation<beat> {
 fn Simulation.new<beat>(line: Line, batch: Batch) -> Simulation<beat> {
   var drawn = List<Stops>()
   stations = List.filled_by(line.size, at => Station.new(line, at, batch, edit drawn))
-  end = batch.first.seconds.round_up(beat)
+  (begin, end) = batch.begin_and_end(beat)
   var simulation = Simulation<beat> {
     stations,
     cycle_seconds: line.map(machine => machine.cycle_seconds),
@@ -74,13 +75,13 @@ fn Simulation.new<beat>(line: Line, batch: Batch) -> Simulation<beat> {
     pulses: Pulses.new<beat>(line),
     handover: Box.of(Handover {}),
     output: Box.of(Total.zero()),
-    begin: end - batch.first.seconds,
+    begin,
     end,
   }
 
   // The first machine is freed as the runs begin, in the lanes that are in use.
   for lane in 0..batch.count {
-    simulation.calendars[0].book(-1, 0, flip.pack<beat>(lane, simulation.begin, before_freeing))
+    simulation.calendars[0].book(-1, 0, flip.pack<beat>(lane, begin, before_freeing))
   }
 
   simulation
@@ -331,13 +332,6 @@ simd fn Simulation.run_until<beat>(edit self, batch: Batch, pause: Second) {
   }
 }
 
-// Runs the beats that are left, and counts the parts that are finished in the very last second.
-fn Simulation.run_to_end<beat>(edit self, batch: Batch) {
-  @run_until(batch, @end)
-  @end_stops(@stations.size, @end)
-  @output.add(@pulses.in_second(@stations.size - 1, @end))
-}
-
 // Returns the lanes where a machine has finished a part by the pause that hasn't been counted yet,
 // as it arrives in the beat that's still to be run.
 fn Simulation.uncounted_parts<beat>(self, at: Size) -> Row {
@@ -384,26 +378,27 @@ fn Simulation.still_due<beat>(self, at: Size) -> Due {
   due
 }
 
-// Returns how many parts each run finished, or none if the audit fails.
-fn Simulation.audited_outputs<beat>(self, count: LaneCount) -> List<Int>? {
-  counted = List.filled_by(count, lane => @output.in_lane(lane))
-  accounts = List.filled_by(@stations.size, at => Account.of(@stations[at], @still_due(at), count))
-  if audit.is_balanced(accounts, counted) { counted } else { none }
+Simulation<beat> is Counter {
+  fn pause_at(edit self, batch: Batch, time: Elapsed) -> Row {
+    @run_until(batch, @begin + time)
+    @uncounted_parts(@stations.size - 1)
+  }
+
+  fn run_to_end(edit self, batch: Batch) {
+    @run_until(batch, @end)
+    @end_stops(@stations.size, @end)
+    @output.add(@pulses.in_second(@stations.size - 1, @end))
+  }
+
+  fn counted_in(self, lane: Lane) -> Int { @output.in_lane(lane) }
+
+  fn accounts(self, count: LaneCount) -> List<Account> {
+    List.filled_by(@stations.size, at => Account.of(@stations[at], @still_due(at), count))
+  }
 }
 
 fn outputs_in_beats<beat>(line: Line, batch: Batch, warm_up_seconds: Elapsed) -> Counts {
-  var simulation = Simulation.new<beat>(line, batch), warm_up = List.filled(batch.count, 0)
-  if warm_up_seconds > 0 {
-    simulation.run_until(batch, simulation.begin + warm_up_seconds)
-    uncounted = simulation.uncounted_parts(line.size - 1)
-    for lane, edit parts in warm_up {
-      parts = simulation.output.in_lane(lane) + bit_of(uncounted, lane)
-    }
-  }
-
-  simulation.run_to_end(batch)
-  whole = simulation.audited_outputs(batch.count) else panic("a tried layout's parts don't add up")
-  Counts { warm_up, whole }
+  counting.counts(Simulation.new<beat>(line, batch), batch, warm_up_seconds)
 }
 
 fn shortest_cycle(line: Line) -> Int { line.map(machine => machine.cycle_seconds).min() else 1 }

@@ -176,5 +176,5 @@ test "the audit notices one slip in one lane" {
     :never_freed => flip_if(edit simulation.stations[3].idle, 66, 1)
   }
 
-  expect (simulation.audited_outputs(batch.count) is none) == (slip is not :none_at_all)
+  expect (counting.audited_outputs(simulation, batch.count) is none) == (slip is not :none_at_all)
 }

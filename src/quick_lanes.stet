@@ -5,14 +5,15 @@
 // code steps in once for eight machines. It only counts the line's output.
 import cpu/simd512
 import ./audit { Account, Due }
+import ./counting { Counter, Counts }
 import ./line { Line }
 import ./rows {
-  Lane, LaneCount, Row, Total, all_lanes, bit_of, each_bit, flip_if, no_lanes, only_lane, row,
+  Lane, LaneCount, Row, Total, all_lanes, each_bit, flip_if, no_lanes, only_lane, row,
   steps_between_settling, words_in_use,
 }
 import ./script
 import ./run { Elapsed }
-import ./station { Batch, Counts, Second, Station }
+import ./station { Batch, Second, Station }
 import ./stops { Stops }
 
 const longest_cycle = 64
@@ -50,6 +51,9 @@ type Simulation<beat, ring> {
   stations: List<QuickStation<ring>>,
   distant: List<StopEnd> = [],  // Those that are still beyond the horizon.
   drawn: List<Stops>,
+  output: Total = Total.zero(),
+  begin: Second,
+  end: Second,
   pause: Second = 0,  // Where it's running to, or has got to.
 }
 
@@ -63,7 +67,8 @@ fn Simulation.new<beat, ring>(line: Line, batch: Batch) -> Simulation<beat, ring
     })
   }
 
-  Simulation<beat, ring> { stations, drawn }
+  (begin, end) = batch.begin_and_end(beat)
+  Simulation<beat, ring> { stations, drawn, begin, end }
 }
 
 fn Simulation.book<beat, ring>(edit self, now: Second, end: StopEnd) {
@@ -180,7 +185,14 @@ inline fn any_in_beat<beat>(pulses: [Row; beat]) -> Row {
 }
 
 // Runs on through the beats that are over by `pause`.
-simd fn Simulation.run_until<beat, ring>(
+fn Simulation.run_until<beat, ring>(edit self, batch: Batch, pause: Second) {
+  // The loop is about 6% faster if the total is a parameter of its own.
+  var output = @output
+  @run_beats(batch, pause, edit output)
+  @output = output
+}
+
+simd fn Simulation.run_beats<beat, ring>(
   edit self,
   batch: Batch,
   pause: Second,
@@ -229,40 +241,19 @@ simd fn Simulation.run_until<beat, ring>(
   }
 }
 
-// Runs the beats that are left, and counts the parts that are finished in the very last second.
-fn Simulation.run_to_end<beat, ring>(edit self, batch: Batch, end: Second, edit output: Total) {
-  @run_until(batch, end, edit output)
-  (leaving, _) = @stations[@stations.size - 1].take_ends<1>(end)
-  output.add(leaving[0])
-}
-
-// Returns the lanes where the line has finished a part by the pause that hasn't been counted yet,
-// as it leaves in the beat that's still to be run.
-fn Simulation.uncounted_output<beat, ring>(self) -> Row {
-  machine = @stations[@stations.size - 1]
-  var parts = no_lanes
-  for second in @pause / beat * beat..=@pause {
-    routine = machine.routine_ends[second % ring]
-    stopped = machine.stop_ends[second % horizon][delivers]
-    parts = row(k => parts[k] | routine[k] | stopped[k])
-  }
-
-  parts
-}
-
 fn Simulation.book_distant<beat, ring>(edit self, now: Second) {
   for end in replace(edit @distant, []) { @book(now, end) }
 }
 
 // What a machine's jobs were still to bring about when the runs ended.
-fn Simulation.still_due<beat, ring>(self, at: Size, end: Second) -> Due {
+fn Simulation.still_due<beat, ring>(self, at: Size) -> Due {
   var due = Due.nothing()
   machine = @stations[at]
   is_last = at == @stations.size - 1
-  for second in end..end + Int(machine.cycle_seconds) {
+  for second in @end..@end + Int(machine.cycle_seconds) {
     pulses = machine.routine_ends[second & (ring - 1)]
     due.add_frees(pulses)
-    if not (is_last and second == end) { due.add_parts(pulses) }  // Those count as output.
+    if not (is_last and second == @end) { due.add_parts(pulses) }  // Those count as output.
   }
 
   for ends in machine.stop_ends {
@@ -282,42 +273,40 @@ fn Simulation.still_due<beat, ring>(self, at: Size, end: Second) -> Due {
   due
 }
 
-// Returns how many parts each run finished, or none if the audit fails.
-fn Simulation.audited_outputs<beat, ring>(
-  self,
-  count: LaneCount,
-  end: Second,
-  output: Total,
-) -> List<Int>? {
-  counted = List.filled_by(count, lane => output.in_lane(lane))
-  accounts = List.filled_by(
-    @stations.size,
-    at => Account.of(@stations[at].station, @still_due(at, end), count),
-  )
-  if audit.is_balanced(accounts, counted) { counted } else { none }
+Simulation<beat, ring> is Counter {
+  fn pause_at(edit self, batch: Batch, time: Elapsed) -> Row {
+    @run_until(batch, @begin + time)
+    machine = @stations[@stations.size - 1]
+    var parts = no_lanes
+    for second in @pause / beat * beat..=@pause {
+      routine = machine.routine_ends[second % ring]
+      stopped = machine.stop_ends[second % horizon][delivers]
+      parts = row(k => parts[k] | routine[k] | stopped[k])
+    }
+
+    parts
+  }
+
+  fn run_to_end(edit self, batch: Batch) {
+    @run_until(batch, @end)
+    (leaving, _) = @stations[@stations.size - 1].take_ends<1>(@end)
+    @output.add(leaving[0])
+  }
+
+  fn counted_in(self, lane: Lane) -> Int { @output.in_lane(lane) }
+
+  fn accounts(self, count: LaneCount) -> List<Account> {
+    List.filled_by(@stations.size, at => Account.of(@stations[at].station, @still_due(at), count))
+  }
 }
 
 fn outputs_in_beats<beat, ring>(line: Line, batch: Batch, warm_up_seconds: Elapsed) -> Counts {
-  var simulation = Simulation.new<beat, ring>(line, batch), output = Total.zero()
-  end = batch.first.seconds.round_up(beat)
-  begin = end - batch.first.seconds
+  var simulation = Simulation.new<beat, ring>(line, batch)
   for lane in 0..batch.count {
-    simulation.book(0, StopEnd { second: begin, at: 0, ending: frees, lane })
+    simulation.book(0, StopEnd { second: simulation.begin, at: 0, ending: frees, lane })
   }
 
-  var warm_up = List.filled(batch.count, 0)
-  if warm_up_seconds > 0 {
-    simulation.run_until(batch, begin + warm_up_seconds, edit output)
-    uncounted = simulation.uncounted_output()
-    for lane, edit parts in warm_up { parts = output.in_lane(lane) + bit_of(uncounted, lane) }
-  }
-
-  simulation.run_to_end(batch, end, edit output)
-  whole = simulation.audited_outputs(batch.count, end, output) else {
-    panic("a tried layout's parts don't add up")
-  }
-
-  Counts { warm_up, whole }
+  counting.counts(simulation, batch, warm_up_seconds)
 }
 
 pub fn outputs(line: Line, batch: Batch, warm_up_seconds: Elapsed) -> Counts {

@@ -19,14 +19,17 @@ pub inline fn Batch.codes(self, at: Size) -> [u32] {
   if @scripts.get(at) is some(listed) { listed.codes } else { [] }
 }
 
-// How many parts each lane has finished by the end of its warm-up, and by the end of its run.
-pub data Counts { warm_up: List<Int>, whole: List<Int> }
-
 pub const longest_beat_bits = 5
 pub const longest_beat = 1 << longest_beat_bits
 
-// The lanes' clock starts at whatever time makes the runs end with a whole beat.
+// A time on the lanes' clock.
 pub type Second = Int where 0 <= it <= longest_run + longest_beat
+
+// The runs begin at whatever time makes them end with a whole beat.
+pub inline fn Batch.begin_and_end(self, beat: Int) -> (Second, Second) {
+  end = @first.seconds.round_up(beat)
+  (end - @first.seconds, end)
+}
 
 // Where a lane is in its script. The next stop's code is fetched early, to hide the wait for
 // memory.

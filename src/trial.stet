@@ -2,6 +2,7 @@
 import parallel
 import random
 import ./bit_lanes
+import ./counting { Counts }
 import ./line { Line, Machine }
 import ./model
 import ./plain
@@ -9,7 +10,7 @@ import ./results { Outputs, Results, Stretch }
 import ./rows
 import ./script { Script, expected_codes }
 import ./run as shift { Elapsed, Run, RunNumber, RunSeconds, longest_run, most_runs }
-import ./station { Batch, Counts }
+import ./station { Batch }
 import ./timetable
 
 const most_shifts = most_runs  // A run may count just one.
