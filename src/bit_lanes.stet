@@ -15,7 +15,6 @@ import ./counting { Counter, Counts }
 import ./flip { FlipTime, before_arrival, before_freeing }
 import ./line { CycleSeconds, Line }
 import ./pulses { Pulses }
-import ./quick_lanes
 import ./rows {
   BitIndex, Lane, LaneCount, Row, Total, Word, all_lanes, bit_of, each_bit, flip_if, no_lanes,
   only_lane, row, steps_between_settling, words_in_use,
@@ -397,22 +396,8 @@ Simulation<beat> is Counter {
   }
 }
 
-fn outputs_in_beats<beat>(line: Line, batch: Batch, warm_up_seconds: Elapsed) -> Counts {
+pub fn outputs_in_beats<beat>(line: Line, batch: Batch, warm_up_seconds: Elapsed) -> Counts {
   counting.counts(Simulation.new<beat>(line, batch), batch, warm_up_seconds)
-}
-
-fn shortest_cycle(line: Line) -> Int { line.map(machine => machine.cycle_seconds).min() else 1 }
-
-pub fn outputs(line: Line, batch: Batch, warm_up_seconds: Elapsed) -> Counts {
-  require warm_up_seconds < batch.first.seconds
-
-  match shortest_cycle(line) {
-    1..=7 if quick_lanes.can_run(line) => quick_lanes.outputs(line, batch, warm_up_seconds)
-    1 => outputs_in_beats<1>(line, batch, warm_up_seconds)
-    2..=7 => outputs_in_beats<2>(line, batch, warm_up_seconds)
-    8..=31 => outputs_in_beats<8>(line, batch, warm_up_seconds)
-    else => outputs_in_beats<32>(line, batch, warm_up_seconds)
-  }
 }
 
 // Returns the parts after a machine at the pause, in one lane. It counts a finished one that's
@@ -439,7 +424,7 @@ fn Simulation.reading<beat>(self, lane: Lane, work: [Work], uncounted: [Row]) ->
   Outcome { started: work[0].started(), finished, on_line, tallies: work.map(one => one.tally) }
 }
 
-fn readings_in_beats<beat>(line: Line, batch: Batch, times: [Elapsed], add: fn(Size, Outcome)) {
+pub fn readings_in_beats<beat>(line: Line, batch: Batch, times: [Elapsed], add: fn(Size, Outcome)) {
   var simulation = Simulation.new<beat>(line, batch)
   simulation.timesheets = List.filled(line.size, Timesheet.new())
 
@@ -467,20 +452,5 @@ fn readings_in_beats<beat>(line: Line, batch: Batch, times: [Elapsed], add: fn(S
 
       add(index, simulation.reading(lane, work, uncounted))
     }
-  }
-}
-
-// For each of `times`, passes `add` its index and what has come of each lane by then, in order.
-pub fn each_reading(line: Line, batch: Batch, times: [Elapsed], add: fn(Size, Outcome)) {
-  require times.last() == batch.first.seconds
-
-  // Timesheets can only be read between two beats, so each time has to be whole beats from the end.
-  var spacing = longest_beat
-  for time in times { spacing = spacing.gcd(batch.first.seconds - time) }
-  match min(shortest_cycle(line), spacing) {
-    1 => readings_in_beats<1>(line, batch, times, add)
-    2..=7 => readings_in_beats<2>(line, batch, times, add)
-    8..=31 => readings_in_beats<8>(line, batch, times, add)
-    else => readings_in_beats<32>(line, batch, times, add)
   }
 }

@@ -1,4 +1,4 @@
-// bit_lanes.tests compares these lanes with plain runs.
+// simd_lanes.tests compares these lanes with plain runs.
 import ./samples { fragile, run_of, steady }
 
 type Slip = none_at_all | extra_output | extra_delivery | distant_delivery | extra_freeing

@@ -1,7 +1,7 @@
 // Takes a line through many runs of shifts, on all cores.
 import parallel
 import random
-import ./bit_lanes
+import ./simd_lanes
 import ./counting { Counts }
 import ./line { Line, Machine }
 import ./model
@@ -162,7 +162,7 @@ pub spec fn Workload.counts_right(self, line: [Machine]) -> Bool {
   @trial.engine is :plain_runs or every layout: Line {
     if model.is_as_roomy(layout, line) {
       every at, batch in @batches {
-        (if bit_lanes.outputs(layout, batch, @trial.warm_up_seconds()) returns counts {
+        (if simd_lanes.outputs(layout, batch, @trial.warm_up_seconds()) returns counts {
           @has_counts(counts, layout, at)
         })
           and if @lane_readings(layout, batch) returns readings { @are_right(readings, layout, at) }
@@ -217,7 +217,7 @@ fn Workload.batch_counts(self, line: Line, at: Size) -> Counts {
   batch = @batches[at]
   match @trial.engine {
     :simd_lanes => {
-      counts = bit_lanes.outputs(line, batch, @trial.warm_up_seconds())
+      counts = simd_lanes.outputs(line, batch, @trial.warm_up_seconds())
       if not @trial.passes_spot_check(line, batch, counts) { panic("a lane's output is wrong") }
       counts
     }
@@ -299,7 +299,7 @@ fn Workload.joined(self, by_batch: [Outputs]) -> Outputs {
 fn Workload.lane_readings(self, line: Line, batch: Batch) -> List<Stretch> {
   times = @trial.shift_ends()
   var readings = times.map(time => Stretch.empty(line, time))
-  bit_lanes.each_reading(line, batch, times, (at, outcome) => readings[at].add_run(outcome))
+  simd_lanes.each_reading(line, batch, times, (at, outcome) => readings[at].add_run(outcome))
   readings
 }
 

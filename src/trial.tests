@@ -92,7 +92,7 @@ test "the most runs that are allowed" {
   line: Line = [steady(1)]
   batches = trial.prepare(line).batches
   expect batches.sum(batch => Int(batch.count)) == most_runs
-  expect bit_lanes.outputs(line, batches[batches.size - 1], 0).whole
+  expect simd_lanes.outputs(line, batches[batches.size - 1], 0).whole
     == List.filled(most_runs % rows.lanes, 3)
 }
 
