@@ -7,7 +7,7 @@ import ./line_file
 import ./order { RackSize }
 import ./planner
 import ./report
-import ./run as shift { longest_run }
+import ./run { longest_run }
 import ./trial { ShiftCount, ShiftsInARow, Trial, WarmUpShifts }
 import ./warning
 

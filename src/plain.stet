@@ -2,7 +2,7 @@
 import ./breakdowns { Breakdown, Breakdowns }
 import ./line { Line, Machine }
 import ./model { Progress, Stage, busy_seconds, progress_by, stages_of }
-import ./run as run { Elapsed, Outcome, Run, Tally }
+import ./run { Elapsed, Outcome, Run, Tally }
 
 part proofs/plain
 

@@ -5,6 +5,7 @@ import ./model
 import ./search { Search, total_with_space }
 import ./results { Results }
 import ./trial { Trial }
+import ./workload { Workload }
 
 // One more space.
 pub data Step {
@@ -151,7 +152,7 @@ pub fn plan(line: Line, wanted: Size, trial: Trial) -> Plan {
   }
 
   // This is always true of plain runs. That it's true of the lanes isn't proved.
-  spec counts_right = trial.prepare(line).counts_right(line)
+  spec counts_right = Workload.new(trial, line).counts_right(line)
 
   // Each space goes where it adds the most output, and it only says that none helps if that's so.
   claim if counts_right {
@@ -187,7 +188,7 @@ pub fn plan(line: Line, wanted: Size, trial: Trial) -> Plan {
       >= result.today.counted.total.finished + result.steps.size
   }
 
-  workload = trial.prepare(line)
+  workload = Workload.new(trial, line)
   today = workload.results(line)
   var new_line: Line = line
   var search = Search.new(workload, line, today.outputs())

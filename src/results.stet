@@ -1,6 +1,6 @@
 // Adds up what came of many runs.
 import ./line { Line }
-import ./run as shift { Elapsed, Outcome, Tally }
+import ./run { Elapsed, Outcome, Tally }
 
 // What came of the same stretch of time in some runs. These rules hold whichever engine ran them,
 // as each run is checked.

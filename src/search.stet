@@ -8,7 +8,8 @@
 import ./line { Line, Machine }
 import ./model { with_space, with_spaces }
 import ./results { Outputs }
-import ./trial { Trial, Workload, counted_total, room_never_lowers_total }
+import ./trial { Trial, counted_total, room_never_lowers_total }
+import ./workload { Workload }
 
 part proofs/search
 

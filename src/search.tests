@@ -13,7 +13,8 @@ test "whatever the guesses, no gap is ruled out that could be best" (seed: Int) 
   var line = any_line_from(sim.one_of([2, 1, 8]))
   for edit machine in line { machine.floor_space += 3 }
   warm_up = sim.one_of([0, 1, 4])
-  workload = Trial { shift_seconds: 150 / (1 + warm_up), runs: 4, seed, warm_up }.prepare(line)
+  workload =
+    Workload.new(Trial { shift_seconds: 150 / (1 + warm_up), runs: 4, seed, warm_up }, line)
   gaps = List.filled_by(line.size - 1, gap => Size(gap))
   var search = Search.new(workload, line, outputs_of(workload, line))
   for _ in 0..3 {
@@ -36,7 +37,7 @@ test "whatever the guesses, no gap is ruled out that could be best" (seed: Int) 
 test "a group that loses counted parts doesn't rule out its gaps" {
   line: Line = List.filled(4, samples.jamming(floor_space: 1))
   gaps: List<Size> = [0, 1, 2]
-  workload = Trial { shift_seconds: 60, runs: 1, seed: 477, warm_up: 1 }.prepare(line)
+  workload = Workload.new(Trial { shift_seconds: 60, runs: 1, seed: 477, warm_up: 1 }, line)
   var search = Search.new(workload, line, outputs_of(workload, line))
   for edit guess in search.guessed_gains { guess = 0.0 }
   expect search.group(gaps) == [gaps]
@@ -46,7 +47,7 @@ test "a group that loses counted parts doesn't rule out its gaps" {
 
 test "gaps with small gains share a layout" {
   line = List.filled(6, samples.steady(1))
-  workload = Trial { shift_seconds: 1, runs: 1, seed: 1 }.prepare(line)
+  workload = Workload.new(Trial { shift_seconds: 1, runs: 1, seed: 1 }, line)
   var search = Search.new(workload, line, Outputs { counted: [0], warm_up: 0 })
   expect search.group([0, 1, 2]) == [[0], [1], [2]]
 
@@ -56,7 +57,7 @@ test "gaps with small gains share a layout" {
 
 test "plain runs try every gap by itself" {
   line = List.filled(4, samples.steady(1))
-  workload = Trial { shift_seconds: 1, runs: 1, seed: 1, engine: :plain_runs }.prepare(line)
+  workload = Workload.new(Trial { shift_seconds: 1, runs: 1, seed: 1, engine: :plain_runs }, line)
   var search = Search.new(workload, line, Outputs { counted: [0], warm_up: 0 })
   search.guessed_gains = [0.0, 0.0, 10.0, 0.0]
   expect search.group([0, 1, 2]) == [[0], [1], [2]]

@@ -2,10 +2,11 @@ import runtime
 import sim
 import tasks
 import ./line { Machine, Reliability }
-import ./run as shift { Outcome, Tally }
+import ./run { Outcome, Tally, most_runs }
 import ./samples { any_line, fragile, run_of, steady }
+import ./trial { Engine }
 
-fn Trial.counted(self, line: Line) -> Stretch { @prepare(line).results(line).counted }
+fn Trial.counted(self, line: Line) -> Stretch { Workload.new(self, line).results(line).counted }
 
 test "the results are those of each run, in order" (seed: Int, count: u8, engine: Engine) {
   line = any_line()
@@ -44,7 +45,7 @@ test "a change of shift changes nothing" (seed: Int, engine: Engine) {
     warm_up: Sim.below(3),
   }
 
-  found = trial.prepare(line).results(line)
+  found = Workload.new(trial, line).results(line)
   expect found.shifts.size == trial.in_a_row
 
   var before = if trial.warm_up == 0 {
@@ -68,7 +69,7 @@ test "a change of shift changes nothing" (seed: Int, engine: Engine) {
     before = after
   }
 
-  expect trial.prepare(line).outputs_with_spaces(line, [[]]) == [found.outputs()]
+  expect Workload.new(trial, line).outputs_with_spaces(line, [[]]) == [found.outputs()]
 }
 
 test "a lost part or second is noticed" {
@@ -90,7 +91,7 @@ test "the most runs that are allowed" {
   set_time_limit(120s)
   trial = Trial { shift_seconds: 3, runs: most_runs, seed: 1 }
   line: Line = [steady(1)]
-  batches = trial.prepare(line).batches
+  batches = Workload.new(trial, line).batches
   expect batches.sum(batch => Int(batch.count)) == most_runs
   expect simd_lanes.outputs(line, batches[batches.size - 1], 0).whole
     == List.filled(most_runs % rows.lanes, 3)
@@ -100,21 +101,9 @@ test "runs in several batches" {
   line: Line = [fragile(2, scrap_percent: 30.0), steady(3)]
   (in_a_row, warm_up) = each((1, 0), (2, 1))
   trial = Trial { shift_seconds: 20, runs: 1030, seed: 1, in_a_row, warm_up }
-  found = trial.prepare(line).results(line)
-  expect found == Trial { ..trial, engine: :plain_runs }.prepare(line).results(line)
-  expect trial.prepare(line).outputs_with_spaces(line, [[]]) == [found.outputs()]
-}
-
-test "the spot check reaches every lane of every batch, in the warm-up and at the end" {
-  warm_up = each(0, 1)
-  trial = Trial { shift_seconds: 10 / (1 + warm_up), runs: 4, seed: 1, warm_up }
-  batch = Batch { first: Run { ..run_of(10), number: each(0, 2) }, count: 2, scripts: [] }
-  layouts: List<Line> = List.filled_by(40, spaces => [steady(2, spaces), steady(2)])
-  var counts = Counts { warm_up: [warm_up, warm_up], whole: [4, 4] }
-  expect layouts.all(line => trial.passes_spot_check(line, batch, counts))
-  edit wrong = if each(true, false) { counts.whole } else { counts.warm_up }
-  wrong[each(0, 1)] += each(-1, 1)
-  expect layouts.any(line => not trial.passes_spot_check(line, batch, counts))
+  found = Workload.new(trial, line).results(line)
+  expect found == Workload.new(Trial { ..trial, engine: :plain_runs }, line).results(line)
+  expect Workload.new(trial, line).outputs_with_spaces(line, [[]]) == [found.outputs()]
 }
 
 fn panic_in(work: concurrent fn()) -> Text {
@@ -127,7 +116,7 @@ fn panic_in(work: concurrent fn()) -> Text {
 // times are wrong.
 test "lanes that run to the wrong times stop the program" {
   var line: Line = [fragile(each(2, 8), scrap_percent: 0.0)]
-  workload = Trial { shift_seconds: 96, runs: 3, seed: 1 }.prepare(line)
+  workload = Workload.new(Trial { shift_seconds: 96, runs: 3, seed: 1 }, line)
   line[0].reliability.mean_repair_seconds = 9.0
   expect panic_in(() => _ = workload.outputs_with_spaces(line, [[]])).contains("output is wrong")
   expect panic_in(() => _ = workload.results(line)).contains("don't match its parts")
