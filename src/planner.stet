@@ -110,9 +110,10 @@ fn choose_gap(edit search: Search, line: Line, gaps: [Size]) -> Size? {
   spec trial = (old search).workload.trial
   claim identical(search.workload, old search.workload)
   claim if result is some(gap) { has_room(line, gap) } else { search.outputs == old search.outputs }
-  claim if search.workload.counts_right(line) and trial.gives(line, old search.outputs) {
+  claim if search.workload.engine_is_exact(line) and trial.gives_outputs(line, old search.outputs) {
     if result is some(gap) {
-      is_best_gap(trial, line, gap) and trial.gives(model.with_space(line, gap), search.outputs)
+      is_best_gap(trial, line, gap)
+        and trial.gives_outputs(model.with_space(line, gap), search.outputs)
     } else {
       no_gap_helps(trial, line)
     }
@@ -152,22 +153,22 @@ pub fn plan(line: Line, wanted: Size, trial: Trial) -> Plan {
   }
 
   // This is always true of plain runs. That it's true of the lanes isn't proved.
-  spec counts_right = Workload.new(trial, line).counts_right(line)
+  spec engine_is_exact = Workload.new(trial, line).engine_is_exact(line)
 
   // Each space goes where it adds the most output, and it only says that none helps if that's so.
-  claim if counts_right {
+  claim if engine_is_exact {
     every at, step in result.steps {
       is_best_gap(trial, after_steps(line, result.steps[..at]), step.after)
     }
   }
 
-  claim if counts_right and result.ending is :no_space_helps {
+  claim if engine_is_exact and result.ending is :no_space_helps {
     no_gap_helps(trial, result.new_line)
   }
 
   // The outputs that it reports are those of the line today, and of the new one.
   claim identical(result.new_line[..], after_steps(line, result.steps))
-  claim if counts_right {
+  claim if engine_is_exact {
     result.today.counted.finished_by_run == trial.outputs(line)
       and result.new_results.counted.finished_by_run == trial.outputs(result.new_line)
   }
@@ -177,13 +178,13 @@ pub fn plan(line: Line, wanted: Size, trial: Trial) -> Plan {
   claim every shift in result.today.shifts { shift.seconds == trial.shift_seconds }
   claim every shift in result.new_results.shifts { shift.seconds == trial.shift_seconds }
 
-  claim if counts_right {
-    trial.has_shifts(line, result.today.shifts)
-      and trial.has_shifts(result.new_line, result.new_results.shifts)
+  claim if engine_is_exact {
+    trial.gives_shifts(line, result.today.shifts)
+      and trial.gives_shifts(result.new_line, result.new_results.shifts)
   }
 
   // Taking the advice never does harm: each space that I pay for gains at least a part.
-  claim if counts_right {
+  claim if engine_is_exact {
     result.new_results.counted.total.finished
       >= result.today.counted.total.finished + result.steps.size
   }
@@ -195,22 +196,22 @@ pub fn plan(line: Line, wanted: Size, trial: Trial) -> Plan {
   var steps = List<Step>(), ending = Ending.all_added
   while steps.size < wanted {
     // Each step so far has gained at least a part.
-    invariant if counts_right {
+    invariant if engine_is_exact {
       search.outputs.counted.sum() >= today.counted.total.finished + steps.size
     }
 
     // The line and the search have both taken those steps.
     invariant identical(new_line[..], after_steps(line, steps))
-    invariant if counts_right { trial.gives(new_line, search.outputs) }
+    invariant if engine_is_exact { trial.gives_outputs(new_line, search.outputs) }
 
     // Each was the best one at the time.
-    invariant if counts_right {
+    invariant if engine_is_exact {
       every at, step in steps {
         is_best_gap(trial, after_steps(line, steps[..at]), step.after)
       }
     }
 
-    prove if counts_right { workload.counts_right(new_line) }
+    prove if engine_is_exact { workload.engine_is_exact(new_line) }
     gaps = gaps_with_room(new_line)
     before = copy search.outputs.counted
     best = choose_gap(edit search, new_line, gaps) else {

@@ -26,18 +26,6 @@ fn counted_limit(gaps: [Size], outputs: Outputs, now: Outputs) -> Int {
   if gaps.size == 1 { outputs.counted.sum() } else { outputs.since_empty() - now.warm_up }
 }
 
-spec fn are_right(tried: [TriedLayout], trial: Trial, line: [Machine]) -> Bool {
-  every layout in tried { trial.gives(with_spaces(line, layout.gaps), layout.outputs) }
-}
-
-spec fn have_limits(tried: [TriedLayout], now: Outputs) -> Bool {
-  every layout in tried {
-    layout.total
-      == layout.outputs.counted.sum()
-        + if layout.gaps.size == 1 { 0 } else { layout.outputs.warm_up - now.warm_up }
-  }
-}
-
 pub type Search {
   pub readonly workload: read Workload,
   pub readonly outputs: Outputs,  // With the spaces that have been added so far.
@@ -83,7 +71,7 @@ fn Search.group(self, gaps: [Size]) -> List<List<Size>> {
 fn Search.try_each(self, line: Line, groups: [List<Size>]) -> List<TriedLayout> {
   claim result.size == groups.size and every at, layout in result { layout.gaps == groups[at] }
   claim have_limits(result, @outputs)
-  claim if @workload.counts_right(line) { are_right(result, @workload.trial, line) }
+  claim if @workload.engine_is_exact(line) { layouts_give_outputs(result, @workload.trial, line) }
 
   var tried = List<TriedLayout>()
   for at, outputs in take @workload.outputs_with_spaces(line, groups) {
@@ -149,37 +137,12 @@ fn revise_guesses(edit guesses: [F64?], tried: [TriedLayout], now: Int) {
   }
 }
 
-// The output of all the counted shifts, with one more space in `gap`.
-pub spec fn total_with_space(trial: Trial, line: [Machine], gap: Int) -> Int {
-  trial.outputs(with_space(line, gap)).sum()
-}
-
-// A gap's total is never too low. If it's too high, the gap can't be chosen with it: it's no more
-// than `now`, or is below what another gap gives.
-pub spec fn is_safe_total(
-  trial: Trial,
-  line: [Machine],
-  gaps: [Size],
-  gap: Int,
-  total: Int,
-  now: Int,
-) -> Bool {
-  exact = total_with_space(trial, line, gap)
-  total == exact
-    or (exact < total <= now)
-    or (exact < total and any other in gaps { total < total_with_space(trial, line, other) })
-}
-
-pub spec fn Search.has_tried(self, line: [Machine]) -> Bool {
-  are_right(@tried, @workload.trial, line)
-}
-
 // Returns the counted output with one more space in each of `gaps`, which all have room for it.
 pub fn Search.try_gaps(edit self, line: Line, gaps: [Size]) -> List<Int> {
   claim result.size == gaps.size
   claim @outputs == old @outputs and identical(@workload, old @workload)
-  claim if @workload.counts_right(line) { @has_tried(line) }
-  claim if @workload.counts_right(line) and @workload.trial.gives(line, @outputs) {
+  claim if @workload.engine_is_exact(line) { @has_tried(line) }
+  claim if @workload.engine_is_exact(line) and @workload.trial.gives_outputs(line, @outputs) {
     every at, total in result {
       is_safe_total(@workload.trial, line, gaps, gaps[at], total, @outputs.counted.sum())
     }
@@ -190,7 +153,7 @@ pub fn Search.try_gaps(edit self, line: Line, gaps: [Size]) -> List<Int> {
   to_beat = total_to_beat(tried, now)
   tried.append(@try_each(line, doubtful_gaps(tried, to_beat)))
   prove is_settled(tried, to_beat)
-  proof if @workload.counts_right(line) and @workload.trial.gives(line, @outputs) {
+  proof if @workload.engine_is_exact(line) and @workload.trial.gives_outputs(line, @outputs) {
     latest_totals_are_safe(tried, @workload.trial, line, gaps, to_beat, @outputs)
   }
 
@@ -203,7 +166,9 @@ pub fn Search.try_gaps(edit self, line: Line, gaps: [Size]) -> List<Int> {
 pub fn Search.add_space(edit self, gap: Size) {
   claim identical(@workload, old @workload)
   claim every line: Line {
-    if (old self).has_tried(line) { @workload.trial.gives(with_space(line, gap), @outputs) }
+    if (old self).has_tried(line) {
+      @workload.trial.gives_outputs(with_space(line, gap), @outputs)
+    }
   }
 
   best =

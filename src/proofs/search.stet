@@ -1,6 +1,45 @@
 // Why no gap is ruled out that could be the best.
 part of search
 
+spec fn layouts_give_outputs(tried: [TriedLayout], trial: Trial, line: [Machine]) -> Bool {
+  every layout in tried {
+    trial.gives_outputs(with_spaces(line, layout.gaps), layout.outputs)
+  }
+}
+
+spec fn have_limits(tried: [TriedLayout], now: Outputs) -> Bool {
+  every layout in tried {
+    layout.total
+      == layout.outputs.counted.sum()
+        + if layout.gaps.size == 1 { 0 } else { layout.outputs.warm_up - now.warm_up }
+  }
+}
+
+// The output of all the counted shifts, with one more space in `gap`.
+pub spec fn total_with_space(trial: Trial, line: [Machine], gap: Int) -> Int {
+  trial.outputs(with_space(line, gap)).sum()
+}
+
+// A gap's total is never too low. If it's too high, the gap can't be chosen with it: it's no more
+// than `now`, or is below what another gap gives.
+pub spec fn is_safe_total(
+  trial: Trial,
+  line: [Machine],
+  gaps: [Size],
+  gap: Int,
+  total: Int,
+  now: Int,
+) -> Bool {
+  exact = total_with_space(trial, line, gap)
+  total == exact
+    or (exact < total <= now)
+    or (exact < total and any other in gaps { total < total_with_space(trial, line, other) })
+}
+
+pub spec fn Search.has_tried(self, line: [Machine]) -> Bool {
+  layouts_give_outputs(@tried, @workload.trial, line)
+}
+
 // Every gap of a group that reached `to_beat` was tried again later.
 spec fn is_settled(tried: [TriedLayout], to_beat: Int) -> Bool {
   every at, layout in tried {
@@ -21,8 +60,8 @@ proof fn layout_bounds_gap(
   gap: Size,
   now: Outputs,
 ) {
-  require layout.gaps.has(gap), trial.gives(with_spaces(line, layout.gaps), layout.outputs)
-  require trial.gives(line, now), have_limits([layout], now)
+  require layout.gaps.has(gap), trial.gives_outputs(with_spaces(line, layout.gaps), layout.outputs)
+  require trial.gives_outputs(line, now), have_limits([layout], now)
   claim layout.total >= total_with_space(trial, line, gap)
   claim if layout.gaps.size == 1 { layout.total == total_with_space(trial, line, gap) }
 
@@ -46,8 +85,8 @@ proof fn latest_totals_are_safe(
   to_beat: Int,
   now: Outputs,
 ) {
-  require are_right(tried, trial, line), is_settled(tried, to_beat)
-  require trial.gives(line, now), have_limits(tried, now)
+  require layouts_give_outputs(tried, trial, line), is_settled(tried, to_beat)
+  require trial.gives_outputs(line, now), have_limits(tried, now)
   require to_beat == now.counted.sum() + 1
     or any other in gaps { to_beat == total_with_space(trial, line, other) }
   claim every gap in gaps {
