@@ -1,5 +1,6 @@
 // Adds storage spaces one at a time, each where it adds the most output to the counted shifts.
 import ./estimate { Estimate }
+import ./layout { with_more_spaces }
 import ./line { Line, Machine }
 import ./model
 import ./search { Search, total_with_space }
@@ -43,13 +44,6 @@ fn gaps_with_room(line: Line) -> List<Size> {
   }
 
   gaps
-}
-
-fn with_another_space(take line: Line, after: Size) -> Line {
-  require after < line.size, line[after].spaces < line[after].floor_space
-
-  line[after].spaces += 1
-  line
 }
 
 // Returns the position of the highest output, if that beats `current`. The first wins a tie.
@@ -203,6 +197,10 @@ pub fn plan(line: Line, wanted: Size, trial: Trial) -> Plan {
     // The line and the search have both taken those steps.
     invariant identical(new_line[..], after_steps(line, steps))
     invariant if engine_is_exact { trial.gives_outputs(new_line, search.outputs) }
+    invariant every at, machine in line {
+      new_line[at].spaces == machine.spaces + steps.count(step => step.after == at)
+        and new_line[at].floor_space == machine.floor_space
+    }
 
     // Each was the best one at the time.
     invariant if engine_is_exact {
@@ -225,7 +223,7 @@ pub fn plan(line: Line, wanted: Size, trial: Trial) -> Plan {
       gain: Estimate.of_gain(before, search.outputs.counted, trial.in_a_row),
     })
 
-    new_line = with_another_space(new_line, best)
+    new_line = with_more_spaces(new_line, [best])
   }
 
   new_results = if steps.is_empty() { copy today } else { workload.results(new_line) }

@@ -1,6 +1,7 @@
 // Simulates a trial's runs in batches, on all cores.
 import parallel
 import ./counting { Counts }
+import ./layout { with_more_spaces }
 import ./line { Line, Machine }
 import ./model
 import ./plain
@@ -75,14 +76,6 @@ fn Workload.batch_outputs(self, line: Line, at: Size) -> Outputs {
   Outputs { counted, warm_up: counts.warm_up.sum() }
 }
 
-fn with_spaces(take line: Line, gaps: [Size]) -> Line {
-  claim identical(result[..], model.with_spaces(old line, gaps))
-
-  for gap in gaps { line[gap].spaces += 1 }
-
-  line
-}
-
 // Each layout is the line with one more space after each of the listed machines.
 pub fn Workload.outputs_with_spaces(self, line: Line, layouts: [List<Size>]) -> List<Outputs> {
   claim result.size == layouts.size
@@ -95,7 +88,7 @@ pub fn Workload.outputs_with_spaces(self, line: Line, layouts: [List<Size>]) -> 
   // One flat loop shares out the work more evenly than two nested ones.
   batches = @batches.size
   by_batch = parallel.filled_by(layouts.size * batches, index => {
-    @batch_outputs(with_spaces(line, layouts[index / batches]), index % batches)
+    @batch_outputs(with_more_spaces(line, layouts[index / batches]), index % batches)
   })
 
   // Each layout's batches lie side by side.
