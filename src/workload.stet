@@ -126,15 +126,22 @@ fn Workload.joined(self, by_batch: [Outputs]) -> Outputs {
   all
 }
 
-// When the warm-up ends, if there is one, and then each counted shift.
-fn Workload.shift_ends(self) -> List<Elapsed> {
+// Runs are read as counting begins, and as each counted shift ends. With no warm-up, the first of
+// those times is left out: nothing has happened by then, and lanes are faster if they're only read
+// once.
+fn Workload.reading_times(self) -> List<Elapsed> {
   first = max(@trial.warm_up, 1)
   last = @trial.warm_up + @trial.in_a_row
   List.filled_by(last + 1 - first, at => (first + at) * @trial.shift_seconds)
 }
 
+// Supplies the reading that `reading_times` leaves out.
+fn Workload.add_reading_at_start(self, line: Line, edit readings: List<Stretch>) {
+  if @trial.warm_up == 0 { readings.insert(0, Stretch.at_start(line, @trial.runs)) }
+}
+
 fn Workload.lane_readings(self, line: Line, batch: Batch) -> List<Stretch> {
-  times = @shift_ends()
+  times = @reading_times()
   var readings = times.map(time => Stretch.empty(line, time))
   simd_lanes.each_reading(line, batch, times, (at, outcome) => readings[at].add_run(outcome))
   readings
@@ -146,7 +153,7 @@ fn Workload.batch_readings(self, line: Line, at: Size) -> List<Stretch> {
   batch = @batches[at]
   if @trial.engine is :simd_lanes { return @lane_readings(line, batch) }
 
-  times = @shift_ends()
+  times = @reading_times()
   by_run = parallel.filled_by(batch.count, lane => plain.readings(line, batch.run(lane), times))
   List.filled_by(
     times.size,
@@ -157,14 +164,14 @@ fn Workload.batch_readings(self, line: Line, at: Size) -> List<Stretch> {
 // How many batches are simulated at a time, for the cores to share.
 const batches_at_once = 64
 
-// Accounts for every part and every second, which takes several times as long as `outputs`.
+// Accounts for every part and every second, which takes several times as long as the output alone.
 pub fn Workload.results(self, line: Line) -> Results {
   claim result.shifts.size == @trial.in_a_row
   claim every shift in result.shifts { shift.seconds == @trial.shift_seconds }
   claim if @engine_is_exact(line) { @trial.gives_shifts(line, result.shifts) }
   claim if @engine_is_exact(line) { @trial.gives_outputs(line, result.outputs()) }
 
-  var readings = @shift_ends().map(time => Stretch.empty(line, time))
+  var readings = @reading_times().map(time => Stretch.empty(line, time))
   var done = 0
   while done < @batches.size {
     invariant if @engine_is_exact(line) { @first_batches_give_readings(readings, line, done) }
@@ -181,6 +188,13 @@ pub fn Workload.results(self, line: Line) -> Results {
     done += count
   }
 
-  if @trial.warm_up == 0 { readings.insert(0, Stretch.at_start(line, @trial.runs)) }
+  @add_reading_at_start(line, edit readings)
+
+  // With a warm-up or without, the readings now begin where counting does.
+  prove every at, reading in readings {
+    reading.seconds == (@trial.warm_up + at) * @trial.shift_seconds
+  }
+
+  prove if @engine_is_exact(line) { @first_batches_give_readings(readings, line, @batches.size) }
   Results.new(readings)
 }
