@@ -126,6 +126,53 @@ test "a rack that wouldn't fit on the floor is ordered as stands" with scenarios
   )
 }
 
+test "a rack may fill the floor exactly, but not pass it by one space" with scenarios {
+  line = header + "Saw,5,30,0.5,0,3,0\nPress,5,30,0.5,1,5,0\nPack,5,30,0.5,0,0,0\n"
+  expected = """
+    Simulated 30 shifts of 400s, with seed 1.
+
+    Today: 47.67 ± 3.57 parts a shift
+
+    Machine  Spaces  Working  Starved  Blocked  Broken  Time lost  Scrapped
+    Saw      0 of 3     251s       0s      88s     61s      37.3%      0.00
+    Press    1 of 5     246s      63s      24s     67s      38.5%      0.00
+    Pack          -     240s     126s       0s     34s      40.0%      0.00
+
+    Parts in all shifts: 1,514 started = 1,430 finished + 0 scrapped + 84 on the line
+
+    Add storage in this order:
+
+    Space  Between         Extra parts a shift
+        1  Saw and Press           0.57 ± 0.32
+        2  Saw and Press           0.40 ± 0.20
+        3  Saw and Press           0.50 ± 0.36
+        4  Press and Pack          0.30 ± 0.19
+        5  Press and Pack          0.37 ± 0.22
+        6  Press and Pack          0.33 ± 0.22
+
+    With 6 more spaces: 50.13 ± 3.65 parts a shift
+
+    Machine  Spaces  Working  Starved  Blocked  Broken  Time lost  Scrapped
+    Saw      3 of 3     276s       0s      58s     66s      31.0%      0.00
+    Press    4 of 5     261s      56s      11s     72s      34.8%      0.00
+    Pack          -     252s     112s       0s     36s      37.0%      0.00
+
+    Parts in all shifts: 1,665 started = 1,504 finished + 0 scrapped + 161 on the line
+
+    Gain: 2.47 ± 0.94 parts a shift (+5.2%)
+
+    To order, in racks of 4:
+
+    Between         Planned  Racks  Stands  Spaces then
+    Saw and Press         3      0       3            3
+    Press and Pack        3      1       0            5
+
+    In all: 1 rack and 3 stands
+
+    """
+  expect_report(line, "--add 6 --shift-length 400s --shifts 30 --rack 4", expected)
+}
+
 test "the order is in the line's order, and leaves out a gap that gets nothing" with scenarios {
   line = header
     + "Saw,5,30,0.5,0,12,0\nPress,5,30,0.5,1,1,0\nWeld,5,30,0.5,1,12,0\nPack,5,30,0.5,0,0,0\n"

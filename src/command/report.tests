@@ -1,6 +1,6 @@
 // The report on a line that's cleared after every shift, and printing it.
 import server/scenarios { CommandResult, run_command, start_command }
-import ../main { header, jamming_line, quick, steady_line, with_tool }
+import ../main { expect_report, header, jamming_line, quick, steady_line, with_tool }
 
 test "reports each machine's lost time, from a file or standard input" with scenarios {
   expected = """
@@ -72,6 +72,56 @@ test "reports the plan, with the same words from lanes and plain runs" with scen
     expect run_command("- --shift-length 10m --shifts 40 {engine}", input: jamming_line)
       == CommandResult { stdout: expected }
   })
+}
+
+test "a gain that would round to zero is shown as under 0.01" with scenarios {
+  line = header + "Saw,5,6,0.1,0,2,0\nPack,5,6,0.1,0,0,0\n"
+  expected = """
+    Simulated 1,000 shifts of 90s, with seed 1.
+
+    Today: 16.61 ± 0.05 parts a shift
+
+    Machine  Spaces  Working  Starved  Blocked  Broken  Time lost  Scrapped
+    Saw      0 of 2      89s       0s       0s      1s       1.6%      0.00
+    Pack          -      84s       5s       0s      1s       7.1%      0.00
+
+    Parts in all shifts: 17,808 started = 16,611 finished + 0 scrapped + 1,197 on the line
+
+    Add storage in this order:
+
+    Space  Between       Extra parts a shift
+        1  Saw and Pack           under 0.01
+
+    With 1 more space: 16.61 ± 0.05 parts a shift
+
+    Machine  Spaces  Working  Starved  Blocked  Broken  Time lost  Scrapped
+    Saw      1 of 2      89s       0s       0s      1s       1.0%      0.00
+    Pack          -      84s       5s       0s      1s       7.1%      0.00
+
+    Parts in all shifts: 17,877 started = 16,615 finished + 0 scrapped + 1,262 on the line
+
+    Gain: under 0.01 parts a shift (+0.0%)
+
+    """
+  expect_report(line, "--add 1 --shift-length 90s", expected)
+}
+
+test "a lone machine that finishes nothing in a shift" with scenarios {
+  line = header + "Kiln,700,3,0.5,0,0,50\n"
+  expected = """
+    Simulated 30 shifts of 600s, with seed 1.
+
+    Today: 0.00 ± 0.00 parts a shift
+
+    Machine  Spaces  Working  Starved  Blocked  Broken  Time lost  Scrapped
+    Kiln          -     585s       0s       0s     15s       2.5%      0.23
+
+    Parts in all shifts: 36 started = 0 finished + 7 scrapped + 29 on the line
+
+    There's no floor space for another storage space.
+
+    """
+  expect_report(line, "--shift-length 600s --shifts 30 --rack 2", expected)
 }
 
 test "a name can't send control characters to the terminal" with scenarios {

@@ -111,6 +111,54 @@ test "plans for 1,000 runs, with one observation from each" with scenarios {
   expect_report(weld_line, "--add 2 --shift-length 300s --in-a-row 3", expected)
 }
 
+test "short cycles in two batches of runs, with a warm-up and a negative seed" with scenarios {
+  line = header + "Fill,2,120,0.1,0,4,20\nCap,1,200,0.1,1,4,100\nLabel,2,90,0.2,0,0,0\n"
+  expected = """
+    Simulated 1,030 shifts of 51s, with seed -5.
+    Each run has 1 warm-up shift and 2 counted shifts.
+
+    Today: 15.38 ± 0.30 parts a shift
+
+    Machine  Spaces  Working  Starved  Blocked  Broken  Time lost  Scrapped
+    Fill     0 of 4      33s       0s      11s      7s      35.4%      0.21
+    Cap      1 of 4      16s      18s      12s      5s      68.0%      0.90
+    Label         -      31s      11s       0s      9s      39.7%      0.00
+
+    Parts in all shifts: 1,114 carried in + 17,006 started = 15,840 finished + 1,141 scrapped + 1,139 on the line
+
+    Shift  Carried in  Started  Finished  Scrapped  On the line  Parts a shift
+        1       1,114    8,469     7,837       589        1,157   15.22 ± 0.43
+        2       1,157    8,537     8,003       552        1,139   15.54 ± 0.44
+
+    Add storage in this order:
+
+    Space  Between       Extra parts a shift
+        1  Fill and Cap          0.42 ± 0.05
+        2  Fill and Cap          0.31 ± 0.04
+
+    With 2 more spaces: 16.11 ± 0.31 parts a shift
+
+    Machine  Spaces  Working  Starved  Blocked  Broken  Time lost  Scrapped
+    Fill     2 of 4      35s       0s       9s      7s      32.2%      0.22
+    Cap      1 of 4      17s      12s      16s      6s      66.5%      0.93
+    Label         -      32s       9s       0s     10s      36.8%      0.00
+
+    Parts in all shifts: 1,680 carried in + 17,865 started = 16,596 finished + 1,189 scrapped + 1,760 on the line
+
+    Shift  Carried in  Started  Finished  Scrapped  On the line  Parts a shift
+        1       1,680    8,997     8,231       613        1,833   15.98 ± 0.44
+        2       1,833    8,868     8,365       576        1,760   16.24 ± 0.45
+
+    Gain: 0.73 ± 0.08 parts a shift (+4.8%)
+
+    """
+  expect_report(
+    line,
+    "--add 2 --shift-length 51s --shifts 1030 --in-a-row 2 --warm-up 1 --seed -5",
+    expected,
+  )
+}
+
 test "a line that mixes long and short cycles" with scenarios {
   line = header
     + "Turn,256,0.5,10,1,10,10\nMill,257,0.5,10,0,10,10\n"
@@ -157,6 +205,59 @@ test "a line that mixes long and short cycles" with scenarios {
 
     """
   expect_report(line, "--add 2 --shift-length 7200s --shifts 60 --in-a-row 2", expected)
+}
+
+test "slow machines beside a one-second one, after a warm-up" with scenarios {
+  line = header
+    + "Turn,300,2,10,0,3,50\nMark,1,60,5,0,3,0\nMill,1025,1,15,0,3,10\nGrind,990,1,15,0,0,0\n"
+  expected = """
+    Simulated 12 shifts of 5,400s, with seed 1.
+    Each run has 1 warm-up shift and 2 counted shifts.
+
+    Today: 3.25 parts a shift
+
+    Machine  Spaces  Working  Starved  Blocked  Broken  Time lost  Scrapped
+    Turn     0 of 3   1,056s       0s   4,201s    143s      80.4%      0.08
+    Mark     0 of 3       3s     103s   5,294s      0s      99.9%      0.00
+    Mill     0 of 3   3,317s      48s   1,192s    843s      38.6%      0.08
+    Grind         -   3,205s     821s       0s  1,374s      40.6%      0.00
+
+    Parts in all shifts: 19 carried in + 43 started = 39 finished + 2 scrapped + 21 on the line
+
+    Shift  Carried in  Started  Finished  Scrapped  On the line  Parts a shift
+        1          19       21        17         1           22           2.83
+        2          22       22        22         1           21           3.67
+
+    Add storage in this order:
+
+    Space  Between         Extra parts a shift
+        1  Mill and Grind                 0.25
+
+    One more storage space would add no output, wherever it fits.
+
+    With 1 more space: 3.50 parts a shift
+
+    Machine  Spaces  Working  Starved  Blocked  Broken  Time lost  Scrapped
+    Turn     0 of 3   1,165s       0s   4,092s    143s      78.4%      0.08
+    Mark     0 of 3       4s     102s   5,294s      0s      99.9%      0.00
+    Mill     1 of 3   3,576s      48s     794s    982s      33.8%      0.08
+    Grind         -   3,392s     634s       0s  1,374s      37.2%      0.00
+
+    Parts in all shifts: 19 carried in + 48 started = 42 finished + 2 scrapped + 23 on the line
+
+    Shift  Carried in  Started  Finished  Scrapped  On the line  Parts a shift
+        1          19       27        18         1           27           3.00
+        2          27       21        24         1           23           4.00
+
+    Gain: 0.25 parts a shift (+7.7%)
+
+    """
+  expect_report(
+    line,
+    "--add 2 --shift-length 1.5h --shifts 12 --in-a-row 2 --warm-up 1",
+    expected,
+    warning: few_cycles_of("Mill"),
+  )
 }
 
 test "a warm-up isn't counted, but its parts are carried in" with scenarios {
