@@ -3,7 +3,7 @@
 # src/ do so too, but with short shifts, few lanes and no real vector instructions.
 set -eu
 
-header=machine,cycle_seconds,failures_per_hour,repair_minutes,spaces,floor_space,scrap_percent
+. "$(dirname "$0")/helpers.sh"
 
 # Sets $picked to one of its arguments. The numbers are the same on every machine.
 state=1
@@ -27,16 +27,12 @@ make_line() {
   done
 } > line.csv
 
-expect_same_as_plain() {
-  "$PROGRAM" line.csv --plain "$@" > plain
-  "$PROGRAM" line.csv "$@" | diff plain - || { echo "with $*, for:"; cat line.csv; exit 1; }
-}
-
 for shortest in 1 2 7 8 31 32 240; do
   for size in 2 3 5 9; do
     make_line "$size" "$shortest"
     seconds=$((1500 + state % 999))
-    expect_same_as_plain --shifts $((1100 / size / size)) --shift-length "${seconds}s" --add 3
+    expect_same_as_plain line.csv --shifts $((1100 / size / size)) --shift-length "${seconds}s" \
+      --add 3
   done
 done
 
@@ -46,8 +42,8 @@ for shortest in 1 2 8 32 240; do
     pick 2 3 5;   make_line "$picked" "$shortest"
     pick 0 1 1 3; warm_up=$picked
     pick 1 2 5;   in_a_row=$picked
-    expect_same_as_plain --shifts $((520 * in_a_row)) --shift-length "${seconds}s" --add 3 \
-      --in-a-row "$in_a_row" --warm-up "$warm_up"
+    expect_same_as_plain line.csv --shifts $((520 * in_a_row)) --shift-length "${seconds}s" \
+      --add 3 --in-a-row "$in_a_row" --warm-up "$warm_up"
   done
 done
 
@@ -61,10 +57,10 @@ for cycles in '257 1025 300' '1 4097 288' '511 2 2049' '319 8 319' '32 60000 330
       echo "m$state,$cycle,$failures,$repair,0,2,$picked" >> line.csv
     done
     echo "last,260,$failures,0.017,,,50" >> line.csv
-    expect_same_as_plain --shifts 140 --shift-length 16h --add 1 --in-a-row 2 --warm-up 1
+    expect_same_as_plain line.csv --shifts 140 --shift-length 16h --add 1 --in-a-row 2 --warm-up 1
   done
 done
 
 # The first 512 runs' stops are kept, and the rest don't fit, so they're drawn for each layout.
 printf '%s\nsaw,40,3600,0.017,0,1,1\npack,40,3600,0.017,,,1\n' "$header" > line.csv
-expect_same_as_plain --shifts 600 --shift-length 4h --add 1
+expect_same_as_plain line.csv --shifts 600 --shift-length 4h --add 1

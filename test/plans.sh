@@ -4,6 +4,7 @@
 set -eu
 
 here=$(dirname "$0")
+. "$here/helpers.sh"
 
-"$PROGRAM" "$here/../examples/machining.csv" --add 20 | diff "$here/machining.txt" -
-"$PROGRAM" "$here/../examples/bottling.csv" --add 200 | diff "$here/bottling.txt" -
+"$PROGRAM" "$examples/machining.csv" --add 20 | diff "$here/machining.txt" -
+"$PROGRAM" "$examples/bottling.csv" --add 200 | diff "$here/bottling.txt" -

@@ -2,46 +2,24 @@
 # Tests the output and exit codes of the built program, $PROGRAM. It runs in an empty folder.
 set -eu
 
-# Runs a command, saves what it prints in the files out and err, and checks its exit code.
-expect_exit() {
-  expected_code=$1
-  shift
-  code=0
-  "$@" > out 2> err || code=$?
-  if [ "$code" != "$expected_code" ]; then
-    echo "$*: expected exit code $expected_code, but got $code: $(cat err)"
-    exit 1
-  fi
-}
+. "$(dirname "$0")/helpers.sh"
 
-expect_text() {
-  grep -qF -- "$2" "$1" || { echo "expected '$2' in $1, but got: $(cat "$1")"; exit 1; }
-}
-
-example=$(dirname "$0")/../examples/brackets.csv
+example=$examples/brackets.csv
 
 expect_exit 0 "$PROGRAM" "$example"
 expect_text out 'Simulated 1,000 shifts of 28,800s'
 
 # Only an optimized build uses real vector instructions, so compare them with plain runs here.
-expect_same_as_plain() {
-  expect_exit 0 "$PROGRAM" --plain "$@"
-  mv out plain
-  expect_exit 0 "$PROGRAM" "$@"
-  diff plain out
-}
-
 expect_same_as_plain "$example" --shifts 70 --seed -5
 
 # These have the longest beats and the shortest, and a second batch of lanes.
-examples=$(dirname "$0")/../examples
 expect_same_as_plain "$examples/machining.csv" --shifts 5 --shift-length 2h --add 3
 expect_same_as_plain "$examples/bottling.csv" --shifts 515 --shift-length 1001s --add 3
 expect_same_as_plain "$examples/machining.csv" --shifts 6 --shift-length 1h --add 3 \
   --in-a-row 3 --warm-up 1
 
 cat > extreme.csv <<END
-machine,cycle_seconds,failures_per_hour,repair_minutes,spaces,floor_space,scrap_percent
+$header
 fills storage,1,0,,59999,60000,
 always breaks,2,3600,0.017,0,2,10
 long repairs,3,0.1,2000,40000,60000,50

@@ -3,7 +3,7 @@
 # which depends little on what else the machine is doing.
 set -eu
 
-header=machine,cycle_seconds,failures_per_hour,repair_minutes,spaces,floor_space,scrap_percent
+. "$(dirname "$0")/helpers.sh"
 
 # Prints the milliseconds that it takes to plan for 30 machines, with cycles of $1 and $2 in turn,
 # and $3 shifts in a row.
