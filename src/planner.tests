@@ -1,5 +1,5 @@
 import sim
-import ./line { Machine, Reliability }
+import ./line { Machine }
 import ./plain
 import ./samples { any_line, any_line_from, jamming, steady }
 import ./run { Run }
@@ -68,24 +68,18 @@ test "each space goes where it helps most, until none helps" (seed: Int, count: 
 
 const ten_minutes = Trial { shift_seconds: 600, runs: 32, seed: 1 }
 
-fn unreliable(floor_space: Int) -> Machine {
-  reliability = Reliability { failures_per_hour: 60.0, mean_repair_seconds: 20.0 }
-  Machine { name: "unreliable", cycle_seconds: 5, reliability, floor_space }
-}
-
 fn roomy(cycle_seconds: Int) -> Machine { Machine { ..steady(cycle_seconds), floor_space: 9 } }
 
 test "spaces go between the two machines that hold each other up" {
-  found = plan([roomy(1), unreliable(floor_space: 9), unreliable(floor_space: 0)], 3, ten_minutes)
+  found = plan([roomy(1), jamming(floor_space: 9), jamming(floor_space: 0)], 3, ten_minutes)
   expect found.steps.map(step => step.after) == [1, 1, 1]
   expect found.ending == :all_added
 }
 
 test "it stops when the floor is full" {
-  found =
-    plan([unreliable(floor_space: 2), unreliable(floor_space: 0)], Size.largest(), ten_minutes)
+  found = plan([jamming(floor_space: 2), jamming(floor_space: 0)], Size.largest(), ten_minutes)
   expect found.steps.size == 2 and found.ending == :floor_is_full
-  expect plan([unreliable(floor_space: 0)], 1, ten_minutes).ending == :floor_is_full
+  expect plan([jamming(floor_space: 0)], 1, ten_minutes).ending == :floor_is_full
 }
 
 test "storage is no help to a line that never breaks down" {

@@ -10,6 +10,18 @@ pub fn steady(cycle_seconds: Int, spaces: Int = 0) -> Machine {
   Machine { name: "steady", cycle_seconds, spaces, floor_space: spaces }
 }
 
+// The same machine with breakdowns. They take `repair` seconds on average, and `scrap` percent of
+// them ruin the part.
+pub fn breaking(machine: Machine, per_hour: F64, repair: F64, scrap: F64) -> Machine {
+  reliability = Reliability {
+    failures_per_hour: per_hour,
+    mean_repair_seconds: repair,
+    scrap_percent: scrap,
+  }
+
+  Machine { ..machine, reliability }
+}
+
 // A machine that breaks after every second of work, and is repaired in one.
 pub fn fragile(cycle_seconds: Int, scrap_percent: F64) -> Machine {
   reliability = Reliability { failures_per_hour: 3600.0, mean_repair_seconds: 1.0, scrap_percent }

@@ -1,10 +1,10 @@
 import sim
-import ./line { Machine, Reliability }
+import ./line { Machine }
 import ./plain
+import ./rows
 import ./script { Script }
 import ./run { Run, most_runs }
-import ./samples { any_line, any_line_from, fragile, run_of, steady }
-import ./rows
+import ./samples { any_line, any_line_from, breaking, fragile, run_of, steady }
 
 // `first` lasts as long as all of `shifts`, and the lanes are read at the end of each.
 fn expect_same_as_plain(
@@ -61,13 +61,7 @@ test "at each change of shift" (seed: Int, is_scripted: Bool) {
 }
 
 test "a warm-up can end in any second of a beat" {
-  reliability = Reliability {
-    failures_per_hour: 300.0,
-    mean_repair_seconds: 3.0,
-    scrap_percent: 30.0,
-  }
-
-  machine = Machine { ..steady(each(1, 2, 3, 8, 32)), reliability }
+  machine = breaking(steady(each(1, 2, 3, 8, 32)), per_hour: 300.0, repair: 3.0, scrap: 30.0)
   line: Line = [steady(each(2, 8, 32)), machine]
   batch = Batch { first: run_of(each(160, 171)), count: 9, scripts: [] }
   times: List<Elapsed> = List.filled_by(33, at => 100 + at)
@@ -81,9 +75,9 @@ test "a warm-up can end in any second of a beat" {
 
 test "a machine that ruins many parts in one beat" {
   cycle_seconds = each(8, 32)
-  reliability = Reliability { failures_per_hour: 3600.0 / F64(cycle_seconds) * 2.0 }
-  jamming = Machine { name: "jamming", cycle_seconds, reliability, spaces: 2, floor_space: 2 }
-  line: Line = [jamming, steady(cycle_seconds, spaces: 3), jamming, jamming, steady(cycle_seconds)]
+  per_hour = 3600.0 / F64(cycle_seconds) * 2.0
+  ruining = breaking(steady(cycle_seconds, spaces: 2), per_hour, repair: 1.0, scrap: 100.0)
+  line: Line = [ruining, steady(cycle_seconds, spaces: 3), ruining, ruining, steady(cycle_seconds)]
   expect_same_as_plain(line, run_of(40 * cycle_seconds + 3), 20)
   expect_same_as_plain(line, run_of(40 * cycle_seconds), 20, shifts: 20)
 }
@@ -93,29 +87,16 @@ test "a machine that ruins many parts in one beat" {
 test "long lines with short cycles" {
   size = each(8, 9, 17, 32, 33)
   shortest = each(1, 2)
-  reliability = Reliability {
-    failures_per_hour: 200.0,
-    mean_repair_seconds: 3.0,
-    scrap_percent: 20.0,
-  }
-
-  line: Line =
-    List.filled_by(size, at => Machine { ..steady(shortest + at % 3, spaces: at % 2), reliability })
+  line: Line = List.filled_by(size, at => {
+    breaking(steady(shortest + at % 3, spaces: at % 2), per_hour: 200.0, repair: 3.0, scrap: 20.0)
+  })
 
   expect_same_as_plain(line, run_of(201), 4)
 }
 
 test "a line of two-second cycles, with repairs that pass the horizon" {
-  reliability = Reliability {
-    failures_per_hour: 20.0,
-    mean_repair_seconds: 400.0,
-    scrap_percent: 50.0,
-  }
-
-  line: Line = [
-    Machine { ..steady(2, spaces: 40), reliability },
-    Machine { ..steady(2), reliability },
-  ]
+  machine = breaking(steady(2), per_hour: 20.0, repair: 400.0, scrap: 50.0)
+  line: Line = [Machine { ..machine, spaces: 40, floor_space: 40 }, machine]
   expect_same_as_plain(line, run_of(each(3000, 3001)), 30, shifts: each(1, 4))
 }
 
@@ -129,34 +110,18 @@ test "machines that break every second" {
 // a repair that outlasts the run.
 test "counts that pass 16 bits" {
   set_time_limit(120s)
-  reliability = Reliability {
-    failures_per_hour: 2.0,
-    mean_repair_seconds: 100_000.0,
-    scrap_percent: 50.0,
-  }
-
-  line: Line = [
-    steady(1, spaces: 60_000),
-    Machine { name: "kiln", cycle_seconds: 60_000, reliability },
-  ]
-  expect_same_as_plain(line, run_of(70_000), 32)
+  kiln = breaking(steady(60_000), per_hour: 2.0, repair: 100_000.0, scrap: 50.0)
+  expect_same_as_plain([steady(1, spaces: 60_000), kiln], run_of(70_000), 32)
 }
 
 test "a cycle that's longer than the ring of pulses" {
-  reliability = Reliability {
-    failures_per_hour: 30.0,
-    mean_repair_seconds: 2.0,
-    scrap_percent: 50.0,
-  }
-
-  slow = Machine { ..steady(each(257, 263)), reliability }
+  slow = breaking(steady(each(257, 263)), per_hour: 30.0, repair: 2.0, scrap: 50.0)
   expect_same_as_plain([steady(each(2, 8, 32)), slow], run_of(1500), 8, shifts: each(1, 15))
 }
 
 // Most of their jobs are routine, and a part that's ruined at once is replaced in the same beat.
 test "slow machines side by side" {
-  reliability = Reliability { failures_per_hour: 8.0, scrap_percent: 80.0 }
-  slow = Machine { ..steady(each(257, 288, 319), spaces: 1), reliability }
+  slow = breaking(steady(each(257, 288, 319), spaces: 1), per_hour: 8.0, repair: 1.0, scrap: 80.0)
   line: Line = [slow, steady(each(1, 8, 32), spaces: 2), slow, steady(300)]
   expect_same_as_plain(line, run_of(1920), 12, shifts: each(1, 6))
 }

@@ -1,9 +1,8 @@
 import runtime
 import sim
 import tasks
-import ./line { Machine, Reliability }
 import ./run { Outcome, Tally, most_runs }
-import ./samples { any_line, fragile, run_of, steady }
+import ./samples { any_line, breaking, fragile, run_of, steady }
 import ./trial { Engine }
 
 fn Trial.counted(self, line: Line) -> Stretch { Workload.new(self, line).results(line).counted }
@@ -81,9 +80,9 @@ test "a lost part or second is noticed" {
 
 // It works for 30 seconds between repairs of 10, so it's broken a quarter of the time.
 test "a lone machine's downtime is what theory says" {
-  reliability = Reliability { failures_per_hour: 120.0, mean_repair_seconds: 10.0 }
+  saw = breaking(steady(5), per_hour: 120.0, repair: 10.0, scrap: 100.0)
   trial = Trial { shift_seconds: 4000, runs: 32, seed: 1 }
-  results = trial.counted([Machine { name: "saw", cycle_seconds: 5, reliability }])
+  results = trial.counted([saw])
   expect (results.total.tallies[0].broken - 32_000).abs() < 2300  // Four standard errors.
 }
 
