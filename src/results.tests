@@ -1,4 +1,5 @@
 import ./plain
+import ./panics { panic_in }
 import ./samples { fragile, run_of, steady }
 
 fn results_of(line: Line, times: [Elapsed]) -> Results {
@@ -35,4 +36,14 @@ test "a part is scrapped in the shift that has that second, and the repair resum
   found = results_of([fragile(3, scrap_percent: 100.0)], [0, 3, 6])
   expect found.shifts.map(shift => shift.parts()) == [[0, 2, 0, 2, 0], [0, 1, 0, 1, 0]]
   expect found.shifts[1].total.tallies == [Tally { working: 1, broken: 2, scrapped: 1 }]
+}
+
+test "a run that doesn't add up stops the program" {
+  line: Line = [steady(3), steady(4)]
+  var outcome = plain.outcome_of(line, run_of(20))
+  if each(true, false) { outcome.on_line += 1 } else { outcome.tallies[1].starved += 1 }
+  expect panic_in(() => {
+    var results = Stretch.empty(line, 20)
+    results.add_run(outcome)
+  }).contains("don't add up")
 }

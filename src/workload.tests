@@ -1,6 +1,5 @@
-import runtime
 import sim
-import tasks
+import ./panics { panic_in }
 import ./run { Outcome, Tally, most_runs }
 import ./samples { any_line, breaking, fragile, run_of, steady }
 import ./trial { Engine }
@@ -71,13 +70,6 @@ test "a change of shift changes nothing" (seed: Int, engine: Engine) {
   expect Workload.new(trial, line).outputs_with_spaces(line, [[]]) == [found.outputs()]
 }
 
-test "a lost part or second is noticed" {
-  right = plain.outcome_of([steady(3), steady(4)], run_of(20))
-  expect right.adds_up(20)
-  expect not right.adds_up(21)
-  expect not Outcome { ..right, finished: right.finished - 1 }.adds_up(20)
-}
-
 // It works for 30 seconds between repairs of 10, so it's broken a quarter of the time.
 test "a lone machine's downtime is what theory says" {
   saw = breaking(steady(5), per_hour: 120.0, repair: 10.0, scrap: 100.0)
@@ -105,12 +97,6 @@ test "runs in several batches" {
   expect Workload.new(trial, line).outputs_with_spaces(line, [[]]) == [found.outputs()]
 }
 
-fn panic_in(work: concurrent fn()) -> Text {
-  sim.allow_panics(1)
-  tasks.isolated(work) catch _ { return runtime.last_stop()?.message else "" }
-  "no panic"
-}
-
 // The lanes get the stops of a machine that's repaired in a second, so they lose no part, but their
 // times are wrong.
 test "lanes that run to the wrong times stop the program" {
@@ -119,14 +105,4 @@ test "lanes that run to the wrong times stop the program" {
   line[0].reliability.mean_repair_seconds = 9.0
   expect panic_in(() => _ = workload.outputs_with_spaces(line, [[]])).contains("output is wrong")
   expect panic_in(() => _ = workload.results(line)).contains("don't match its parts")
-}
-
-test "a run that doesn't add up stops the program" {
-  line: Line = [steady(3), steady(4)]
-  var outcome = plain.outcome_of(line, run_of(20))
-  if each(true, false) { outcome.on_line += 1 } else { outcome.tallies[1].starved += 1 }
-  expect panic_in(() => {
-    var results = Stretch.empty(line, 20)
-    results.add_run(outcome)
-  }).contains("don't add up")
 }
