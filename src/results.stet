@@ -123,6 +123,8 @@ pub fn Results.new(readings: [Stretch]) -> Results {
   var shifts = List<Stretch>()
   for done in 0..last {
     invariant shifts.size == done
+
+    // Each shift so far lies between two readings.
     invariant every at, shift in shifts { shift.is_between(readings[at], readings[at + 1]) }
 
     // Each reading ends one shift and begins the next, so those in between cancel out.
