@@ -1,15 +1,41 @@
 # bufferplan
 
-Simulates breakdowns along a production line, and decides where a few extra storage spaces between
-machines would add the most output.
+On a production line, one jammed machine soon starves those after it and blocks those before it.
+Storage between the machines softens that, but floor space is scarce. You give bufferplan each
+machine's cycle time, failure rate and repair time, and the floor space after it. It simulates the
+line's breakdowns over many shifts, and tells you where a few extra storage spaces would add the
+most output, and how much.
 
 ## Running it
 
-Build it with `stet release -o out/bufferplan`, and give it a CSV file, or `-` for standard input:
+Describe your line in a CSV file, with a row for each machine. This is examples/brackets.csv:
 
+    machine,cycle_seconds,failures_per_hour,repair_minutes,spaces,floor_space,scrap_percent
+    Saw,26,0.5,4,2,6,100
+    Press,28,2,2,1,8,100
+    Weld,30,1.5,3,0,3,50
+    Paint,29,1,5,1,10,100
+    Pack,22,3,1,,,0
+
+Build the program, and give it the file, or `-` for standard input:
+
+    stet release -o out/bufferplan
     out/bufferplan examples/brackets.csv
 
 It reports the line as it is today, then where to add spaces, and then the line with them added:
+
+    Simulated 1,000 shifts of 28,800s, with seed 1.
+
+    Today: 759.28 ± 2.50 parts a shift
+
+    Machine   Spaces  Working  Starved  Blocked  Broken  Time lost  Scrapped
+    Saw       2 of 6  20,550s       0s   7,543s    707s      28.6%      2.89
+    Press     1 of 8  21,846s     583s   4,933s  1,438s      24.1%     11.91
+    Weld      0 of 3  23,098s   1,786s   2,202s  1,714s      19.8%      4.78
+    Paint    1 of 10  22,143s   4,331s     435s  1,891s      23.1%      6.25
+    Pack           -  16,711s  11,242s       0s    847s      42.0%      0.00
+
+    Parts in all shifts: 792,128 started = 759,285 finished + 25,824 scrapped + 7,019 on the line
 
     Add storage in this order:
 
@@ -33,9 +59,10 @@ It reports the line as it is today, then where to add spaces, and then the line 
 
     Gain: 29.01 ± 0.57 parts a shift (+3.8%)
 
-The table is for an average shift. A machine is *starved* when it has no part to work on, and
-*blocked* when it has nowhere to put a finished one. Each ± is a 95% margin for the simulation's
-randomness.
+Each table of machines is for an average shift. A machine is *starved* when it has no part to work
+on, and *blocked* when it has nowhere to put a finished one. The storage between two machines is a
+*gap*. The figures come from many *runs*, which each start with an empty line and have their own
+random breakdowns. By default, a run is one shift. Each ± is a 95% margin for that randomness.
 
 | Option | Default | Meaning |
 |-|-|-|
@@ -50,6 +77,26 @@ randomness.
 
 It exits with 1 for a mistake in the file, 2 for a wrong option or a file that can't be read, and 3
 if its output couldn't be written. If the reader of a pipe goes away, it ends quietly with 141.
+
+## Describing a line
+
+The file has a row for each machine, in the order that parts visit them, and these columns:
+
+| Column | Meaning |
+|-|-|
+| `machine` | Its name. |
+| `cycle_seconds` | The time for one part, in whole seconds from 1 to 60000. |
+| `failures_per_hour` | Its average breakdowns per hour of work, from 0 to 3600. |
+| `repair_minutes` | Its average repair time. It may be blank if the machine never fails. |
+| `spaces` | The storage spaces after it today, each for one part. Blank means 0. |
+| `floor_space` | The most spaces that fit after it, counting today's, up to 60000. Blank means 0. |
+| `scrap_percent` | The share of its breakdowns that ruin the part. If it's blank or left out, it's 100. |
+
+Leave `spaces` and `floor_space` blank for the last machine. They and `cycle_seconds` may end in
+`.0` or `.00`. `1.000` is refused, as it may mean a thousand.
+
+A column whose heading and cells are all blank is skipped. One with a blank heading and something in
+it is refused. Every row that isn't blank needs as many cells as the header.
 
 ## Ordering racks and stands
 
@@ -68,15 +115,14 @@ Whole racks are filled first. If the spaces left over would fill at least half a
 more rack, as it costs no more, **provided that all of it fits in the gap's floor space.** Otherwise
 each gets a stand. Here, Weld and Paint only has room for 3 spaces, so it gets two stands.
 
-*Spaces then* is the gap's spaces today, plus all that are ordered. A rack's spare spaces aren't
-simulated, needn't add any output, and don't count against `--add`. The rest of the report is the
-same as without `--rack`, and if the plan adds no space, there's no list.
+*Spaces then* is the gap's spaces today, plus all that are ordered. A rack's spare spaces don't
+count against `--add`. The rest of the report is the same as without `--rack`, and if the plan adds
+no space, there's no list.
 
 ## Keeping parts from one shift to the next
 
-A *run* starts with an empty line and no machine broken, works its warm-up shifts, and then its
-counted shifts. Nothing happens in between, so parts and repairs stay as they are. A whole run can
-last up to 8760h.
+A run starts with an empty line and no machine broken, works its warm-up shifts, and then its
+counted shifts. Nothing happens in between, so parts and repairs stay as they are.
 
 | If your line is | Use |
 |-|-|
@@ -87,9 +133,9 @@ last up to 8760h.
 It matters most where parts spend a long time on the line. examples/machining.csv makes 212 parts a
 shift from empty, and 231 after `--warm-up 1`, and 20 spaces gain 31 parts instead of 23.
 
-Every figure covers the counted shifts only, and so does the advice. A margin needs 30 runs. The
-report then says how many parts were carried in as counting began, and with `--in-a-row` it totals
-each shift over the runs. Here's that line with `--in-a-row 3`:
+Every figure covers the counted shifts only, and so does the advice. The report then says how many
+parts were carried in as counting began, and with `--in-a-row` it totals each shift over the runs.
+Here's part of that line's report with `--in-a-row 3`:
 
     Parts in all shifts: 0 carried in + 822,386 started = 673,033 finished + 115,203 scrapped + 34,150 on the line
 
@@ -124,80 +170,37 @@ A run starts with no machine broken, so a repair that outlasts it is cut short. 
 repairs between runs, such as overnight, the report stands. If not, its output is too high, so use a
 `--warm-up` that lasts several of those repairs. That carries parts over too.
 
-## Describing a line
+## Limits
 
-The file has a row for each machine, in the order that parts visit them:
+- **The plan as a whole may not be the best one.** Spaces are added one at a time, and none is taken
+  back. So some other set of spaces could occasionally do much better, as where a machine needs a
+  space on both sides before either helps. The report doesn't say when that's so.
+- **With few runs, the gain is a little too hopeful,** as it's measured on the runs that chose the
+  spaces. For examples/machining.csv with `--add 20 --warm-up 1`, it's about 31 parts a shift. With
+  `--shifts 30`, that came out 1.9 parts too high on average, and with the default 1,000 runs, 0.1.
+- With fewer than 30 runs, the report has no margins.
+- Runs can give a false picture of a line with very long cycles or repairs, as the two warnings
+  above explain.
+- A rack's spare spaces aren't simulated, and needn't add any output.
+- The order list doesn't mark the stands that replace a rack that wouldn't fit, though they can cost
+  nearly twice as much.
+- Time passes in whole seconds. A cycle can last up to 60000 of them, and a gap can have up to 60000
+  spaces.
+- A run can last up to 8760h, with up to 1000 warm-up shifts and 1000 counted ones. All the runs
+  together can count up to 1000000 shifts.
+- The time to plan grows with the square of the number of machines, and with the shifts in a run.
+  Memory grows with the runs times the gaps. The last section has some figures.
 
-    machine,cycle_seconds,failures_per_hour,repair_minutes,spaces,floor_space,scrap_percent
-    Saw,26,0.5,4,2,6,100
-    Press,28,2,2,1,8,100
-    Weld,30,1.5,3,0,3,50
-    Paint,29,1,5,1,10,100
-    Pack,22,3,1,,,0
+## What's proved, and what's only tested
 
-| Column | Meaning |
-|-|-|
-| `machine` | Its name. |
-| `cycle_seconds` | The time for one part, in whole seconds from 1 to 60000. |
-| `failures_per_hour` | Its average breakdowns per hour of work, from 0 to 3600. |
-| `repair_minutes` | Its average repair time. It may be blank if the machine never fails. |
-| `spaces` | The storage spaces after it today, each for one part. Blank means 0. |
-| `floor_space` | The most spaces that fit after it, counting today's, up to 60000. Blank means 0. |
-| `scrap_percent` | The share of its breakdowns that ruin the part. If it's blank or left out, it's 100. |
-
-Leave `spaces` and `floor_space` blank for the last machine. They and `cycle_seconds` may end in
-`.0` or `.00`. `1.000` is refused, as it may mean a thousand.
-
-A column whose heading and cells are all blank is skipped. One with a blank heading and something in
-it is refused. Every row that isn't blank needs as many cells as the header.
-
-## How it works
-
-A run is simulated as one long shift, and read as each of its own shifts ends. In every second, a
-working machine has the same chance of breaking, and a broken one has the same chance of being
-repaired. NOTES.md has the finer rules.
-
-For each space, the planner tries every gap that has room, on the same runs with the same
-breakdowns, and keeps the best. Gaps that seem weak are tried together: if a space in each of them
-adds less, even with the warm-up included, than the best single space adds to the counted shifts,
-none of them can be the best. It never takes a space back, so some other set of spaces could
-occasionally do much better, as where a machine needs a space on both sides before either helps.
-
-src/plain.stet defines a run, and src/model.stet restates it for the proofs. src/bit_lanes.stet
-does 512 at once, second by second, with one bit of a vector for each, and src/quick_lanes.stet does
-the same for lines with short cycles. Breakdowns are drawn once, and reused for every layout, as far
-as they fit in about 64 MB, or twice that if machines break every few seconds.
-
-The time grows with the square of the number of machines. On four cores, with 1,000 shifts of 8h:
-
-| Plan | AVX-512 | AVX2 | Memory |
-|-|-|-|-|
-| examples/brackets.csv, 5 spaces | 0.03 s | 0.04 s | 3.4 MB |
-| examples/machining.csv, 20 spaces | 1.2 s | 1.6 s | 7.0 MB |
-| examples/bottling.csv, 200 spaces | 1.3 s | 2.1 s | 5.5 MB |
-
-Checking the layouts that are tried came later than these timings, and adds about 4% to the second
-and 8% to the third. With `--plain`, the first takes about 3 s. In the lanes, one run takes a good
-part of the time that 512 do, so many short runs are much quicker than a few very long ones.
-Memory grows with the runs times the gaps: a million runs of the second line take about 600 MB.
-
-The time also grows with the shifts in a run, and a warm-up lets fewer gaps be ruled out together.
-The second plan takes about 2.5 times as long with `--warm-up 1`, and 17 times with
-`--in-a-row 15`. `--plain` holds every shift of up to 512 runs at once, which is 1 GB for that line
-with `--in-a-row 1000`.
-
-A job of more than 256 s is timed by an alarm in its lane (src/alarms.stet). A line of such machines
-takes up to about 1.5 times as long as it does with cycles of 256 s.
-
-## What's proved, checked and tested
+The compiler checks the proofs. They're about the simulated line, and hold whenever the program gets
+as far as a report. They don't cover reading your file or printing the figures, which are only
+tested.
 
 There are two ways to simulate. `--plain` does one *plain run* at a time. By default, up to 512 runs
-are done at once, each in a SIMD *lane*. **That a lane comes out exactly as a plain run does isn't
-proved.** Its building blocks are, but the loops that put them together are only tested, and checked
-as they run.
-
-The proofs are about the simulated line, and hold whenever the program gets as far as a report. They
-don't cover reading your file or printing the figures, which are only tested.
+are done at once, each in a SIMD *lane*, which is much faster. **That a lane comes out exactly as a
+plain run does isn't proved.** It's tested, and partly checked as the lanes run, as "How the lanes
+are checked" explains.
 
 **Proved of the plan and the order:**
 - A plan never exceeds the floor space, or the number of spaces that you asked for.
@@ -239,6 +242,57 @@ give other advice.
 - The finished parts, for today's line and the new one, come from every run that you asked for, each
   taken once. A part counts in the shift in which it was finished.
 
+**These are only tested:**
+- The file and the options are read correctly, and empty columns and `.0` don't change the line.
+- Breakdowns come at the listed rates. The proofs take them as they're drawn.
+- A plain run moves parts as a real line would. It's compared with cases worked by hand, and with a
+  model that follows each part.
+- Each lane gives exactly a plain run's results, and the timetable that checks the lanes gives a
+  plain run's output.
+- A change of shift leaves the started and scrapped parts, and each machine's times, as they would
+  be without it.
+- Each space's gain and the margins are worked out correctly.
+- The report is printed correctly, including the order list and its totals, and `--rack` leaves the
+  rest of it as it is.
+- The report is the same on one core.
+- Long cycles take at most twice as long to plan as those of 256 s.
+
+`stet prove` checks the proofs, and `stet test --thorough --scripts` runs all the tests.
+
+## How it works
+
+A run is simulated from start to end without a break, and read as each of its shifts ends. In every
+second, a working machine has the same chance of breaking, and a broken one has the same chance of
+being repaired. NOTES.md has the finer rules.
+
+For each space, the planner tries every gap that has room, on the same runs with the same
+breakdowns, and keeps the best. Each choice of spaces that it tries is a *layout*. Gaps that seem
+weak are tried together: if a space in each of them adds less, even with the warm-up included, than
+the best single space adds to the counted shifts, none of them can be the best. Breakdowns are drawn
+once, and reused for every layout, as far as they fit in about 64 MB, or twice that if machines
+break every few seconds.
+
+The lanes take a *batch* of up to 512 runs second by second, with one bit of a vector for each run.
+They time routine jobs by themselves. A job in which the machine breaks is a *stop*, and scalar code
+books its end. A job of more than 256 s is timed by an alarm in its lane.
+
+| In src/ | What it does |
+|-|-|
+| planner.stet, search.stet | They choose the spaces. |
+| trial.stet, workload.stet | They say which runs to simulate, and share their batches among the cores. |
+| plain.stet, model.stet | The first defines a run, and the second restates it for the proofs. |
+| simd_lanes.stet | It chooses one of the next two loops for a batch. |
+| bit_lanes.stet, bit_lanes/ | This loop takes any line, and can account for every part and second. |
+| quick_lanes.stet | This one only counts the output, and is faster for short cycles. |
+| audit.stet, spot_check.stet | They check the lanes as they run. |
+| proofs/ | It has the spec functions and lemmas of the modules with the same names. |
+| command/ | It has the tests of the whole command, by subject. |
+
+## How the lanes are checked
+
+The lanes' building blocks are proved, but the loops that put them together are only tested, and
+checked as they run.
+
 **Proved of the lanes' building blocks,** in every lane:
 - The counters of output and of waiting count exactly, and the countdown to a machine's next stop
   expires at the right job. That's provided that they're settled every eight steps, that a counter
@@ -254,8 +308,8 @@ give other advice.
 
 That the loops meet these provisos is only tested.
 
-**Checked as the lanes run.** The program stops if any of these is wrong. For every *layout*, or
-choice of spaces, that's tried:
+**Checked as the lanes run.** The program stops if any of these is wrong. For every layout that's
+tried:
 - Each machine's finished parts all reached the next machine or the output. That's checked on the
   sum of up to 512 runs, so two opposite errors could cancel out.
 - In every run, each machine ends up either idle or due to be free.
@@ -271,16 +325,24 @@ For every run of today's line and the new one, as the warm-up and each counted s
 
 The new line also has to finish the same parts as it did when it was tried.
 
-**Only tested:**
-- Each SIMD lane gives exactly a plain run's results, and so does the timetable for its output.
-- A change of shift leaves the started and scrapped parts, and each machine's times, as they are in
-  one long shift.
-- The report is the same on one core.
-- Long cycles take at most twice as long to plan as those of 256 s.
-- Empty columns and `.0` leave the line that's read as it is.
-- `--rack` leaves the rest of the report as it is.
-- A plain run moves parts as a real line would. It's compared with cases worked by hand, and with a
-  model that follows each part.
-- Breakdowns come at the listed rates. The proofs take them as they're drawn.
-- Reading the file and the options, working out each space's gain and the margins, and printing the
-  report, including the order list and its totals.
+## Speed and memory
+
+These were measured on four cores, with 1,000 runs and shifts of 8h. The AVX2 times are from a build
+with `--no-avx512`.
+
+| Plan | AVX-512 | AVX2 | Memory |
+|-|-|-|-|
+| examples/brackets.csv (5 machines) | 0.02 s | 0.03 s | 4 MB |
+| The same with `--plain` | 1.7 s | 1.7 s | 4 MB |
+| examples/bottling.csv (6 machines) with `--add 200` | 1.1 s | 1.6 s | 6 MB |
+| examples/machining.csv (30 machines) with `--add 20` | 0.8 s | 1.0 s | 8 MB |
+| The same with `--warm-up 1` | 1.8 s | 2.1 s | 14 MB |
+| The same with `--in-a-row 15` instead | 11 s | 13 s | 27 MB |
+
+A warm-up lets fewer gaps be ruled out together. In the lanes, one run takes nearly half the time
+that 512 do, so many short runs are much quicker than a few very long ones. A line of machines with
+cycles over 256 s takes up to about 1.2 times as long as it does with cycles of 256 s.
+
+A million runs of examples/machining.csv take about 600 MB, and nearly two minutes with `--add 1`.
+`--plain` holds every shift of up to 512 runs at once, which is 1.2 GB for that line with
+`--in-a-row 1000`.
